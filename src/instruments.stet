@@ -1,0 +1,124 @@
+// The lab's descriptions of its instruments, and the file that they're written in.
+import ./patterns { Glob, NamePattern, PathPattern }
+
+pub type InstrumentId = Size  // a position in the list of instruments
+pub type MemberId = Size      // a position in an instrument's members
+
+// A companion is required too, but it's too common a kind of file to be a sign of a run.
+pub table Role | is_required: Bool | marks_a_run: Bool {
+  required     | true              | true
+  companion    | true              | false
+  optional     | false             | false
+}
+
+pub data Member {
+  role: Role,
+  text: Text,  // the patterns as the lab wrote them
+}
+
+// One of the patterns that a member may match.
+pub data Choice<P> { member: MemberId, pattern: P }
+
+pub type Layout =
+  | folder(name: Glob, choices: List<Choice<PathPattern>>)
+  | shared_name(choices: List<Choice<NamePattern>>)
+
+pub data Instrument { name: Text, members: List<Member>, layout: Layout }
+
+pub data Mistake { line: Int, message: Text }
+
+data Line { number: Int, keyword: Str, value: Str }
+data Section { number: Int, name: Str, lines: List<Line> }
+
+// Reads sections such as this one.
+//
+//     [Bruker NMR]
+//     folder   *
+//     required acqus
+//     required fid | ser
+pub fn parse(text: Str) -> List<Instrument> {
+  var instruments = List<Instrument>(), names = Set<Text>()
+  for section in split_sections(text) {
+    if not names.add(section.name) {
+      fail Mistake { line: section.number, message: "there's already an instrument of this name" }
+    }
+
+    instruments.push(parse_section(section))
+  }
+
+  if instruments.is_empty() {
+    fail Mistake { line: 1, message: "no instrument is described" }
+  }
+
+  instruments
+}
+
+fn split_sections(text: Str) -> List<Section> {
+  var sections = List<Section>()
+  for index, untrimmed in text.trim_prefix("\u{feff}").lines() {
+    number = index + 1
+    line = untrimmed.trim()
+    if line.is_empty() or line.starts_with("#") { continue }
+    if line.strip_prefix("[")?.strip_suffix("]") is some(name) and not name.is_blank() {
+      sections.push(Section { number, name: name.trim(), lines: [] })
+      continue
+    }
+
+    edit section = sections.last()
+      else fail Mistake { line: number, message: "expected an instrument's name, as in [Thermo]" }
+    end = line.find_in(blanks) else line.size
+    section.lines.push(Line { number, keyword: line[..end], value: line[end..].trim() })
+  }
+
+  sections
+}
+
+const blanks = ascii_set(" \t")
+
+fn parse_section(section: Section) -> Instrument {
+  var instrument = Instrument { name: section.name, members: [], layout: parse_layout(section) }
+  var seen = Set<Text>()
+  for line in section.lines {
+    if line.keyword == "folder" { continue }
+    role = Role.from_name(line.keyword)
+      else fail line.mistake("expected folder, required, companion or optional")
+    choices = line.value.split('|').map(choice => choice.trim())
+    for choice in choices {
+      // A file fills only one member, so the second of two that are alike would always be missing.
+      if not seen.add(choice.lower_ascii()) { fail line.mistake("this pattern is listed twice") }
+      instrument.layout.add(instrument.members.size, choice) catch problem {
+        fail line.mistake(problem.message)
+      }
+    }
+
+    instrument.members.push(Member { role, text: choices.join(" | ") })
+  }
+
+  if not instrument.members.any(member => member.role.marks_a_run) {
+    fail Mistake { line: section.number, message: "this instrument has no required line" }
+  }
+
+  instrument
+}
+
+// Returns the section's layout, with no choices in it yet.
+fn parse_layout(section: Section) -> Layout {
+  lines = section.lines.filter(line => line.keyword == "folder")
+  if lines.get(1) is some(second) {
+    fail second.mistake("an instrument has only one folder line")
+  }
+
+  line = lines.first() else return :shared_name([])
+  if line.value.has('|') { fail line.mistake("a folder line has only one pattern") }
+  name = Glob.read(line.value.trim_suffix("/")) catch problem { fail line.mistake(problem.message) }
+  :folder(name, [])
+}
+
+fn Layout.add(edit self, member: MemberId, text: Str) {
+  match edit self {
+    :folder(_, choices) => choices.push(Choice { member, pattern: PathPattern.read(text) })
+    :shared_name(choices) => choices.push(Choice { member, pattern: NamePattern.read(text) })
+  }
+}
+
+fn Line.mistake(self, message: Str) -> Mistake { Mistake { line: @number, message } }

@@ -1,0 +1,36 @@
+test "both layouts are read, from a file that was saved on Windows" {
+  text = "\u{feff}# The NMR room\r\n[ Bruker NMR ]\r\nrequired\tfid|ser\r\n\r\nfolder *\r\n"
+    + "optional audit trail.txt\r\n[Sciex]\r\nrequired \{name}.wiff\r\ncompanion \{name}.xml"
+  instruments = parse(text)
+  expect instruments.map(instrument => instrument.name) == ["Bruker NMR", "Sciex"]
+  expect instruments[0].members == [
+    Member { role: :required, text: "fid | ser" },
+    Member { role: :optional, text: "audit trail.txt" },
+  ]
+  expect instruments[0].layout is :folder(_, choices) and choices.map(c => c.member) == [0, 0, 1]
+  expect instruments[1].members.map(member => member.role) == [:required, :companion]
+  expect instruments[1].layout is :shared_name(_)
+}
+
+// Each ; in the text stands for a line break.
+fn mistake_in(text: Str) -> Text {
+  _ = parse(text.replace(";", "\n")) catch e { return "{e.line}: {e.message}" }
+  "none"
+}
+
+test mistake_in {
+  "# nothing"                               => "1: no instrument is described"
+  "required fid"                            => "1: expected an instrument's name, as in [Thermo]"
+  "[];required fid"                         => "1: expected an instrument's name, as in [Thermo]"
+  "[A];folder *;needs fid"                  => "3: expected folder, required, companion or optional"
+  "[A];folder *;required"                   => "3: a pattern is empty"
+  "[A];folder *;required fid |"             => "3: a pattern is empty"
+  "[A];folder;required fid"                 => "2: a pattern is empty"
+  "[A];folder *;folder *.d"                 => "3: an instrument has only one folder line"
+  "[A];folder *.d | *.raw"                  => "2: a folder line has only one pattern"
+  "[A];folder *;companion fid;optional ser" => "1: this instrument has no required line"
+  "[A];folder *;required fid;optional FID"  => "4: this pattern is listed twice"
+  "[A];folder *;required fid;[A]"           => "4: there's already an instrument of this name"
+  "[A];required fid"                        => `2: without a folder line, each member needs {name}, as in {name}.raw`
+  "[A];folder *.d/;required fid"            => "none"
+}
