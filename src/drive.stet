@@ -1,0 +1,96 @@
+// What one walk of the drive saw. Everything else is worked out from this, with no more reading.
+import system
+import ./patterns { Name }
+
+// These are positions in a Drive's lists, which are in the order of the walk. So a folder comes
+// before everything that's in it.
+pub type FolderId = Size
+pub type FileId = Size
+
+pub const top: FolderId = 0
+
+pub data Folder {
+  name: Name,
+  parent: FolderId?,
+  depth: Size,
+  folders: List<FolderId> = [],
+  files: List<FileId> = [],
+  has_gap: Bool = false,        // some of its own entries weren't read
+  has_gap_below: Bool = false,  // the same, or that's so of a folder somewhere inside it
+}
+
+// Anything that isn't a folder.
+pub data File {
+  name: Name,
+  folder: FolderId,
+  kind: system.FileKind = :file,
+  size: Int = 0,
+  modified: Int = 0,  // in seconds since 1970
+}
+
+// A link only points at a piece that's elsewhere, and a pipe or a device holds no measurement.
+pub fn File.can_be_in_a_run(self) -> Bool { @kind is :file }
+
+// A part of the drive that wasn't read: one entry of a folder, or with no name, the folder itself.
+pub data Gap { folder: FolderId, name: Name?, cause: GapCause }
+pub type GapCause = unreadable(system.FsError) | other_file_system
+
+pub type Drive {
+  pub readonly folders: List<Folder>,
+  pub readonly files: List<File> = [],
+  pub readonly gaps: List<Gap> = [],
+}
+
+// The top folder's name matters because that folder may be a run itself.
+pub fn Drive.new(top_name: [u8]) -> Drive {
+  Drive { folders: [Folder { name: Name(top_name), parent: none, depth: 0 }] }
+}
+
+pub fn Drive.add_folder(edit self, parent: FolderId, name: [u8]) -> FolderId {
+  id = @folders.size
+  @folders.push(Folder { name: Name(name), parent, depth: @folders[parent].depth + 1 })
+  @folders[parent].folders.push(id)
+  id
+}
+
+pub fn Drive.add_file(edit self, take file: File) {
+  @folders[file.folder].files.push(@files.size)
+  @files.push(file)
+}
+
+pub fn Drive.add_gap(edit self, take gap: Gap) {
+  @folders[gap.folder].has_gap = true
+  var next: FolderId? = gap.folder
+  while next is some(id) and not @folders[id].has_gap_below {
+    @folders[id].has_gap_below = true
+    next = @folders[id].parent
+  }
+
+  @gaps.push(gap)
+}
+
+// Returns the path from the top with a slash after each name, so the top's own is empty.
+pub fn Drive.folder_path(self, folder: FolderId) -> List<u8> {
+  var chain = List<FolderId>(), id = folder
+  while @folders[id].parent is some(parent) {
+    chain.push(id)
+    id = parent
+  }
+
+  var path = List<u8>()
+  for link in reverse chain {
+    path.extend(@folders[link].name.bytes)
+    path.push('/')
+  }
+
+  path
+}
+
+pub fn Drive.file_path(self, file: FileId) -> List<u8> {
+  @folder_path(@files[file].folder) + @files[file].name.bytes
+}
+
+pub fn Drive.gap_path(self, gap: Gap) -> List<u8> {
+  path = @folder_path(gap.folder)
+  if gap.name is some(name) { path + name.bytes } else { path }
+}
