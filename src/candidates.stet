@@ -1,0 +1,140 @@
+// Finds every place on the drive that one of the descriptions fits, at least in part. Candidates
+// may overlap, and it's for the settle module to choose among them.
+import ./drive { Drive, FileId, FolderId }
+import ./instruments { Choice, Instrument, InstrumentId, MemberId }
+import ./patterns { Glob, NamePattern, PathPattern }
+
+// Where a run is: a folder, or the files in that folder that share a name.
+pub data Place { folder: FolderId, shared_name: List<u8>? }
+
+// A file that fits one of a description's members.
+pub data Match {
+  file: FileId,
+  member: MemberId,
+  exactness: Int,  // the characters of the file's own name that the pattern spells out
+  spelled: Int,    // the same, but counting those of the folders on the way
+}
+
+pub data Candidate {
+  instrument: InstrumentId,
+  place: Place,
+  folder_spelled: Int = 0,  // the characters that the description's folder line spells out
+  matches: List<Match>,     // one for each file, in order
+}
+
+// Whether the folder's name is a sign of a run by itself, as with `*.d` and not with `*`.
+pub fn Candidate.has_telling_name(self) -> Bool { @folder_spelled > 0 }
+
+pub fn Candidate.shows_a_run(self, instrument: Instrument) -> Bool {
+  @has_telling_name() or @matches.any(found => instrument.members[found.member].role.marks_a_run)
+}
+
+pub fn find(seen: Drive, lab: [Instrument]) -> List<Candidate> {
+  var all = List<Candidate>()
+  for folder in 0..seen.folders.size {
+    for id, instrument in lab {
+      found = match instrument.layout {
+        :folder(name, choices) => as_folder(seen, folder, id, name, choices)
+        :shared_name(choices) => by_shared_name(seen, folder, id, choices)
+      }
+
+      for candidate in take found {
+        best = with_best_matches(candidate, instrument)
+        if best.shows_a_run(instrument) { all.push(best) }
+      }
+    }
+  }
+
+  all
+}
+
+fn as_folder(
+  seen: Drive,
+  folder: FolderId,
+  instrument: InstrumentId,
+  name: Glob,
+  choices: [Choice<PathPattern>],
+) -> List<Candidate> {
+  if not name.matches(seen.folders[folder].name) { return [] }
+  var matches = List<Match>()
+  for choice in choices {
+    pattern = choice.pattern
+    for file in files_matching(seen, folder, pattern) {
+      matches.push(Match {
+        file,
+        member: choice.member,
+        exactness: pattern.exactness(),
+        spelled: pattern.spelled(),
+      })
+    }
+  }
+
+  place = Place { folder, shared_name: none }
+  [Candidate { instrument, place, folder_spelled: name.spelled, matches }]
+}
+
+fn files_matching(seen: Drive, start: FolderId, pattern: PathPattern) -> List<FileId> {
+  var folders: List<FolderId> = [start]
+  for step in pattern.folders {
+    folders = folders.flat_map(folder => {
+      seen.folders[folder].folders.filter(inner => step.matches(seen.folders[inner].name))
+    })
+  }
+
+  var files = List<FileId>()
+  while folders.pop() is some(folder) {
+    for id in seen.folders[folder].files {
+      file = seen.files[id]
+      fits = if pattern.file is some(name) {
+        name.matches(file.name)
+      } else {
+        not file.name.is_hidden()
+      }
+
+      if fits and file.can_be_in_a_run() { files.push(id) }
+    }
+
+    if pattern.file is none {
+      folders.append(
+        seen.folders[folder].folders.filter(inner => not seen.folders[inner].name.is_hidden())
+      )
+    }
+  }
+
+  files
+}
+
+fn by_shared_name(
+  seen: Drive,
+  folder: FolderId,
+  instrument: InstrumentId,
+  choices: [Choice<NamePattern>],
+) -> List<Candidate> {
+  var by_name = Map<List<u8>, List<Match>>()
+  for file in seen.folders[folder].files {
+    if not seen.files[file].can_be_in_a_run() { continue }
+    for choice in choices {
+      for name in choice.pattern.run_names(seen.files[file].name) {
+        spelled = choice.pattern.spelled()
+        found = Match { file, member: choice.member, exactness: spelled, spelled }
+        by_name.get_or_insert(name, []).push(found)
+      }
+    }
+  }
+
+  by_name.map((name, matches) => {
+    Candidate { instrument, place: Place { folder, shared_name: name }, matches }
+  })
+}
+
+// A file fills only the member that names it most exactly. Otherwise header.dat alone would
+// complete a run that requires both `header.dat` and `*.dat`.
+fn with_best_matches(take candidate: Candidate, instrument: Instrument) -> Candidate {
+  candidate.matches.sort_by(found => {
+    role = Int(instrument.members[found.member].role)
+    (found.file, -found.exactness, -found.spelled, role, found.member)
+  })
+
+  candidate.matches.dedup_by(found => found.file)
+  candidate
+}

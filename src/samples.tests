@@ -1,0 +1,40 @@
+// Drives and descriptions for the other modules' tests.
+import ./drive { Drive, File }
+import ./instruments { Instrument }
+import ./patterns { Name }
+
+// Each ; in the text stands for a line break.
+pub fn lab_of(text: Str) -> List<Instrument> {
+  instruments.parse(text.replace(";", "\n")) catch e { panic("line {e.line}: {e.message}") }
+}
+
+pub const sciex = `[Sciex];required {name}.wiff;required {name}.wiff.scan;optional {name}.log;`
+pub const thermo = `[Thermo];required {name}.raw;`
+pub const bruker = "[Bruker];folder *;required acqus;required fid | ser;optional pdata/;"
+pub const agilent = "[Agilent];folder *.d;required Acq/scan.bin;required *.ch;optional *.csv;"
+
+// Takes paths with spaces between them. After a path, / makes it a folder, ~ makes it a link, and
+// @N says that it was written at second N.
+pub fn drive_of(paths: Str) -> Drive {
+  var seen = Drive("drive")
+  for word in paths.words().list().sorted_by(word => word.replace("/", " ")) {
+    (path, time) = word.cut('@')
+    parts = path.split('/').list()
+    var folder = drive.top
+    for part in parts[..parts.size - 1] {
+      known = seen.folders[folder].folders.filter(id => seen.folders[id].name.bytes == part.bytes)
+      folder = known.first() else seen.add_folder(folder, part)
+    }
+
+    name = parts[parts.size - 1]
+    if name.is_empty() { continue }
+    seen.add_file(File {
+      name: Name(name.trim_suffix("~")),
+      folder,
+      kind: if name.ends_with("~") { :link } else { :file },
+      modified: time?.to_int() else 0,
+    })
+  }
+
+  seen
+}
