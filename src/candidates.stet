@@ -7,6 +7,12 @@ import ./patterns { Glob, NamePattern, PathPattern }
 // Where a run is: a folder, or the files in that folder that share a name.
 pub data Place { folder: FolderId, shared_name: List<u8>? }
 
+pub fn Place.is_folder(self) -> Bool { @shared_name is none }
+
+// Of two places that have a file in common, the inner one has the greater nesting. A folder's id is
+// above those of the folders that it's in, and a longer shared name singles out fewer files.
+pub fn Place.nesting(self) -> (Int, Int) { (@folder, @shared_name?.size else 0) }
+
 // A file that fits one of a description's members.
 pub data Match {
   file: FileId,

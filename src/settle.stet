@@ -1,0 +1,122 @@
+// Chooses which candidates are runs, and which run holds each file.
+import ./candidates { Candidate, Place }
+import ./drive { Drive, FolderId }
+import ./instruments { Instrument, InstrumentId, MemberId }
+import ./specificity { Specificity }
+
+pub type RunId = Size  // a position in the list of runs
+
+pub data Holding { run: RunId, member: MemberId }
+
+// Another instrument whose description claimed the run's folder, or required one of its files.
+pub data Rival { instrument: InstrumentId, is_tie: Bool }
+
+pub data Run { instrument: InstrumentId, place: Place, rivals: List<Rival> = [] }
+
+pub data Settlement {
+  runs: List<Run>,           // in the order of their places
+  holdings: List<Holding?>,  // one for each file of the drive, and none if it's loose
+}
+
+pub fn settle(seen: Drive, lab: [Instrument]) -> Settlement {
+  all = candidates.find(seen, lab)
+  winners = choose_winners(all, lab, seen.files.size)
+  var settlement = Settlement { runs: [], holdings: List.filled(seen.files.size, none) }
+  for run, winner in winners {
+    settlement.runs.push(Run { instrument: winner.instrument, place: winner.place })
+    for found in winner.matches {
+      settlement.holdings[found.file] = Holding { run, member: found.member }
+    }
+  }
+
+  settlement.note_rivals(all, winners, lab)
+  settlement
+}
+
+data Bid { specificity: Specificity, nesting: (Int, Int), candidate: Size }
+
+// A tie goes to the inner place, and then to the candidate that was found first, which in one
+// folder is that of the instrument that's described first.
+fn Bid.comes_before(self, other: Bid) -> Bool {
+  if @specificity != other.specificity { return @specificity.exceeds(other.specificity) }
+  if @nesting != other.nesting { return @nesting > other.nesting }
+  @candidate < other.candidate
+}
+
+// The most specific candidate takes its files, and the rest are weighed again by what's left to
+// them. Losing files never raises a bid, so it's enough to weigh one again when it comes to the
+// top. Returns the winners in the order of their places, each with just the matches that it won.
+fn choose_winners(all: [Candidate], lab: [Instrument], file_count: Size) -> List<Candidate> {
+  var bids = Heap<Bid>()
+  for index, candidate in all {
+    weight = specificity.of(candidate, lab[candidate.instrument])
+    bids.push(
+      Bid { specificity: weight, nesting: candidate.place.nesting(), candidate: index },
+      Bid.comes_before,
+    )
+  }
+
+  var winners = List<Candidate>()
+  var is_taken = List.filled(file_count, false), run_folders = Set<FolderId>()
+  while bids.pop(Bid.comes_before) is some(bid) {
+    var left = copy all[bid.candidate]
+    left.matches.retain(found => not is_taken[found.file])
+    instrument = lab[left.instrument]
+    if not left.shows_a_run(instrument) { continue }
+    weight = specificity.of(left, instrument)
+    if weight != bid.specificity {
+      bids.push(Bid { ..bid, specificity: weight }, Bid.comes_before)
+      continue
+    }
+
+    // A folder is one run at most.
+    if left.place.is_folder() and not run_folders.add(left.place.folder) { continue }
+    for found in left.matches { is_taken[found.file] = true }
+    winners.push(left)
+  }
+
+  winners.sort_by(
+    winner => (winner.place.folder, winner.place.shared_name else [], winner.instrument)
+  )
+  winners
+}
+
+fn Settlement.note_rivals(edit self, all: [Candidate], winners: [Candidate], lab: [Instrument]) {
+  var folder_runs = Map<FolderId, RunId>()
+  for run, winner in winners {
+    if winner.place.is_folder() { folder_runs[winner.place.folder] = run }
+  }
+
+  weights = winners.map(winner => specificity.of(winner, lab[winner.instrument]))
+  for candidate in all {
+    instrument = lab[candidate.instrument]
+    var contested = Set<RunId>()
+    if candidate.place.is_folder() and folder_runs.get(candidate.place.folder) is some(run) {
+      contested.add(run)
+    }
+
+    for found in candidate.matches {
+      if instrument.members[found.member].role.marks_a_run
+          and @holdings[found.file] is some(holding) {
+        contested.add(holding.run)
+      }
+    }
+
+    weight = specificity.of(candidate, instrument)
+    for run in contested {
+      @runs[run].add_rival(Rival {
+        instrument: candidate.instrument,
+        is_tie: weight == weights[run],
+      })
+    }
+  }
+}
+
+fn Run.add_rival(edit self, rival: Rival) {
+  if rival.instrument == @instrument { return }
+  if edit @rivals.first_where(known => known.instrument == rival.instrument) is some(known) {
+    known.is_tie = known.is_tie or rival.is_tie
+  } else {
+    @rivals.push(rival)
+  }
+}

@@ -1,0 +1,88 @@
+import ./samples { agilent, bruker, drive_of, lab_of, sciex, thermo }
+
+// Lists each run as its instrument and its files, and then the loose files.
+pub fn settled(descriptions: Str, paths: Str) -> Text {
+  (seen, lab) = (drive_of(paths), lab_of(descriptions))
+  settlement = settle(seen, lab)
+  var parts = List<Text>()
+  for id, run in settlement.runs {
+    parts.push("{lab[run.instrument].name}({files_held(seen, settlement, id)})")
+  }
+
+  parts.push(files_held(seen, settlement, none))
+  parts.join(" ").trim()
+}
+
+fn files_held(seen: Drive, settlement: Settlement, run: RunId?) -> Text {
+  var paths = List<Text>()
+  for file, holding in settlement.holdings {
+    if holding?.run == run { paths.push(seen.file_path(file).utf8_lossy()) }
+  }
+
+  paths.join(" ")
+}
+
+fn rivals_of_first_run(descriptions: Str, paths: Str) -> List<Rival> {
+  settle(drive_of(paths), lab_of(descriptions)).runs[0].rivals
+}
+
+const indexed = `[Indexed];required {name}.raw;required {name}.idx;optional {name}.meth;`
+
+test "files that no run holds are loose" {
+  expect settled(sciex + bruker, "a.wiff a.wiff.scan b.log 1/acqus 1/fid")
+    == "Sciex(a.wiff a.wiff.scan) Bruker(1/acqus 1/fid) b.log"
+}
+
+test "the description with more of its required members wins, wherever it's listed" {
+  lab = each(thermo + indexed, indexed + thermo)
+  expect settled(lab, "a.raw a.idx") == "Indexed(a.idx a.raw)"
+  expect settled(lab, "a.raw") == "Thermo(a.raw)"
+}
+
+test "an optional member shows whose run was stripped" {
+  expect settled(each(thermo + indexed, indexed + thermo), "a.raw a.meth")
+    == "Indexed(a.meth a.raw)"
+}
+
+test "the pattern that spells out more wins" {
+  expect settled(thermo + `[QC];required QC_{name}.raw`, "qc_1.raw s.raw")
+    == "QC(qc_1.raw) Thermo(s.raw)"
+  expect settled(`[Scanner];required {name}.scan;` + sciex, "a.wiff.scan") == "Sciex(a.wiff.scan)"
+  expect settled(
+    bruker + "[Assay];folder assay*;required acqus;required fid",
+    "assay1/acqus assay1/fid",
+  ) == "Assay(assay1/acqus assay1/fid)"
+}
+
+test "a file that can be read under two names joins the fuller run" {
+  expect settled(`[A];required {name}.dat;required {name}_ref.dat`, "s.dat s_ref.dat")
+    == "A(s.dat s_ref.dat)"
+}
+
+test "a run's own members aren't runs of their own" {
+  expect settled(
+    `[Bin];required {name}.bin;[UV];required {name}.csv;` + agilent,
+    "a.d/1.ch a.d/Acq/scan.bin a.d/peaks.csv",
+  ) == "Agilent(a.d/1.ch a.d/Acq/scan.bin a.d/peaks.csv)"
+}
+
+test "a beaten description is weighed again by what's left to it" {
+  lab = `[A];required {name}.raw;required {name}.header;` + indexed
+  expect settled(lab, "s.raw s.header s.idx") == "A(s.header s.raw) Indexed(s.idx)"
+  expect settled(lab + `[C];required {name}.idx`, "s.raw s.header s.idx")
+    == "A(s.header s.raw) C(s.idx)"
+}
+
+test "a folder is one run at most" {
+  expect settled(agilent + "[GC];folder *.d;required data.ms", "a.d/data.ms") == "GC(a.d/data.ms)"
+}
+
+test "the losers are named, and a tie goes to the instrument that's described first" {
+  twin = `[Twin];required {name}.raw;`
+  expect settled(thermo + twin, "a.raw") == "Thermo(a.raw)"
+  expect settled(twin + thermo, "a.raw") == "Twin(a.raw)"
+  expect rivals_of_first_run(thermo + twin + indexed + sciex, "a.raw")
+    == [Rival { instrument: 1, is_tie: true }, Rival { instrument: 2, is_tie: false }]
+  expect rivals_of_first_run(agilent + "[GC];folder *.d;required data.ms", "a.d/data.ms")
+    == [Rival { instrument: 0, is_tie: false }]
+}
