@@ -35,6 +35,15 @@ pub fn Candidate.shows_a_run(self, instrument: Instrument) -> Bool {
   @has_telling_name() or @matches.any(found => instrument.members[found.member].role.marks_a_run)
 }
 
+// Whether the files that the description doesn't list are the run's too. If all that speaks for a
+// folder is one member of several, that's likely a stray, in a folder of unrelated things.
+pub fn Candidate.takes_whole_folder(self, instrument: Instrument) -> Bool {
+  if not @place.is_folder() { return false }
+  members_found = Set.of(@matches.map(found => found.member)).size
+  required = instrument.members.count(member => member.role.is_required)
+  @has_telling_name() or (@shows_a_run(instrument) and members_found >= min(2, required))
+}
+
 pub fn find(seen: Drive, lab: [Instrument]) -> List<Candidate> {
   var all = List<Candidate>()
   for folder in 0..seen.folders.size {

@@ -69,6 +69,13 @@ pub fn Drive.add_gap(edit self, take gap: Gap) {
   @gaps.push(gap)
 }
 
+// Takes a value for each folder, and gives those that have none the value of the nearest one above.
+pub fn Drive.inherit(self, edit values: List<Size?>) {
+  for id, folder in @folders {
+    if values[id] is none and folder.parent is some(parent) { values[id] = values[parent] }
+  }
+}
+
 // Returns the path from the top with a slash after each name, so the top's own is empty.
 pub fn Drive.folder_path(self, folder: FolderId) -> List<u8> {
   var chain = List<FolderId>(), id = folder

@@ -6,12 +6,21 @@ import ./specificity { Specificity }
 
 pub type RunId = Size  // a position in the list of runs
 
-pub data Holding { run: RunId, member: MemberId }
+pub data Holding {
+  run: RunId,
+  // none for an extra: a file in the run's folder that its description doesn't list
+  member: MemberId?,
+}
 
 // Another instrument whose description claimed the run's folder, or required one of its files.
 pub data Rival { instrument: InstrumentId, is_tie: Bool }
 
-pub data Run { instrument: InstrumentId, place: Place, rivals: List<Rival> = [] }
+pub data Run {
+  instrument: InstrumentId,
+  place: Place,
+  inside: RunId? = none,  // the innermost run whose folder this one is in
+  rivals: List<Rival> = [],
+}
 
 pub data Settlement {
   runs: List<Run>,           // in the order of their places
@@ -29,6 +38,7 @@ pub fn settle(seen: Drive, lab: [Instrument]) -> Settlement {
     }
   }
 
+  settlement.fill_folders(seen, winners, lab)
   settlement.note_rivals(all, winners, lab)
   settlement
 }
@@ -79,6 +89,27 @@ fn choose_winners(all: [Candidate], lab: [Instrument], file_count: Size) -> List
     winner => (winner.place.folder, winner.place.shared_name else [], winner.instrument)
   )
   winners
+}
+
+// Gives each file that's left to the innermost run that takes its whole folder, if there is one.
+fn Settlement.fill_folders(edit self, seen: Drive, winners: [Candidate], lab: [Instrument]) {
+  var hosts: List<RunId?> = List.filled(seen.folders.size, none)
+  for run, winner in winners {
+    if winner.takes_whole_folder(lab[winner.instrument]) { hosts[winner.place.folder] = run }
+  }
+
+  seen.inherit(edit hosts)
+  for id, file in seen.files {
+    if @holdings[id] is none and file.can_be_in_a_run() and hosts[file.folder] is some(run) {
+      @holdings[id] = Holding { run, member: none }
+    }
+  }
+
+  for edit run in @runs {
+    folder = run.place.folder
+    around = if run.place.is_folder() { seen.folders[folder].parent } else { some(folder) }
+    run.inside = hosts[around else continue]
+  }
 }
 
 fn Settlement.note_rivals(edit self, all: [Candidate], winners: [Candidate], lab: [Instrument]) {

@@ -86,3 +86,22 @@ test "the losers are named, and a tie goes to the instrument that's described fi
   expect rivals_of_first_run(agilent + "[GC];folder *.d;required data.ms", "a.d/data.ms")
     == [Rival { instrument: 0, is_tie: false }]
 }
+
+test "a folder's run takes the whole folder, apart from links" {
+  expect settled(bruker, "1/acqus 1/fid 1/link~ 1/x/notes b")
+    == "Bruker(1/acqus 1/fid 1/x/notes) 1/link b"
+  expect settled(bruker, "1/acqus 1/notes 1/pdata/procs") == "Bruker(1/acqus 1/notes 1/pdata/procs)"
+  expect settled(agilent, "a.d/notes") == "Agilent(a.d/notes)"
+  expect settled("[A];folder *;required fid", "1/fid 1/notes") == "A(1/fid 1/notes)"
+}
+
+test "one stray piece doesn't make a run of all that's around it" {
+  expect settled(bruker, "Desktop/fid Desktop/thesis.doc")
+    == "Bruker(Desktop/fid) Desktop/thesis.doc"
+}
+
+test "a run knows which run it's inside" {
+  seen = drive_of("a.d/b.d/s.raw a.d/x/t.raw u.raw")
+  runs = settle(seen, lab_of(agilent + thermo)).runs
+  expect runs.map(run => run.inside) == [none, none, 1, 2, 1]
+}
