@@ -17,8 +17,9 @@ pub fn Place.nesting(self) -> (Int, Int) { (@folder, @shared_name?.size else 0) 
 pub data Match {
   file: FileId,
   member: MemberId,
-  exactness: Int,  // the characters of the file's own name that the pattern spells out
-  spelled: Int,    // the same, but counting those of the folders on the way
+  exactness: Int,           // the characters of the file's own name that the pattern spells out
+  spelled: Int,             // the same, but counting those of the folders on the way
+  named_folders: Size = 0,  // how many of those folders come before the pattern's first wildcard
 }
 
 pub data Candidate {
@@ -80,6 +81,7 @@ fn as_folder(
         member: choice.member,
         exactness: pattern.exactness(),
         spelled: pattern.spelled(),
+        named_folders: pattern.named_folders(),
       })
     }
   }

@@ -75,6 +75,10 @@ pub fn PathPattern.exactness(self) -> Size { @file?.spelled else 0 }
 
 pub fn PathPattern.spelled(self) -> Int { @folders.sum(folder => folder.spelled) + @exactness() }
 
+pub fn PathPattern.named_folders(self) -> Size {
+  @folders.find_where(folder => folder.has_wildcard()) else @folders.size
+}
+
 // One of several files that share a name, such as `{name}.wiff.scan`.
 pub type NamePattern { before: Glob, after: Glob }
 

@@ -2,6 +2,7 @@
 import ./drive { Drive, File }
 import ./instruments { Instrument }
 import ./patterns { Name }
+import ./settle { RunId, Settlement }
 
 // Each ; in the text stands for a line break.
 pub fn lab_of(text: Str) -> List<Instrument> {
@@ -37,4 +38,26 @@ pub fn drive_of(paths: Str) -> Drive {
   }
 
   seen
+}
+
+// Lists each run as its instrument and its files, and then the loose files.
+pub fn settled(descriptions: Str, paths: Str) -> Text {
+  (seen, lab) = (drive_of(paths), lab_of(descriptions))
+  settlement = settle.settle(seen, lab)
+  var parts = List<Text>()
+  for id, run in settlement.runs {
+    parts.push("{lab[run.instrument].name}({files_held(seen, settlement, id)})")
+  }
+
+  parts.push(files_held(seen, settlement, none))
+  parts.join(" ").trim()
+}
+
+fn files_held(seen: Drive, settlement: Settlement, run: RunId?) -> Text {
+  var paths = List<Text>()
+  for file, holding in settlement.holdings {
+    if holding?.run == run { paths.push(seen.file_path(file).utf8_lossy()) }
+  }
+
+  paths.join(" ")
 }

@@ -2,6 +2,7 @@
 import ./candidates { Candidate, Place }
 import ./drive { Drive, FolderId }
 import ./instruments { Instrument, InstrumentId, MemberId }
+import ./nesting
 import ./specificity { Specificity }
 
 pub type RunId = Size  // a position in the list of runs
@@ -28,7 +29,8 @@ pub data Settlement {
 }
 
 pub fn settle(seen: Drive, lab: [Instrument]) -> Settlement {
-  all = candidates.find(seen, lab)
+  var all = candidates.find(seen, lab)
+  nesting.give_way_to_guests(edit all, seen, lab)
   winners = choose_winners(all, lab, seen.files.size)
   var settlement = Settlement { runs: [], holdings: List.filled(seen.files.size, none) }
   for run, winner in winners {

@@ -1,26 +1,4 @@
-import ./samples { agilent, bruker, drive_of, lab_of, sciex, thermo }
-
-// Lists each run as its instrument and its files, and then the loose files.
-pub fn settled(descriptions: Str, paths: Str) -> Text {
-  (seen, lab) = (drive_of(paths), lab_of(descriptions))
-  settlement = settle(seen, lab)
-  var parts = List<Text>()
-  for id, run in settlement.runs {
-    parts.push("{lab[run.instrument].name}({files_held(seen, settlement, id)})")
-  }
-
-  parts.push(files_held(seen, settlement, none))
-  parts.join(" ").trim()
-}
-
-fn files_held(seen: Drive, settlement: Settlement, run: RunId?) -> Text {
-  var paths = List<Text>()
-  for file, holding in settlement.holdings {
-    if holding?.run == run { paths.push(seen.file_path(file).utf8_lossy()) }
-  }
-
-  paths.join(" ")
-}
+import ./samples { agilent, bruker, drive_of, lab_of, sciex, settled, thermo }
 
 fn rivals_of_first_run(descriptions: Str, paths: Str) -> List<Rival> {
   settle(drive_of(paths), lab_of(descriptions)).runs[0].rivals

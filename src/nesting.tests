@@ -1,0 +1,48 @@
+import ./samples { agilent, bruker, sciex, settled, thermo }
+
+test "a run that was dropped where no pattern reaches is counted separately" {
+  expect settled(agilent + sciex, "a.d/1.ch a.d/Acq/scan.bin a.d/s.wiff a.d/s.wiff.scan")
+    == "Agilent(a.d/1.ch a.d/Acq/scan.bin) Sciex(a.d/s.wiff a.d/s.wiff.scan)"
+}
+
+test "a run that was dropped under a catch-all is counted separately" {
+  expect settled(bruker + thermo, "1/acqus 1/fid 1/pdata/procs 1/pdata/s.raw")
+    == "Bruker(1/acqus 1/fid 1/pdata/procs) Thermo(1/pdata/s.raw)"
+}
+
+test "a dropped folder keeps even the files that only the outer description covers" {
+  expect settled(bruker, "1/acqus 1/fid 1/pdata/2/acqus 1/pdata/2/fid 1/pdata/2/notes")
+    == "Bruker(1/acqus 1/fid) Bruker(1/pdata/2/acqus 1/pdata/2/fid 1/pdata/2/notes)"
+}
+
+test "a dropped run's files don't stand in for the outer run's" {
+  pair = `[Pair];required {name}.ch;required {name}.hdr`
+  expect settled(agilent + pair, "a.d/Acq/scan.bin a.d/s.ch a.d/s.hdr")
+    == "Agilent(a.d/Acq/scan.bin) Pair(a.d/s.ch a.d/s.hdr)"
+  expect settled("[A];folder *.d;required log;required */*.ch", "a.d/log a.d/b.d/1.ch")
+    == "A(a.d/log) A(a.d/b.d/1.ch)"
+}
+
+test "files that the outer description names as exactly stay with it" {
+  waters = "[Waters];folder *.raw;required _HEADER.TXT;required _FUNC*.DAT;required *.IDX;"
+  pair = `[Pair];required {name}.dat;required {name}.idx`
+  expect settled(waters + pair, "a.raw/_FUNC1.DAT a.raw/_FUNC1.IDX a.raw/_HEADER.TXT")
+    == "Waters(a.raw/_FUNC1.DAT a.raw/_FUNC1.IDX a.raw/_HEADER.TXT)"
+}
+
+test "a guest doesn't take a file that the outer description names more exactly" {
+  expect settled(
+    agilent + `[A];required {name}.raw;optional {name}.bin`,
+    "a.d/1.ch a.d/Acq/scan.bin a.d/Acq/scan.raw",
+  ) == "Agilent(a.d/1.ch a.d/Acq/scan.bin) A(a.d/Acq/scan.raw)"
+}
+
+test "a folder that the outer description names keeps its members when a run is emptied into it" {
+  expect settled(agilent + bruker, "a.d/1.ch a.d/Acq/acqus a.d/Acq/fid a.d/Acq/scan.bin")
+    == "Agilent(a.d/1.ch a.d/Acq/scan.bin) Bruker(a.d/Acq/acqus a.d/Acq/fid)"
+}
+
+test "a wildcard after a shared name doesn't swallow a run with a longer name" {
+  expect settled(`[A];required {name}.raw;optional {name}.*`, "s.1.raw s.1.txt s.raw s.txt")
+    == "A(s.raw s.txt) A(s.1.raw s.1.txt)"
+}
