@@ -35,6 +35,13 @@ pub fn File.can_be_in_a_run(self) -> Bool { @kind is :file }
 pub data Gap { folder: FolderId, name: Name?, cause: GapCause }
 pub type GapCause = unreadable(system.FsError) | other_file_system
 
+pub fn GapCause.text(self) -> Text {
+  match self {
+    :unreadable(reason) => "{reason}"
+    :other_file_system => "on another file system"
+  }
+}
+
 pub type Drive {
   pub readonly folders: List<Folder>,
   pub readonly files: List<File> = [],

@@ -1,0 +1,75 @@
+// Puts the steps of a survey together, and names its parts for the reports.
+import ./drive { Drive, FileId, Gap }
+import ./instruments { Instrument, MemberId }
+import ./inventory { Inventory }
+import ./settle { RunId }
+
+pub type Survey {
+  pub readonly drive: Drive,
+  pub readonly lab: List<Instrument>,
+  pub readonly inventory: Inventory,
+}
+
+pub fn Survey.new(take seen: Drive, take lab: List<Instrument>) -> Survey {
+  listed = Inventory(settle.settle(seen, lab), lab)
+  Survey { drive: seen, lab, inventory: listed }
+}
+
+// Reports count runs from 1.
+pub fn number(run: RunId) -> Int { run + 1 }
+
+pub fn Survey.instrument_of(self, run: RunId) -> read Instrument {
+  @lab[@inventory.runs[run].instrument]
+}
+
+// Whether files of this run may be among those that weren't read.
+pub fn Survey.is_partly_unread(self, run: RunId) -> Bool {
+  place = @inventory.runs[run].place
+  folder = @drive.folders[place.folder]
+  if place.is_folder() { folder.has_gap_below } else { folder.has_gap }
+}
+
+pub fn Survey.run_path(self, run: RunId) -> Text {
+  place = @inventory.runs[run].place
+  printable_path(@drive.folder_path(place.folder) + (place.shared_name else []))
+}
+
+pub fn Survey.file_path(self, file: FileId) -> Text { printable_path(@drive.file_path(file)) }
+
+pub fn Survey.gap_path(self, gap: Gap) -> Text { printable_path(@drive.gap_path(gap)) }
+
+// Returns the member's patterns, with the run's name filled in.
+pub fn Survey.member_text(self, run: RunId, member: MemberId) -> Text {
+  text = printable(@instrument_of(run).members[member].text)
+  name = @inventory.runs[run].place.shared_name else return text
+  text.replace(`{name}`, printable(name))
+}
+
+fn printable_path(path: [u8]) -> Text {
+  if path.is_empty() { "./" } else { printable(path) }
+}
+
+// Writes as \xNN each byte that isn't UTF-8, or that could break a line or steer a terminal. A
+// backslash is written that way too, so that no two names look the same.
+pub fn printable(name: [u8]) -> Text {
+  var text = "", at = 0
+  while at < name.size {
+    if name.decode_char(at) is some((c, size)) and c != '\\' and not c.is_unsafe_to_print() {
+      text.push_char(c)
+      at += size
+    } else {
+      text.add("\\x{Int(name[at]).hex(2)}")
+      at += 1
+    }
+  }
+
+  text
+}
+
+test printable {
+  "Probe é 1.d".bytes     => "Probe é 1.d"
+  "a\nb\t\u{1b}[2J".bytes => `a\x0ab\x09\x1b[2J`
+  `a\x0a`.bytes           => `a\x5cx0a`
+  "\u{202e}".bytes        => `\xe2\x80\xae`
+  [0xe9, '.', 'd']        => `\xe9.d`
+}
