@@ -1,0 +1,113 @@
+// Finds everything on the drive that could be a given member of an instrument's run, wherever it
+// has been dragged to.
+import system
+import unicode
+import ./drive { Drive, FileId, FolderId }
+import ./instruments { Instrument, MemberId }
+import ./patterns { Glob, NamePattern, PathPattern }
+
+pub data Piece {
+  file: FileId,
+  // If the member is a folder, this is the piece, and `file` is the first file below it.
+  folder: FolderId? = none,
+  // The name of the run that it seems to come from, going by its own name or its folder's.
+  name_key: Text?,
+}
+
+// Names that differ only in case, or in how an accent is encoded, have the same key.
+pub fn shared_name_key(name: [u8]) -> Text { unicode.name_key(system.decode_file_name(name)) }
+
+// A number says nothing, since many instruments number the folders of every sample from 1.
+pub fn folder_name_key(seen: Drive, folder: FolderId) -> Text? {
+  name = seen.folders[folder].name.bytes
+  if name.all(byte => byte.is_digit()) { none } else { shared_name_key(name) }
+}
+
+// A piece is listed once for each way in which it fits.
+pub fn find(seen: Drive, instrument: Instrument, member: MemberId) -> List<Piece> {
+  match instrument.layout {
+    :shared_name(choices) => {
+      choices
+        .filter(choice => choice.member == member)
+        .flat_map(choice => by_shared_name(seen, choice.pattern))
+    }
+    :folder(_, choices) => {
+      choices
+        .filter(choice => choice.member == member)
+        .flat_map(choice => by_path(seen, choice.pattern))
+    }
+  }
+}
+
+fn by_shared_name(seen: Drive, pattern: NamePattern) -> List<Piece> {
+  var found = List<Piece>()
+  for id, file in seen.files {
+    if not file.can_be_in_a_run() { continue }
+    for name in pattern.run_names(file.name) {
+      found.push(Piece { file: id, name_key: shared_name_key(name) })
+    }
+  }
+
+  found
+}
+
+// Only the last name of the path has to match, since a piece may have been dragged without the
+// folders around it. But if that name is all wildcards, so does the one before it.
+fn by_path(seen: Drive, pattern: PathPattern) -> List<Piece> {
+  name = pattern.file else return folders_by_path(seen, pattern.folders)
+  var found = List<Piece>()
+  for id, file in seen.files {
+    if not file.can_be_in_a_run() or not name.matches(file.name) { continue }
+    home = climb(seen, file.folder, pattern.folders)
+    if name.spelled > 0 or home != file.folder {
+      found.push(Piece { file: id, name_key: folder_name_key(seen, home) })
+    }
+  }
+
+  found
+}
+
+fn folders_by_path(seen: Drive, path: [Glob]) -> List<Piece> {
+  (name, above) = (path[path.size - 1], path[..path.size - 1])
+  var found = List<Piece>()
+  for id, first in first_files(seen) {
+    (some(file), some(parent)) = (first, seen.folders[id].parent) else continue
+    if not name.matches(seen.folders[id].name) { continue }
+    home = climb(seen, parent, above)
+    if name.spelled > 0 or home != parent {
+      found.push(Piece { file, folder: id, name_key: folder_name_key(seen, home) })
+    }
+  }
+
+  found
+}
+
+// Goes up past those of the path's folders that are still around a piece.
+fn climb(seen: Drive, start: FolderId, path: [Glob]) -> FolderId {
+  var folder = start
+  for step in reverse path {
+    if not step.matches(seen.folders[folder].name) { break }
+    folder = seen.folders[folder].parent else break
+  }
+
+  folder
+}
+
+// For each folder, the first file below it that could fill a member.
+fn first_files(seen: Drive) -> List<FileId?> {
+  var first: List<FileId?> = List.filled(seen.folders.size, none)
+  for id, file in seen.files {
+    if not file.can_be_in_a_run() or file.name.is_hidden() { continue }
+    var next: FolderId? = file.folder
+    while next is some(folder) and first[folder] is none {
+      first[folder] = id
+      next = if seen.folders[folder].name.is_hidden() { none } else { seen.folders[folder].parent }
+    }
+  }
+
+  first
+}
+
+pub fn Piece.path(self, seen: Drive) -> List<u8> {
+  if @folder is some(folder) { seen.folder_path(folder) } else { seen.file_path(@file) }
+}
