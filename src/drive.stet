@@ -83,6 +83,22 @@ pub fn Drive.inherit(self, edit values: List<Size?>) {
   }
 }
 
+// How many levels to go up from one folder, to reach a folder that has the other in it.
+pub fn Drive.levels_up(self, from: FolderId, to: FolderId) -> Int {
+  var here = from, there = to, levels = 0
+  while here != there {
+    if here > there {
+      here = @folders[here].parent else panic("only the top has no parent, and its id is the least")
+      levels += 1
+    } else {
+      there =
+        @folders[there].parent else panic("only the top has no parent, and its id is the least")
+    }
+  }
+
+  levels
+}
+
 // Returns the path from the top with a slash after each name, so the top's own is empty.
 pub fn Drive.folder_path(self, folder: FolderId) -> List<u8> {
   var chain = List<FolderId>(), id = folder

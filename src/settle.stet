@@ -11,6 +11,8 @@ pub data Holding {
   run: RunId,
   // none for an extra: a file in the run's folder that its description doesn't list
   member: MemberId?,
+  // False if the run has the file only because of where it is, as with an extra or with `pdata/`.
+  is_by_name: Bool = false,
 }
 
 // Another instrument whose description claimed the run's folder, or required one of its files.
@@ -36,7 +38,11 @@ pub fn settle(seen: Drive, lab: [Instrument]) -> Settlement {
   for run, winner in winners {
     settlement.runs.push(Run { instrument: winner.instrument, place: winner.place })
     for found in winner.matches {
-      settlement.holdings[found.file] = Holding { run, member: found.member }
+      settlement.holdings[found.file] = Holding {
+        run,
+        member: found.member,
+        is_by_name: found.exactness > 0,
+      }
     }
   }
 

@@ -1,0 +1,209 @@
+// Suggests where the missing pieces of incomplete runs may have ended up.
+//
+// A wrong description can make every run on a drive incomplete, so we don't compare each run with
+// each piece. The pieces are put on shelves, in order of time and of place, and a run only looks at
+// its neighbors on the shelves that suit it.
+import ./drive { Drive, FolderId }
+import ./instruments { Instrument, InstrumentId, MemberId }
+import ./inventory { Inventory }
+import ./pieces { Piece }
+import ./settle { RunId }
+
+pub type Limit = Size where it >= 1
+
+// What a piece is doing where it is.
+pub type Standing =
+  | stray          // it's loose, or in a run only by being in its folder
+  | in_incomplete  // it's a member of another incomplete run
+  | in_complete    // it's a member of a complete run, which may be what this run was copied from
+
+pub data Suggestion {
+  piece: Piece,
+  standing: Standing,
+  has_same_name: Bool,
+  is_other_part: Bool,   // its run is of this instrument, and has no required member that ours has
+  seconds_apart: i128?,  // from when the run's last member was written, if it has any
+  levels_up: Int,
+}
+
+pub data MissingMember {
+  member: MemberId,
+  suggestions: List<Suggestion>,  // the likeliest first
+  has_more: Bool,                 // whether the limit left some out
+}
+
+// Returns a list for each run.
+pub fn suggest(
+  seen: Drive,
+  lab: [Instrument],
+  listed: Inventory,
+  limit: Limit,
+) -> List<List<MissingMember>> {
+  var wanted = Map<(InstrumentId, MemberId), List<RunId>>()
+  for id, run in listed.runs {
+    for member in listed.missing[id] { wanted.get_or_insert((run.instrument, member), []).push(id) }
+  }
+
+  var all = List.filled(listed.runs.size, List<MissingMember>())
+  for (instrument, member), runs in wanted {
+    search = Search { seen, lab, listed, instrument, member }
+    shelves = search.shelve()
+    for run in runs { all[run].push(search.look_for(run, shelves, limit)) }
+  }
+
+  for edit members in all { members.sort_by(missing => missing.member) }
+  all
+}
+
+// The search for one member of one instrument.
+data Search {
+  seen: read Drive,
+  lab: [Instrument],
+  listed: read Inventory,
+  instrument: InstrumentId,
+  member: MemberId,
+}
+
+data Label {
+  standing: Standing,
+  // If the piece is in an incomplete run of this instrument, the members that that run lacks.
+  lacking: List<MemberId>? = none,
+}
+
+data Shelved { piece: Piece, folder: FolderId, modified: Int }
+data Shelf { by_time: List<Shelved> = [], by_place: List<Shelved> = [] }
+
+// The pieces that seem to come from a run of each name. Under none are those that could come from a
+// run of any name, which are the spare pieces of folders.
+type Shelves = Map<Text?, Map<Label, Shelf>>
+
+fn Search.shelve(self) -> Shelves {
+  var shelves = Map<Text?, Map<Label, Shelf>>()
+  instrument = @lab[@instrument]
+  for piece in pieces.find(@seen, instrument, @member) {
+    label = @label(piece) else continue
+    file = @seen.files[piece.file]
+    item = Shelved { piece, folder: piece.folder else file.folder, modified: file.modified }
+    if piece.name_key is not none { shelve_under(edit shelves, piece.name_key, label, item) }
+    if instrument.layout is :folder(_, _) and label.standing is not :in_complete {
+      shelve_under(edit shelves, none, label, item)
+    }
+  }
+
+  for _, edit labeled in shelves {
+    for _, edit shelf in labeled {
+      shelf.by_place.sort_by(item => (item.folder, item.piece.file))
+      shelf.by_place.dedup_by(item => (item.folder, item.piece.file))
+      shelf.by_time = shelf.by_place.sorted_by(item => item.modified)
+    }
+  }
+
+  shelves
+}
+
+fn shelve_under(edit shelves: Shelves, name_key: Text?, label: Label, item: Shelved) {
+  shelves.get_or_insert(name_key, Map()).get_or_insert(label, Shelf {}).by_place.push(item)
+}
+
+// Returns none if the piece is known to be some other member of this instrument.
+fn Search.label(self, piece: Piece) -> Label? {
+  stray = Label { standing: :stray }
+  holding = @listed.holdings[piece.file] else return stray
+  is_same_instrument = @listed.runs[holding.run].instrument == @instrument
+  if not (is_same_instrument and holding.member == @member) {
+    if not holding.is_by_name { return stray }
+    if is_same_instrument { return none }
+  }
+
+  if @listed.is_complete(holding.run) { return Label { standing: :in_complete } }
+  lacking = if is_same_instrument { some(@listed.missing[holding.run]) } else { none }
+  Label { standing: :in_incomplete, lacking }
+}
+
+fn Search.look_for(self, run: RunId, shelves: Shelves, limit: Limit) -> MissingMember {
+  place = @listed.runs[run].place
+  name_key = if place.shared_name is some(name) {
+    some(pieces.shared_name_key(name))
+  } else {
+    pieces.folder_name_key(@seen, place.folder)
+  }
+
+  written = @last_written(run)
+  var found = List<Suggestion>()
+  var keys: List<Text?> = [name_key]
+  keys.push_unique(none)
+  for key in keys {
+    labeled = shelves.get(key) else continue
+    for label, shelf in labeled {
+      is_other_part = label.lacking is some(lacking) and @fits_with(run, lacking)
+
+      // With another name and some of the same members, that's another run with its own piece.
+      if key is none and label.lacking is not none and not is_other_part { continue }
+      for item in shelf.neighbors(place.folder, written, limit + 1) {
+        found.push(Suggestion {
+          piece: item.piece,
+          standing: label.standing,
+          has_same_name: name_key is not none and item.piece.name_key == name_key,
+          is_other_part,
+          seconds_apart: written.map(time => seconds_between(time, item.modified)),
+          levels_up: @seen.levels_up(place.folder, item.folder),
+        })
+      }
+    }
+  }
+
+  found.sort_by(suggestion => suggestion.rank())
+  var offered = Set<(Size, Size?)>(), best = List<Suggestion>()
+  for suggestion in found {
+    if offered.add((suggestion.piece.file, suggestion.piece.folder)) { best.push(suggestion) }
+  }
+
+  MissingMember {
+    member: @member,
+    suggestions: best.first_items(limit),
+    has_more: best.size > limit,
+  }
+}
+
+// Whether no required member is both in this run and in one that lacks those.
+fn Search.fits_with(self, run: RunId, lacking: [MemberId]) -> Bool {
+  for id, member in @lab[@instrument].members {
+    if member.role.is_required and not lacking.has(id) and not @listed.missing[run].has(id) {
+      return false
+    }
+  }
+
+  true
+}
+
+fn Search.last_written(self, run: RunId) -> Int? {
+  members = @listed.files[run].filter(file => @listed.holdings[file]?.member is not none)
+  members.map(file => @seen.files[file].modified).max()
+}
+
+// Folders are numbered in the order of the walk, so the nearest numbers are the nearest branches.
+fn Shelf.neighbors(self, folder: FolderId, written: Int?, count: Int) -> List<Shelved> {
+  var found = copy around(@by_place, @by_place.partition_point(item => item.folder < folder), count)
+  if written is some(time) {
+    found.extend(around(@by_time, @by_time.partition_point(item => item.modified < time), count))
+  }
+
+  found
+}
+
+fn around(items: [Shelved], at: Size, count: Int) -> [Shelved] {
+  items[max(at - count, 0)..min(at + count, items.size)]
+}
+
+// A file system may hold any time at all, so the difference needn't fit in an Int.
+fn seconds_between(a: Int, b: Int) -> i128 { i128(max(a, b)) - i128(min(a, b)) }
+
+const minutes_in_a_day = 24 * 60
+
+// The lowest rank is the likeliest. Dragging a file keeps its time, so that's a better clue than
+// where it landed. But times that are over a day apart say nothing.
+fn Suggestion.rank(self) -> (Bool, Bool, i128, Int, i128, Size) {
+  seconds = @seconds_apart else 0
+  minutes = min(seconds / 60, minutes_in_a_day)
+  (@standing is :in_complete, not @has_same_name, minutes, @levels_up, seconds, @piece.file)
+}

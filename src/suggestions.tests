@@ -1,0 +1,85 @@
+import ./samples { agilent, bruker, drive_of, lab_of, sciex, thermo }
+
+// Returns what's suggested for the first missing member of the run at that path.
+fn missing_from(
+  descriptions: Str,
+  paths: Str,
+  run_path: Str,
+  limit: Limit = 3,
+) -> (Text, MissingMember) {
+  (seen, lab) = (drive_of(paths), lab_of(descriptions))
+  listed = Inventory(settle.settle(seen, lab), lab)
+  run = listed.runs.find_where(each => {
+    seen.folder_path(each.place.folder) + (each.place.shared_name else []) == run_path.bytes
+  }) else panic("there's no run at {run_path}")
+
+  missing = suggest(seen, lab, listed, limit)[run][0]
+  (missing.suggestions.map(each => each.piece.path(seen).utf8_lossy()).join(" "), missing)
+}
+
+fn suggested(descriptions: Str, paths: Str, run_path: Str) -> Text {
+  missing_from(descriptions, paths, run_path).0
+}
+
+test "the two parts of a split run point at each other" {
+  paths = "lc/a.wiff Desktop/A.wiff.scan Desktop/b.wiff.scan"
+  expect suggested(sciex, paths, "Desktop/A") == "lc/a.wiff"
+  (text, missing) = missing_from(sciex, paths, "lc/a")
+  expect text == "Desktop/A.wiff.scan"
+  expect missing.suggestions[0].is_other_part and missing.suggestions[0].has_same_name
+}
+
+test "a piece is found when it's loose, in another run's folder, or misplaced in its own" {
+  lab = `[A];required {name}.spc;companion {name}.xml;` + agilent + bruker
+  expect suggested(lab, "s.spc x/s.xml", "s") == "x/s.xml"
+  expect missing_from(lab, "s.spc 1/acqus 1/fid 1/pdata/s.xml", "s").1.suggestions[0].standing
+    is :stray
+  expect suggested(lab, "a.d/1.ch b.d/1.ch b.d/Acq/scan.bin b.d/scan.bin", "a.d/") == "b.d/scan.bin"
+  expect suggested(lab, "a.d/1.ch a.d/scan.bin", "a.d/") == "a.d/scan.bin"
+}
+
+test "a subfolder that was dragged out is suggested whole" {
+  lab = "[A];folder *.d;required log;required Acq/"
+  expect suggested(lab, "a.d/log b.d/log b.d/Acq/1 Desktop/Acq/1 Desktop/Acq/2", "a.d/")
+    == "Desktop/Acq/"
+}
+
+test "a complete run's member is suggested only to a run of the same name, and last" {
+  expect suggested(bruker, "a/1/acqus b/1/acqus b/1/fid", "a/1/") == ""
+  expect suggested(agilent, "a.d/1.ch old/a.d/1.ch old/a.d/Acq/scan.bin x/scan.bin", "a.d/")
+    == "x/scan.bin old/a.d/Acq/scan.bin"
+  expect suggested(thermo + `[A];required {name}.raw;required {name}.idx`, "s.idx x/s.raw", "s")
+    == "x/s.raw"
+}
+
+test "another incomplete run's own member isn't suggested" {
+  lab = "[A];folder *;required acqus;required fid;required audit"
+  expect suggested(lab, "1/acqus 1/audit 2/acqus 2/fid 3/fid", "1/") == "3/fid"
+}
+
+test "nothing that a run already holds as a member is suggested to it" {
+  expect suggested("[A];folder *.d;required a/data;required b/data", "s.d/a/data", "s.d/") == ""
+}
+
+test "the same name comes first, then the nearest time, and then the nearest place" {
+  expect suggested(bruker, "x/s/acqus@0 x/t/fid@0 y/s/fid@900000", "x/s/") == "y/s/fid x/t/fid"
+  expect suggested(bruker, "x/1/acqus@1000 x/2/fid@5000 y/3/fid@900", "x/1/") == "y/3/fid x/2/fid"
+  expect suggested(bruker, "x/1/acqus@0 x/2/fid@900000 a/3/fid@800000", "x/1/") == "x/2/fid a/3/fid"
+}
+
+test "the likeliest is found among many" {
+  strays = List.filled_by(60, n => "{n}/fid@{n * 600}").join(" ")
+  (text, missing) = missing_from(bruker, "z/acqus@18100 {strays}", "z/")
+  expect text == "30/fid 31/fid 29/fid" and missing.has_more
+  expect not missing_from(bruker, "z/acqus {strays}", "z/", limit: 60).1.has_more
+}
+
+test "any two times can be compared" {
+  expect suggested(bruker, "1/acqus@{Int.min_value()} 2/fid@{Int.max_value()}", "1/") == "2/fid"
+}
+
+test "a piece that fits two of a member's patterns counts once" {
+  lab = "[A];folder *.d;required log;required *.ch | DAD*"
+  (text, missing) = missing_from(lab, "a.d/log x/DAD1.ch x/DAD2.ch x/DAD3.ch x/DAD4.ch", "a.d/")
+  expect text == "x/DAD1.ch x/DAD2.ch x/DAD3.ch" and missing.has_more
+}
