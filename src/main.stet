@@ -5,16 +5,18 @@ import cli
 import io
 import system
 import ./instruments { Instrument }
+import ./suggestions { Limit }
 import ./survey { Survey }
 import ./text_report
 import ./walk
 
 // Lists the instrument runs on a drive, the pieces that they lack, and the loose files.
 data Options {
-  instruments: cli.File,  // the file that describes the lab's instruments
-  drive: cli.File,        // the folder to survey
-  files: Bool,            // list the files of each run
-  one_file_system: Bool,  // don't enter other file systems that are mounted in the drive
+  instruments: cli.File,   // the file that describes the lab's instruments
+  drive: cli.File,         // the folder to survey
+  files: Bool,             // list the files of each run
+  suggestions: Limit = 3,  // the most places to suggest for one missing member
+  one_file_system: Bool,   // don't enter other file systems that are mounted in the drive
 }
 
 Options is cli.Cli {
@@ -50,7 +52,7 @@ fn run(options: Options) {
     fail Failure { trouble: :not_started, message: "{e}" }
   }
 
-  found = Survey(seen, lab)
+  found = Survey(seen, lab, options.suggestions)
   io.with_stdout(add => text_report.write(found, options.files, add)) catch e {
     fail Failure { trouble: :output_lost, message: "the inventory wasn't all written: {e}" }
   }

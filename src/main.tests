@@ -21,14 +21,14 @@ test "the inventory has each run, and the loose files" with scenarios {
     expect run_command("lab drive") == CommandResult {
       stdout: """
         Run 1: a.d/
-          Agilent, complete, 3 files (1 extra), 9 B
+          Agilent; complete; 3 files (1 extra), 9 B
 
         Run 2: a.d/s
-          Thermo, complete, 1 file, 3 B
+          Thermo; complete; 1 file, 3 B
           inside run 1
 
         Run 3: lc/b
-          Sciex, incomplete, 1 file, 3 B
+          Sciex; incomplete, stripped; 1 file, 3 B
           missing b.wiff.scan
 
         Loose files
@@ -45,7 +45,7 @@ test "the drive may be a run itself, and its files can be listed" with scenarios
   with_drive("a.d/1.ch a.d/Acq/scan.bin a.d/notes", () => {
     expect run_command("--files lab drive/a.d").stdout == """
       Run 1: ./
-        Agilent, complete, 3 files (1 extra), 9 B
+        Agilent; complete; 3 files (1 extra), 9 B
         member 1.ch
         member Acq/scan.bin
         extra  notes
@@ -53,6 +53,53 @@ test "the drive may be a run itself, and its files can be listed" with scenarios
       1 run (1 complete, 0 incomplete), 0 loose files
 
       """
+  })
+}
+
+test "a split run stays two incomplete runs, which point at each other" with scenarios {
+  with_drive("Desktop/b.wiff.scan lc/b.wiff", () => {
+    expect run_command("lab drive").stdout == """
+      Run 1: Desktop/b
+        Sciex; incomplete, perhaps split; 1 file, 3 B
+        missing b.wiff
+          perhaps lc/b.wiff (run 2 may be another part of this one, same name, written 0 s apart)
+
+      Run 2: lc/b
+        Sciex; incomplete, perhaps split; 1 file, 3 B
+        missing b.wiff.scan
+          perhaps Desktop/b.wiff.scan (run 1 may be another part of this one, same name, written 0 s apart)
+
+      2 runs (0 complete, 2 incomplete), 0 loose files
+
+      """
+  })
+}
+
+test "a suggestion says what the piece is doing where it is" with scenarios {
+  with_drive(
+    "a.d/1.ch a.d/scan.bin b.d/1.ch b.d/Acq/scan.bin b.d/scan.bin old/a.d/1.ch old/a.d/Acq/scan.bin scan.bin",
+    () => {
+      expect run_command("--suggestions 4 lab drive").stdout.starts_with("""
+        Run 1: a.d/
+          Agilent; incomplete, perhaps split; 2 files (1 extra), 6 B
+          missing Acq/scan.bin
+            perhaps a.d/scan.bin (misplaced in this run, same name, written 0 s apart)
+            perhaps b.d/scan.bin (a stray in run 2, written 0 s apart)
+            perhaps scan.bin (loose, written 0 s apart)
+            perhaps old/a.d/Acq/scan.bin (complete run 3 needs it too, same name, written 0 s apart)
+
+        Run 2
+        """)
+      expect run_command("lab drive").stdout
+        .contains("(loose, written 0 s apart)\n    and more that")
+      expect run_command("--suggestions 0 lab drive").exit_code == 2
+    },
+  )
+}
+
+test "a partial copy of a complete run is stripped, and not split" with scenarios {
+  with_drive("a/s.wiff b/s.wiff b/s.wiff.scan", () => {
+    expect run_command("lab drive").stdout.starts_with("Run 1: a/s\n  Sciex; incomplete, stripped;")
   })
 }
 
@@ -81,10 +128,10 @@ test "what can't be read is reported, and the survey goes on" with scenarios {
       stderr: "runsurvey: part of the drive couldn't be read\n",
       stdout: """
         Run 1: s
-          Thermo, complete, 1 file, 3 B
+          Thermo; complete; 1 file, 3 B
 
         Run 2: a.d/
-          Agilent, incomplete, 1 file, 3 B
+          Agilent; incomplete; 1 file, 3 B
           part of its folder wasn't read
           missing Acq/scan.bin
 

@@ -2,17 +2,44 @@
 import ./drive { Drive, FileId, Gap }
 import ./instruments { Instrument, MemberId }
 import ./inventory { Inventory }
+import ./pieces { Piece }
 import ./settle { RunId }
+import ./suggestions { Limit, MissingMember }
 
 pub type Survey {
   pub readonly drive: Drive,
   pub readonly lab: List<Instrument>,
   pub readonly inventory: Inventory,
+  pub readonly searches: List<List<MissingMember>>,  // for each run
 }
 
-pub fn Survey.new(take seen: Drive, take lab: List<Instrument>) -> Survey {
+pub fn Survey.new(take seen: Drive, take lab: List<Instrument>, limit: Limit) -> Survey {
   listed = Inventory(settle.settle(seen, lab), lab)
-  Survey { drive: seen, lab, inventory: listed }
+  searches = suggestions.suggest(seen, lab, listed, limit)
+  Survey { drive: seen, lab, inventory: listed, searches }
+}
+
+pub table Condition | text: Str {
+  complete          | "complete"
+  split             | "incomplete, perhaps split"
+  stripped          | "incomplete, stripped"
+  unresolved        | "incomplete"  // no piece turned up, but part of the drive wasn't read
+}
+
+// A complete run's member is no sign of a split, since that run needs it too.
+pub fn Survey.condition(self, run: RunId) -> Condition {
+  // No suggestion makes a run complete.
+  claim (result == :complete) == (@inventory.missing[run].size == 0)
+
+  // A piece is never said to be gone when it may be in a place that wasn't read.
+  claim if result == :stripped { @drive.gaps.size == 0 }
+
+  if @inventory.is_complete(run) { return :complete }
+  has_spare = @searches[run].any(missing => {
+    missing.suggestions.any(suggestion => suggestion.standing is not :in_complete)
+  })
+
+  if has_spare { :split } else if @drive.gaps.is_empty() { :stripped } else { :unresolved }
 }
 
 // Reports count runs from 1.
@@ -35,6 +62,8 @@ pub fn Survey.run_path(self, run: RunId) -> Text {
 }
 
 pub fn Survey.file_path(self, file: FileId) -> Text { printable_path(@drive.file_path(file)) }
+
+pub fn Survey.piece_path(self, piece: Piece) -> Text { printable_path(piece.path(@drive)) }
 
 pub fn Survey.gap_path(self, gap: Gap) -> Text { printable_path(@drive.gap_path(gap)) }
 

@@ -2,6 +2,7 @@
 import printf
 import ./drive { FileId }
 import ./settle { RunId }
+import ./suggestions { MissingMember, Suggestion }
 import ./survey { Survey, printable }
 
 pub fn write<E>(found: Survey, lists_files: Bool, add: fn([u8]) fails E) {
@@ -33,8 +34,8 @@ pub fn write<E>(found: Survey, lists_files: Bool, add: fn([u8]) fails E) {
 fn describe_run(found: Survey, id: RunId) -> Text {
   run = found.inventory.runs[id]
   var text = "Run {survey.number(id)}: {found.run_path(id)}\n"
-  status = if found.inventory.is_complete(id) { "complete" } else { "incomplete" }
-  text.add("  {printable(found.instrument_of(id).name)}, {status}, {contents(found, id)}\n")
+  status = found.condition(id).text
+  text.add("  {printable(found.instrument_of(id).name)}; {status}; {contents(found, id)}\n")
   if run.inside is some(host) { text.add("  inside run {survey.number(host)}\n") }
   if found.is_partly_unread(id) { text.add("  part of its folder wasn't read\n") }
   for rival in run.rivals {
@@ -42,11 +43,50 @@ fn describe_run(found: Survey, id: RunId) -> Text {
     text.add("  also claimed by {printable(found.lab[rival.instrument].name)} ({verdict})\n")
   }
 
-  for member in found.inventory.missing[id] {
-    text.add("  missing {found.member_text(id, member)}\n")
+  for missing in found.searches[id] { text.add(describe_missing(found, id, missing)) }
+  text
+}
+
+fn describe_missing(found: Survey, run: RunId, missing: MissingMember) -> Text {
+  var text = "  missing {found.member_text(run, missing.member)}\n"
+  for suggestion in missing.suggestions {
+    text.add("    perhaps {found.piece_path(suggestion.piece)} ({clues(found, run, suggestion)})\n")
   }
 
+  if missing.has_more { text.add("    and more that are less likely\n") }
   text
+}
+
+fn clues(found: Survey, run: RunId, suggestion: Suggestion) -> Text {
+  var parts: List<Text> = [whereabouts(found, run, suggestion)]
+  if suggestion.has_same_name { parts.push("same name") }
+  if suggestion.seconds_apart is some(seconds) { parts.push("written {rough_time(seconds)} apart") }
+  parts.join(", ")
+}
+
+fn whereabouts(found: Survey, run: RunId, suggestion: Suggestion) -> Text {
+  holding = found.inventory.holdings[suggestion.piece.file] else return "loose"
+  holder = survey.number(holding.run)
+  match suggestion.standing {
+    :stray if holding.run == run => "misplaced in this run"
+    :stray => "a stray in run {holder}"
+    :in_incomplete if suggestion.is_other_part => "run {holder} may be another part of this one"
+    :in_incomplete => "a member of incomplete run {holder}"
+    :in_complete => "complete run {holder} needs it too"
+  }
+}
+
+fn rough_time(seconds: i128) -> Text {
+  if seconds < 120 { return "{seconds} s" }
+  if seconds < 2 * 3600 { return "{seconds / 60} min" }
+  if seconds < 2 * 86_400 { "{seconds / 3600} h" } else { "{seconds / 86_400} days" }
+}
+
+test rough_time {
+  119     => "119 s"
+  120     => "2 min"
+  7200    => "2 h"
+  172_800 => "2 days"
 }
 
 fn contents(found: Survey, run: RunId) -> Text {

@@ -22,17 +22,17 @@ ln -s drive shortcut
 
 cat > expected <<'END'
 Run 1: Probe\xe4
-  Sciex, complete, 2 files, 0 B
+  Sciex; complete; 2 files, 0 B
 
 Run 2: hard
-  Sciex, complete, 2 files, 0 B
+  Sciex; complete; 2 files, 0 B
 
 Run 3: linked
-  Sciex, incomplete, 1 file, 0 B
+  Sciex; incomplete, stripped; 1 file, 0 B
   missing linked.wiff.scan
 
 Run 4: piped
-  Sciex, incomplete, 1 file, 0 B
+  Sciex; incomplete, stripped; 1 file, 0 B
   missing piped.wiff.scan
 
 Loose files
