@@ -5,6 +5,7 @@ import cli
 import io
 import system
 import ./instruments { Instrument }
+import ./json_report
 import ./suggestions { Limit }
 import ./survey { Survey }
 import ./text_report
@@ -15,6 +16,7 @@ data Options {
   instruments: cli.File,   // the file that describes the lab's instruments
   drive: cli.File,         // the folder to survey
   files: Bool,             // list the files of each run
+  json: Bool,              // write JSON, which always has the files of each run
   suggestions: Limit = 3,  // the most places to suggest for one missing member
   one_file_system: Bool,   // don't enter other file systems that are mounted in the drive
 }
@@ -53,7 +55,13 @@ fn run(options: Options) {
   }
 
   found = Survey(seen, lab, options.suggestions)
-  io.with_stdout(add => text_report.write(found, options.files, add)) catch e {
+  io.with_stdout(add => {
+    if options.json {
+      json_report.write(found, add)
+    } else {
+      text_report.write(found, options.files, add)
+    }
+  }) catch e {
     fail Failure { trouble: :output_lost, message: "the inventory wasn't all written: {e}" }
   }
 

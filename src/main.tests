@@ -1,4 +1,5 @@
 // These tests run the real main on a simulated machine.
+import json
 import server/scenarios { CommandResult, main_host, run_command, start_command }
 import ./samples { agilent, bruker, sciex, thermo }
 
@@ -100,6 +101,13 @@ test "a suggestion says what the piece is doing where it is" with scenarios {
 test "a partial copy of a complete run is stripped, and not split" with scenarios {
   with_drive("a/s.wiff b/s.wiff b/s.wiff.scan", () => {
     expect run_command("lab drive").stdout.starts_with("Run 1: a/s\n  Sciex; incomplete, stripped;")
+  })
+}
+
+test "the inventory can be written as JSON" with scenarios {
+  with_drive("s.raw", () => {
+    doc = json.parse(run_command("--json lab drive").stdout)
+    expect doc.at("runs").item(0).at("files").item(0).at("size").int() == 3
   })
 }
 

@@ -1,0 +1,34 @@
+import ./drive { Drive, Gap }
+import ./samples { agilent, drive_of, lab_of, sciex }
+
+fn report(seen: Drive) -> Text {
+  var out = List<u8>()
+  write(Survey(seen, lab_of(agilent + sciex), 3), piece => out.extend(piece))
+  out.utf8_lossy()
+}
+
+test "an empty drive has three empty lists" {
+  expect report(drive_of("")).replace("\n", "") == `{"runs":[],"loose":[],"not_read":[]}`
+}
+
+test "a run has its files, what it lacks and where that may be" {
+  doc = json.parse(report(drive_of("a.d/1.ch@7 a.d/notes a.d/s.wiff x/scan.bin")))
+  expect doc.at("runs").item(0).json()
+    == `{"run":1,"path":"a.d/","instrument":"Agilent",`
+      + `"is_complete":false,"condition":"split","is_partly_unread":false,"rivals":[],`
+      + `"missing":[{"member":"Acq/scan.bin","suggestions":[{"path":"x/scan.bin",`
+      + `"standing":"stray","has_same_name":false,"is_other_part":false}],"has_more":false}],`
+      + `"files":[{"path":"a.d/1.ch","kind":"file","size":0,"modified":7,"member":"*.ch"},`
+      + `{"path":"a.d/notes","kind":"file","size":0,"modified":0}]}`
+  expect doc.at("runs").item(1).at("inside").int() == 1
+  expect doc.at("loose").item(0).at("path").text() == "x/scan.bin"
+}
+
+test "what wasn't read is listed" {
+  var seen = drive_of("a.d/")
+  seen.add_gap(Gap { folder: 1, name: none, cause: :unreadable(:denied) })
+  doc = json.parse(report(seen))
+  expect doc.at("not_read").json() == `[{"path":"a.d/","reason":"access is denied"}]`
+  expect doc.at("runs").item(0).at("condition").text() == "unresolved"
+  expect doc.at("runs").item(0).at("is_partly_unread").bool()
+}
