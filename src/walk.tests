@@ -79,3 +79,8 @@ test "whichever call fails, no file goes unreported" {
     expect files_of(seen).contains(path) or gaps_of(seen).any(((gap, _)) => path.starts_with(gap))
   }
 }
+
+test "a top folder that opens but can't be listed isn't taken for an empty one" {
+  FileInfo.read_folder.answer_next(:failed(:other))
+  expect read_drive("lab", false) fails io.Error { reason: :other, .. }
+}
