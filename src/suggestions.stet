@@ -9,7 +9,7 @@ import ./inventory { Inventory }
 import ./pieces { Piece }
 import ./settle { RunId }
 
-pub type Limit = Size where it >= 1
+pub type Limit = Int where it >= 1
 
 // What a piece is doing where it is.
 pub type Standing =
@@ -139,7 +139,7 @@ fn Search.look_for(self, run: RunId, shelves: Shelves, limit: Limit) -> MissingM
 
       // With another name and some of the same members, that's another run with its own piece.
       if key is none and label.lacking is not none and not is_other_part { continue }
-      for item in shelf.neighbors(place.folder, written, limit + 1) {
+      for item in shelf.neighbors(place.folder, written, limit) {
         found.push(Suggestion {
           piece: item.piece,
           standing: label.standing,
@@ -182,7 +182,8 @@ fn Search.last_written(self, run: RunId) -> Int? {
 }
 
 // Folders are numbered in the order of the walk, so the nearest numbers are the nearest branches.
-fn Shelf.neighbors(self, folder: FolderId, written: Int?, count: Int) -> List<Shelved> {
+fn Shelf.neighbors(self, folder: FolderId, written: Int?, limit: Limit) -> List<Shelved> {
+  count = min(limit, @by_place.size) + 1  // The one over the limit shows that there are more.
   var found = copy around(@by_place, @by_place.partition_point(item => item.folder < folder), count)
   if written is some(time) {
     found.extend(around(@by_time, @by_time.partition_point(item => item.modified < time), count))

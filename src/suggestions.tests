@@ -71,7 +71,12 @@ test "the likeliest is found among many" {
   strays = List.filled_by(60, n => "{n}/fid@{n * 600}").join(" ")
   (text, missing) = missing_from(bruker, "z/acqus@18100 {strays}", "z/")
   expect text == "30/fid 31/fid 29/fid" and missing.has_more
-  expect not missing_from(bruker, "z/acqus {strays}", "z/", limit: 60).1.has_more
+  expect not missing_from(
+    bruker,
+    "z/acqus {strays}",
+    "z/",
+    limit: each(60, Int.max_value()),
+  ).1.has_more
 }
 
 test "any two times can be compared" {
