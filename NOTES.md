@@ -21,3 +21,26 @@
 4. When descriptions compete for a file, the more specific one gets it.
 5. The survey changes nothing on the drive.
 6. Whatever couldn't be read is reported, and never passed off as absent.
+
+## Other rules
+- A folder is one run at most, even if two descriptions fit different files in it. A description that
+  loses a shared file is still an incomplete run if it has another `required` file left.
+- A folder with a telling name is a run even if it has no member, so `*.d` takes in a `conf.d`.
+- The surveyed folder can be a run itself, under its real name.
+- A file fills one member: the one whose pattern spells out the most of its name.
+- Contents aren't checked, so an empty file fills a member.
+- `{name}` has to be spelled the same in all of a run's files. Suggestions ignore its case and how
+  its accents are encoded.
+- Only a dot matches a leading dot, so a Mac's `._x.raw` is no run. Hidden folders, such as a trash
+  can, are still surveyed.
+- Links are never followed, apart from DRIVE itself. Links, pipes, sockets and devices are always
+  loose, even in a run's folder.
+- Mounts are entered. With `--one-file-system` they're listed as not read, which isn't a failure.
+- A piece of a folder's run is suggested under any folder name, unless it's a member of a complete
+  run, or of a run of that instrument which has some of the same required members. A folder name
+  that's all digits never counts as the same name.
+- For suggestions, times are compared in whole minutes, and all gaps of a day or more count alike.
+  Only the nearest pieces in time and in place are ranked, so among many the order is a best guess.
+- Runs are numbered by folder, in the byte order of the walk, and then by name.
+- In both reports, a path's control characters, backslashes and bytes that aren't UTF-8 are written
+  as `\xNN`.
