@@ -1,0 +1,34 @@
+import ./drive { Drive, File }
+import ./patterns { Name }
+import ./samples { agilent, drive_of, lab_of, sciex }
+
+fn report(descriptions: Str, seen: Drive) -> Text {
+  var out = List<u8>()
+  write(Survey(seen, lab_of(descriptions), 3), false, piece => out.extend(piece))
+  out.utf8_lossy()
+}
+
+test "a run that was emptied has no time to compare a piece's with" {
+  expect report(agilent, drive_of("a.d/ x/1.ch")).contains("    perhaps x/1.ch (loose)\n")
+}
+
+test "a piece that another incomplete run holds isn't always its other part" {
+  lab = `[A];required {name}.a;required {name}.b;required {name}.c`
+  expect report(lab, drive_of("s.a x/s.a x/s.b"))
+    .contains("perhaps x/s.b (a member of incomplete run 2,")
+}
+
+test "a rival is named once, as a tie if any of its readings tied" {
+  lab = `[A];required {name}_b.csv;[B];required {name}.csv | a{name}b.csv`
+  text = report(lab, drive_of("a_b.csv"))
+  expect text.count("also claimed by") == 1 and text.contains("by B (just as specific)")
+}
+
+test "sparse files may be too large to add up" {
+  var seen = Drive("drive")
+  for name in ["s.wiff", "s.wiff.scan"] {
+    seen.add_file(File { name: Name(name), folder: drive.top, size: Int.max_value() })
+  }
+
+  expect report(sciex, seen).contains("2 files, over 9 EB")
+}
