@@ -1,0 +1,97 @@
+// Draws a lab and a drive together, for the tests that should hold for any of them. Names and
+// patterns come from short lists, so that descriptions often compete and runs often nest.
+import random { Rng }
+import ./instruments { Role }
+
+pub data Line { role: Role, patterns: List<Text> }
+pub data Description { folder: Text?, lines: List<Line> }
+
+pub data World {
+  lab: List<Description>,
+  paths: List<Text>,  // as samples.drive_of takes them, so a link's ends in ~
+}
+
+const folder_lines: List<Text> = ["*", "*", "*", "*.d", "r?", "out"]
+const folder_names: List<Text> = ["a.d", "B.D", "out", "out", "r1", "r2", ".x"]
+
+const path_patterns = `log fid s.dat *.ch *.dat ?.ch .* * */fid */*.dat out/log out/*.ch`
+  + ` out/*/log out/* out/ r?/ *.d/ out/r1/ */`
+
+const name_patterns = `{name}.ch {name}.dat {name}.log {name}_1.dat {name}_*.dat {name}.?.ch`
+  + ` {name}.* q{name}.dat {name}`
+
+const file_names = "log fid notes s.ch s.CH s.dat S.dat s.log s_1.dat s.1.ch t.ch Qs.dat .s.ch"
+
+// Returns worlds with ever more files, so the first one that fails a test is a small one.
+pub fn draw(seed: u64, count: Size) -> List<World> {
+  var rng = random.new(seed), worlds = List<World>()
+  for size in 1..=count {
+    var lab = List<Description>()
+    for _ in 0..rng.between(1, 4) { lab.push(draw_description(edit rng)) }
+    worlds.push(World { lab, paths: draw_paths(edit rng, lab, size) })
+  }
+
+  worlds
+}
+
+// The instruments are named I0, I1 and so on.
+pub fn World.descriptions(self) -> Text {
+  var text = ""
+  for index, description in @lab {
+    text.add("[I{index}];")
+    if description.folder is some(name) { text.add("folder {name};") }
+    for line in description.lines { text.add("{line.role.name} {line.patterns.join(" | ")};") }
+  }
+
+  text
+}
+
+// Puts the world in front of a result, so that a comparison that fails shows it.
+pub fn World.with_result(self, result: Str) -> Text {
+  "{@descriptions()} on {@paths.join(" ")} gives {result}"
+}
+
+fn pick(edit rng: Rng, choices: [Text]) -> Text { choices[rng.below(choices.size)] }
+
+fn listed(words: Str) -> List<Text> { words.words().map(word => "{word}") }
+
+fn draw_description(edit rng: Rng) -> Description {
+  folder = if rng.chance(0.6) { some(pick(edit rng, folder_lines)) } else { none }
+  var unused = listed(if folder is none { name_patterns } else { path_patterns })
+  rng.shuffle(edit unused)
+  var lines = List<Line>()
+  for at in 0..rng.between(1, 4) {
+    // The program refuses a description with no required line, or with a pattern twice.
+    role = if at == 0 or rng.chance(0.3) { Role.required } else { Role.all[rng.below(3)] }
+    count = if rng.chance(0.25) { 2 } else { 1 }
+    lines.push(Line { role, patterns: unused.split_off(unused.size - count) })
+  }
+
+  rng.shuffle(edit lines)
+  Description { folder, lines }
+}
+
+// Half of the files are named after one of the lab's patterns.
+fn draw_paths(edit rng: Rng, lab: [Description], count: Size) -> List<Text> {
+  patterns = lab.flat_map(description => description.lines.flat_map(line => line.patterns))
+  var folders: List<Text> = [""], paths = List<Text>()
+  for _ in 0..count {
+    var path = pick(edit rng, folders.last_items(3))
+    if rng.chance(0.25) {
+      path.add("{pick(edit rng, folder_names)}/")
+      folders.push(path)
+    }
+
+    if rng.chance(0.5) { path.add(example_of(pick(edit rng, patterns))) }
+    if path.is_empty() or path.ends_with("/") { path.add(pick(edit rng, listed(file_names))) }
+    if paths.has(path) or paths.has("{path}~") { continue }
+    paths.push(if rng.chance(0.05) { "{path}~" } else { path })
+  }
+
+  paths
+}
+
+fn example_of(pattern: Str) -> Text {
+  in_folders = pattern.replace("*.d/", "a.d/").replace("*/", "r2/")
+  in_folders.replace(`{name}`, "s").replace("*", "s").replace("?", "1")
+}
