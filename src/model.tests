@@ -1,0 +1,271 @@
+// A slow model of README's "How it decides", for any descriptions. It works on paths as text, tries
+// every place against every file, and shares no code with the survey, not even for wildcards.
+import ./samples { drive_of, lab_of }
+import ./survey { Survey }
+import ./worlds { Description, World }
+
+// A file and the member that it would fill.
+data Fit { file: Text, member: Int, exactness: Int, spelled: Int, named_folders: Int = 0 }
+
+data Contender {
+  instrument: Int,
+  description: Description,
+  folder: Text,  // with a slash after each name
+  name: Text,    // empty for a folder's run
+  fits: List<Fit> = [],
+}
+
+// Matching
+
+fn wildcard(pattern: Str, name: Str) -> Bool {
+  if pattern.starts_with("*") {
+    return any skipped in 0..=name.size { wildcard(pattern[1..], name[skipped..]) }
+  }
+
+  if pattern.is_empty() or name.is_empty() { return pattern == name }
+  (pattern[0] == '?' or pattern[0].lower_ascii() == name[0].lower_ascii())
+    and wildcard(pattern[1..], name[1..])
+}
+
+fn name_fits(pattern: Str, name: Str) -> Bool {
+  wildcard(pattern, name) and (pattern.starts_with(".") or not name.starts_with("."))
+}
+
+fn letters(pattern: Str) -> Int {
+  pattern.replace(`{name}`, "").bytes.count(byte => byte is not '*' | '?' | '/')
+}
+
+fn depth(folder: Str) -> Int { folder.count("/") }
+
+fn Contender.fit(self, member: Int, pattern: Str, file: Str) -> Fit? {
+  below = try file.strip_prefix(@folder)
+  spelled = letters(pattern)
+  if pattern.cut_text(`{name}`) is (before, some(after)) {
+    is_fit = not below.has('/')
+      and not below.starts_with(".")
+      and below.lower_ascii().starts_with(before)
+      and below[before.size..].strip_prefix(@name) is some(rest)
+      and wildcard(after, rest)
+    return if is_fit { Fit { file, member, exactness: spelled, spelled } } else { none }
+  }
+
+  (steps, names) = (pattern.split('/').list(), below.split('/').list())
+  last = steps[steps.size - 1]
+  if names.size < steps.size or (names.size > steps.size and not last.is_empty()) { return none }
+  for at, name in names {
+    step = if last.is_empty() and at >= steps.size - 1 { "*" } else { steps[at] }
+    if not name_fits(step, name) { return none }
+  }
+
+  named_folders = steps.find_where(step => step.has('*') or step.has('?')) else steps.size
+  Fit {
+    file,
+    member,
+    exactness: letters(last),
+    spelled,
+    named_folders: min(named_folders, steps.size - 1),
+  }
+}
+
+fn Contender.best_fit(self, file: Str) -> Fit? {
+  var fits = List<Fit>()
+  for member, line in @description.lines {
+    for pattern in line.patterns {
+      if @fit(member, pattern, file) is some(fit) { fits.push(fit) }
+    }
+  }
+
+  fits.min_by(fit => (-fit.exactness, -fit.spelled, Int(@description.lines[fit.member].role)))
+}
+
+fn contenders(lab: [Description], folders: [Text], files: [Text]) -> List<Contender> {
+  var all = List<Contender>()
+  for folder in folders {
+    own_name = "drive/{folder}".split('/').list()[depth(folder)]
+    for instrument, description in lab {
+      var names = Set<Text>()
+      if description.folder is some(pattern) {
+        if name_fits(pattern, own_name) { names.add("") }
+      } else {
+        for file in files.filter(
+          file => file.starts_with(folder) and depth(file) == depth(folder)
+        ) {
+          for start in folder.size..=folder.size + 1 {
+            for end in start + 1..=file.size { names.add(file[start..end]) }
+          }
+        }
+      }
+
+      for name in names {
+        var next = Contender { instrument, description, folder, name }
+        next.fits = files.filter_map(file => next.best_fit(file))
+        if next.is_a_run() { all.push(next) }
+      }
+    }
+  }
+
+  all
+}
+
+// Runs
+
+fn Contender.is_telling(self) -> Bool { letters(@description.folder else "") > 0 }
+
+fn Contender.is_sign(self, fit: Fit) -> Bool { @description.lines[fit.member].role is :required }
+
+fn Contender.is_a_run(self) -> Bool { @is_telling() or @fits.any(fit => @is_sign(fit)) }
+
+// The members that are or aren't optional, and that it has or hasn't.
+fn Contender.members(self, is_optional: Bool, is_found: Bool) -> List<Int> {
+  List.filled_by(@description.lines.size, member => Int(member)).filter(member => {
+    (@description.lines[member].role is :optional) == is_optional
+      and @fits.any(fit => fit.member == member) == is_found
+  })
+}
+
+fn Contender.missing(self) -> List<Int> { @members(false, false) }
+
+fn Contender.takes_extras(self) -> Bool {
+  found = @members(false, true).size + @members(true, true).size
+  @name.is_empty() and (@is_telling() or @missing().is_empty() or found >= 2)
+}
+
+// Nested runs
+
+// Only for two contenders that have a file in common.
+fn Contender.is_inside(self, other: Contender) -> Bool {
+  (depth(@folder), @name.size) > (depth(other.folder), other.name.size)
+}
+
+fn Contender.names_as_exactly(self, other: Fit) -> Bool {
+  @fits.any(fit => fit.file == other.file and fit.exactness >= other.exactness)
+}
+
+fn Contender.is_guest(self, all: [Contender]) -> Bool {
+  @is_telling() or @fits.any(fit => {
+    @is_sign(fit) and not all.any(outer => @is_inside(outer) and outer.names_as_exactly(fit))
+  })
+}
+
+fn Contender.after_giving_way(self, guests: [Contender]) -> Contender {
+  inner = guests.filter(guest => guest.folder.starts_with(@folder) and guest.is_inside(self))
+  fits = @fits.filter(fit => not inner.any(guest => {
+    is_in_its_folder = guest.takes_extras()
+      and fit.file.starts_with(guest.folder)
+      and depth(guest.folder) > depth(@folder) + fit.named_folders
+    is_in_its_folder or (guest.names_as_exactly(fit) and guest.keeps(fit.file, guests))
+  }))
+
+  Contender { ..self, fits }
+}
+
+fn Contender.keeps(self, file: Str, guests: [Contender]) -> Bool {
+  left = @after_giving_way(guests)
+  left.is_a_run() and left.fits.any(fit => fit.file == file)
+}
+
+// Competing claims
+
+fn Contender.rank(self) -> (Int, Int, Int, Int, Int, Int, Int) {
+  needed = @members(false, true)
+  spelled = letters(@description.folder else "") + needed.sum(member => {
+    @fits.filter(fit => fit.member == member).map(fit => fit.spelled).max() else panic("it's found")
+  })
+
+  optional = @members(true, true).size
+  (needed.size, spelled, optional, -@missing().size, depth(@folder), @name.size, -@instrument)
+}
+
+fn compete(take left: List<Contender>) -> List<Contender> {
+  var runs = List<Contender>()
+  loop {
+    left.retain(each => each.is_a_run())
+    best = left.remove(left.find_max_by(each => each.rank()) else break)
+    if best.name.is_empty() {
+      left.retain(each => each.folder != best.folder or each.name != "")
+    }
+
+    for edit each in left {
+      each.fits.retain(fit => not best.fits.any(taken => taken.file == fit.file))
+    }
+
+    runs.push(best)
+  }
+
+  runs
+}
+
+// The inventory
+
+data Listed {
+  place: Text,
+  instrument: Int,
+  files: List<(Text, Int)>,  // each with its member, or with -1 if it's an extra
+  missing: List<Int>,
+  inside: Text?,
+}
+
+fn in_order(runs: [Listed], loose: [Text]) -> Text {
+  lines = runs.map(run => {
+    "I{run.instrument} at {run.place} in {run.inside else "none"} has {run.files.sorted()}"
+      + " and lacks {run.missing}"
+  })
+
+  (lines.sorted() + loose.sorted()).join("\n")
+}
+
+fn modeled(world: World) -> Text {
+  var folders = Set<Text>()
+  for path in world.paths {
+    for end in 0..path.size {
+      if end == 0 or path[end - 1] == '/' { folders.add(path[..end]) }
+    }
+  }
+
+  files = world.paths.filter(path => not path.ends_with("~")).sorted()
+  all = contenders(world.lab, folders.keys(), files)
+  guests = all.filter(each => each.is_guest(all))
+  runs = compete(all.map(each => each.after_giving_way(guests)))
+  hosts = runs.filter(run => run.takes_extras()).map(run => run.folder)
+  left = files.filter(file => not runs.any(run => run.fits.any(fit => fit.file == file)))
+  listed = runs.map(run => {
+    extras = left.filter(file => run.name.is_empty() and host_of(file, hosts) == run.folder)
+    Listed {
+      place: "/{run.folder}{run.name}",
+      instrument: run.instrument,
+      files: run.fits.map(fit => (fit.file, fit.member)) + extras.map(file => (file, -1)),
+      missing: run.missing(),
+      inside: host_of(run.folder + run.name, hosts).map(host => "/{host}"),
+    }
+  })
+
+  links = world.paths.filter_map(path => path.strip_suffix("~").map(link => "{link}"))
+  in_order(listed, left.filter(file => host_of(file, hosts) is none) + links)
+}
+
+fn host_of(path: Str, hosts: [Text]) -> Text? {
+  hosts.filter(host => host != path and path.starts_with(host)).max_by(host => host.size)
+}
+
+fn surveyed(world: World) -> Text {
+  found = Survey(drive_of(world.paths.join(" ")), lab_of(world.descriptions()), 1)
+  inventory = found.inventory
+  places = List.filled_by(inventory.runs.size, id => "/{found.run_path(id).trim_prefix("./")}")
+  listed = List.filled_by(inventory.runs.size, id => Listed {
+    place: places[id],
+    instrument: inventory.runs[id].instrument,
+    files: inventory.files[id].map(file => {
+      (found.file_path(file), Int(inventory.holdings[file]?.member else -1))
+    }),
+    missing: inventory.missing[id].map(member => Int(member)),
+    inside: inventory.runs[id].inside.map(host => places[host]),
+  })
+
+  in_order(listed, inventory.loose.map(file => found.file_path(file)))
+}
+
+test "any lab's runs are found as a slow model finds them" (seed: u64) {
+  for world in worlds.draw(seed, 16) {
+    expect world.with_result(surveyed(world)) == world.with_result(modeled(world))
+  }
+}
