@@ -8,6 +8,11 @@
   inventory names the descriptions that lost.
 - **Does a folder's run own files that its description doesn't list?** We say yes, since the run is
   the whole folder, and mark them as extra. But one stray `fid` doesn't make all of `Desktop/` a run.
+- **Whose is a folder with one member, inside another run?** `Results/10/` with `acqus` and
+  `audita.txt` may be a stripped run that was dropped there, or the outer run's own folder with a
+  stray `acqus`. Unless the outer description names the folder or a file in it, we say that it's a
+  dropped run, so that a doubtful file never makes the outer run complete. The price is that a `fid`
+  dragged into a run's own `pdata/1/` takes that folder with it.
 - **Is a run that was split in two one run or two?** Two incomplete ones that point at each other,
   since joining them would take a suggestion for a fact.
 - **Is a file with two hard links one file or two?** Two, since a drive that was deduplicated would

@@ -85,6 +85,10 @@ described first. The inventory names the instruments that lost, and says if it w
 them. The exception is when nothing tells them from the outer run's own, as with a lone `x.csv` in a
 run that lists `*.csv`. Then they compete as above.
 
+A dropped folder that has only one member left keeps the rest of its files too, as extras. But if the
+outer run has a member there whose pattern spells out some of that folder's name, or of a name below
+it, the folder is the outer run's own, and the one member is a stray piece.
+
 **Suggestions.** Pieces with the run's name come first, then those that were written closest to it,
 and then the nearest on the drive. One that a complete run needs comes last. A run is *perhaps
 split* if a piece turned up that no complete run needs, and *stripped* if none did and the whole

@@ -20,13 +20,15 @@ pub data Match {
   exactness: Int,           // the characters of the file's own name that the pattern spells out
   spelled: Int,             // the same, but counting those of the folders on the way
   named_folders: Size = 0,  // how many of those folders come before the pattern's first wildcard
+  spelled_depth: Size = 1,  // how far down the file's path the pattern spells out anything
 }
 
 pub data Candidate {
   instrument: InstrumentId,
   place: Place,
-  folder_spelled: Int = 0,  // the characters that the description's folder line spells out
-  matches: List<Match>,     // one for each file, in order
+  folder_spelled: Int = 0,   // the characters that the description's folder line spells out
+  matches: List<Match>,      // one for each file, in order
+  is_remnant: Bool = false,  // whether its folder is what's left of a run dropped inside another
 }
 
 // Whether the folder's name is a sign of a run by itself, as with `*.d` and not with `*`.
@@ -37,9 +39,11 @@ pub fn Candidate.shows_a_run(self, instrument: Instrument) -> Bool {
 }
 
 // Whether the files that the description doesn't list are the run's too. If all that speaks for a
-// folder is one member of several, that's likely a stray, in a folder of unrelated things.
+// folder is one member of several, that's likely a stray, in a folder of unrelated things,
+// unless the nesting module has found it to be a remnant.
 pub fn Candidate.takes_whole_folder(self, instrument: Instrument) -> Bool {
   if not @place.is_folder() { return false }
+  if @is_remnant { return true }
   members_found = Set.of(@matches.map(found => found.member)).size
   required = instrument.members.count(member => member.role.is_required)
   @has_telling_name() or (@shows_a_run(instrument) and members_found >= min(2, required))
@@ -82,6 +86,7 @@ fn as_folder(
         exactness: pattern.exactness(),
         spelled: pattern.spelled(),
         named_folders: pattern.named_folders(),
+        spelled_depth: pattern.spelled_depth(),
       })
     }
   }

@@ -5,7 +5,14 @@ import ./survey { Survey }
 import ./worlds { Description, World }
 
 // A file and the member that it would fill.
-data Fit { file: Text, member: Int, exactness: Int, spelled: Int, named_folders: Int = 0 }
+data Fit {
+  file: Text,
+  member: Int,
+  steps: List<Text> = [],  // the pattern, cut at each slash
+  exactness: Int,
+  spelled: Int,
+  named_folders: Int = 0,
+}
 
 data Contender {
   instrument: Int,
@@ -13,6 +20,7 @@ data Contender {
   folder: Text,  // with a slash after each name
   name: Text,    // empty for a folder's run
   fits: List<Fit> = [],
+  is_remnant: Bool = false,
 }
 
 // Matching
@@ -61,6 +69,7 @@ fn Contender.fit(self, member: Int, pattern: Str, file: Str) -> Fit? {
   Fit {
     file,
     member,
+    steps: steps.map(step => "{step}"),
     exactness: letters(last),
     spelled,
     named_folders: min(named_folders, steps.size - 1),
@@ -127,7 +136,7 @@ fn Contender.missing(self) -> List<Int> { @members(false, false) }
 
 fn Contender.takes_extras(self) -> Bool {
   found = @members(false, true).size + @members(true, true).size
-  @name.is_empty() and (@is_telling() or @missing().is_empty() or found >= 2)
+  @name.is_empty() and (@is_telling() or @is_remnant or @missing().is_empty() or found >= 2)
 }
 
 // Nested runs
@@ -164,6 +173,28 @@ fn Contender.keeps(self, file: Str, guests: [Contender]) -> Bool {
   left.is_a_run() and left.fits.any(fit => fit.file == file)
 }
 
+fn Contender.is_new_remnant(self, runs: [Contender]) -> Bool {
+  if @name != "" or @takes_extras() { return false }
+  var is_within = false
+  for outer in runs.filter(run => @folder.starts_with(run.folder) and run.folder != @folder) {
+    reaching = outer.fits.filter(fit => fit.file.starts_with(@folder))
+    step = depth(@folder) - depth(outer.folder) - 1
+    if reaching.any(fit => letters(fit.steps[min(step, fit.steps.size)..].join("")) > 0) {
+      return false
+    }
+
+    is_within = is_within or outer.takes_extras() or not reaching.is_empty()
+  }
+
+  is_within
+}
+
+fn Contender.around_remnant(self, folder: Str) -> Contender {
+  if @folder == folder { return Contender { ..self, is_remnant: true } }
+  if not folder.starts_with(@folder) { return self }
+  Contender { ..self, fits: @fits.filter(fit => not fit.file.starts_with(folder)) }
+}
+
 // Competing claims
 
 fn Contender.rank(self) -> (Int, Int, Int, Int, Int, Int, Int) {
@@ -195,6 +226,17 @@ fn compete(take left: List<Contender>) -> List<Contender> {
   runs
 }
 
+fn runs_among(all: [Contender]) -> List<Contender> {
+  guests = all.filter(each => each.is_guest(all))
+  var left = all.map(each => each.after_giving_way(guests))
+  loop {
+    runs = compete(left)
+    remnants = runs.filter(run => run.is_new_remnant(runs))
+    if remnants.is_empty() { return runs }
+    for remnant in remnants { left = left.map(each => each.around_remnant(remnant.folder)) }
+  }
+}
+
 // The inventory
 
 data Listed {
@@ -223,9 +265,7 @@ fn modeled(world: World) -> Text {
   }
 
   files = world.paths.filter(path => not path.ends_with("~")).sorted()
-  all = contenders(world.lab, folders.keys(), files)
-  guests = all.filter(each => each.is_guest(all))
-  runs = compete(all.map(each => each.after_giving_way(guests)))
+  runs = runs_among(contenders(world.lab, folders.keys(), files))
   hosts = runs.filter(run => run.takes_extras()).map(run => run.folder)
   left = files.filter(file => not runs.any(run => run.fits.any(fit => fit.file == file)))
   listed = runs.map(run => {

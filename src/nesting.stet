@@ -5,8 +5,13 @@
 //
 // So an inner candidate is a *guest* only if something marks it as a run that no outer candidate
 // accounts for: a telling folder name, or a required file that none of them names as exactly.
+//
+// A dropped folder may have only one member left, which elsewhere would be taken for a stray.
+// Inside another run it's a *remnant*, and keeps its files, unless the outer run shows the folder
+// to be its own. That depends on which candidates are runs, so remnants are found once claims are
+// settled.
 import ./candidates { Candidate }
-import ./drive { Drive }
+import ./drive { Drive, FolderId }
 import ./instruments { Instrument }
 
 // Below the exactness of any match.
@@ -44,6 +49,76 @@ pub fn give_way_to_guests(edit all: List<Candidate>, seen: Drive, lab: [Instrume
       }
     }
   }
+}
+
+// Marks the candidates in the folders of remnants, and removes the outer candidates' matches there.
+// Returns false if there's no new remnant. Otherwise the claims have to be settled again.
+pub fn give_way_to_remnants(
+  edit all: List<Candidate>,
+  winners: [Candidate],
+  seen: Drive,
+  lab: [Instrument],
+) -> Bool {
+  remnants = find_remnants(winners, seen, lab)
+  if remnants.is_empty() { return false }
+
+  // For each folder, the innermost remnant's that it's in.
+  var innermost: List<FolderId?> = List.filled(seen.folders.size, none)
+  for folder in remnants { innermost[folder] = folder }
+  seen.inherit(edit innermost)
+  for edit candidate in all {
+    home = candidate.place.folder
+    if remnants.has(home) { candidate.is_remnant = true }
+    candidate.matches.retain(found => (innermost[seen.files[found.file].folder] else home) <= home)
+  }
+
+  true
+}
+
+fn find_remnants(winners: [Candidate], seen: Drive, lab: [Instrument]) -> Set<FolderId> {
+  var hosts: List<FolderId?> = List.filled(seen.folders.size, none), lone = List<FolderId>()
+  for winner in winners {
+    if winner.takes_whole_folder(lab[winner.instrument]) {
+      hosts[winner.place.folder] = winner.place.folder
+    } else if winner.place.is_folder() {
+      lone.push(winner.place.folder)
+    }
+  }
+
+  seen.inherit(edit hosts)
+  reach = outer_reach(winners, seen)
+  Set.of(lone.filter(folder => match reach[folder] {
+    :no_member => hosts[folder] is not none
+    :by_place => true
+    :by_name => false
+  }))
+}
+
+// What the runs around a folder have in it.
+type Reach =
+  | no_member
+  | by_place  // members, but only by patterns such as `pdata/`, which would fit any folder there
+  | by_name   // a member whose pattern spells out some of this folder's name, or of one below it
+
+fn outer_reach(winners: [Candidate], seen: Drive) -> List<Reach> {
+  var reach = List.filled(seen.folders.size, Reach.no_member)
+  for winner in winners {
+    depth = seen.folders[winner.place.folder].depth
+    for found in winner.matches {
+      var folder = seen.files[found.file].folder
+      while folder != winner.place.folder {
+        if seen.folders[folder].depth <= depth + found.spelled_depth {
+          reach[folder] = :by_name
+        } else if reach[folder] is :no_member {
+          reach[folder] = :by_place
+        }
+
+        folder = seen.folders[folder].parent else panic("a run's members are below its folder")
+      }
+    }
+  }
+
+  reach
 }
 
 // Groups the candidates' positions by nesting. Those in one group aren't inside each other.

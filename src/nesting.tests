@@ -46,3 +46,32 @@ test "a wildcard after a shared name doesn't swallow a run with a longer name" {
   expect settled(`[A];required {name}.raw;optional {name}.*`, "s.1.raw s.1.txt s.raw s.txt")
     == "A(s.raw s.txt) A(s.1.raw s.1.txt)"
 }
+
+const remnant_in_results = "x.d/Results/10/acqus x.d/Results/10/audita.txt"
+
+test "a dropped folder with one member left keeps its files, and they don't complete the outer run" {
+  lab = "[A];folder {each("*.d", "*")};required log;required Results/;" + bruker
+  expect settled(lab, "x.d/log {remnant_in_results}") == "A(x.d/log) Bruker({remnant_in_results})"
+  expect settled(lab, remnant_in_results).ends_with("Bruker({remnant_in_results})")
+  expect settled(agilent + bruker, "a.d/1/acqus a.d/1/notes")
+    == "Agilent() Bruker(a.d/1/acqus a.d/1/notes)"
+}
+
+test "such a folder's files don't make the outer description the more specific" {
+  lab = "[A];folder *.d;required log;required Results/;[Plain];folder *.d;required log;" + bruker
+  expect settled(lab, "x.d/log {remnant_in_results}")
+    == "Plain(x.d/log) Bruker({remnant_in_results})"
+}
+
+test "a stray piece doesn't take a folder whose files the outer description names" {
+  expect settled(agilent + bruker, "a.d/Acq/fid a.d/Acq/notes a.d/Acq/scan.bin")
+    == "Agilent(a.d/Acq/notes a.d/Acq/scan.bin) Bruker(a.d/Acq/fid)"
+  member = each("out/m1/", "out/m*/", "*/*/*.txt")
+  expect settled("[A];folder *.d;required {member};" + bruker, "a.d/out/m1/a.txt a.d/out/m1/fid")
+    == "A(a.d/out/m1/a.txt) Bruker(a.d/out/m1/fid)"
+}
+
+test "one stray piece inside another is still no reason to take a folder" {
+  expect settled(bruker, "Desktop/fid Desktop/x/acqus Desktop/x/thesis.doc")
+    == "Bruker(Desktop/fid) Bruker(Desktop/x/acqus) Desktop/x/thesis.doc"
+}

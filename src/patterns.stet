@@ -79,6 +79,13 @@ pub fn PathPattern.named_folders(self) -> Size {
   @folders.find_where(folder => folder.has_wildcard()) else @folders.size
 }
 
+// How many names down the path the last one is that the pattern spells out any of. That's 1 for
+// `pdata/`, 3 for `pdata/*/proc?` and 0 for `*/`.
+pub fn PathPattern.spelled_depth(self) -> Size {
+  if @exactness() > 0 { return @folders.size + 1 }
+  @folders.find_last_where(folder => folder.spelled > 0).map(at => at + 1) else 0
+}
+
 // One of several files that share a name, such as `{name}.wiff.scan`.
 pub type NamePattern { before: Glob, after: Glob }
 

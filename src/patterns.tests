@@ -41,6 +41,16 @@ test "wildcards aren't counted as spelled out" {
   expect NamePattern.read(`é{name}_*.csv`).spelled() == 6
 }
 
+fn spelled_depth(pattern: Str) -> Int { PathPattern.read(pattern).spelled_depth() }
+
+test spelled_depth {
+  "pdata/"        => 1
+  "pdata/*/*"     => 1
+  "*/*.m/"        => 2
+  "pdata/*/proc?" => 3
+  "*/"            => 0
+}
+
 test "a pattern that would mislead is refused" {
   expect PathPattern.read(each("/fid", "a//b", "../fid", "./fid", "/", "a//")) fails :bad_path
   expect PathPattern.read(`AcqData\MSScan.bin`) fails :backslash

@@ -33,7 +33,11 @@ pub data Settlement {
 pub fn settle(seen: Drive, lab: [Instrument]) -> Settlement {
   var all = candidates.find(seen, lab)
   nesting.give_way_to_guests(edit all, seen, lab)
-  winners = choose_winners(all, lab, seen.files.size)
+  var winners = choose_winners(all, lab, seen.files.size)
+  while nesting.give_way_to_remnants(edit all, winners, seen, lab) {
+    winners = choose_winners(all, lab, seen.files.size)
+  }
+
   var settlement = Settlement { runs: [], holdings: List.filled(seen.files.size, none) }
   for run, winner in winners {
     settlement.runs.push(Run { instrument: winner.instrument, place: winner.place })

@@ -4,22 +4,24 @@ import ./samples { agilent, bruker, drive_of, lab_of, sciex, settled, thermo }
 // First, a chemist makes runs and drags them around, and the survey has to find what she made.
 
 // In these paths, % stands for the run's name. The first file is never dragged away.
-table Kind | instrument: Str | required: Str               | others: Str                 | drop_in: Str? {
-  agilent  | "Agilent"       | "%.d/1.ch %.d/Acq/scan.bin" | "%.d/peaks.csv %.d/x/notes" | "%.d/"
-  bruker   | "Bruker"        | "%/acqus %/fid"             | "%/pdata/1/procs %/notes"   | "%/"
-  sciex    | "Sciex"         | "%.wiff %.wiff.scan"        | "%.log"                     | none
-  thermo   | "Thermo"        | "%.raw"                     | ""                          | none
-  pair     | "Pair"          | "%.hdr %.ch"                | ""                          | none
+table Kind | instrument: Str | required: Str               | optional: Str     | extras: Str   | drop_in: Str? {
+  agilent  | "Agilent"       | "%.d/1.ch %.d/Acq/scan.bin" | "%.d/peaks.csv"   | "%.d/x/notes" | "%.d/"
+  bruker   | "Bruker"        | "%/acqus %/fid"             | "%/pdata/1/procs" | "%/notes"     | "%/"
+  sciex    | "Sciex"         | "%.wiff %.wiff.scan"        | "%.log"           | ""            | none
+  thermo   | "Thermo"        | "%.raw"                     | ""                | ""            | none
+  pair     | "Pair"          | "%.hdr %.ch"                | ""                | ""            | none
+  gc       | "GC"            | "%.gc/log %.gc/Results/1"   | ""                | "%.gc/notes"  | "%.gc/"
 }
 
 table Spot  | path: Str {
   top       | ""
   catch_all | "pdata/"
+  needed    | "Results/"  // a catch-all that's required
   named     | "Acq/"
 }
 
 type Mishap = intact | deleted | dragged
-data Step { kind: Kind, host: u8?, spot: Spot, mishap: Mishap }
+data Step { kind: Kind, host: u8?, spot: Spot, mishap: Mishap, has_optional: Bool }
 type Steps = List<Step> where it.size <= 8
 
 data Made {
@@ -27,6 +29,7 @@ data Made {
   folder: Text?,
   host: Size?,
   files: List<Text>,
+  loose: List<Text>,
   lost: Text?,  // where its dragged piece went
 }
 
@@ -43,31 +46,38 @@ fn make(step: Step, earlier: [Made]) -> Made {
   if step.mishap is not :intact and files.size > 1 {
     piece = files.remove(1)
     if step.mishap is :dragged {
-      lost = "away/{earlier.size}/{piece.cut_last('/').1 else piece}"
+      last = if step.kind is :gc { "Results/1" } else { piece.cut_last('/').1 else piece }
+      lost = "away/{earlier.size}/{last}"
     }
   }
 
-  files.append(step.kind.others.words().map(path => parent + path.replace("%", name)))
-  Made {
-    step,
-    folder: step.kind.drop_in.map(path => parent + path.replace("%", name)),
-    host,
-    files,
-    lost,
+  if step.has_optional {
+    files.append(step.kind.optional.words().map(path => parent + path.replace("%", name)))
   }
+
+  extras = step.kind.extras.words().map(path => parent + path.replace("%", name))
+
+  // Outside any run, a folder with one member and no telling name is taken for a stray's.
+  if step.kind is :bruker and files.size == 1 and host is none {
+    return Made { step, folder: none, host, files, loose: extras, lost }
+  }
+
+  folder = step.kind.drop_in.map(path => parent + path.replace("%", name))
+  Made { step, folder, host, files: files + extras, loose: [], lost }
 }
 
 test "runs are found as they were made, however they're nested, stripped or split" (steps: Steps) {
   var made = List<Made>(), paths = "thesis.doc"
   for index, step in steps {
     next = make(step, made)
-    for path in next.files { paths.add(" {path}@{index * 3600}") }
+    for path in next.files + next.loose { paths.add(" {path}@{index * 3600}") }
     if next.lost is some(path) { paths.add(" {path}@{index * 3600}") }
     made.push(next)
   }
 
   pair = `[Pair];required {name}.hdr;required {name}.ch`
-  found = Survey(drive_of(paths), lab_of(agilent + bruker + sciex + thermo + pair), 3)
+  gc = "[GC];folder *.gc;required log;required Results/;"
+  found = Survey(drive_of(paths), lab_of(agilent + bruker + sciex + thermo + gc + pair), 3)
   ids = Map.of_pairs(List.filled_by(found.drive.files.size, file => (found.file_path(file), file)))
   runs = made.map(
     each => found.inventory.holdings[ids[each.files[0]]]?.run else panic("a run's file is loose")
@@ -81,7 +91,11 @@ test "runs are found as they were made, however they're nested, stripped or spli
       == (each.step.mishap is :intact or each.step.kind is :thermo)
     expect found.inventory.runs[run].inside == each.host.map(host => runs[host])
     if each.lost is some(path) {
-      expect found.piece_path(found.searches[run][0].suggestions[0].piece) == path
+      // A GC run's piece is a folder. Its own Results/ may come first, if a run was dropped there.
+      suggested = found.searches[run][0].suggestions
+        .map(suggestion => found.piece_path(suggestion.piece))
+        .filter(piece => piece != "{found.run_path(run)}Results/")
+      expect suggested[0] == if each.step.kind is :gc { path.trim_suffix("1") } else { path }
       expect found.condition(run) is :split
     }
   }
