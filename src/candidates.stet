@@ -20,7 +20,7 @@ pub data Match {
   exactness: Int,           // the characters of the file's own name that the pattern spells out
   spelled: Int,             // the same, but counting those of the folders on the way
   named_folders: Size = 0,  // how many of those folders come before the pattern's first wildcard
-  spelled_depth: Size = 1,  // how far down the file's path the pattern spells out anything
+  spelled_depth: Size,      // how far down the file's path the pattern spells out anything
 }
 
 pub data Candidate {
@@ -138,7 +138,14 @@ fn by_shared_name(
     for choice in choices {
       for name in choice.pattern.run_names(seen.files[file].name) {
         spelled = choice.pattern.spelled()
-        found = Match { file, member: choice.member, exactness: spelled, spelled }
+        found = Match {
+          file,
+          member: choice.member,
+          exactness: spelled,
+          spelled,
+          spelled_depth: if spelled > 0 { 1 } else { 0 },
+        }
+
         by_name.get_or_insert(name, []).push(found)
       }
     }

@@ -150,9 +150,22 @@ fn Contender.names_as_exactly(self, other: Fit) -> Bool {
   @fits.any(fit => fit.file == other.file and fit.exactness >= other.exactness)
 }
 
+// The depth in the drive of the last name that the pattern spells out any of.
+fn Contender.depth_named(self, fit: Fit) -> Int {
+  step = fit.steps.find_last_where(step => letters(step) > 0) else return 0
+  depth(@folder) + step + 1
+}
+
+fn Contender.accounts_for(self, inner: Contender, sign: Fit) -> Bool {
+  if sign.exactness > 0 { return @names_as_exactly(sign) }
+  @fits.any(fit => {
+    fit.file == sign.file and (fit.exactness > 0 or @depth_named(fit) >= inner.depth_named(sign))
+  })
+}
+
 fn Contender.is_guest(self, all: [Contender]) -> Bool {
   @is_telling() or @fits.any(fit => {
-    @is_sign(fit) and not all.any(outer => @is_inside(outer) and outer.names_as_exactly(fit))
+    @is_sign(fit) and not all.any(outer => @is_inside(outer) and outer.accounts_for(self, fit))
   })
 }
 

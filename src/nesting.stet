@@ -4,13 +4,14 @@
 // happen to fit another description.
 //
 // So an inner candidate is a *guest* only if something marks it as a run that no outer candidate
-// accounts for: a telling folder name, or a required file that none of them names as exactly.
+// accounts for: a telling folder name, or a required file that none of them names as exactly. Where
+// no pattern spells out any of a file's own name, the one that names a folder nearer to it does.
 //
 // A dropped folder may have only one member left, which elsewhere would be taken for a stray.
 // Inside another run it's a *remnant*, and keeps its files, unless the outer run shows the folder
 // to be its own. That depends on which candidates are runs, so remnants are found once claims are
 // settled.
-import ./candidates { Candidate }
+import ./candidates { Candidate, Match }
 import ./drive { Drive, FolderId }
 import ./instruments { Instrument }
 
@@ -141,20 +142,32 @@ fn find_guests(
   lab: [Instrument],
 ) -> List<Bool> {
   var is_guest = List.filled(all.size, false)
-  var outer_exactness = List.filled(seen.files.size, unmatched)
+  var outer_naming: List<(Int, Int)> = List.filled(seen.files.size, (unmatched, 0))
   for level in levels {
     for index in level {
       candidate = all[index]
       members = lab[candidate.instrument].members
       is_guest[index] = candidate.has_telling_name() or candidate.matches.any(found => {
-        members[found.member].role.marks_a_run and found.exactness > outer_exactness[found.file]
+        members[found.member].role.marks_a_run
+          and naming(found, candidate, seen) > outer_naming[found.file]
       })
     }
 
-    for index in level { note_exactness(edit outer_exactness, all[index]) }
+    for index in level {
+      for found in all[index].matches {
+        named = naming(found, all[index], seen)
+        if named > outer_naming[found.file] { outer_naming[found.file] = named }
+      }
+    }
   }
 
   is_guest
+}
+
+// How exactly a match names its file, and then how deep in the drive it spells out anything.
+fn naming(found: Match, candidate: Candidate, seen: Drive) -> (Int, Int) {
+  if found.spelled_depth == 0 { return (0, 0) }
+  (found.exactness, seen.folders[candidate.place.folder].depth + found.spelled_depth)
 }
 
 fn note_exactness(edit greatest: [Int], candidate: Candidate) {

@@ -15,6 +15,14 @@ test "a dropped folder keeps even the files that only the outer description cove
     == "Bruker(1/acqus 1/fid) Bruker(1/pdata/2/acqus 1/pdata/2/fid 1/pdata/2/notes)"
 }
 
+test "a dropped run whose members are all folders is told by their names" {
+  lab = "[A];folder *.d;required log;required Results/;[B];folder *;required raw/;required meta/"
+  expect settled(lab, "x.d/log x.d/Results/2/meta/1 x.d/Results/2/raw/1")
+    == "A(x.d/log) B(x.d/Results/2/meta/1 x.d/Results/2/raw/1)"
+  expect settled("[A];folder *.d;required out/raw/;[B];folder *;required raw/", "x.d/out/raw/1")
+    == "A(x.d/out/raw/1)"
+}
+
 test "a dropped run's files don't stand in for the outer run's" {
   pair = `[Pair];required {name}.ch;required {name}.hdr`
   expect settled(agilent + pair, "a.d/Acq/scan.bin a.d/s.ch a.d/s.hdr")
