@@ -83,7 +83,8 @@ described first. The inventory names the instruments that lost, and says if it w
 
 **Nested runs.** A run inside another keeps its files, even where a pattern of the outer one covers
 them. The exception is when nothing tells them from the outer run's own, as with a lone `x.csv` in a
-run that lists `*.csv`, or a run that requires only `*`. Then they compete as above.
+run that lists `*.csv`, or a run that requires only `*`. Then they compete as above, though
+the inner one still keeps its files from any run that's further out.
 
 A dropped folder that has only one member left keeps the rest of its files too, as extras. But if the
 outer run has a member there whose pattern spells out some of that folder's name, or of a name below

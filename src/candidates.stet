@@ -28,7 +28,7 @@ pub data Candidate {
   place: Place,
   folder_spelled: Int = 0,   // the characters that the description's folder line spells out
   matches: List<Match>,      // one for each file, in order
-  is_remnant: Bool = false,  // whether its folder is what's left of a run dropped inside another
+  is_dropped: Bool = false,  // whether its folder was found to be a run inside another
 }
 
 // Whether the folder's name is a sign of a run by itself, as with `*.d` and not with `*`.
@@ -40,10 +40,10 @@ pub fn Candidate.shows_a_run(self, instrument: Instrument) -> Bool {
 
 // Whether the files that the description doesn't list are the run's too. If all that speaks for a
 // folder is one member of several, that's likely a stray, in a folder of unrelated things,
-// unless the nesting module has found it to be a remnant.
+// unless the nesting module has found it inside another run.
 pub fn Candidate.takes_whole_folder(self, instrument: Instrument) -> Bool {
   if not @place.is_folder() { return false }
-  if @is_remnant { return true }
+  if @is_dropped { return true }
   members_found = Set.of(@matches.map(found => found.member)).size
   required = instrument.members.count(member => member.role.is_required)
   @has_telling_name() or (@shows_a_run(instrument) and members_found >= min(2, required))

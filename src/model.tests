@@ -20,7 +20,7 @@ data Contender {
   folder: Text,  // with a slash after each name
   name: Text,    // empty for a folder's run
   fits: List<Fit> = [],
-  is_remnant: Bool = false,
+  is_dropped: Bool = false,
 }
 
 // Matching
@@ -136,7 +136,7 @@ fn Contender.missing(self) -> List<Int> { @members(false, false) }
 
 fn Contender.takes_extras(self) -> Bool {
   found = @members(false, true).size + @members(true, true).size
-  @name.is_empty() and (@is_telling() or @is_remnant or @missing().is_empty() or found >= 2)
+  @name.is_empty() and (@is_telling() or @is_dropped or @missing().is_empty() or found >= 2)
 }
 
 // Nested runs
@@ -163,31 +163,38 @@ fn Contender.accounts_for(self, inner: Contender, sign: Fit) -> Bool {
   })
 }
 
-fn Contender.is_guest(self, all: [Contender]) -> Bool {
+// Whether it has a sign of a run that no contender accounts for, from the outermost in to `host`.
+fn Contender.is_guest_of(self, host: Contender, all: [Contender]) -> Bool {
   @is_telling() or @fits.any(fit => {
-    @is_sign(fit) and not all.any(outer => @is_inside(outer) and outer.accounts_for(self, fit))
+    @is_sign(fit) and not all.any(outer => {
+      @is_inside(outer) and not outer.is_inside(host) and outer.accounts_for(self, fit)
+    })
   })
 }
 
-fn Contender.after_giving_way(self, guests: [Contender]) -> Contender {
-  inner = guests.filter(guest => guest.folder.starts_with(@folder) and guest.is_inside(self))
-  fits = @fits.filter(fit => not inner.any(guest => {
+fn Contender.after_giving_way(self, all: [Contender]) -> Contender {
+  guests = all.filter(each => {
+    each.folder.starts_with(@folder) and each.is_inside(self) and each.is_guest_of(self, all)
+  })
+
+  fits = @fits.filter(fit => not guests.any(guest => {
     is_in_its_folder = guest.takes_extras()
       and fit.file.starts_with(guest.folder)
       and depth(guest.folder) > depth(@folder) + fit.named_folders
-    is_in_its_folder or (guest.names_as_exactly(fit) and guest.keeps(fit.file, guests))
+      and guest.is_guest_of(guest, all)
+    is_in_its_folder or (guest.names_as_exactly(fit) and guest.keeps(fit.file, all))
   }))
 
   Contender { ..self, fits }
 }
 
-fn Contender.keeps(self, file: Str, guests: [Contender]) -> Bool {
-  left = @after_giving_way(guests)
+fn Contender.keeps(self, file: Str, all: [Contender]) -> Bool {
+  left = @after_giving_way(all)
   left.is_a_run() and left.fits.any(fit => fit.file == file)
 }
 
-fn Contender.is_new_remnant(self, runs: [Contender]) -> Bool {
-  if @name != "" or @takes_extras() { return false }
+fn Contender.is_newly_dropped(self, runs: [Contender]) -> Bool {
+  if @name != "" { return false }
   var is_within = false
   for outer in runs.filter(run => @folder.starts_with(run.folder) and run.folder != @folder) {
     reaching = outer.fits.filter(fit => fit.file.starts_with(@folder))
@@ -196,14 +203,15 @@ fn Contender.is_new_remnant(self, runs: [Contender]) -> Bool {
       return false
     }
 
-    is_within = is_within or outer.takes_extras() or not reaching.is_empty()
+    is_within =
+      is_within or not reaching.is_empty() or (outer.takes_extras() and not @takes_extras())
   }
 
   is_within
 }
 
-fn Contender.around_remnant(self, folder: Str) -> Contender {
-  if @folder == folder { return Contender { ..self, is_remnant: true } }
+fn Contender.around_dropped(self, folder: Str) -> Contender {
+  if @folder == folder { return Contender { ..self, is_dropped: true } }
   if not folder.starts_with(@folder) { return self }
   Contender { ..self, fits: @fits.filter(fit => not fit.file.starts_with(folder)) }
 }
@@ -240,13 +248,12 @@ fn compete(take left: List<Contender>) -> List<Contender> {
 }
 
 fn runs_among(all: [Contender]) -> List<Contender> {
-  guests = all.filter(each => each.is_guest(all))
-  var left = all.map(each => each.after_giving_way(guests))
+  var left = all.map(each => each.after_giving_way(all))
   loop {
     runs = compete(left)
-    remnants = runs.filter(run => run.is_new_remnant(runs))
-    if remnants.is_empty() { return runs }
-    for remnant in remnants { left = left.map(each => each.around_remnant(remnant.folder)) }
+    dropped = runs.filter(run => run.is_newly_dropped(runs))
+    if dropped.is_empty() { return runs }
+    for run in dropped { left = left.map(each => each.around_dropped(run.folder)) }
   }
 }
 

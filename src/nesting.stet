@@ -3,14 +3,15 @@
 // run's files. But the inner candidate may also be no more than the outer run's own files, which
 // happen to fit another description.
 //
-// So an inner candidate is a *guest* only if something marks it as a run that no outer candidate
-// accounts for: a telling folder name, or a required file that none of them names as exactly. Where
-// no pattern spells out any of a file's own name, the one that names a folder nearer to it does.
+// So an inner candidate is a *guest* only if something marks it as a run: a telling folder name, or
+// a required file. An outer candidate accounts for that file if it names it as exactly, and then
+// the inner one is a guest only of those that are further out. Where no pattern spells out any of a
+// file's own name, the one that names a folder nearer to it is the more exact.
 //
-// A dropped folder may have only one member left, which elsewhere would be taken for a stray.
-// Inside another run it's a *remnant*, and keeps its files, unless the outer run shows the folder
-// to be its own. That depends on which candidates are runs, so remnants are found once claims are
-// settled.
+// A dropped folder may have only one member left, which elsewhere would be taken for a stray, or it
+// may turn out to be a run though it was accounted for. It keeps its files too, unless the outer
+// run shows the folder to be its own. That depends on which candidates are runs, so such folders
+// are found once claims are settled.
 import ./candidates { Candidate, Match }
 import ./drive { Drive, FolderId }
 import ./instruments { Instrument }
@@ -21,20 +22,25 @@ const unmatched = -1
 // Removes from each candidate the matches that are a guest's.
 pub fn give_way_to_guests(edit all: List<Candidate>, seen: Drive, lab: [Instrument]) {
   levels = outermost_first(all)
-  is_guest = find_guests(all, levels, seen, lab)
+  guest_levels = find_guest_levels(all, levels, seen, lab)
 
   // For each folder, the depth of the innermost guest that takes the whole of it.
   var guest_depths: List<Size?> = List.filled(seen.folders.size, none)
-  for index, candidate in all {
-    if is_guest[index] and candidate.takes_whole_folder(lab[candidate.instrument]) {
-      guest_depths[candidate.place.folder] = seen.folders[candidate.place.folder].depth
+  var guests_by_level = List.filled(levels.size, List<Size>())
+  for at, level in levels {
+    for index in level {
+      candidate = all[index]
+      guests_by_level[guest_levels[index]].push(index)
+      if guest_levels[index] == at and candidate.takes_whole_folder(lab[candidate.instrument]) {
+        guest_depths[candidate.place.folder] = seen.folders[candidate.place.folder].depth
+      }
     }
   }
 
   seen.inherit(edit guest_depths)
 
   var guest_exactness = List.filled(seen.files.size, unmatched)
-  for level in reverse levels {
+  for at, level in reverse levels {
     for index in level {
       depth = seen.folders[all[index].place.folder].depth
       all[index].matches.retain(found => {
@@ -44,52 +50,54 @@ pub fn give_way_to_guests(edit all: List<Candidate>, seen: Drive, lab: [Instrume
       })
     }
 
-    for index in level {
-      if is_guest[index] and all[index].shows_a_run(lab[all[index].instrument]) {
+    for index in guests_by_level[at] {
+      if all[index].shows_a_run(lab[all[index].instrument]) {
         note_exactness(edit guest_exactness, all[index])
       }
     }
   }
 }
 
-// Marks the candidates in the folders of remnants, and removes the outer candidates' matches there.
-// Returns false if there's no new remnant. Otherwise the claims have to be settled again.
-pub fn give_way_to_remnants(
+// Marks the candidates in dropped folders, and removes the outer candidates' matches there. Returns
+// false if it finds no such folder that's new. Otherwise the claims have to be settled again.
+pub fn give_way_to_dropped_folders(
   edit all: List<Candidate>,
   winners: [Candidate],
   seen: Drive,
   lab: [Instrument],
 ) -> Bool {
-  remnants = find_remnants(winners, seen, lab)
-  if remnants.is_empty() { return false }
+  dropped = find_dropped_folders(winners, seen, lab)
+  if dropped.is_empty() { return false }
 
-  // For each folder, the innermost remnant's that it's in.
+  // For each folder, the innermost dropped folder that it's in.
   var innermost: List<FolderId?> = List.filled(seen.folders.size, none)
-  for folder in remnants { innermost[folder] = folder }
+  for folder in dropped { innermost[folder] = folder }
   seen.inherit(edit innermost)
   for edit candidate in all {
     home = candidate.place.folder
-    if remnants.has(home) { candidate.is_remnant = true }
+    if dropped.has(home) { candidate.is_dropped = true }
     candidate.matches.retain(found => (innermost[seen.files[found.file].folder] else home) <= home)
   }
 
   true
 }
 
-fn find_remnants(winners: [Candidate], seen: Drive, lab: [Instrument]) -> Set<FolderId> {
-  var hosts: List<FolderId?> = List.filled(seen.folders.size, none), lone = List<FolderId>()
+fn find_dropped_folders(winners: [Candidate], seen: Drive, lab: [Instrument]) -> Set<FolderId> {
+  var hosts: List<FolderId?> = List.filled(seen.folders.size, none)
   for winner in winners {
     if winner.takes_whole_folder(lab[winner.instrument]) {
       hosts[winner.place.folder] = winner.place.folder
-    } else if winner.place.is_folder() {
-      lone.push(winner.place.folder)
     }
   }
 
   seen.inherit(edit hosts)
   reach = outer_reach(winners, seen)
-  Set.of(lone.filter(folder => match reach[folder] {
-    :no_member => hosts[folder] is not none
+  folders = winners.filter_map(winner => {
+    if winner.place.is_folder() { some(winner.place.folder) } else { none }
+  })
+
+  Set.of(folders.filter(folder => match reach[folder] {
+    :no_member => hosts[folder] is some(host) and host != folder
     :by_place => true
     :by_name => false
   }))
@@ -135,37 +143,41 @@ fn outermost_first(all: [Candidate]) -> List<List<Size>> {
   levels
 }
 
-fn find_guests(
+// Returns a level for each candidate. It's a guest of the candidates in the levels before that one,
+// so that's its own level if nothing accounts for it.
+fn find_guest_levels(
   all: [Candidate],
   levels: [List<Size>],
   seen: Drive,
   lab: [Instrument],
-) -> List<Bool> {
-  var is_guest = List.filled(all.size, false)
-  var outer_naming: List<(Int, Int)> = List.filled(seen.files.size, (unmatched, 0))
-  for level in levels {
+) -> List<Size> {
+  var guest_levels: List<Size> = List.filled(all.size, 0)
+
+  // For each file, the levels that named it more exactly than any before them.
+  var namings = List.filled(seen.files.size, List<(Naming, Size)>())
+  for at, level in levels {
     for index in level {
       candidate = all[index]
-      members = lab[candidate.instrument].members
-      is_guest[index] = candidate.has_telling_name() or candidate.matches.any(found => {
-        members[found.member].role.marks_a_run
-          and naming(found, candidate, seen) > outer_naming[found.file]
-      })
-    }
-
-    for index in level {
-      for found in all[index].matches {
-        named = naming(found, all[index], seen)
-        if named > outer_naming[found.file] { outer_naming[found.file] = named }
+      if candidate.has_telling_name() { guest_levels[index] = at }
+      for found in candidate.matches {
+        named = naming(found, candidate, seen)
+        edit known = namings[found.file]
+        if known.last() is not some((best, _)) or named > best { known.push((named, at)) }
+        if lab[candidate.instrument].members[found.member].role.marks_a_run {
+          (_, first) = known[known.partition_point(((other, _)) => other < named)]
+          guest_levels[index] = max(guest_levels[index], first)
+        }
       }
     }
   }
 
-  is_guest
+  guest_levels
 }
 
 // How exactly a match names its file, and then how deep in the drive it spells out anything.
-fn naming(found: Match, candidate: Candidate, seen: Drive) -> (Int, Int) {
+type Naming = (Int, Int)
+
+fn naming(found: Match, candidate: Candidate, seen: Drive) -> Naming {
   if found.spelled_depth == 0 { return (0, 0) }
   (found.exactness, seen.folders[candidate.place.folder].depth + found.spelled_depth)
 }

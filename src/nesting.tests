@@ -38,6 +38,16 @@ test "files that the outer description names as exactly stay with it" {
     == "Waters(a.raw/_FUNC1.DAT a.raw/_FUNC1.IDX a.raw/_HEADER.TXT)"
 }
 
+test "a third description that fits a dropped run's sign doesn't cost it its other files" {
+  lab = "[A];folder *.d;required log;required Results/;"
+  uv = `[UV];required {name}.csv;companion {name}.x;[C];folder *;required *.csv;required index`
+  expect settled(lab + uv, "x.d/log x.d/Results/s.csv x.d/Results/s.x")
+    == "A(x.d/log) UV(x.d/Results/s.csv x.d/Results/s.x)"
+  folder = "[B];folder *;required fid;companion par;[C];folder *;required */fid;required index"
+  expect settled(lab + folder, "x.d/log x.d/Results/1/fid x.d/Results/1/notes x.d/Results/1/par")
+    == "A(x.d/log) B(x.d/Results/1/fid x.d/Results/1/notes x.d/Results/1/par)"
+}
+
 test "a guest doesn't take a file that the outer description names more exactly" {
   expect settled(
     agilent + `[A];required {name}.raw;optional {name}.bin`,

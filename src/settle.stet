@@ -34,7 +34,7 @@ pub fn settle(seen: Drive, lab: [Instrument]) -> Settlement {
   var all = candidates.find(seen, lab)
   nesting.give_way_to_guests(edit all, seen, lab)
   var winners = choose_winners(all, lab, seen.files.size)
-  while nesting.give_way_to_remnants(edit all, winners, seen, lab) {
+  while nesting.give_way_to_dropped_folders(edit all, winners, seen, lab) {
     winners = choose_winners(all, lab, seen.files.size)
   }
 
