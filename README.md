@@ -88,7 +88,8 @@ the inner one still keeps its files from any run that's further out.
 
 A dropped folder that has only one member left keeps the rest of its files too, as extras. But if the
 outer run has a member there whose pattern spells out some of that folder's name, or of a name below
-it, the folder is the outer run's own, and the one member is a stray piece.
+it, the folder is the outer run's own, and the one member is a stray piece. If the inner candidate
+turns out to be no run, the outer one takes back the files that it lists.
 
 **Suggestions.** Pieces with the run's name come first, then those that were written closest to it,
 and then the nearest on the drive. One that a complete run needs comes last. A run is *perhaps

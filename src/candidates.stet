@@ -27,7 +27,8 @@ pub data Candidate {
   instrument: InstrumentId,
   place: Place,
   folder_spelled: Int = 0,   // the characters that the description's folder line spells out
-  matches: List<Match>,      // one for each file, in order
+  matches: List<Match>,      // one for each file
+  ceded: List<Match> = [],   // those that it gave up to guests
   is_dropped: Bool = false,  // whether its folder was found to be a run inside another
 }
 
@@ -47,6 +48,14 @@ pub fn Candidate.takes_whole_folder(self, instrument: Instrument) -> Bool {
   members_found = Set.of(@matches.map(found => found.member)).size
   required = instrument.members.count(member => member.role.is_required)
   @has_telling_name() or (@shows_a_run(instrument) and members_found >= min(2, required))
+}
+
+pub fn Candidate.cede_where(edit self, is_a_guests: fn(Match) -> Bool) {
+  for found in @matches {
+    if is_a_guests(found) { @ceded.push(found) }
+  }
+
+  @matches.retain(found => not is_a_guests(found))
 }
 
 pub fn find(seen: Drive, lab: [Instrument]) -> List<Candidate> {

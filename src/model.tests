@@ -247,10 +247,29 @@ fn compete(take left: List<Contender>) -> List<Contender> {
   runs
 }
 
-fn runs_among(all: [Contender]) -> List<Contender> {
+// Gives each file that no run holds to the last run that lists it, unless it's an inner run's
+// extra.
+fn with_unclaimed(take runs: List<Contender>, files: [Text]) -> List<Contender> {
+  runs.sort_by(run => (depth(run.folder), run.name, run.instrument))
+  hosts = runs.filter(run => run.takes_extras()).map(run => run.folder)
+  for file in files {
+    if runs.any(run => run.fits.any(fit => fit.file == file)) { continue }
+    for edit run in reverse runs {
+      if run.best_fit(file) is some(fit)
+          and depth(host_of(file, hosts) else "") <= depth(run.folder) {
+        run.fits.push(fit)
+        break
+      }
+    }
+  }
+
+  runs
+}
+
+fn runs_among(all: [Contender], files: [Text]) -> List<Contender> {
   var left = all.map(each => each.after_giving_way(all))
   loop {
-    runs = compete(left)
+    runs = with_unclaimed(compete(left), files)
     dropped = runs.filter(run => run.is_newly_dropped(runs))
     if dropped.is_empty() { return runs }
     for run in dropped { left = left.map(each => each.around_dropped(run.folder)) }
@@ -285,7 +304,7 @@ fn modeled(world: World) -> Text {
   }
 
   files = world.paths.filter(path => not path.ends_with("~")).sorted()
-  runs = runs_among(contenders(world.lab, folders.keys(), files))
+  runs = runs_among(contenders(world.lab, folders.keys(), files), files)
   hosts = runs.filter(run => run.takes_extras()).map(run => run.folder)
   left = files.filter(file => not runs.any(run => run.fits.any(fit => fit.file == file)))
   listed = runs.map(run => {

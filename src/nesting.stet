@@ -43,10 +43,10 @@ pub fn give_way_to_guests(edit all: List<Candidate>, seen: Drive, lab: [Instrume
   for at, level in reverse levels {
     for index in level {
       depth = seen.folders[all[index].place.folder].depth
-      all[index].matches.retain(found => {
+      all[index].cede_where(found => {
         is_in_guest = guest_depths[seen.files[found.file].folder] is some(guest_depth)
           and guest_depth > depth + found.named_folders
-        not is_in_guest and found.exactness > guest_exactness[found.file]
+        is_in_guest or found.exactness <= guest_exactness[found.file]
       })
     }
 
@@ -56,6 +56,39 @@ pub fn give_way_to_guests(edit all: List<Candidate>, seen: Drive, lab: [Instrume
       }
     }
   }
+}
+
+// A run gives way to a guest before it's known whether the guest is a run. So it takes back the
+// files that no other run came for. The winners are in the order of their places.
+pub fn take_back_unclaimed(edit winners: List<Candidate>, seen: Drive, lab: [Instrument]) {
+  hosts = find_hosts(winners, seen, lab)
+  var is_taken = List.filled(seen.files.size, false)
+  for winner in winners {
+    for found in winner.matches { is_taken[found.file] = true }
+  }
+
+  for edit winner in reverse winners {
+    for found in winner.ceded {
+      is_in_guest =
+        hosts[seen.files[found.file].folder] is some(host) and host > winner.place.folder
+      if is_in_guest or is_taken[found.file] { continue }
+      is_taken[found.file] = true
+      winner.matches.push(found)
+    }
+  }
+}
+
+// For each folder, the innermost one around it that a run takes whole, which may be itself.
+fn find_hosts(winners: [Candidate], seen: Drive, lab: [Instrument]) -> List<FolderId?> {
+  var hosts: List<FolderId?> = List.filled(seen.folders.size, none)
+  for winner in winners {
+    if winner.takes_whole_folder(lab[winner.instrument]) {
+      hosts[winner.place.folder] = winner.place.folder
+    }
+  }
+
+  seen.inherit(edit hosts)
+  hosts
 }
 
 // Marks the candidates in dropped folders, and removes the outer candidates' matches there. Returns
@@ -76,21 +109,14 @@ pub fn give_way_to_dropped_folders(
   for edit candidate in all {
     home = candidate.place.folder
     if dropped.has(home) { candidate.is_dropped = true }
-    candidate.matches.retain(found => (innermost[seen.files[found.file].folder] else home) <= home)
+    candidate.cede_where(found => (innermost[seen.files[found.file].folder] else home) > home)
   }
 
   true
 }
 
 fn find_dropped_folders(winners: [Candidate], seen: Drive, lab: [Instrument]) -> Set<FolderId> {
-  var hosts: List<FolderId?> = List.filled(seen.folders.size, none)
-  for winner in winners {
-    if winner.takes_whole_folder(lab[winner.instrument]) {
-      hosts[winner.place.folder] = winner.place.folder
-    }
-  }
-
-  seen.inherit(edit hosts)
+  hosts = find_hosts(winners, seen, lab)
   reach = outer_reach(winners, seen)
   folders = winners.filter_map(winner => {
     if winner.place.is_folder() { some(winner.place.folder) } else { none }

@@ -1,4 +1,5 @@
-import ./samples { agilent, bruker, sciex, settled, thermo }
+import ./samples { agilent, bruker, drive_of, lab_of, sciex, settled, thermo }
+import ./settle
 
 test "a run that was dropped where no pattern reaches is counted separately" {
   expect settled(agilent + sciex, "a.d/1.ch a.d/Acq/scan.bin a.d/s.wiff a.d/s.wiff.scan")
@@ -46,6 +47,21 @@ test "a third description that fits a dropped run's sign doesn't cost it its oth
   folder = "[B];folder *;required fid;companion par;[C];folder *;required */fid;required index"
   expect settled(lab + folder, "x.d/log x.d/Results/1/fid x.d/Results/1/notes x.d/Results/1/par")
     == "A(x.d/log) B(x.d/Results/1/fid x.d/Results/1/notes x.d/Results/1/par)"
+}
+
+test "the outer run's members are still its own if the guest turns out to be no run" {
+  lab = "[A];folder {each("*.d", "*")};required log;required Results/;[B];folder *;required *.ch;"
+  pair = `[Pair];required {name}.ch;required {name}.hdr`
+  seen = drive_of("x.d/log x.d/Results/1/s.ch x.d/Results/1/s.hdr x.d/Results/1/table")
+  holdings = settle.settle(seen, lab_of(lab + pair)).holdings
+  expect holdings.map(holding => (holding?.run, holding?.member))
+    == [(1, 0), (1, 1), (0, 1), (0, 0)]
+}
+
+test "a folder that stops being a run, once its own guests have their files, goes back too" {
+  seen = drive_of("a/1 b/2 b/c/3 b/c/d/4 b/c/e/f/5 b/c/e/f/6")
+  holdings = settle.settle(seen, lab_of("[A];folder *;required */")).holdings
+  expect holdings[1]?.run == 0 and holdings[1]?.member == 0
 }
 
 test "a guest doesn't take a file that the outer description names more exactly" {

@@ -33,11 +33,7 @@ pub data Settlement {
 pub fn settle(seen: Drive, lab: [Instrument]) -> Settlement {
   var all = candidates.find(seen, lab)
   nesting.give_way_to_guests(edit all, seen, lab)
-  var winners = choose_winners(all, lab, seen.files.size)
-  while nesting.give_way_to_dropped_folders(edit all, winners, seen, lab) {
-    winners = choose_winners(all, lab, seen.files.size)
-  }
-
+  winners = find_runs(edit all, seen, lab)
   var settlement = Settlement { runs: [], holdings: List.filled(seen.files.size, none) }
   for run, winner in winners {
     settlement.runs.push(Run { instrument: winner.instrument, place: winner.place })
@@ -53,6 +49,15 @@ pub fn settle(seen: Drive, lab: [Instrument]) -> Settlement {
   settlement.fill_folders(seen, winners, lab)
   settlement.note_rivals(all, winners, lab)
   settlement
+}
+
+// Each round but the last finds more dropped folders. Most drives need only one.
+fn find_runs(edit all: List<Candidate>, seen: Drive, lab: [Instrument]) -> List<Candidate> {
+  loop {
+    var winners = choose_winners(all, lab, seen.files.size)
+    nesting.take_back_unclaimed(edit winners, seen, lab)
+    if not nesting.give_way_to_dropped_folders(edit all, winners, seen, lab) { return winners }
+  }
 }
 
 data Bid { specificity: Specificity, nesting: (Int, Int), candidate: Size }
