@@ -1,6 +1,9 @@
 // Finds every place on the drive that one of the descriptions fits, at least in part. Candidates
 // may overlap, and it's for the settle module to choose among them.
 import ./drive { Drive, FileId, FolderId }
+import ./fitting {
+  fits_a_name, fits_a_path, fits_member, has_name, is_at_path, leads_to, leads_to_or_above,
+}
 import ./instruments { Choice, Instrument, InstrumentId, MemberId }
 import ./patterns { Glob, NamePattern, PathPattern }
 
@@ -50,6 +53,20 @@ pub fn Candidate.takes_whole_folder(self, instrument: Instrument) -> Bool {
   @has_telling_name() or (@shows_a_run(instrument) and members_found >= min(2, required))
 }
 
+// Whether each file that it has or gave up is in its place, and fits the member that it's listed
+// for.
+pub spec fn Candidate.is_sound(self, seen: Drive, lab: [Instrument]) -> Bool {
+  @instrument < lab.size
+    and all_fit(@matches, seen, @place, lab[@instrument])
+    and all_fit(@ceded, seen, @place, lab[@instrument])
+}
+
+pub spec fn all_fit(matches: [Match], seen: Drive, place: Place, instrument: Instrument) -> Bool {
+  every found in matches {
+    fits_member(seen, found.file, place, instrument, found.member)
+  }
+}
+
 pub fn Candidate.cede_where(edit self, is_a_guests: fn(Match) -> Bool) {
   for found in @matches {
     if is_a_guests(found) { @ceded.push(found) }
@@ -59,15 +76,27 @@ pub fn Candidate.cede_where(edit self, is_a_guests: fn(Match) -> Bool) {
 }
 
 pub fn find(seen: Drive, lab: [Instrument]) -> List<Candidate> {
+  claim every candidate in result { candidate.is_sound(seen, lab) }
+
   var all = List<Candidate>()
   for folder in 0..seen.folders.size {
+    invariant every candidate in all { candidate.is_sound(seen, lab) }
+
     for id, instrument in lab {
+      invariant every candidate in all { candidate.is_sound(seen, lab) }
+
       found = match instrument.layout {
         :folder(name, choices) => as_folder(seen, folder, id, name, choices)
         :shared_name(choices) => by_shared_name(seen, folder, id, choices)
       }
 
+      prove every candidate in found {
+        candidate.is_sound(seen, lab) and candidate.instrument == id
+      }
+
       for candidate in take found {
+        invariant every each in all { each.is_sound(seen, lab) }
+
         best = with_best_matches(candidate, instrument)
         if best.shows_a_run(instrument) { all.push(best) }
       }
@@ -84,6 +113,16 @@ fn as_folder(
   name: Glob,
   choices: [Choice<PathPattern>],
 ) -> List<Candidate> {
+  claim every candidate in result {
+    candidate.instrument == instrument
+      and candidate.place == Place { folder, shared_name: none }
+      and candidate.ceded.is_empty()
+      and has_name(seen, folder, name)
+      and every found in candidate.matches {
+        fits_a_path(seen, found.file, folder, choices, found.member)
+      }
+  }
+
   if not name.matches(seen.folders[folder].name) { return [] }
   var matches = List<Match>()
   for choice in choices {
@@ -105,8 +144,12 @@ fn as_folder(
 }
 
 fn files_matching(seen: Drive, start: FolderId, pattern: PathPattern) -> List<FileId> {
+  claim every file in result { is_at_path(seen, file, start, pattern) }
+
   var folders: List<FolderId> = [start]
-  for step in pattern.folders {
+  for done, step in pattern.folders {
+    invariant every folder in folders { leads_to(seen, start, pattern.folders[..done], folder) }
+
     folders = folders.flat_map(folder => {
       seen.folders[folder].folders.filter(inner => step.matches(seen.folders[inner].name))
     })
@@ -114,6 +157,14 @@ fn files_matching(seen: Drive, start: FolderId, pattern: PathPattern) -> List<Fi
 
   var files = List<FileId>()
   while folders.pop() is some(folder) {
+    invariant every next in folders {
+      if pattern.file is none {
+        leads_to_or_above(seen, start, pattern.folders, next)
+      } else {
+        leads_to(seen, start, pattern.folders, next)
+      }
+    }
+
     for id in seen.folders[folder].files {
       file = seen.files[id]
       fits = if pattern.file is some(name) {
@@ -141,6 +192,16 @@ fn by_shared_name(
   instrument: InstrumentId,
   choices: [Choice<NamePattern>],
 ) -> List<Candidate> {
+  claim every candidate in result {
+    candidate.instrument == instrument
+      and candidate.place.folder == folder
+      and candidate.ceded.is_empty()
+      and candidate.place.shared_name is some(name)
+      and every found in candidate.matches {
+        fits_a_name(seen, found.file, folder, name, choices, found.member)
+      }
+  }
+
   var by_name = Map<List<u8>, List<Match>>()
   for file in seen.folders[folder].files {
     if not seen.files[file].can_be_in_a_run() { continue }
@@ -168,6 +229,10 @@ fn by_shared_name(
 // A file fills only the member that names it most exactly. Otherwise header.dat alone would
 // complete a run that requires both `header.dat` and `*.dat`.
 fn with_best_matches(take candidate: Candidate, instrument: Instrument) -> Candidate {
+  claim result.instrument == old candidate.instrument and result.place == old candidate.place
+  claim result.ceded == old candidate.ceded
+  claim every found in result.matches { (old candidate.matches).has(found) }
+
   candidate.matches.sort_by(found => {
     role = Int(instrument.members[found.member].role)
     (found.file, -found.exactness, -found.spelled, role, found.member)

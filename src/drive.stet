@@ -47,6 +47,16 @@ pub type Drive {
   pub readonly files: List<File> = [],
   pub readonly gaps: List<Gap> = [],
 }
+  // A folder lists only what's in it, and comes after the folder that it's in.
+  claim every id, folder in @folders {
+    every inner in folder.folders { inner < @folders.size and @folders[inner].parent == id }
+  }
+  claim every id, folder in @folders {
+    every file in folder.files { file < @files.size and @files[file].folder == id }
+  }
+  claim every id, folder in @folders {
+    if folder.parent is some(parent) { parent < id }
+  }
 
 // The top folder's name matters because that folder may be a run itself.
 pub fn Drive.new(top_name: [u8]) -> Drive {

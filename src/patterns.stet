@@ -41,12 +41,17 @@ pub fn Glob.has_wildcard(self) -> Bool { @lowered.find_in(wildcards) is not none
 // As in a shell, only a dot matches a leading dot. That keeps out the ._NAME files that a Mac
 // leaves beside each file that it touches.
 pub fn Glob.matches(self, name: Name) -> Bool {
+  claim if result { @accepts(name) }
+
   if name.is_hidden() and not @lowered.starts_with(".") { return false }
   glob.matches_wildcard(@lowered, name.lowered)
 }
 
+pub spec fn Glob.accepts(self, name: Name) -> Bool { glob.matches_wildcard(@lowered, name.lowered) }
+
 // The name of a file or a folder.
 pub type Name { pub readonly bytes: List<u8>, lowered: List<u8> }
+  claim @lowered == @bytes.lower_ascii()
 
 pub fn Name.new(bytes: [u8]) -> Name { Name { bytes, lowered: bytes.lower_ascii() } }
 
@@ -99,9 +104,21 @@ pub fn NamePattern.read(text: Str) -> NamePattern {
 
 pub fn NamePattern.spelled(self) -> Int { @before.spelled + @after.spelled }
 
+// Whether the file's name is this pattern, with exactly that run name in place of {name}.
+pub spec fn NamePattern.spells(self, run_name: [u8], file: Name) -> Bool {
+  (start, end) = (@before.lowered.size, @before.lowered.size + run_name.size)
+  start < end <= file.bytes.size
+    and end <= file.lowered.size
+    and file.lowered.starts_with(@before.lowered)
+    and file.bytes[start..end] == run_name
+    and glob.matches_wildcard(@after.lowered, file.lowered[end..])
+}
+
 // Returns each run name with which the pattern matches the file. There can be several, since
 // `{name}_*.csv` reads a_b_c.csv as a member of a, or of a_b.
 pub fn NamePattern.run_names(self, file: Name) -> List<List<u8>> {
+  claim every name in result { @spells(name, file) }
+
   var names = List<List<u8>>()
   start = @before.lowered.size
   if (start == 0 and file.is_hidden()) or not file.lowered.starts_with(@before.lowered) {
