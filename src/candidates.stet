@@ -61,6 +61,10 @@ pub spec fn Candidate.is_sound(self, seen: Drive, lab: [Instrument]) -> Bool {
     and all_fit(@ceded, seen, @place, lab[@instrument])
 }
 
+pub spec fn all_sound(all: [Candidate], seen: Drive, lab: [Instrument]) -> Bool {
+  every candidate in all { candidate.is_sound(seen, lab) }
+}
+
 pub spec fn all_fit(matches: [Match], seen: Drive, place: Place, instrument: Instrument) -> Bool {
   every found in matches {
     fits_member(seen, found.file, place, instrument, found.member)
@@ -68,6 +72,10 @@ pub spec fn all_fit(matches: [Match], seen: Drive, place: Place, instrument: Ins
 }
 
 pub fn Candidate.cede_where(edit self, is_a_guests: fn(Match) -> Bool) {
+  claim @instrument == old @instrument and @place == old @place
+  claim every found in @matches { (old @matches).has(found) }
+  claim every found in @ceded { (old @matches).has(found) or (old @ceded).has(found) }
+
   for found in @matches {
     if is_a_guests(found) { @ceded.push(found) }
   }
@@ -76,14 +84,14 @@ pub fn Candidate.cede_where(edit self, is_a_guests: fn(Match) -> Bool) {
 }
 
 pub fn find(seen: Drive, lab: [Instrument]) -> List<Candidate> {
-  claim every candidate in result { candidate.is_sound(seen, lab) }
+  claim all_sound(result, seen, lab)
 
   var all = List<Candidate>()
   for folder in 0..seen.folders.size {
-    invariant every candidate in all { candidate.is_sound(seen, lab) }
+    invariant all_sound(all, seen, lab)
 
     for id, instrument in lab {
-      invariant every candidate in all { candidate.is_sound(seen, lab) }
+      invariant all_sound(all, seen, lab)
 
       found = match instrument.layout {
         :folder(name, choices) => as_folder(seen, folder, id, name, choices)
@@ -95,7 +103,7 @@ pub fn find(seen: Drive, lab: [Instrument]) -> List<Candidate> {
       }
 
       for candidate in take found {
-        invariant every each in all { each.is_sound(seen, lab) }
+        invariant all_sound(all, seen, lab)
 
         best = with_best_matches(candidate, instrument)
         if best.shows_a_run(instrument) { all.push(best) }

@@ -88,9 +88,29 @@ pub fn Drive.add_gap(edit self, take gap: Gap) {
 
 // Takes a value for each folder, and gives those that have none the value of the nearest one above.
 pub fn Drive.inherit(self, edit values: List<Size?>) {
+  claim values.size == old values.size
+  claim every id, value in values { value is none or @is_handed_down(old values, id, value) }
+
   for id, folder in @folders {
+    invariant values.size == old values.size
+    invariant every at, value in values { value is none or @is_handed_down(old values, at, value) }
+
     if values[id] is none and folder.parent is some(parent) { values[id] = values[parent] }
   }
+}
+
+pub spec fn Drive.is_handed_down(self, given: [Size?], folder: Int, value: Size?) -> Bool {
+  any above, own in given { own == value and @is_within(folder, above) }
+}
+
+pub spec fn Drive.is_within(self, folder: Int, outer: Int) -> Bool {
+  decreases folder
+
+  if folder == outer { return true }
+  0 <= folder < @folders.size
+    and @folders[folder].parent is some(parent)
+    and parent < folder
+    and @is_within(parent, outer)
 }
 
 // How many levels to go up from one folder, to reach a folder that has the other in it.

@@ -26,6 +26,13 @@ pub spec fn fits_member(
   }
 }
 
+// An extra only has to be somewhere in the run's folder.
+pub spec fn can_be_extra(seen: Drive, file: Int, place: Place) -> Bool {
+  is_plain_file(seen, file)
+    and place.shared_name is none
+    and seen.is_within(seen.files[file].folder, place.folder)
+}
+
 pub spec fn fits_a_path(
   seen: Drive,
   file: Int,

@@ -12,7 +12,7 @@
 // may turn out to be a run though it was accounted for. It keeps its files too, unless the outer
 // run shows the folder to be its own. That depends on which candidates are runs, so such folders
 // are found once claims are settled.
-import ./candidates { Candidate, Match }
+import ./candidates { Candidate, Match, all_sound }
 import ./drive { Drive, FolderId }
 import ./instruments { Instrument }
 
@@ -21,6 +21,9 @@ const unmatched = -1
 
 // Removes from each candidate the matches that are a guest's.
 pub fn give_way_to_guests(edit all: List<Candidate>, seen: Drive, lab: [Instrument]) {
+  proved require all_sound(all, seen, lab)
+  claim all_sound(all, seen, lab)
+
   levels = outermost_first(all)
   guest_levels = find_guest_levels(all, levels, seen, lab)
 
@@ -41,7 +44,11 @@ pub fn give_way_to_guests(edit all: List<Candidate>, seen: Drive, lab: [Instrume
 
   var guest_exactness = List.filled(seen.files.size, unmatched)
   for at, level in reverse levels {
+    invariant all_sound(all, seen, lab)
+
     for index in level {
+      invariant all_sound(all, seen, lab)
+
       depth = seen.folders[all[index].place.folder].depth
       all[index].cede_where(found => {
         is_in_guest = guest_depths[seen.files[found.file].folder] is some(guest_depth)
@@ -61,6 +68,9 @@ pub fn give_way_to_guests(edit all: List<Candidate>, seen: Drive, lab: [Instrume
 // A run gives way to a guest before it's known whether the guest is a run. So it takes back the
 // files that no other run came for. The winners are in the order of their places.
 pub fn take_back_unclaimed(edit winners: List<Candidate>, seen: Drive, lab: [Instrument]) {
+  proved require all_sound(winners, seen, lab)
+  claim all_sound(winners, seen, lab)
+
   hosts = find_hosts(winners, seen, lab)
   var is_taken = List.filled(seen.files.size, false)
   for winner in winners {
@@ -68,7 +78,11 @@ pub fn take_back_unclaimed(edit winners: List<Candidate>, seen: Drive, lab: [Ins
   }
 
   for edit winner in reverse winners {
+    invariant all_sound(winners, seen, lab)
+
     for found in winner.ceded {
+      invariant winner.is_sound(seen, lab)
+
       is_in_guest =
         hosts[seen.files[found.file].folder] is some(host) and host > winner.place.folder
       if is_in_guest or is_taken[found.file] { continue }
@@ -99,6 +113,9 @@ pub fn give_way_to_dropped_folders(
   seen: Drive,
   lab: [Instrument],
 ) -> Bool {
+  proved require all_sound(all, seen, lab)
+  claim all_sound(all, seen, lab)
+
   dropped = find_dropped_folders(winners, seen, lab)
   if dropped.is_empty() { return false }
 
@@ -107,6 +124,8 @@ pub fn give_way_to_dropped_folders(
   for folder in dropped { innermost[folder] = folder }
   seen.inherit(edit innermost)
   for edit candidate in all {
+    invariant all_sound(all, seen, lab)
+
     home = candidate.place.folder
     if dropped.has(home) { candidate.is_dropped = true }
     candidate.cede_where(found => (innermost[seen.files[found.file].folder] else home) > home)

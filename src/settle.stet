@@ -1,6 +1,7 @@
 // Chooses which candidates are runs, and which run holds each file.
-import ./candidates { Candidate, Place }
+import ./candidates { Candidate, Place, all_sound }
 import ./drive { Drive, FolderId }
+import ./fitting { can_be_extra, fits_member }
 import ./instruments { Instrument, InstrumentId, MemberId }
 import ./nesting
 import ./specificity { Specificity }
@@ -30,14 +31,47 @@ pub data Settlement {
   holdings: List<Holding?>,  // one for each file of the drive, and none if it's loose
 }
 
+// Whether each file of the drive has a holding, and no run holds one that can't be its own.
+pub spec fn is_faithful(runs: [Run], holdings: [Holding?], seen: Drive, lab: [Instrument]) -> Bool {
+  holdings.size == seen.files.size and every file, holding in holdings {
+    if holding is some(held) {
+      held.run < runs.size and runs[held.run].can_hold(file, held.member, seen, lab)
+    }
+  }
+}
+
+pub spec fn Run.can_hold(
+  self,
+  file: Int,
+  member: MemberId?,
+  seen: Drive,
+  lab: [Instrument],
+) -> Bool {
+  id = member else return can_be_extra(seen, file, @place)
+  @instrument < lab.size and fits_member(seen, file, @place, lab[@instrument], id)
+}
+
+spec fn are_runs_of(runs: [Run], winners: [Candidate]) -> Bool {
+  runs.size == winners.size and every id, run in runs {
+    run.instrument == winners[id].instrument and run.place == winners[id].place
+  }
+}
+
 pub fn settle(seen: Drive, lab: [Instrument]) -> Settlement {
+  claim is_faithful(result.runs, result.holdings, seen, lab)
+
   var all = candidates.find(seen, lab)
   nesting.give_way_to_guests(edit all, seen, lab)
   winners = find_runs(edit all, seen, lab)
   var settlement = Settlement { runs: [], holdings: List.filled(seen.files.size, none) }
   for run, winner in winners {
+    invariant are_runs_of(settlement.runs, winners[..run])
+    invariant is_faithful(settlement.runs, settlement.holdings, seen, lab)
+
     settlement.runs.push(Run { instrument: winner.instrument, place: winner.place })
     for found in winner.matches {
+      invariant is_faithful(settlement.runs, settlement.holdings, seen, lab)
+
       settlement.holdings[found.file] = Holding {
         run,
         member: found.member,
@@ -53,8 +87,13 @@ pub fn settle(seen: Drive, lab: [Instrument]) -> Settlement {
 
 // Each round but the last finds more dropped folders. Most drives need only one.
 fn find_runs(edit all: List<Candidate>, seen: Drive, lab: [Instrument]) -> List<Candidate> {
+  proved require all_sound(all, seen, lab)
+  claim all_sound(result, seen, lab)
+
   loop {
-    var winners = choose_winners(all, lab, seen.files.size)
+    invariant all_sound(all, seen, lab)
+
+    var winners = choose_winners(all, seen, lab)
     nesting.take_back_unclaimed(edit winners, seen, lab)
     if not nesting.give_way_to_dropped_folders(edit all, winners, seen, lab) { return winners }
   }
@@ -73,7 +112,10 @@ fn Bid.comes_before(self, other: Bid) -> Bool {
 // The most specific candidate takes its files, and the rest are weighed again by what's left to
 // them. Losing files never raises a bid, so it's enough to weigh one again when it comes to the
 // top. Returns the winners in the order of their places, each with just the matches that it won.
-fn choose_winners(all: [Candidate], lab: [Instrument], file_count: Size) -> List<Candidate> {
+fn choose_winners(all: [Candidate], seen: Drive, lab: [Instrument]) -> List<Candidate> {
+  proved require all_sound(all, seen, lab)
+  claim all_sound(result, seen, lab)
+
   var bids = Heap<Bid>()
   for index, candidate in all {
     weight = specificity.of(candidate, lab[candidate.instrument])
@@ -84,8 +126,10 @@ fn choose_winners(all: [Candidate], lab: [Instrument], file_count: Size) -> List
   }
 
   var winners = List<Candidate>()
-  var is_taken = List.filled(file_count, false), run_folders = Set<FolderId>()
+  var is_taken = List.filled(seen.files.size, false), run_folders = Set<FolderId>()
   while bids.pop(Bid.comes_before) is some(bid) {
+    invariant all_sound(winners, seen, lab)
+
     var left = copy all[bid.candidate]
     left.matches.retain(found => not is_taken[found.file])
     instrument = lab[left.instrument]
@@ -110,19 +154,32 @@ fn choose_winners(all: [Candidate], lab: [Instrument], file_count: Size) -> List
 
 // Gives each file that's left to the innermost run that takes its whole folder, if there is one.
 fn Settlement.fill_folders(edit self, seen: Drive, winners: [Candidate], lab: [Instrument]) {
+  proved require are_runs_of(@runs, winners) and is_faithful(@runs, @holdings, seen, lab)
+  claim are_runs_of(@runs, winners) and is_faithful(@runs, @holdings, seen, lab)
+
   var hosts: List<RunId?> = List.filled(seen.folders.size, none)
   for run, winner in winners {
+    invariant every folder, host in hosts {
+      if host is some(id) {
+        id < winners.size and winners[id].place == Place { folder, shared_name: none }
+      }
+    }
+
     if winner.takes_whole_folder(lab[winner.instrument]) { hosts[winner.place.folder] = run }
   }
 
   seen.inherit(edit hosts)
   for id, file in seen.files {
+    invariant is_faithful(@runs, @holdings, seen, lab)
+
     if @holdings[id] is none and file.can_be_in_a_run() and hosts[file.folder] is some(run) {
       @holdings[id] = Holding { run, member: none }
     }
   }
 
   for edit run in @runs {
+    invariant are_runs_of(@runs, winners)
+
     folder = run.place.folder
     around = if run.place.is_folder() { seen.folders[folder].parent } else { some(folder) }
     run.inside = hosts[around else continue]
@@ -130,6 +187,9 @@ fn Settlement.fill_folders(edit self, seen: Drive, winners: [Candidate], lab: [I
 }
 
 fn Settlement.note_rivals(edit self, all: [Candidate], winners: [Candidate], lab: [Instrument]) {
+  proved require are_runs_of(@runs, winners)
+  claim are_runs_of(@runs, winners) and @holdings == old @holdings
+
   var folder_runs = Map<FolderId, RunId>()
   for run, winner in winners {
     if winner.place.is_folder() { folder_runs[winner.place.folder] = run }
@@ -137,6 +197,8 @@ fn Settlement.note_rivals(edit self, all: [Candidate], winners: [Candidate], lab
 
   weights = winners.map(winner => specificity.of(winner, lab[winner.instrument]))
   for candidate in all {
+    invariant are_runs_of(@runs, winners)
+
     instrument = lab[candidate.instrument]
     var contested = Set<RunId>()
     if candidate.place.is_folder() and folder_runs.get(candidate.place.folder) is some(run) {
@@ -152,6 +214,8 @@ fn Settlement.note_rivals(edit self, all: [Candidate], winners: [Candidate], lab
 
     weight = specificity.of(candidate, instrument)
     for run in contested {
+      invariant are_runs_of(@runs, winners)
+
       @runs[run].add_rival(Rival {
         instrument: candidate.instrument,
         is_tie: weight == weights[run],
