@@ -28,6 +28,11 @@ pub fn Inventory.new(take settlement: Settlement, lab: [Instrument]) -> Inventor
     }
   }
 
+  // Only a file that no run was given is loose.
+  claim every file in result.loose {
+    file < result.holdings.size and result.holdings[file] is none
+  }
+
   // A run is missing just those required members that none of its own files fills.
   claim every run, own in result.files {
     is_all_that_is_missing(
@@ -54,7 +59,7 @@ pub fn Inventory.is_complete(self, run: RunId) -> Bool {
   @missing[run].is_empty()
 }
 
-spec fn times_in(files: [FileId], file: Int) -> Int { files.count(each => each == file) }
+pub spec fn times_in(files: [FileId], file: Int) -> Int { files.count(each => each == file) }
 
 spec fn is_all_that_is_missing(
   missing: [MemberId],
@@ -68,7 +73,7 @@ spec fn is_all_that_is_missing(
   }
 }
 
-spec fn member_filled(holdings: [Holding?], file: Int) -> Int? {
+pub spec fn member_filled(holdings: [Holding?], file: Int) -> Int? {
   if holdings.get(file) is some(some(holding)) and holding.member is some(id) { id } else { none }
 }
 
@@ -82,6 +87,8 @@ fn share_out(holdings: [Holding?], run_count: Size) -> (List<List<FileId>>, List
   claim every run, own in result.0 {
     every file in own { file < holdings.size and holdings[file]?.run == run }
   }
+
+  claim every file in result.1 { file < holdings.size and holdings[file] is none }
 
   var files = List.filled(run_count, List<FileId>()), loose = List<FileId>()
   for file, holding in holdings {

@@ -40,13 +40,7 @@ pub spec fn is_faithful(runs: [Run], holdings: [Holding?], seen: Drive, lab: [In
   }
 }
 
-pub spec fn Run.can_hold(
-  self,
-  file: Int,
-  member: MemberId?,
-  seen: Drive,
-  lab: [Instrument],
-) -> Bool {
+pub spec fn Run.can_hold(self, file: Int, member: Int?, seen: Drive, lab: [Instrument]) -> Bool {
   id = member else return can_be_extra(seen, file, @place)
   @instrument < lab.size and fits_member(seen, file, @place, lab[@instrument], id)
 }

@@ -1,9 +1,10 @@
 // Puts the steps of a survey together, and names its parts for the reports.
 import ./drive { Drive, FileId, Gap }
+import ./fitting { fits_member }
 import ./instruments { Instrument, MemberId }
-import ./inventory { Inventory }
+import ./inventory { Inventory, member_filled, times_in }
 import ./pieces { Piece }
-import ./settle { RunId }
+import ./settle { RunId, is_faithful }
 import ./suggestions { Limit, MissingMember }
 
 pub type Survey {
@@ -12,8 +13,37 @@ pub type Survey {
   pub readonly inventory: Inventory,
   pub readonly searches: List<List<MissingMember>>,  // for each run
 }
+  claim @inventory.files.size == @inventory.runs.size
+    and @inventory.missing.size == @inventory.runs.size
+  claim is_faithful(@inventory.runs, @inventory.holdings, @drive, @lab)
+
+  // Every file of the drive is listed exactly once, either in one run or as loose.
+  claim every file in 0..@drive.files.size {
+    times_in(@inventory.loose, file) + @inventory.files.sum(own => times_in(own, file)) == 1
+  }
+
+  // A run lists only files that are in its place, and that fit the members that they fill.
+  claim every run, own in @inventory.files {
+    every file in own {
+      @inventory.runs[run].can_hold(file, member_filled(@inventory.holdings, file), @drive, @lab)
+    }
+  }
+
+  // No piece from elsewhere stands in for a member: a run has each one that it isn't said to lack.
+  claim every id, run in @inventory.runs {
+    run.instrument < @lab.size and every member, line in @lab[run.instrument].members {
+      line.role == :optional
+        or @inventory.missing[id].has(member)
+        or any file in @inventory.files[id] {
+          member_filled(@inventory.holdings, file) == member
+            and fits_member(@drive, file, run.place, @lab[run.instrument], member)
+        }
+    }
+  }
 
 pub fn Survey.new(take seen: Drive, take lab: List<Instrument>, limit: Limit) -> Survey {
+  claim identical(result.drive, old seen) and identical(result.lab, old lab)
+
   listed = Inventory(settle.settle(seen, lab), lab)
   searches = suggestions.suggest(seen, lab, listed, limit)
   Survey { drive: seen, lab, inventory: listed, searches }
