@@ -348,3 +348,32 @@ test "any lab's runs are found as a slow model finds them" (seed: u64) {
     expect world.with_result(surveyed(world)) == world.with_result(modeled(world))
   }
 }
+
+// Whether the file's name alone shows that it could fill the pattern, in a run of that name.
+fn looks_like(pattern: Str, run_name: Str, path: Str) -> Bool {
+  last = pattern.cut_last('/').1 else pattern
+  letters(last) > 0 and name_fits(last.replace(`{name}`, run_name), path.cut_last('/').1 else path)
+}
+
+test "a loose file that looks like a missing member is suggested, so the run isn't stripped" (
+  seed: u64,
+) {
+  for world in worlds.draw(seed, 16) {
+    found = Survey(drive_of(world.paths.join(" ")), lab_of(world.descriptions()), 99)
+    loose = found.inventory.loose
+      .map(file => found.file_path(file))
+      .filter(path => world.paths.has(path))  // A link is no piece.
+    for id, run in found.inventory.runs {
+      name = (run.place.shared_name else []).utf8_lossy()
+      expect found.searches[id].map(search => search.member) == found.inventory.missing[id]
+      for search in found.searches[id] {
+        patterns = world.lab[run.instrument].lines[search.member].patterns
+        pieces = loose.filter(path => patterns.any(pattern => looks_like(pattern, name, path)))
+        suggested = search.suggestions.map(suggestion => found.piece_path(suggestion.piece))
+        overlooked = pieces.filter(path => not suggested.has(path))
+        expect world.with_result("{overlooked}") == world.with_result("[]")
+        if not pieces.is_empty() { expect found.condition(id) is :split }
+      }
+    }
+  }
+}

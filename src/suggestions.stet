@@ -73,6 +73,9 @@ data Label {
 data Shelved { piece: Piece, folder: FolderId, modified: Int }
 data Shelf { by_time: List<Shelved> = [], by_place: List<Shelved> = [] }
 
+// A folder and the first file in it are different pieces.
+fn Shelved.place(self) -> (Size, Size, Bool) { (@folder, @piece.file, @piece.folder is none) }
+
 // The pieces that seem to come from a run of each name. Under none are those that could come from a
 // run of any name, which are the spare pieces of folders.
 type Shelves = Map<Text?, Map<Label, Shelf>>
@@ -92,8 +95,8 @@ fn Search.shelve(self) -> Shelves {
 
   for _, edit labeled in shelves {
     for _, edit shelf in labeled {
-      shelf.by_place.sort_by(item => (item.folder, item.piece.file))
-      shelf.by_place.dedup_by(item => (item.folder, item.piece.file))
+      shelf.by_place.sort_by(item => item.place())
+      shelf.by_place.dedup_by(item => item.place())
       shelf.by_time = shelf.by_place.sorted_by(item => item.modified)
     }
   }

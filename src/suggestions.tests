@@ -88,3 +88,9 @@ test "a piece that fits two of a member's patterns counts once" {
   (text, missing) = missing_from(lab, "a.d/log x/DAD1.ch x/DAD2.ch x/DAD3.ch x/DAD4.ch", "a.d/")
   expect text == "x/DAD1.ch x/DAD2.ch x/DAD3.ch" and missing.has_more
 }
+
+test "a folder and the first file in it are both suggested, if either would do" {
+  lab = "[A];folder *.d;required log;required out/ | *.ch"
+  expect suggested(lab, "a.d/log x/out/1.ch", "a.d/").words().list().sorted()
+    == ["x/out/", "x/out/1.ch"]
+}
