@@ -92,9 +92,6 @@ pub fn Drive.inherit(self, edit values: List<Size?>) {
   claim every id, value in values { value is none or @is_handed_down(old values, id, value) }
 
   for id, folder in @folders {
-    invariant values.size == old values.size
-    invariant every at, value in values { value is none or @is_handed_down(old values, at, value) }
-
     if values[id] is none and folder.parent is some(parent) { values[id] = values[parent] }
   }
 }

@@ -47,8 +47,6 @@ pub fn give_way_to_guests(edit all: List<Candidate>, seen: Drive, lab: [Instrume
     invariant all_sound(all, seen, lab)
 
     for index in level {
-      invariant all_sound(all, seen, lab)
-
       depth = seen.folders[all[index].place.folder].depth
       all[index].cede_where(found => {
         is_in_guest = guest_depths[seen.files[found.file].folder] is some(guest_depth)
@@ -81,8 +79,6 @@ pub fn take_back_unclaimed(edit winners: List<Candidate>, seen: Drive, lab: [Ins
     invariant all_sound(winners, seen, lab)
 
     for found in winner.ceded {
-      invariant winner.is_sound(seen, lab)
-
       is_in_guest =
         hosts[seen.files[found.file].folder] is some(host) and host > winner.place.folder
       if is_in_guest or is_taken[found.file] { continue }

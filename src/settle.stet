@@ -85,8 +85,6 @@ fn find_runs(edit all: List<Candidate>, seen: Drive, lab: [Instrument]) -> List<
   claim all_sound(result, seen, lab)
 
   loop {
-    invariant all_sound(all, seen, lab)
-
     var winners = choose_winners(all, seen, lab)
     nesting.take_back_unclaimed(edit winners, seen, lab)
     if not nesting.give_way_to_dropped_folders(edit all, winners, seen, lab) { return winners }
@@ -164,16 +162,12 @@ fn Settlement.fill_folders(edit self, seen: Drive, winners: [Candidate], lab: [I
 
   seen.inherit(edit hosts)
   for id, file in seen.files {
-    invariant is_faithful(@runs, @holdings, seen, lab)
-
     if @holdings[id] is none and file.can_be_in_a_run() and hosts[file.folder] is some(run) {
       @holdings[id] = Holding { run, member: none }
     }
   }
 
   for edit run in @runs {
-    invariant are_runs_of(@runs, winners)
-
     folder = run.place.folder
     around = if run.place.is_folder() { seen.folders[folder].parent } else { some(folder) }
     run.inside = hosts[around else continue]
@@ -191,8 +185,6 @@ fn Settlement.note_rivals(edit self, all: [Candidate], winners: [Candidate], lab
 
   weights = winners.map(winner => specificity.of(winner, lab[winner.instrument]))
   for candidate in all {
-    invariant are_runs_of(@runs, winners)
-
     instrument = lab[candidate.instrument]
     var contested = Set<RunId>()
     if candidate.place.is_folder() and folder_runs.get(candidate.place.folder) is some(run) {
@@ -208,8 +200,6 @@ fn Settlement.note_rivals(edit self, all: [Candidate], winners: [Candidate], lab
 
     weight = specificity.of(candidate, instrument)
     for run in contested {
-      invariant are_runs_of(@runs, winners)
-
       @runs[run].add_rival(Rival {
         instrument: candidate.instrument,
         is_tie: weight == weights[run],
