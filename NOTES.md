@@ -30,6 +30,8 @@
 ## Other rules
 - A folder is one run at most, even if two descriptions fit different files in it. A description that
   loses a shared file is still an incomplete run if it has another `required` file left.
+- If a third description accounts for a dropped run's required file, the dropped run still keeps its
+  files from any run that's further out.
 - A folder with a telling name is a run even if it has no member, so `*.d` takes in a `conf.d`.
 - The surveyed folder can be a run itself, under its real name.
 - A file fills one member: the one whose pattern spells out the most of its name.

@@ -73,7 +73,7 @@ companion {name}.par
 **Runs.** A place is a candidate if it has a required member, or if it's a folder with a telling
 name, which is one that fits a pattern such as `*.d` and not just `*`. A folder's run also takes the
 files that its description doesn't list, as *extras*, if its name is telling, it's complete or it
-has two of its members.
+has two of its members, or as below if it was dropped inside another run.
 
 **Competing claims.** The most specific candidate takes its files, and the others are weighed again
 by what's left. That's the one with the most required members and companions found, then the most
@@ -83,13 +83,12 @@ described first. The inventory names the instruments that lost, and says if it w
 
 **Nested runs.** A run inside another keeps its files, even where a pattern of the outer one covers
 them. The exception is when nothing tells them from the outer run's own, as with a lone `x.csv` in a
-run that lists `*.csv`, or a run that requires only `*`. Then they compete as above, though
-the inner one still keeps its files from any run that's further out.
+run that lists `*.csv`, or a run that requires only `*`. Then those two compete as above. If what
+looked like an inner run turns out to be none, the outer one takes back the files that it lists.
 
-A dropped folder that has only one member left keeps the rest of its files too, as extras. But if the
-outer run has a member there whose pattern spells out some of that folder's name, or of a name below
-it, the folder is the outer run's own, and the one member is a stray piece. If the inner candidate
-turns out to be no run, the outer one takes back the files that it lists.
+A dropped folder that has only one member left keeps the rest of its files too, as extras. But if
+the outer run has a member there whose pattern spells out some of that folder's name, or of a name
+below it, the folder is the outer run's own, and the one member is a stray piece.
 
 **Suggestions.** Pieces with the run's name come first, then those that were written closest to it,
 and then the nearest on the drive. One that a complete run needs comes last. A run is *perhaps
@@ -98,19 +97,35 @@ drive was read. Of files that share a name, one that was renamed isn't recognize
 
 ## What's proved and what's tested
 
-Proved, for whatever files the walk finds and however claims are settled:
+Proved, for any descriptions and whatever files the walk finds:
 - The inventory has each of those files exactly once, in one run or as loose.
+- A file that fills a member is in its run's place, and fits one of that member's patterns. An extra
+  is somewhere in its run's folder. No link, pipe or device is in a run.
 - A run is called complete exactly when each of its required members and companions is filled by one
-  of its own files, so no suggestion completes it. Which member a file fills is only tested.
+  of its own files, so neither a suggestion nor a piece from outside its place completes it.
 - No run is called stripped if the walk recorded a place that it didn't read. That it records every
   such place is only tested.
 - Specificity ranks any two different scores, never in a circle, and more required members found
   always ranks higher. Working out the scores, and giving files out in that order, is only tested.
 
+The proofs say which files a run may hold, and not that it gets them. That every run is found, and
+which run and member a file goes to when it fits several, is only tested. So is keeping a dropped
+run's files from the run around it. The proofs start from the patterns as they were read, take the
+library's word for what a wildcard matches, and leave out the rule about leading dots. They end at
+the inventory, before it's printed.
+
 The compiler checks that the program can only read files, and at run time it's confined to its two
 operands.
 
-Only tested: reading descriptions, matching names, the walk, nesting, suggestions and both reports.
-The tests include generated drives of nested, split and stripped runs, a slow model of competing
-claims, and a failure at each file call. Permissions and mounts are tested only on a simulated disk.
-A million files in 600,000 runs took 7 s and 530 MB, from a warm cache.
+Only tested: reading descriptions, the walk, suggestions, both reports and the jobs named above.
+Besides examples, and a failure at each file call, the tests draw labs and drives at random:
+- src/model.tests compares the inventory with a slow model's, for folders, shared names,
+  alternatives and wildcards. It also checks that a loose file with a missing piece's name is
+  suggested.
+- src/dropping.tests checks that runs keep their files when another run is put around them.
+- src/survey.tests nests, splits and strips runs, and expects to find them as they were made.
+- src/reports.tests reads both reports back. They have to agree, and to print each file exactly
+  once, or else the unread folder that hid it.
+
+Permissions and mounts are tested only on a simulated disk. 300,000 files in 180,000 runs took 2.4 s
+and 160 MB, from a warm cache.
