@@ -29,3 +29,10 @@ test "a bare wildcard doesn't make a piece of everything" {
   expect found("[A];folder *.x;required data/*", 0, "a/data/1 b/2") == "a/data/1=a"
   expect found("[A];folder *.x;required data/*/", 0, "a/data/1/f b/2/f") == "a/data/1/=a"
 }
+
+test "nor do several bare wildcards in a row" {
+  expect found("[A];folder *.x;required data/*/*", 0, "a/data/1/f Documents/thesis.doc")
+    == "a/data/1/f=a"
+  expect found("[A];folder *.x;required data/*/*/", 0, "a/data/1/2/f b/c/d/f") == "a/data/1/2/=a"
+  expect found("[A];folder *.x;required */*", 0, "Documents/thesis.doc") == ""
+}
