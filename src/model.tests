@@ -35,11 +35,11 @@ fn wildcard(pattern: Str, name: Str) -> Bool {
     and wildcard(pattern[1..], name[1..])
 }
 
-fn name_fits(pattern: Str, name: Str) -> Bool {
+pub fn name_fits(pattern: Str, name: Str) -> Bool {
   wildcard(pattern, name) and (pattern.starts_with(".") or not name.starts_with("."))
 }
 
-fn letters(pattern: Str) -> Int {
+pub fn letters(pattern: Str) -> Int {
   pattern.replace(`{name}`, "").bytes.count(byte => byte is not '*' | '?' | '/')
 }
 

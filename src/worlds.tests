@@ -15,7 +15,7 @@ const folder_lines: List<Text> = ["*", "*", "*", "*.d", "r?", "out"]
 const folder_names: List<Text> = ["a.d", "B.D", "out", "out", "r1", "r2", ".x"]
 
 const path_patterns = `log fid s.dat *.ch *.dat ?.ch .* * */fid */*.dat out/log out/*.ch`
-  + ` out/*/log out/* out/ r?/ *.d/ out/r1/ */`
+  + ` out/*/log out/* out/*/* out/ r?/ *.d/ out/r1/ */`
 
 const name_patterns = `{name}.ch {name}.dat {name}.log {name}_1.dat {name}_*.dat {name}.?.ch`
   + ` {name}.* q{name}.dat {name}`

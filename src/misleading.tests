@@ -1,0 +1,50 @@
+// Checks on drawn labs that the search for pieces doesn't mislead, by leaving out a real piece or
+// by offering a false one. It doesn't go by the rules of the search.
+import ./model { letters, name_fits }
+import ./samples { drive_of, lab_of }
+import ./suggestions { Suggestion }
+import ./survey { Survey }
+import ./worlds { World }
+
+// The limit is high enough for every piece to be suggested.
+fn survey_of(world: World) -> Survey {
+  Survey(drive_of(world.paths.join(" ")), lab_of(world.descriptions()), 99)
+}
+
+// A member that a run lacks.
+data Want { run: Size, patterns: List<Text>, suggestions: List<Suggestion> }
+
+fn wants(world: World, found: Survey) -> List<Want> {
+  var all = List<Want>()
+  for id, run in found.inventory.runs {
+    for search in found.searches[id] {
+      patterns = world.lab[run.instrument].lines[search.member].patterns
+      all.push(Want { run: id, patterns, suggestions: search.suggestions })
+    }
+  }
+
+  all
+}
+
+fn names_in(path: Str) -> List<Str> { path.trim_suffix("/").split('/').list() }
+
+// Whether the path has a name that the pattern spells out some of, as far from its end.
+fn shares_a_name(pattern: Str, path: Str) -> Bool {
+  (steps, names) = (names_in(pattern).reversed(), names_in(path).reversed())
+  any at, step in steps {
+    letters(step) > 0 and at < names.size and name_fits(step, names[at])
+  }
+}
+
+test "a folder's run is only offered what has a name that it's looking for" (seed: u64) {
+  for world in worlds.draw(seed, 16) {
+    found = survey_of(world)
+    for want in wants(world, found) {
+      if not found.inventory.runs[want.run].place.is_folder() { continue }
+      unrelated = want.suggestions
+        .map(suggestion => found.piece_path(suggestion.piece))
+        .filter(path => not want.patterns.any(pattern => shares_a_name(pattern, path)))
+      expect world.with_result("{unrelated}") == world.with_result("[]")
+    }
+  }
+}
