@@ -52,45 +52,44 @@ fn by_shared_name(seen: Drive, pattern: NamePattern) -> List<Piece> {
 }
 
 // Only the last name of the path has to match, since a piece may have been dragged without the
-// folders around it. But if that name is all wildcards, so does the one before it.
+// folders around it. But if that name is all wildcards, so does the one before it, and so on.
 fn by_path(seen: Drive, pattern: PathPattern) -> List<Piece> {
-  name = pattern.file else return folders_by_path(seen, pattern.folders)
+  name = pattern.file else return folders_by_path(seen, pattern)
   var found = List<Piece>()
   for id, file in seen.files {
     if not file.can_be_in_a_run() or not name.matches(file.name) { continue }
-    home = climb(seen, file.folder, pattern.folders)
-    if name.spelled > 0 or home != file.folder {
-      found.push(Piece { file: id, name_key: folder_name_key(seen, home) })
-    }
+    home = climb(seen, file.folder, pattern.folders, pattern.spelled_depth()) else continue
+    found.push(Piece { file: id, name_key: folder_name_key(seen, home) })
   }
 
   found
 }
 
-fn folders_by_path(seen: Drive, path: [Glob]) -> List<Piece> {
+fn folders_by_path(seen: Drive, pattern: PathPattern) -> List<Piece> {
+  path = pattern.folders
   (name, above) = (path[path.size - 1], path[..path.size - 1])
   var found = List<Piece>()
   for id, first in first_files(seen) {
     (some(file), some(parent)) = (first, seen.folders[id].parent) else continue
     if not name.matches(seen.folders[id].name) { continue }
-    home = climb(seen, parent, above)
-    if name.spelled > 0 or home != parent {
-      found.push(Piece { file, folder: id, name_key: folder_name_key(seen, home) })
-    }
+    home = climb(seen, parent, above, pattern.spelled_depth()) else continue
+    found.push(Piece { file, folder: id, name_key: folder_name_key(seen, home) })
   }
 
   found
 }
 
-// Goes up past those of the path's folders that are still around a piece.
-fn climb(seen: Drive, start: FolderId, path: [Glob]) -> FolderId {
-  var folder = start
+// Goes up past those of the path's folders that are still around a piece. Returns none if all that
+// matched is wildcards, going by the pattern's `spelled_depth`.
+fn climb(seen: Drive, start: FolderId, path: [Glob], spelled_depth: Size) -> FolderId? {
+  var folder = start, unmatched = path.size
   for step in reverse path {
     if not step.matches(seen.folders[folder].name) { break }
     folder = seen.folders[folder].parent else break
+    unmatched -= 1
   }
 
-  folder
+  if unmatched < spelled_depth { folder } else { none }
 }
 
 // For each folder, the first file below it that could fill a member.
