@@ -104,6 +104,22 @@ test "a partial copy of a complete run is stripped, and not split" with scenario
   })
 }
 
+test "a complete run doesn't need a piece that's optional in it" with scenarios {
+  with_drive("a.d/1.ch a.d/Acq/scan.bin a.d/s.csv s.uv", () => {
+    scenarios.write_file(
+      "more",
+      (agilent + `[UV];required {name}.uv;companion {name}.csv`).replace(";", "\n"),
+    )
+    expect run_command("more drive").stdout.starts_with("""
+      Run 1: s
+        UV; incomplete, perhaps split; 1 file, 3 B
+        missing s.csv
+          perhaps a.d/s.csv (optional in complete run 2, same name, written 0 s apart)
+
+      """)
+  })
+}
+
 test "the inventory can be written as JSON" with scenarios {
   with_drive("s.raw", () => {
     doc = json.parse(run_command("--json lab drive").stdout)
