@@ -110,6 +110,14 @@ fn shelve_under(edit shelves: Shelves, name_key: Text?, label: Label, item: Shel
 
 // Returns none if the piece is known to be some other member of this instrument.
 fn Search.label(self, piece: Piece) -> Label? {
+  // A run is called stripped if complete runs need all the pieces, so that has to be true of them.
+  claim if result?.standing == :in_complete {
+    @listed.holdings[piece.file] is some(held)
+      and held.member is some(member)
+      and @lab[@listed.runs[held.run].instrument].members[member].role != :optional
+      and @listed.missing[held.run].size == 0
+  }
+
   stray = Label { standing: :stray }
   holding = @listed.holdings[piece.file] else return stray
   is_same_instrument = @listed.runs[holding.run].instrument == @instrument
