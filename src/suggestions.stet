@@ -13,9 +13,10 @@ pub type Limit = Int where it >= 1
 
 // What a piece is doing where it is.
 pub type Standing =
+  | optional       // it's a member of a complete run that would still be complete without it
   | stray          // it's loose, or in a run only by being in its folder
   | in_incomplete  // it's a member of another incomplete run
-  | in_complete    // it's a member of a complete run, which may be what this run was copied from
+  | in_complete    // a complete run requires it, and may be what this run was copied from
 
 pub data Suggestion {
   piece: Piece,
@@ -88,7 +89,7 @@ fn Search.shelve(self) -> Shelves {
     file = @seen.files[piece.file]
     item = Shelved { piece, folder: piece.folder else file.folder, modified: file.modified }
     if piece.name_key is not none { shelve_under(edit shelves, piece.name_key, label, item) }
-    if instrument.layout is :folder(_, _) and label.standing is not :in_complete {
+    if instrument.layout is :folder(_, _) and label.standing is :stray | :in_incomplete {
       shelve_under(edit shelves, none, label, item)
     }
   }
@@ -120,13 +121,19 @@ fn Search.label(self, piece: Piece) -> Label? {
 
   stray = Label { standing: :stray }
   holding = @listed.holdings[piece.file] else return stray
-  is_same_instrument = @listed.runs[holding.run].instrument == @instrument
-  if not (is_same_instrument and holding.member == @member) {
+  member = holding.member else return stray
+  instrument = @listed.runs[holding.run].instrument
+  is_same_instrument = instrument == @instrument
+  if not (is_same_instrument and member == @member) {
     if not holding.is_by_name { return stray }
     if is_same_instrument { return none }
   }
 
-  if @listed.is_complete(holding.run) { return Label { standing: :in_complete } }
+  if @listed.is_complete(holding.run) {
+    is_required = @lab[instrument].members[member].role.is_required
+    return Label { standing: if is_required { :in_complete } else { :optional } }
+  }
+
   lacking = if is_same_instrument { some(@listed.missing[holding.run]) } else { none }
   Label { standing: :in_incomplete, lacking }
 }

@@ -56,7 +56,7 @@ pub table Condition | text: Str {
   unresolved        | "incomplete"  // no piece turned up, but part of the drive wasn't read
 }
 
-// A complete run's member is no sign of a split, since that run needs it too.
+// A piece that a complete run needs too is no sign of a split.
 pub fn Survey.condition(self, run: RunId) -> Condition {
   // No suggestion makes a run complete.
   claim (result == :complete) == (@inventory.missing[run].size == 0)

@@ -68,6 +68,7 @@ fn whereabouts(found: Survey, run: RunId, suggestion: Suggestion) -> Text {
   holding = found.inventory.holdings[suggestion.piece.file] else return "loose"
   holder = survey.number(holding.run)
   match suggestion.standing {
+    :optional => "optional in complete run {holder}"
     :stray if holding.run == run => "misplaced in this run"
     :stray => "a stray in run {holder}"
     :in_incomplete if suggestion.is_other_part => "run {holder} may be another part of this one"
