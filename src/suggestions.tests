@@ -94,3 +94,19 @@ test "a folder and the first file in it are both suggested, if either would do" 
   expect suggested(lab, "a.d/log x/out/1.ch", "a.d/").words().list().sorted()
     == ["x/out/", "x/out/1.ch"]
 }
+
+const gc = "[GC];folder *.gc;required log;required Results/;"
+
+test "a dragged folder is suggested, whichever file comes first in it" {
+  raw = each("Desktop/Results/a.raw", "Desktop/Results/z.raw")
+  expect suggested(gc + thermo, "x.gc/log {raw} Desktop/Results/table", "x.gc/")
+    == "Desktop/Results/"
+  expect suggested(gc + "optional Results/a", "x.gc/log y.gc/Results/a y.gc/Results/b", "x.gc/")
+    == "y.gc/Results/"
+}
+
+test "a run that was dropped in a folder doesn't make that folder a piece" {
+  expect suggested(gc + bruker, "x.gc/log x.gc/Results/10/acqus", "x.gc/") == ""
+  expect suggested(gc + sciex, "x.gc/log y.gc/log y.gc/Results/a.wiff y.gc/Results/b", "x.gc/")
+    == ""
+}
