@@ -48,3 +48,47 @@ test "a folder's run is only offered what has a name that it's looking for" (see
     }
   }
 }
+
+// The plain files below a folder, apart from hidden ones.
+fn files_below(found: Survey, folder: Str) -> List<Int> {
+  List.filled_by(found.drive.files.size, file => file).filter(file => {
+    found.drive.files[file].kind is :file
+      and found.file_path(file).strip_prefix(folder) is some(rest)
+      and not "/{rest}".contains("/.")
+  })
+}
+
+fn is_in_a_run_within(found: Survey, file: Int, folder: Str) -> Bool {
+  found.inventory.holdings[file] is some(held) and found.run_path(held.run).starts_with(folder)
+}
+
+test "a folder that's offered has more in it than runs of their own" (seed: u64) {
+  for world in worlds.draw(seed, 16) {
+    found = survey_of(world)
+    hollow = wants(world, found)
+      .flat_map(want => want.suggestions.map(suggestion => found.piece_path(suggestion.piece)))
+      .filter(path => path.ends_with("/"))
+      .filter(path => files_below(found, path).all(file => is_in_a_run_within(found, file, path)))
+    expect world.with_result("{hollow}") == world.with_result("[]")
+  }
+}
+
+test "a folder with a missing member's name and a loose file in it is offered" (seed: u64) {
+  for world in worlds.draw(seed, 16) {
+    found = survey_of(world)
+    folders = List
+      .filled_by(found.drive.folders.size, id => found.drive.folder_path(id).utf8_lossy())
+      .filter(path => not path.is_empty())
+      .filter(path => files_below(found, path).any(file => found.inventory.loose.has(file)))
+    for want in wants(world, found) {
+      names = want.patterns.filter(pattern => pattern.ends_with("/") and letters(pattern) > 0)
+      overlooked = folders.filter(path => {
+        names.any(
+          pattern => name_fits(names_in(pattern).reversed()[0], names_in(path).reversed()[0])
+        ) and not want.suggestions.any(suggestion => found.piece_path(suggestion.piece) == path)
+      })
+
+      expect world.with_result("{overlooked}") == world.with_result("[]")
+    }
+  }
+}

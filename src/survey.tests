@@ -91,11 +91,8 @@ test "runs are found as they were made, however they're nested, stripped or spli
       == (each.step.mishap is :intact or each.step.kind is :thermo)
     expect found.inventory.runs[run].inside == each.host.map(host => runs[host])
     if each.lost is some(path) {
-      // A GC run's piece is a folder. Its own Results/ may come first, if a run was dropped there.
-      suggested = found.searches[run][0].suggestions
-        .map(suggestion => found.piece_path(suggestion.piece))
-        .filter(piece => piece != "{found.run_path(run)}Results/")
-      expect suggested[0] == if each.step.kind is :gc { path.trim_suffix("1") } else { path }
+      suggested = found.piece_path(found.searches[run][0].suggestions[0].piece)
+      expect suggested == if each.step.kind is :gc { path.trim_suffix("1") } else { path }
       expect found.condition(run) is :split
     }
   }
