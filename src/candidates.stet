@@ -151,7 +151,7 @@ fn as_folder(
   [Candidate { instrument, place, folder_spelled: name.spelled, matches }]
 }
 
-fn files_matching(seen: Drive, start: FolderId, pattern: PathPattern) -> List<FileId> {
+pub fn files_matching(seen: Drive, start: FolderId, pattern: PathPattern) -> List<FileId> {
   claim every file in result { is_at_path(seen, file, start, pattern) }
 
   var folders: List<FolderId> = [start]

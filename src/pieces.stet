@@ -2,13 +2,14 @@
 // has been dragged to.
 import system
 import unicode
+import ./candidates
 import ./drive { Drive, FileId, FolderId }
 import ./instruments { Instrument, MemberId }
 import ./patterns { Glob, NamePattern, PathPattern }
 
 pub data Piece {
   file: FileId,
-  // If the member is a folder, this is the piece, and `file` is the first file below it.
+  // If the member is a folder, this is the piece, and `file` is one below it that stands for it.
   folder: FolderId? = none,
   // The name of the run that it seems to come from, going by its own name or its folder's.
   name_key: Text?,
@@ -69,10 +70,11 @@ fn folders_by_path(seen: Drive, pattern: PathPattern) -> List<Piece> {
   path = pattern.folders
   (name, above) = (path[path.size - 1], path[..path.size - 1])
   var found = List<Piece>()
-  for id, first in first_files(seen) {
-    (some(file), some(parent)) = (first, seen.folders[id].parent) else continue
-    if not name.matches(seen.folders[id].name) { continue }
+  for id, folder in seen.folders {
+    parent = folder.parent else continue
+    if not name.matches(folder.name) { continue }
     home = climb(seen, parent, above, pattern.spelled_depth()) else continue
+    file = files_below(seen, id).min() else continue
     found.push(Piece { file, folder: id, name_key: folder_name_key(seen, home) })
   }
 
@@ -92,19 +94,9 @@ fn climb(seen: Drive, start: FolderId, path: [Glob], spelled_depth: Size) -> Fol
   if unmatched < spelled_depth { folder } else { none }
 }
 
-// For each folder, the first file below it that could fill a member.
-fn first_files(seen: Drive) -> List<FileId?> {
-  var first: List<FileId?> = List.filled(seen.folders.size, none)
-  for id, file in seen.files {
-    if not file.can_be_in_a_run() or file.name.is_hidden() { continue }
-    var next: FolderId? = file.folder
-    while next is some(folder) and first[folder] is none {
-      first[folder] = id
-      next = if seen.folders[folder].name.is_hidden() { none } else { seen.folders[folder].parent }
-    }
-  }
-
-  first
+// The files that could fill a member that's this folder.
+pub fn files_below(seen: Drive, folder: FolderId) -> List<FileId> {
+  candidates.files_matching(seen, folder, PathPattern { folders: [], file: none })
 }
 
 pub fn Piece.path(self, seen: Drive) -> List<u8> {

@@ -3,7 +3,7 @@
 // A wrong description can make every run on a drive incomplete, so we don't compare each run with
 // each piece. The pieces are put on shelves, in order of time and of place, and a run only looks at
 // its neighbors on the shelves that suit it.
-import ./drive { Drive, FolderId }
+import ./drive { Drive, FileId, FolderId }
 import ./instruments { Instrument, InstrumentId, MemberId }
 import ./inventory { Inventory }
 import ./pieces { Piece }
@@ -11,7 +11,7 @@ import ./settle { RunId }
 
 pub type Limit = Int where it >= 1
 
-// What a piece is doing where it is.
+// What a piece is doing where it is. A folder with several kinds of file has the last that applies.
 pub type Standing =
   | optional       // it's a member of a complete run that would still be complete without it
   | stray          // it's loose, or in a run only by being in its folder
@@ -74,7 +74,7 @@ data Label {
 data Shelved { piece: Piece, folder: FolderId, modified: Int }
 data Shelf { by_time: List<Shelved> = [], by_place: List<Shelved> = [] }
 
-// A folder and the first file in it are different pieces.
+// A folder and the file that stands for it are different pieces.
 fn Shelved.place(self) -> (Size, Size, Bool) { (@folder, @piece.file, @piece.folder is none) }
 
 // The pieces that seem to come from a run of each name. Under none are those that could come from a
@@ -84,8 +84,9 @@ type Shelves = Map<Text?, Map<Label, Shelf>>
 fn Search.shelve(self) -> Shelves {
   var shelves = Map<Text?, Map<Label, Shelf>>()
   instrument = @lab[@instrument]
-  for piece in pieces.find(@seen, instrument, @member) {
-    label = @label(piece) else continue
+  for found in pieces.find(@seen, instrument, @member) {
+    (telling_file, label) = @judge(found) else continue
+    piece = Piece { ..found, file: telling_file }
     file = @seen.files[piece.file]
     item = Shelved { piece, folder: piece.folder else file.folder, modified: file.modified }
     if piece.name_key is not none { shelve_under(edit shelves, piece.name_key, label, item) }
@@ -109,18 +110,33 @@ fn shelve_under(edit shelves: Shelves, name_key: Text?, label: Label, item: Shel
   shelves.get_or_insert(name_key, Map()).get_or_insert(label, Shelf {}).by_place.push(item)
 }
 
-// Returns none if the piece is known to be some other member of this instrument.
-fn Search.label(self, piece: Piece) -> Label? {
+// Returns the piece's label, with the file that it's taken from. Runs that are in a folder are no
+// part of it, since they'd keep their files if it were put back.
+fn Search.judge(self, piece: Piece) -> (FileId, Label)? {
+  folder = piece.folder else return (piece.file, try @label(piece.file))
+  pieces.files_below(@seen, folder)
+    .filter(file => not @is_in_a_run_within(file, folder))
+    .filter_map(file => @label(file).map(label => (file, label)))
+    .max_by(((file, label)) => (Int(label.standing), label.lacking is not none, -file))
+}
+
+// Both folders are around the file, so the inner one has the greater id.
+fn Search.is_in_a_run_within(self, file: FileId, folder: FolderId) -> Bool {
+  @listed.holdings[file] is some(holding) and @listed.runs[holding.run].place.folder >= folder
+}
+
+// Returns none if the file is known to be some other member of this instrument.
+fn Search.label(self, file: FileId) -> Label? {
   // A run is called stripped if complete runs need all the pieces, so that has to be true of them.
   claim if result?.standing == :in_complete {
-    @listed.holdings[piece.file] is some(held)
+    @listed.holdings[file] is some(held)
       and held.member is some(member)
       and @lab[@listed.runs[held.run].instrument].members[member].role != :optional
       and @listed.missing[held.run].size == 0
   }
 
   stray = Label { standing: :stray }
-  holding = @listed.holdings[piece.file] else return stray
+  holding = @listed.holdings[file] else return stray
   member = holding.member else return stray
   instrument = @listed.runs[holding.run].instrument
   is_same_instrument = instrument == @instrument
