@@ -110,3 +110,10 @@ test "a run that was dropped in a folder doesn't make that folder a piece" {
   expect suggested(gc + sciex, "x.gc/log y.gc/log y.gc/Results/a.wiff y.gc/Results/b", "x.gc/")
     == ""
 }
+
+test "a folder that's a member where it is isn't called a stray" {
+  lc = "[LC];folder *.lc;required run;required {each("Results/", "Results/*")};"
+  expect suggested(gc + lc, "x.gc/log y.lc/run y.lc/Results/1", "x.gc/") == ""
+  expect suggested("[A];folder *.d;required raw/data/;required ref/data/", "x.d/raw/data/1", "x.d/")
+    == ""
+}
