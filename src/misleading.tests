@@ -4,7 +4,7 @@ import ./model { letters, name_fits }
 import ./samples { drive_of, lab_of }
 import ./suggestions { Suggestion }
 import ./survey { Survey }
-import ./worlds { World }
+import ./worlds { Description, World }
 
 // The limit is high enough for every piece to be suggested.
 fn survey_of(world: World) -> Survey {
@@ -89,6 +89,33 @@ test "a folder with a missing member's name and a loose file in it is offered" (
       })
 
       expect world.with_result("{overlooked}") == world.with_result("[]")
+    }
+  }
+}
+
+// A file for each member that's required, with zz wherever the description leaves a name open.
+fn whole_run(description: Description, parent: Str) -> List<Text> {
+  folder = description.folder.map(name => "{parent}/{name}/") else "{parent}/"
+  description.lines.filter(line => line.role.is_required).map(line => {
+    path = folder + line.patterns[0] + if line.patterns[0].ends_with("/") { "*" } else { "" }
+    path.replace(`{name}`, "zz").replace("*", "zz").replace("?", "z")
+  })
+}
+
+test "runs that hold nothing but their own members have no strays to offer" (seed: u64) {
+  for drawn in worlds.draw(seed, 16) {
+    for whole, description in drawn.lab {
+      for stripped, other in drawn.lab {
+        paths = whole_run(description, "1") + whole_run(other, "2")[1..]
+        world = World { ..drawn, paths }
+        found = survey_of(world)
+        if found.inventory.runs.map(run => Int(run.instrument)) != [whole, stripped] { continue }
+        strays = wants(world, found)
+          .flat_map(want => want.suggestions.filter(each => each.standing is :stray))
+          .filter(each => found.inventory.holdings[each.piece.file]?.member is not none)
+          .map(each => found.piece_path(each.piece))
+        expect world.with_result("{strays}") == world.with_result("[]")
+      }
     }
   }
 }
