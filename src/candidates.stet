@@ -221,7 +221,7 @@ fn by_shared_name(
           member: choice.member,
           exactness: spelled,
           spelled,
-          spelled_depth: if spelled > 0 { 1 } else { 0 },
+          spelled_depth: choice.pattern.spelled_depth(),
         }
 
         by_name.get_or_insert(name, []).push(found)

@@ -93,23 +93,37 @@ test "a folder with a missing member's name and a loose file in it is offered" (
   }
 }
 
-// A file for each member that's required, with zz wherever the description leaves a name open.
-fn whole_run(description: Description, parent: Str) -> List<Text> {
-  folder = description.folder.map(name => "{parent}/{name}/") else "{parent}/"
+// Fills the wildcards with what no run is looking for.
+fn filled(pattern: Str) -> Text {
+  pattern.replace(`{name}`, "nn").replace("*", "zz").replace("?", "z")
+}
+
+fn place_for(description: Description, parent: Str) -> Text {
+  if description.folder is some(name) { "{parent}/{filled(name)}/" } else { "{parent}/nn" }
+}
+
+fn required_files(description: Description, parent: Str) -> List<Text> {
+  folder = if description.folder is none { "{parent}/" } else { place_for(description, parent) }
   description.lines.filter(line => line.role.is_required).map(line => {
-    path = folder + line.patterns[0] + if line.patterns[0].ends_with("/") { "*" } else { "" }
-    path.replace(`{name}`, "zz").replace("*", "zz").replace("?", "z")
+    pattern = line.patterns[0]
+    folder + filled(if pattern.ends_with("/") { "{pattern}*" } else { pattern })
   })
 }
 
 test "runs that hold nothing but their own members have no strays to offer" (seed: u64) {
   for drawn in worlds.draw(seed, 16) {
-    for whole, description in drawn.lab {
-      for stripped, other in drawn.lab {
-        paths = whole_run(description, "1") + whole_run(other, "2")[1..]
+    for first, whole in drawn.lab {
+      for second, stripped in drawn.lab {
+        paths = required_files(whole, "1") + required_files(stripped, "2")[1..]
         world = World { ..drawn, paths }
         found = survey_of(world)
-        if found.inventory.runs.map(run => Int(run.instrument)) != [whole, stripped] { continue }
+
+        // If the files are read as some other runs, they may well be strays in those.
+        runs = List.filled_by(found.inventory.runs.size, id => {
+          (Int(found.inventory.runs[id].instrument), found.run_path(id))
+        })
+
+        if runs != [(first, place_for(whole, "1")), (second, place_for(stripped, "2"))] { continue }
         strays = wants(world, found)
           .flat_map(want => want.suggestions.filter(each => each.standing is :stray))
           .filter(each => found.inventory.holdings[each.piece.file]?.member is not none)

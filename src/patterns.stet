@@ -104,6 +104,10 @@ pub fn NamePattern.read(text: Str) -> NamePattern {
 
 pub fn NamePattern.spelled(self) -> Int { @before.spelled + @after.spelled }
 
+pub fn NamePattern.spelled_depth(self) -> Size {
+  if @spelled() > 0 { 1 } else { 0 }
+}
+
 // Whether the file's name is this pattern, with exactly that run name in place of {name}.
 pub spec fn NamePattern.spells(self, run_name: [u8], file: Name) -> Bool {
   (start, end) = (@before.lowered.size, @before.lowered.size + run_name.size)

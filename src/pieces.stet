@@ -13,6 +13,8 @@ pub data Piece {
   folder: FolderId? = none,
   // The name of the run that it seems to come from, going by its own name or its folder's.
   name_key: Text?,
+  // The depth in the drive of the name that it's recognized by, which is usually its own.
+  named_depth: Int,
 }
 
 // Names that differ only in case, or in how an accent is encoded, have the same key.
@@ -45,7 +47,8 @@ fn by_shared_name(seen: Drive, pattern: NamePattern) -> List<Piece> {
   for id, file in seen.files {
     if not file.can_be_in_a_run() { continue }
     for name in pattern.run_names(file.name) {
-      found.push(Piece { file: id, name_key: shared_name_key(name) })
+      named_depth = seen.folders[file.folder].depth + pattern.spelled_depth()
+      found.push(Piece { file: id, name_key: shared_name_key(name), named_depth })
     }
   }
 
@@ -60,7 +63,8 @@ fn by_path(seen: Drive, pattern: PathPattern) -> List<Piece> {
   for id, file in seen.files {
     if not file.can_be_in_a_run() or not name.matches(file.name) { continue }
     home = climb(seen, file.folder, pattern.folders, pattern.spelled_depth()) else continue
-    found.push(Piece { file: id, name_key: folder_name_key(seen, home) })
+    named_depth = seen.folders[file.folder].depth - pattern.folders.size + pattern.spelled_depth()
+    found.push(Piece { file: id, name_key: folder_name_key(seen, home), named_depth })
   }
 
   found
@@ -75,7 +79,8 @@ fn folders_by_path(seen: Drive, pattern: PathPattern) -> List<Piece> {
     if not name.matches(folder.name) { continue }
     home = climb(seen, parent, above, pattern.spelled_depth()) else continue
     file = files_below(seen, id).min() else continue
-    found.push(Piece { file, folder: id, name_key: folder_name_key(seen, home) })
+    named_depth = folder.depth - path.size + pattern.spelled_depth()
+    found.push(Piece { file, folder: id, name_key: folder_name_key(seen, home), named_depth })
   }
 
   found

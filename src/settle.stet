@@ -12,8 +12,8 @@ pub data Holding {
   run: RunId,
   // none for an extra: a file in the run's folder that its description doesn't list
   member: MemberId?,
-  // False if the run has the file only because of where it is, as with an extra or with `pdata/`.
-  is_by_name: Bool = false,
+  // The depth in the drive of the last name that the member's pattern spells out any of.
+  named_depth: Int = 0,
 }
 
 // Another instrument whose description claimed the run's folder, or required one of its files.
@@ -69,7 +69,7 @@ pub fn settle(seen: Drive, lab: [Instrument]) -> Settlement {
       settlement.holdings[found.file] = Holding {
         run,
         member: found.member,
-        is_by_name: found.exactness > 0,
+        named_depth: seen.folders[winner.place.folder].depth + found.spelled_depth,
       }
     }
   }

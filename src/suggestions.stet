@@ -113,10 +113,10 @@ fn shelve_under(edit shelves: Shelves, name_key: Text?, label: Label, item: Shel
 // Returns the piece's label, with the file that it's taken from. Runs that are in a folder are no
 // part of it, since they'd keep their files if it were put back.
 fn Search.judge(self, piece: Piece) -> (FileId, Label)? {
-  folder = piece.folder else return (piece.file, try @label(piece.file))
+  folder = piece.folder else return (piece.file, try @label(piece, piece.file))
   pieces.files_below(@seen, folder)
     .filter(file => not @is_in_a_run_within(file, folder))
-    .filter_map(file => @label(file).map(label => (file, label)))
+    .filter_map(file => @label(piece, file).map(label => (file, label)))
     .max_by(((file, label)) => (Int(label.standing), label.lacking is not none, -file))
 }
 
@@ -125,8 +125,9 @@ fn Search.is_in_a_run_within(self, file: FileId, folder: FolderId) -> Bool {
   @listed.holdings[file] is some(holding) and @listed.runs[holding.run].place.folder >= folder
 }
 
-// Returns none if the file is known to be some other member of this instrument.
-fn Search.label(self, file: FileId) -> Label? {
+// Labels a piece by one of its files. Returns none if that's known to be some other member of this
+// instrument.
+fn Search.label(self, piece: Piece, file: FileId) -> Label? {
   // A run is called stripped if complete runs need all the pieces, so that has to be true of them.
   claim if result?.standing == :in_complete {
     @listed.holdings[file] is some(held)
@@ -141,7 +142,8 @@ fn Search.label(self, file: FileId) -> Label? {
   instrument = @listed.runs[holding.run].instrument
   is_same_instrument = instrument == @instrument
   if not (is_same_instrument and member == @member) {
-    if not holding.is_by_name { return stray }
+    // A pattern such as `pdata/` would hold any piece that was dropped there.
+    if holding.named_depth < piece.named_depth { return stray }
     if is_same_instrument { return none }
   }
 

@@ -117,3 +117,8 @@ test "a folder that's a member where it is isn't called a stray" {
   expect suggested("[A];folder *.d;required raw/data/;required ref/data/", "x.d/raw/data/1", "x.d/")
     == ""
 }
+
+test "nor is a member that's looked for with a pattern that says no more" {
+  lab = `[A];required {name}.log;companion {name};[B];folder *.d;required *`
+  expect missing_from(lab, "s.log x.d/s", "s").1.suggestions[0].standing is :in_complete
+}
