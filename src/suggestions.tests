@@ -122,3 +122,16 @@ test "nor is a member that's looked for with a pattern that says no more" {
   lab = `[A];required {name}.log;companion {name};[B];folder *.d;required *`
   expect missing_from(lab, "s.log x.d/s", "s").1.suggestions[0].standing is :in_complete
 }
+
+test "a piece is found though it passes for another member where it landed" {
+  lab = `[A];required {name}.csv;companion {name}_meta.csv`
+  expect suggested(lab, "lc/s.csv Desktop/s_meta.csv", "lc/s") == "Desktop/s_meta.csv"
+  folder = "[A];folder *.d;required log;required Acq/Contents.xml;"
+  expect suggested(
+    folder + "{each("optional", "required")} *.xml",
+    "a.d/log a.d/Contents.xml",
+    "a.d/",
+  ) == "a.d/Contents.xml"
+  other = "b.d/log b.d/Acq/Contents.xml b.d/Contents.xml"
+  expect suggested(folder + "optional *.xml", "a.d/log {other}", "a.d/") == "b.d/Contents.xml"
+}

@@ -18,6 +18,12 @@ test "a piece that another incomplete run holds isn't always its other part" {
     .contains("perhaps x/s.b (a member of incomplete run 2,")
 }
 
+test "a piece in the run's own folder is misplaced, even if it fills some other member there" {
+  lab = "[A];folder *.d;required *.xml;required Acq/Contents.xml"
+  expect report(lab, drive_of("a.d/Contents.xml"))
+    .contains("perhaps a.d/Contents.xml (misplaced in this run,")
+}
+
 test "a rival is named once, as a tie if any of its readings tied" {
   lab = `[A];required {name}_b.csv;[B];required {name}.csv | a{name}b.csv`
   text = report(lab, drive_of("a_b.csv"))
