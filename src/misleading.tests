@@ -1,6 +1,6 @@
 // Checks on drawn labs that the search for pieces doesn't mislead, by leaving out a real piece or
 // by offering a false one. It doesn't go by the rules of the search.
-import ./model { letters, name_fits }
+import ./model { letters, looks_like, name_fits }
 import ./samples { drive_of, lab_of }
 import ./suggestions { Suggestion }
 import ./survey { Survey }
@@ -28,6 +28,8 @@ fn wants(world: World, found: Survey) -> List<Want> {
 
 fn names_in(path: Str) -> List<Str> { path.trim_suffix("/").split('/').list() }
 
+fn last_name(path: Str) -> Str { names_in(path).last() else panic("a split has a part") }
+
 // Whether the path has a name that the pattern spells out some of, as far from its end.
 fn shares_a_name(pattern: Str, path: Str) -> Bool {
   (steps, names) = (names_in(pattern).reversed(), names_in(path).reversed())
@@ -45,6 +47,45 @@ test "a folder's run is only offered what has a name that it's looking for" (see
         .map(suggestion => found.piece_path(suggestion.piece))
         .filter(path => not want.patterns.any(pattern => shares_a_name(pattern, path)))
       expect world.with_result("{unrelated}") == world.with_result("[]")
+    }
+  }
+}
+
+// Whether a run has the file by its full name, or is complete and has it as a required member.
+fn is_spoken_for(world: World, found: Survey, file: Int) -> Bool {
+  held = found.inventory.holdings[file] else return false
+  line = world.lab[found.inventory.runs[held.run].instrument].lines[held.member else return false]
+  line.patterns.any(pattern => last_name(pattern) == last_name(found.file_path(file)))
+    or (line.role.is_required and found.inventory.is_complete(held.run))
+}
+
+// Whether its name leaves no doubt that the file could be the member that's wanted.
+fn is_a_sure_piece(world: World, found: Survey, want: Want, file: Int) -> Bool {
+  (run, path) = (found.inventory.runs[want.run], found.file_path(file))
+  if run.place.shared_name is some(name) {
+    lines = world.lab[run.instrument].lines.filter(line => {
+      line.patterns.any(pattern => looks_like(pattern, name.utf8_lossy(), path))
+    })
+
+    return lines.map(line => line.patterns) == [want.patterns]
+  }
+
+  want.patterns.any(pattern => not pattern.ends_with("/") and last_name(pattern) == last_name(path))
+    and not is_spoken_for(world, found, file)
+}
+
+test "a file with just the name that's missing is offered, whatever it passes for" (seed: u64) {
+  for world in worlds.draw(seed, 16) {
+    found = survey_of(world)
+    for want in wants(world, found) {
+      offered = want.suggestions.map(suggestion => found.piece_path(suggestion.piece))
+      overlooked = List
+        .filled_by(found.drive.files.size, file => file)
+        .filter(file => found.drive.files[file].kind is :file)
+        .filter(file => is_a_sure_piece(world, found, want, file))
+        .map(file => found.file_path(file))
+        .filter(path => not offered.has(path))
+      expect world.with_result("{overlooked}") == world.with_result("[]")
     }
   }
 }
@@ -83,9 +124,8 @@ test "a folder with a missing member's name and a loose file in it is offered" (
     for want in wants(world, found) {
       names = want.patterns.filter(pattern => pattern.ends_with("/") and letters(pattern) > 0)
       overlooked = folders.filter(path => {
-        names.any(
-          pattern => name_fits(names_in(pattern).reversed()[0], names_in(path).reversed()[0])
-        ) and not want.suggestions.any(suggestion => found.piece_path(suggestion.piece) == path)
+        names.any(pattern => name_fits(last_name(pattern), last_name(path)))
+          and not want.suggestions.any(suggestion => found.piece_path(suggestion.piece) == path)
       })
 
       expect world.with_result("{overlooked}") == world.with_result("[]")

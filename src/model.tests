@@ -350,7 +350,7 @@ test "any lab's runs are found as a slow model finds them" (seed: u64) {
 }
 
 // Whether the file's name alone shows that it could fill the pattern, in a run of that name.
-fn looks_like(pattern: Str, run_name: Str, path: Str) -> Bool {
+pub fn looks_like(pattern: Str, run_name: Str, path: Str) -> Bool {
   last = pattern.cut_last('/').1 else pattern
   letters(last) > 0 and name_fits(last.replace(`{name}`, run_name), path.cut_last('/').1 else path)
 }
