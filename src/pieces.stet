@@ -15,6 +15,7 @@ pub data Piece {
   name_key: Text?,
   // The depth in the drive of the name that it's recognized by, which is usually its own.
   named_depth: Int,
+  exactness: Int = 0,  // the characters of a file's own name that the member's pattern spells out
 }
 
 // Names that differ only in case, or in how an accent is encoded, have the same key.
@@ -48,7 +49,12 @@ fn by_shared_name(seen: Drive, pattern: NamePattern) -> List<Piece> {
     if not file.can_be_in_a_run() { continue }
     for name in pattern.run_names(file.name) {
       named_depth = seen.folders[file.folder].depth + pattern.spelled_depth()
-      found.push(Piece { file: id, name_key: shared_name_key(name), named_depth })
+      found.push(Piece {
+        file: id,
+        name_key: shared_name_key(name),
+        named_depth,
+        exactness: pattern.spelled(),
+      })
     }
   }
 
@@ -64,7 +70,12 @@ fn by_path(seen: Drive, pattern: PathPattern) -> List<Piece> {
     if not file.can_be_in_a_run() or not name.matches(file.name) { continue }
     home = climb(seen, file.folder, pattern.folders, pattern.spelled_depth()) else continue
     named_depth = seen.folders[file.folder].depth - pattern.folders.size + pattern.spelled_depth()
-    found.push(Piece { file: id, name_key: folder_name_key(seen, home), named_depth })
+    found.push(Piece {
+      file: id,
+      name_key: folder_name_key(seen, home),
+      named_depth,
+      exactness: name.spelled,
+    })
   }
 
   found

@@ -14,6 +14,7 @@ pub data Holding {
   member: MemberId?,
   // The depth in the drive of the last name that the member's pattern spells out any of.
   named_depth: Int = 0,
+  exactness: Int = 0,  // the characters of the file's own name that that pattern spells out
 }
 
 // Another instrument whose description claimed the run's folder, or required one of its files.
@@ -70,6 +71,7 @@ pub fn settle(seen: Drive, lab: [Instrument]) -> Settlement {
         run,
         member: found.member,
         named_depth: seen.folders[winner.place.folder].depth + found.spelled_depth,
+        exactness: found.exactness,
       }
     }
   }

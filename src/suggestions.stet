@@ -7,15 +7,15 @@ import ./drive { Drive, FileId, FolderId }
 import ./instruments { Instrument, InstrumentId, MemberId }
 import ./inventory { Inventory }
 import ./pieces { Piece }
-import ./settle { RunId }
+import ./settle { Holding, RunId }
 
 pub type Limit = Int where it >= 1
 
 // What a piece is doing where it is. A folder with several kinds of file has the last that applies.
 pub type Standing =
   | optional       // it's a member of a complete run that would still be complete without it
-  | stray          // it's loose, or in a run only by being in its folder
-  | in_incomplete  // it's a member of another incomplete run
+  | stray          // it's loose, or in a run only by where it is or by a vaguer pattern
+  | in_incomplete  // it's a member of an incomplete run
   | in_complete    // a complete run requires it, and may be what this run was copied from
 
 pub data Suggestion {
@@ -67,7 +67,7 @@ data Search {
 
 data Label {
   standing: Standing,
-  // If the piece is in an incomplete run of this instrument, the members that that run lacks.
+  // If the piece fills this very member in an incomplete run, the members that that run lacks.
   lacking: List<MemberId>? = none,
 }
 
@@ -140,30 +140,41 @@ fn Search.label(self, piece: Piece, file: FileId) -> Label? {
   holding = @listed.holdings[file] else return stray
   member = holding.member else return stray
   instrument = @listed.runs[holding.run].instrument
-  is_same_instrument = instrument == @instrument
-  if not (is_same_instrument and member == @member) {
-    // A pattern such as `pdata/` would hold any piece that was dropped there.
+  is_required = @lab[instrument].members[member].role.is_required
+  is_the_member = instrument == @instrument and member == @member
+  if not is_the_member {
+    // A pattern such as `pdata/`, or an optional `*.xml`, takes in pieces that are dropped there.
     if holding.named_depth < piece.named_depth { return stray }
-    if is_same_instrument { return none }
+    if holding.exactness < piece.exactness and not is_required { return stray }
+    if instrument == @instrument and @is_rightly_held(piece, holding) { return none }
   }
 
   if @listed.is_complete(holding.run) {
-    is_required = @lab[instrument].members[member].role.is_required
     return Label { standing: if is_required { :in_complete } else { :optional } }
   }
 
-  lacking = if is_same_instrument { some(@listed.missing[holding.run]) } else { none }
+  lacking = if is_the_member { some(@listed.missing[holding.run]) } else { none }
   Label { standing: :in_incomplete, lacking }
+}
+
+// Whether a piece that fills another of this instrument's members is rightly taken for that one.
+// s_meta.csv may be the `{name}.csv` of a run named s_meta, and yet the `{name}_meta.csv` of s.
+fn Search.is_rightly_held(self, piece: Piece, holding: Holding) -> Bool {
+  match @lab[@instrument].layout {
+    :shared_name(_) => piece.name_key == @name_key(holding.run)
+    :folder(_, _) => holding.exactness >= piece.exactness
+  }
+}
+
+fn Search.name_key(self, run: RunId) -> Text? {
+  place = @listed.runs[run].place
+  name = place.shared_name else return pieces.folder_name_key(@seen, place.folder)
+  pieces.shared_name_key(name)
 }
 
 fn Search.look_for(self, run: RunId, shelves: Shelves, limit: Limit) -> MissingMember {
   place = @listed.runs[run].place
-  name_key = if place.shared_name is some(name) {
-    some(pieces.shared_name_key(name))
-  } else {
-    pieces.folder_name_key(@seen, place.folder)
-  }
-
+  name_key = @name_key(run)
   written = @last_written(run)
   var found = List<Suggestion>()
   var keys: List<Text?> = [name_key]

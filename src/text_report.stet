@@ -66,10 +66,10 @@ fn clues(found: Survey, run: RunId, suggestion: Suggestion) -> Text {
 
 fn whereabouts(found: Survey, run: RunId, suggestion: Suggestion) -> Text {
   holding = found.inventory.holdings[suggestion.piece.file] else return "loose"
+  if holding.run == run { return "misplaced in this run" }
   holder = survey.number(holding.run)
   match suggestion.standing {
     :optional => "optional in complete run {holder}"
-    :stray if holding.run == run => "misplaced in this run"
     :stray => "a stray in run {holder}"
     :in_incomplete if suggestion.is_other_part => "run {holder} may be another part of this one"
     :in_incomplete => "a member of incomplete run {holder}"
