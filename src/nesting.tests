@@ -58,6 +58,18 @@ test "the outer run's members are still its own if the guest turns out to be no 
     == [(1, 0), (1, 1), (0, 1), (0, 0)]
 }
 
+test "a guest that's no run doesn't stop the outer run from being one, or from winning its folder" {
+  false_guest = `[B];folder *;required *.ch;[Pair];required {name}.ch;required {name}.hdr;`
+  pair = "x.d/Results/1/s.ch x.d/Results/1/s.hdr"
+  outer = each(
+    "[A];folder *;required Results/;companion log",
+    "[A];folder *.d;required Results/;required log;[Plain];folder *.d;required log",
+  )
+
+  expect settled(false_guest + outer, "x.d/log x.d/Results/1/table {pair}")
+    == "A(x.d/Results/1/table x.d/log) Pair({pair})"
+}
+
 test "a folder that stops being a run, once its own guests have their files, goes back too" {
   seen = drive_of("a/1 b/2 b/c/3 b/c/d/4 b/c/e/f/5 b/c/e/f/6")
   holdings = settle.settle(seen, lab_of("[A];folder *;required */")).holdings
