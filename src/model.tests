@@ -190,7 +190,7 @@ fn Contender.after_giving_way(self, all: [Contender]) -> Contender {
 
 fn Contender.keeps(self, file: Str, all: [Contender]) -> Bool {
   left = @after_giving_way(all)
-  left.is_a_run() and left.fits.any(fit => fit.file == file)
+  left.is_a_run() and left.has(file)
 }
 
 fn Contender.is_newly_dropped(self, runs: [Contender]) -> Bool {
@@ -247,29 +247,36 @@ fn compete(take left: List<Contender>) -> List<Contender> {
   runs
 }
 
-// Gives each file that no run holds to the last run that lists it, unless it's an inner run's
-// extra.
-fn with_unclaimed(take runs: List<Contender>, files: [Text]) -> List<Contender> {
-  runs.sort_by(run => (depth(run.folder), run.name, run.instrument))
+// Gives each file that no run holds back to the innermost contenders that gave it up, unless it's
+// an inner run's extra.
+fn with_unclaimed(left: [Contender], runs: [Contender], files: [Text]) -> List<Contender> {
   hosts = runs.filter(run => run.takes_extras()).map(run => run.folder)
-  for file in files {
-    if runs.any(run => run.fits.any(fit => fit.file == file)) { continue }
-    for edit run in reverse runs {
-      if run.best_fit(file) is some(fit)
-          and depth(host_of(file, hosts) else "") <= depth(run.folder) {
-        run.fits.push(fit)
-        break
-      }
-    }
-  }
+  unclaimed = files.filter(file => not runs.any(run => run.has(file)))
+  left.map(each => {
+    returned = unclaimed.filter(file => {
+      each.gave_up(file)
+        and depth(host_of(file, hosts) else "") <= depth(each.folder)
+        and not left.any(other => other.gave_up(file) and other.is_inside(each))
+    })
 
-  runs
+    Contender { ..each, fits: each.fits + returned.filter_map(file => each.best_fit(file)) }
+  })
 }
+
+fn Contender.has(self, file: Str) -> Bool { @fits.any(fit => fit.file == file) }
+
+fn Contender.gave_up(self, file: Str) -> Bool { not @has(file) and @best_fit(file) is not none }
 
 fn runs_among(all: [Contender], files: [Text]) -> List<Contender> {
   var left = all.map(each => each.after_giving_way(all))
   loop {
-    runs = with_unclaimed(compete(left), files)
+    runs = compete(left)
+    next = with_unclaimed(left, runs, files)
+    if next != left {
+      left = next
+      continue
+    }
+
     dropped = runs.filter(run => run.is_newly_dropped(runs))
     if dropped.is_empty() { return runs }
     for run in dropped { left = left.map(each => each.around_dropped(run.folder)) }
@@ -295,7 +302,7 @@ fn in_order(runs: [Listed], loose: [Text]) -> Text {
   (lines.sorted() + loose.sorted()).join("\n")
 }
 
-fn modeled(world: World) -> Text {
+fn folders_of(world: World) -> List<Text> {
   var folders = Set<Text>()
   for path in world.paths {
     for end in 0..path.size {
@@ -303,10 +310,14 @@ fn modeled(world: World) -> Text {
     }
   }
 
+  folders.keys()
+}
+
+fn modeled(world: World) -> Text {
   files = world.paths.filter(path => not path.ends_with("~")).sorted()
-  runs = runs_among(contenders(world.lab, folders.keys(), files), files)
+  runs = runs_among(contenders(world.lab, folders_of(world), files), files)
   hosts = runs.filter(run => run.takes_extras()).map(run => run.folder)
-  left = files.filter(file => not runs.any(run => run.fits.any(fit => fit.file == file)))
+  left = files.filter(file => not runs.any(run => run.has(file)))
   listed = runs.map(run => {
     extras = left.filter(file => run.name.is_empty() and host_of(file, hosts) == run.folder)
     Listed {
@@ -346,6 +357,22 @@ fn surveyed(world: World) -> Text {
 test "any lab's runs are found as a slow model finds them" (seed: u64) {
   for world in worlds.draw(seed, 16) {
     expect world.with_result(surveyed(world)) == world.with_result(modeled(world))
+  }
+}
+
+// This uses the model's matching, but none of its rules for nesting or competing.
+test "the loose files have no run among them, unless its folder is another run's" (seed: u64) {
+  for world in worlds.draw(seed, 16) {
+    found = Survey(drive_of(world.paths.join(" ")), lab_of(world.descriptions()), 1)
+    places =
+      List.filled_by(found.inventory.runs.size, id => "/{found.run_path(id).trim_prefix("./")}")
+    loose = found.inventory.loose
+      .map(file => found.file_path(file))
+      .filter(path => world.paths.has(path))  // A link is in no run.
+    overlooked = contenders(world.lab, folders_of(world), loose)
+      .filter(each => each.name != "" or not places.has("/{each.folder}"))
+      .map(each => "I{each.instrument} at /{each.folder}{each.name}")
+    expect world.with_result("{overlooked}") == world.with_result("[]")
   }
 }
 
