@@ -14,7 +14,9 @@ pub fn Place.is_folder(self) -> Bool { @shared_name is none }
 
 // Of two places that have a file in common, the inner one has the greater nesting. A folder's id is
 // above those of the folders that it's in, and a longer shared name singles out fewer files.
-pub fn Place.nesting(self) -> (Int, Int) { (@folder, @shared_name?.size else 0) }
+pub type Nesting = (FolderId, Size)
+
+pub fn Place.nesting(self) -> Nesting { (@folder, @shared_name?.size else 0) }
 
 // A file that fits one of a description's members.
 pub data Match {
@@ -81,6 +83,18 @@ pub fn Candidate.cede_where(edit self, is_a_guests: fn(Match) -> Bool) {
   }
 
   @matches.retain(found => not is_a_guests(found))
+}
+
+pub fn Candidate.take_back_where(edit self, is_unclaimed: fn(Match) -> Bool) {
+  claim @instrument == old @instrument and @place == old @place
+  claim every found in @matches { (old @matches).has(found) or (old @ceded).has(found) }
+  claim every found in @ceded { (old @ceded).has(found) }
+
+  for found in @ceded {
+    if is_unclaimed(found) { @matches.push(found) }
+  }
+
+  @ceded.retain(found => not is_unclaimed(found))
 }
 
 pub fn find(seen: Drive, lab: [Instrument]) -> List<Candidate> {

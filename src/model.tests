@@ -193,21 +193,23 @@ fn Contender.keeps(self, file: Str, all: [Contender]) -> Bool {
   left.is_a_run() and left.has(file)
 }
 
-fn Contender.is_newly_dropped(self, runs: [Contender]) -> Bool {
-  if @name != "" { return false }
-  var is_within = false
+// If it's newly found to be dropped, returns the innermost folder of a run that it was dropped in.
+fn Contender.dropped_into(self, runs: [Contender]) -> Text? {
+  if @name != "" { return none }
+  var around = List<Text>()
   for outer in runs.filter(run => @folder.starts_with(run.folder) and run.folder != @folder) {
     reaching = outer.fits.filter(fit => fit.file.starts_with(@folder))
     step = depth(@folder) - depth(outer.folder) - 1
     if reaching.any(fit => letters(fit.steps[min(step, fit.steps.size)..].join("")) > 0) {
-      return false
+      return none
     }
 
-    is_within =
-      is_within or not reaching.is_empty() or (outer.takes_extras() and not @takes_extras())
+    if not reaching.is_empty() or (outer.takes_extras() and not @takes_extras()) {
+      around.push(outer.folder)
+    }
   }
 
-  is_within
+  around.max_by(folder => folder.size)
 }
 
 fn Contender.around_dropped(self, folder: Str) -> Contender {
@@ -271,15 +273,23 @@ fn runs_among(all: [Contender], files: [Text]) -> List<Contender> {
   var left = all.map(each => each.after_giving_way(all))
   loop {
     runs = compete(left)
-    next = with_unclaimed(left, runs, files)
-    if next != left {
-      left = next
-      continue
-    }
+    returned = with_unclaimed(left, runs, files)
+    heirs = returned.filter(each => not left.has(each)).map(each => each.folder)
+    unsettled = heirs + runs.filter_map(run => run.dropped_into(runs))
+    if unsettled.is_empty() { return runs }
+    ready = unsettled.filter(outer => {
+      not unsettled.any(inner => inner != outer and inner.starts_with(outer))
+    })
 
-    dropped = runs.filter(run => run.is_newly_dropped(runs))
-    if dropped.is_empty() { return runs }
-    for run in dropped { left = left.map(each => each.around_dropped(run.folder)) }
+    if heirs.any(folder => ready.has(folder)) {
+      for at, each in returned {
+        if ready.has(each.folder) { left[at] = each }
+      }
+    } else {
+      for run in runs.filter(run => run.dropped_into(runs) is some(host) and ready.has(host)) {
+        left = left.map(each => each.around_dropped(run.folder))
+      }
+    }
   }
 }
 

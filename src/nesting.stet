@@ -12,8 +12,8 @@
 // may turn out to be a run though it was accounted for. It keeps its files too, unless the outer
 // run shows the folder to be its own. That depends on which candidates are runs, so such folders
 // are found once claims are settled.
-import ./candidates { Candidate, Match, all_sound }
-import ./drive { Drive, FolderId }
+import ./candidates { Candidate, Match, Nesting, all_sound }
+import ./drive { Drive, FileId, FolderId }
 import ./instruments { Instrument }
 
 // Below the exactness of any match.
@@ -63,29 +63,79 @@ pub fn give_way_to_guests(edit all: List<Candidate>, seen: Drive, lab: [Instrume
   }
 }
 
-// A run gives way to a guest before it's known whether the guest is a run. So it takes back the
-// files that no other run came for. The winners are in the order of their places.
-pub fn take_back_unclaimed(edit winners: List<Candidate>, seen: Drive, lab: [Instrument]) {
-  proved require all_sound(winners, seen, lab)
-  claim all_sound(winners, seen, lab)
+// Corrects the candidates, now that it's known which of them are runs. Returns false if there's
+// nothing to correct. Otherwise the claims have to be settled again.
+pub fn reconsider(
+  edit all: List<Candidate>,
+  winners: [Candidate],
+  seen: Drive,
+  lab: [Instrument],
+) -> Bool {
+  proved require all_sound(all, seen, lab)
+  claim all_sound(all, seen, lab)
 
   hosts = find_hosts(winners, seen, lab)
+  var heirs = find_heirs(all, winners, hosts, seen), drops = find_drops(winners, hosts, seen)
+
+  // What's inside is settled first, since it may turn out to be a run that has the files itself.
+  waiting = folders_around(seen, heirs.map((_, heir) => heir.0) + drops.map(drop => drop.into))
+  heirs.retain((_, heir) => not waiting.has(heir.0))
+  drops.retain(drop => not waiting.has(drop.into))
+  if not heirs.is_empty() {
+    take_back(edit all, heirs, seen, lab)
+  } else if not drops.is_empty() {
+    give_way_to_dropped_folders(edit all, Set.of(drops.map(drop => drop.folder)), seen, lab)
+  }
+
+  not heirs.is_empty() or not drops.is_empty()
+}
+
+fn folders_around(seen: Drive, folders: [FolderId]) -> Set<FolderId> {
+  var around = Set<FolderId>()
+  for start in folders {
+    var folder = start
+    while seen.folders[folder].parent is some(parent) and around.add(parent) { folder = parent }
+  }
+
+  around
+}
+
+fn take_back(edit all: List<Candidate>, heirs: Heirs, seen: Drive, lab: [Instrument]) {
+  proved require all_sound(all, seen, lab)
+  claim all_sound(all, seen, lab)
+
+  for edit candidate in all {
+    invariant all_sound(all, seen, lab)
+
+    nesting = candidate.place.nesting()
+    candidate.take_back_where(found => heirs.get(found.file) == nesting)
+  }
+}
+
+// For each file that goes back, the nesting of the candidates that get it.
+type Heirs = Map<FileId, Nesting>
+
+// A candidate gives way to a guest before it's known whether the guest is a run. So a file that no
+// run came for goes back to the innermost candidates that gave it up.
+fn find_heirs(all: [Candidate], winners: [Candidate], hosts: [FolderId?], seen: Drive) -> Heirs {
   var is_taken = List.filled(seen.files.size, false)
   for winner in winners {
     for found in winner.matches { is_taken[found.file] = true }
   }
 
-  for edit winner in reverse winners {
-    invariant all_sound(winners, seen, lab)
-
-    for found in winner.ceded {
+  var heirs = Map<FileId, Nesting>()
+  for candidate in all {
+    nesting = candidate.place.nesting()
+    for found in candidate.ceded {
       is_in_guest =
-        hosts[seen.files[found.file].folder] is some(host) and host > winner.place.folder
+        hosts[seen.files[found.file].folder] is some(host) and host > candidate.place.folder
       if is_in_guest or is_taken[found.file] { continue }
-      is_taken[found.file] = true
-      winner.matches.push(found)
+      edit innermost = heirs.get_or_insert(found.file, nesting)
+      if nesting > innermost { innermost = nesting }
     }
   }
+
+  heirs
 }
 
 // For each folder, the innermost one around it that a run takes whole, which may be itself.
@@ -101,19 +151,15 @@ fn find_hosts(winners: [Candidate], seen: Drive, lab: [Instrument]) -> List<Fold
   hosts
 }
 
-// Marks the candidates in dropped folders, and removes the outer candidates' matches there. Returns
-// false if it finds no such folder that's new. Otherwise the claims have to be settled again.
-pub fn give_way_to_dropped_folders(
+// Marks the candidates in dropped folders, and removes the outer candidates' matches there.
+fn give_way_to_dropped_folders(
   edit all: List<Candidate>,
-  winners: [Candidate],
+  dropped: Set<FolderId>,
   seen: Drive,
   lab: [Instrument],
-) -> Bool {
+) {
   proved require all_sound(all, seen, lab)
   claim all_sound(all, seen, lab)
-
-  dropped = find_dropped_folders(winners, seen, lab)
-  if dropped.is_empty() { return false }
 
   // For each folder, the innermost dropped folder that it's in.
   var innermost: List<FolderId?> = List.filled(seen.folders.size, none)
@@ -126,30 +172,40 @@ pub fn give_way_to_dropped_folders(
     if dropped.has(home) { candidate.is_dropped = true }
     candidate.cede_where(found => (innermost[seen.files[found.file].folder] else home) > home)
   }
-
-  true
 }
 
-fn find_dropped_folders(winners: [Candidate], seen: Drive, lab: [Instrument]) -> Set<FolderId> {
-  hosts = find_hosts(winners, seen, lab)
-  reach = outer_reach(winners, seen)
-  folders = winners.filter_map(winner => {
-    if winner.place.is_folder() { some(winner.place.folder) } else { none }
-  })
+// A folder, and that of the innermost run which would otherwise have files in it.
+data Drop { folder: FolderId, into: FolderId }
 
-  Set.of(folders.filter(folder => match reach[folder] {
-    :no_member => hosts[folder] is some(host) and host != folder
-    :by_place => true
-    :by_name => false
-  }))
+fn find_drops(winners: [Candidate], hosts: [FolderId?], seen: Drive) -> List<Drop> {
+  reach = outer_reach(winners, seen)
+  var drops = List<Drop>()
+  for winner in winners {
+    if not winner.place.is_folder() { continue }
+    folder = winner.place.folder
+    host = if hosts[folder] == folder { none } else { hosts[folder] }
+    into = match reach[folder] {
+      :no_member => host else continue
+      :by_place(outer) => max(outer, host else outer)
+      :by_name => continue
+    }
+
+    drops.push(Drop { folder, into })
+  }
+
+  drops
 }
 
 // What the runs around a folder have in it.
 type Reach =
   | no_member
-  | by_place  // members, but only by patterns such as `pdata/`, which would fit any folder there
-  | by_name   // a member whose pattern spells out some of this folder's name, or of one below it
+  // Members, but only by patterns such as `pdata/`, which would fit any folder there. It holds the
+  // folder of the innermost run that has some.
+  | by_place(FolderId)
+  // A member whose pattern spells out some of this folder's name, or of one below it.
+  | by_name
 
+// The winners are in the order of their places.
 fn outer_reach(winners: [Candidate], seen: Drive) -> List<Reach> {
   var reach = List.filled(seen.folders.size, Reach.no_member)
   for winner in winners {
@@ -159,8 +215,8 @@ fn outer_reach(winners: [Candidate], seen: Drive) -> List<Reach> {
       while folder != winner.place.folder {
         if seen.folders[folder].depth <= depth + found.spelled_depth {
           reach[folder] = :by_name
-        } else if reach[folder] is :no_member {
-          reach[folder] = :by_place
+        } else if reach[folder] is not :by_name {
+          reach[folder] = :by_place(winner.place.folder)
         }
 
         folder = seen.folders[folder].parent else panic("a run's members are below its folder")

@@ -70,6 +70,17 @@ test "a guest that's no run doesn't stop the outer run from being one, or from w
     == "A(x.d/Results/1/table x.d/log) Pair({pair})"
 }
 
+test "a run that only shows once its guests are settled keeps its own folders from the outer run" {
+  lab = "[Outer];folder *.d;required Results/;[Mid];folder *;required raw*/;optional out/*;"
+    + "[Inner];folder *;required log;required data;optional pdata/;"
+    + bruker
+  files = "raw1/log raw1/table raw1/pdata/1/acqus raw1/pdata/1/notes out/fid out/report out/x/notes"
+  paths = files.words().map(file => "x.d/Results/in/{file}").join(" ")
+  expect settled(lab, paths).replace("x.d/Results/in/", "")
+    == "Outer() Mid(out/report out/x/notes raw1/table) Bruker(out/fid) Inner(raw1/log)"
+      + " Bruker(raw1/pdata/1/acqus raw1/pdata/1/notes)"
+}
+
 test "a folder that stops being a run, once its own guests have their files, goes back too" {
   seen = drive_of("a/1 b/2 b/c/3 b/c/d/4 b/c/e/f/5 b/c/e/f/6")
   holdings = settle.settle(seen, lab_of("[A];folder *;required */")).holdings

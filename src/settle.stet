@@ -1,5 +1,5 @@
 // Chooses which candidates are runs, and which run holds each file.
-import ./candidates { Candidate, Place, all_sound }
+import ./candidates { Candidate, Nesting, Place, all_sound }
 import ./drive { Drive, FolderId }
 import ./fitting { can_be_extra, fits_member }
 import ./instruments { Instrument, InstrumentId, MemberId }
@@ -81,19 +81,20 @@ pub fn settle(seen: Drive, lab: [Instrument]) -> Settlement {
   settlement
 }
 
-// Each round but the last finds more dropped folders. Most drives need only one.
+// Each round but the last gives files back or finds dropped folders, and most drives need only one.
+// The rounds end from the inside out: once the runs within a dropped folder are settled, either
+// it's a run and none of its files go back, or it's none and isn't found again.
 fn find_runs(edit all: List<Candidate>, seen: Drive, lab: [Instrument]) -> List<Candidate> {
   proved require all_sound(all, seen, lab)
   claim all_sound(result, seen, lab)
 
   loop {
-    var winners = choose_winners(all, seen, lab)
-    nesting.take_back_unclaimed(edit winners, seen, lab)
-    if not nesting.give_way_to_dropped_folders(edit all, winners, seen, lab) { return winners }
+    winners = choose_winners(all, seen, lab)
+    if not nesting.reconsider(edit all, winners, seen, lab) { return winners }
   }
 }
 
-data Bid { specificity: Specificity, nesting: (Int, Int), candidate: Size }
+data Bid { specificity: Specificity, nesting: Nesting, candidate: Size }
 
 // A tie goes to the inner place, and then to the candidate that was found first, which in one
 // folder is that of the instrument that's described first.
