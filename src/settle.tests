@@ -65,6 +65,16 @@ test "the losers are named, and a tie goes to the instrument that's described fi
     == [Rival { instrument: 0, is_tie: false }]
 }
 
+test "a tie is named when it arises from what's left, or is over a companion" {
+  header = `[A];required {name}.raw;required {name}.header;`
+  twin = `[Twin];required {name}.idx;required {name}.foo;`
+  runs = settle(drive_of("s.raw s.header s.idx"), lab_of(header + twin + indexed)).runs
+  expect runs[1].rivals == [Rival { instrument: 2, is_tie: true }]
+
+  lab = `[A];required {name}.spc;companion {name}.par;[B];required {name}.dta;companion {name}.par`
+  expect rivals_of_first_run(lab, "s.spc s.dta s.par") == [Rival { instrument: 1, is_tie: true }]
+}
+
 test "a folder's run takes the whole folder, apart from links" {
   expect settled(bruker, "1/acqus 1/fid 1/link~ 1/x/notes b")
     == "Bruker(1/acqus 1/fid 1/x/notes) 1/link b"
