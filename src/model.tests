@@ -21,6 +21,7 @@ data Contender {
   name: Text,    // empty for a folder's run
   fits: List<Fit> = [],
   is_dropped: Bool = false,
+  rivals: List<(Int, Bool)> = [],  // the other instruments that it beat, and whether by a tie
 }
 
 // Matching
@@ -220,14 +221,23 @@ fn Contender.around_dropped(self, folder: Str) -> Contender {
 
 // Competing claims
 
-fn Contender.rank(self) -> (Int, Int, Int, Int, Int, Int, Int) {
+fn Contender.score(self) -> (Int, Int, Int, Int) {
   needed = @members(false, true)
   spelled = letters(@description.folder else "") + needed.sum(member => {
     @fits.filter(fit => fit.member == member).map(fit => fit.spelled).max() else panic("it's found")
   })
 
   optional = @members(true, true).size
-  (needed.size, spelled, optional, -@missing().size, depth(@folder), @name.size, -@instrument)
+  (needed.size, spelled, optional, -@missing().size)
+}
+
+fn Contender.rank(self) -> ((Int, Int, Int, Int), Int, Int, Int) {
+  (@score(), depth(@folder), @name.size, -@instrument)
+}
+
+fn Contender.contests(self, other: Contender) -> Bool {
+  (@folder == other.folder and @name == "" and other.name == "")
+    or @fits.any(fit => other.has(fit.file))
 }
 
 fn compete(take left: List<Contender>) -> List<Contender> {
@@ -235,6 +245,14 @@ fn compete(take left: List<Contender>) -> List<Contender> {
   loop {
     left.retain(each => each.is_a_run())
     best = left.remove(left.find_max_by(each => each.rank()) else break)
+    beaten = left.filter(each => each.instrument != best.instrument and each.contests(best))
+    rivals = Set.of(beaten.map(each => each.instrument)).map(instrument => {
+      (
+        instrument,
+        beaten.any(each => each.instrument == instrument and each.score() == best.score()),
+      )
+    })
+
     if best.name.is_empty() {
       left.retain(each => each.folder != best.folder or each.name != "")
     }
@@ -243,7 +261,7 @@ fn compete(take left: List<Contender>) -> List<Contender> {
       each.fits.retain(fit => not best.fits.any(taken => taken.file == fit.file))
     }
 
-    runs.push(best)
+    runs.push(Contender { ..best, rivals })
   }
 
   runs
@@ -301,12 +319,13 @@ data Listed {
   files: List<(Text, Int)>,  // each with its member, or with -1 if it's an extra
   missing: List<Int>,
   inside: Text?,
+  rivals: List<(Int, Bool)>,
 }
 
 fn in_order(runs: [Listed], loose: [Text]) -> Text {
   lines = runs.map(run => {
     "I{run.instrument} at {run.place} in {run.inside else "none"} has {run.files.sorted()}"
-      + " and lacks {run.missing}"
+      + " and lacks {run.missing}, and beat {run.rivals.sorted()}"
   })
 
   (lines.sorted() + loose.sorted()).join("\n")
@@ -336,6 +355,7 @@ fn modeled(world: World) -> Text {
       files: run.fits.map(fit => (fit.file, fit.member)) + extras.map(file => (file, -1)),
       missing: run.missing(),
       inside: host_of(run.folder + run.name, hosts).map(host => "/{host}"),
+      rivals: run.rivals,
     }
   })
 
@@ -359,6 +379,7 @@ fn surveyed(world: World) -> Text {
     }),
     missing: inventory.missing[id].map(member => Int(member)),
     inside: inventory.runs[id].inside.map(host => places[host]),
+    rivals: inventory.runs[id].rivals.map(rival => (Int(rival.instrument), rival.is_tie)),
   })
 
   in_order(listed, inventory.loose.map(file => found.file_path(file)))
