@@ -35,6 +35,7 @@ pub data Candidate {
   matches: List<Match>,      // one for each file
   ceded: List<Match> = [],   // those that it gave up to guests
   is_dropped: Bool = false,  // whether its folder was found to be a run inside another
+  turn: Size = 0,            // if it's a winner, how many won before it
 }
 
 // Whether the folder's name is a sign of a run by itself, as with `*.d` and not with `*`.

@@ -17,7 +17,7 @@ pub data Holding {
   exactness: Int = 0,  // the characters of the file's own name that that pattern spells out
 }
 
-// Another instrument whose description claimed the run's folder, or required one of its files.
+// Another instrument that was still in the running for the run's folder, or for one of its members.
 pub data Rival { instrument: InstrumentId, is_tie: Bool }
 
 pub data Run {
@@ -76,8 +76,8 @@ pub fn settle(seen: Drive, lab: [Instrument]) -> Settlement {
     }
   }
 
-  settlement.fill_folders(seen, winners, lab)
   settlement.note_rivals(all, winners, lab)
+  settlement.fill_folders(seen, winners, lab)
   settlement
 }
 
@@ -138,6 +138,7 @@ fn choose_winners(all: [Candidate], seen: Drive, lab: [Instrument]) -> List<Cand
     // A folder is one run at most.
     if left.place.is_folder() and not run_folders.add(left.place.folder) { continue }
     for found in left.matches { is_taken[found.file] = true }
+    left.turn = winners.size
     winners.push(left)
   }
 
@@ -177,6 +178,7 @@ fn Settlement.fill_folders(edit self, seen: Drive, winners: [Candidate], lab: [I
   }
 }
 
+// This comes before the extras are given out, since nothing competes for those.
 fn Settlement.note_rivals(edit self, all: [Candidate], winners: [Candidate], lab: [Instrument]) {
   proved require are_runs_of(@runs, winners)
   claim are_runs_of(@runs, winners) and @holdings == old @holdings
@@ -188,31 +190,36 @@ fn Settlement.note_rivals(edit self, all: [Candidate], winners: [Candidate], lab
 
   weights = winners.map(winner => specificity.of(winner, lab[winner.instrument]))
   for candidate in all {
-    instrument = lab[candidate.instrument]
-    var contested = Set<RunId>()
+    var contested = Set.of(candidate.matches.filter_map(found => @holdings[found.file]?.run))
     if candidate.place.is_folder() and folder_runs.get(candidate.place.folder) is some(run) {
+      // Once its folder is taken, it's out of the running.
       contested.add(run)
+      contested.retain(other => winners[other].turn <= winners[run].turn)
     }
 
-    for found in candidate.matches {
-      if instrument.members[found.member].role.marks_a_run
-          and @holdings[found.file] is some(holding) {
-        contested.add(holding.run)
-      }
-    }
+    contested.retain(run => winners[run].instrument != candidate.instrument)
+    if contested.is_empty() { continue }
 
-    weight = specificity.of(candidate, instrument)
+    // It's weighed as it stood when each run beat it. Of matches that weigh alike, only the last to
+    // be taken matters, and keeping just those is quick even if it lost to very many runs.
+    var lasting = candidate.matches.map(found => {
+      (found, @holdings[found.file].map(holding => winners[holding.run].turn) else winners.size)
+    })
+
+    lasting.sort_by(((found, turn)) => (found.member, found.spelled, -turn))
+    lasting.dedup_by(((found, _)) => (found.member, found.spelled))
+    instrument = lab[candidate.instrument]
     for run in contested {
-      @runs[run].add_rival(Rival {
-        instrument: candidate.instrument,
-        is_tie: weight == weights[run],
-      })
+      matches = lasting.filter(((_, turn)) => turn >= winners[run].turn).map(((found, _)) => found)
+      left = Candidate { ..candidate, matches, ceded: [] }
+      if not left.shows_a_run(instrument) { continue }
+      is_tie = specificity.of(left, instrument) == weights[run]
+      @runs[run].add_rival(Rival { instrument: candidate.instrument, is_tie })
     }
   }
 }
 
 fn Run.add_rival(edit self, rival: Rival) {
-  if rival.instrument == @instrument { return }
   if edit @rivals.first_where(known => known.instrument == rival.instrument) is some(known) {
     known.is_tie = known.is_tie or rival.is_tie
   } else {
