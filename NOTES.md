@@ -1,6 +1,25 @@
 # Notes
 
 ## Open questions about the spec
+- **Whose is a folder that has lost all of its members?** It goes to the description that lacks the
+  fewest, and only that one's pieces are looked for. So with example/instruments.txt, a MassHunter
+  `a.d` whose `AcqData/` is on the desktop reads as a stripped ChemStation run, with no suggestion.
+  We could look for the pieces of the descriptions that lost too.
+- **Can pieces make a complete run where they land?** Yes, since names can't show where a file came
+  from, and the runs that lost them are then called stripped. An `acqus` and a `fid` from two runs
+  make `Desktop/` a complete run. A `ser` that's dragged beside another run's `fid` isn't suggested,
+  and nor is a `_FUNC001.DAT` that passes for a whole `{name}.dat` run. Suggesting the members of
+  complete runs would find them, among many false ones.
+- **Does a wildcard member need all of its files?** We say that one is enough, so a Waters run that
+  lost `_FUNC002.DAT` but kept `_FUNC001.DAT` is complete. A description can't pair files up.
+- **Can one folder hold two folder runs?** We say no. If `acqus` and `fid` are emptied into a
+  ChemStation `a.d`, it's a Bruker run with `data.ms` as an extra. A lone `fid` in a `.d` that has no
+  members wins it too, and the rest of it is loose. The inventory names the loser.
+- **Is a run with no name of its own counted when it's dropped?** If all that it requires is `*`, `*/`
+  or `{name}`, it competes with the outer run's `Results/`, and its files may complete that run.
+  Otherwise such a description would take every file in every `Results/`.
+- **May a comment follow a pattern?** We say no, since `#` is common in file names. So
+  `required {name}.raw # Thermo` matches nothing, with no warning. We could refuse ` #` instead.
 - **What makes a description more specific?** We weigh the part of it that the drive bears out:
   first the required members that were found, then the characters that their patterns spell out.
   Weighing the whole description would call every lone `x.raw` a broken `x.raw` + `x.idx` run.
@@ -12,7 +31,8 @@
   `audita.txt` may be a stripped run that was dropped there, or the outer run's own folder with a
   stray `acqus`. Unless the outer description names the folder or a file in it, we say that it's a
   dropped run, so that a doubtful file never makes the outer run complete. The price is that a `fid`
-  dragged into a run's own `pdata/1/` takes that folder with it.
+  dragged into a run's own `pdata/1/` takes that folder with it, and that an outer
+  `Results/*/*.txt` does name `audita.txt`, and is completed by it.
 - **Is a run that was split in two one run or two?** Two incomplete ones that point at each other,
   since joining them would take a suggestion for a fact.
 - **Is a file with two hard links one file or two?** Two, since a drive that was deduplicated would
@@ -34,7 +54,8 @@
   files from any run that's further out.
 - A folder with a telling name is a run even if it has no member, so `*.d` takes in a `conf.d`.
 - The surveyed folder can be a run itself, under its real name.
-- A file fills one member: the one whose pattern spells out the most of its name.
+- A file fills one member: the one whose pattern spells out the most of its name. So a required
+  `Results/` is missing if all that it holds is an optional `Results/report.txt`.
 - Contents aren't checked, so an empty file fills a member.
 - `{name}` has to be spelled the same in all of a run's files. Suggestions ignore its case and how
   its accents are encoded.
@@ -43,9 +64,14 @@
 - Links are never followed, apart from DRIVE itself. Links, pipes, sockets and devices are always
   loose, even in a run's folder.
 - Mounts are entered. With `--one-file-system` they're listed as not read, which isn't a failure.
+- The survey is no snapshot, so a file that's moved while it runs may be listed twice or not at all.
 - A piece of a folder's run is suggested under any folder name, unless it's a member of a complete
-  run, or of a run of that instrument which has some of the same required members. A folder name
-  that's all digits never counts as the same name.
+  run, or is that member in a run of that instrument which has some of the same required members. A
+  folder name that's all digits never counts as the same name.
+- A piece counts as a stray, and not as a member, if its run holds it only by a pattern such as
+  `pdata/`, or by an optional one that spells out less of its name than the missing member's does.
+- A piece has to match more than bare wildcards, so nothing is suggested for `*/`. A folder that's a
+  run itself, or that holds only runs, is no piece.
 - For suggestions, times are compared in whole minutes, and all gaps of a day or more count alike.
   Only the nearest pieces in time and in place are ranked, so among many the order is a best guess.
 - Runs are numbered by folder, in the byte order of the walk, and then by name.

@@ -67,6 +67,7 @@ companion {name}.par
 - An `optional` member belongs to the run if it's there.
 - `*` is any text in one name, `?` is one character, `|` separates alternatives, and a path that
   ends in `/` is every file below that folder. Patterns ignore ASCII case.
+- A comment needs a line of its own. Anywhere else, `#` is part of the name.
 
 ## How it decides
 
@@ -79,12 +80,14 @@ has two of its members, or as below if it was dropped inside another run.
 by what's left. That's the one with the most required members and companions found, then the most
 characters spelled out by their patterns and its folder line, then the most optional members found,
 and then the fewest missing. A tie goes to the inner place and then to the instrument that's
-described first. The inventory names the instruments that lost, and says if it was a tie.
+described first. The inventory names the instruments that lost, and says if it was a tie. A
+description that gave way to a dropped run isn't among them.
 
 **Nested runs.** A run inside another keeps its files, even where a pattern of the outer one covers
 them. The exception is when nothing tells them from the outer run's own, as with a lone `x.csv` in a
 run that lists `*.csv`, or a run that requires only `*`. Then those two compete as above. If what
-looked like an inner run turns out to be none, the outer one takes back the files that it lists.
+looked like an inner run turns out to be none, the outer one takes back the files that it lists,
+and competes again with them.
 
 A dropped folder that has only one member left keeps the rest of its files too, as extras. But if
 the outer run has a member there whose pattern spells out some of that folder's name, or of a name
@@ -105,6 +108,8 @@ Proved, for any descriptions and whatever files the walk finds:
   of its own files, so neither a suggestion nor a piece from outside its place completes it.
 - No run is called stripped if the walk recorded a place that it didn't read. That it records every
   such place is only tested.
+- A piece is labeled as needed by a complete run only if it fills one of that run's required members
+  or companions. Finding the pieces, and getting their labels into the report, is only tested.
 - Specificity ranks any two different scores, never in a circle, and more required members found
   always ranks higher. Working out the scores, and giving files out in that order, is only tested.
 
@@ -120,12 +125,13 @@ operands.
 Only tested: reading descriptions, the walk, suggestions, both reports and the jobs named above.
 Besides examples, and a failure at each file call, the tests draw labs and drives at random:
 - src/model.tests compares the inventory with a slow model's, for folders, shared names,
-  alternatives and wildcards. It also checks that a loose file with a missing piece's name is
-  suggested.
+  alternatives, wildcards and ties. It also checks that no run is left among the loose files, and
+  that a loose file with a missing piece's name is suggested.
+- src/misleading.tests checks that no sure piece is overlooked, and no plainly false one suggested.
 - src/dropping.tests checks that runs keep their files when another run is put around them.
 - src/survey.tests nests, splits and strips runs, and expects to find them as they were made.
 - src/reports.tests reads both reports back. They have to agree, and to print each file exactly
   once, or else the unread folder that hid it.
 
-Permissions and mounts are tested only on a simulated disk. 300,000 files in 180,000 runs took 2.4 s
-and 160 MB, from a warm cache.
+Permissions and mounts are tested only on a simulated disk. 300,000 files in 180,000 runs took 2.6 s
+and 170 MB, from a warm cache.
