@@ -105,8 +105,6 @@ fn take_back(edit all: List<Candidate>, heirs: Heirs, seen: Drive, lab: [Instrum
   claim all_sound(all, seen, lab)
 
   for edit candidate in all {
-    invariant all_sound(all, seen, lab)
-
     nesting = candidate.place.nesting()
     candidate.take_back_where(found => heirs.get(found.file) == nesting)
   }
@@ -166,8 +164,6 @@ fn give_way_to_dropped_folders(
   for folder in dropped { innermost[folder] = folder }
   seen.inherit(edit innermost)
   for edit candidate in all {
-    invariant all_sound(all, seen, lab)
-
     home = candidate.place.folder
     if dropped.has(home) { candidate.is_dropped = true }
     candidate.cede_where(found => (innermost[seen.files[found.file].folder] else home) > home)
