@@ -14,6 +14,17 @@ pub const thermo = `[Thermo];required {name}.raw;`
 pub const bruker = "[Bruker];folder *;required acqus;required fid | ser;optional pdata/;"
 pub const agilent = "[Agilent];folder *.d;required Acq/scan.bin;required *.ch;optional *.csv;"
 
+// Two instruments that name their folders alike, as in example/instruments.txt.
+pub const masshunter = "[MassHunter];folder *.d;required AcqData/Contents.xml;"
+  + "required AcqData/MSScan.bin;required AcqData/MSPeak.bin | AcqData/MSProfile.bin;"
+  + "optional Results/;"
+
+pub const chemstation = "[ChemStation];folder *.d;required data.ms | *.ch;optional *.m/;"
+
+pub fn masshunter_files(folder: Str) -> Text {
+  "{folder}/AcqData/Contents.xml {folder}/AcqData/MSPeak.bin {folder}/AcqData/MSScan.bin"
+}
+
 // Takes paths with spaces between them. After a path, / makes it a folder, ~ makes it a link, and
 // @N says that it was written at second N.
 pub fn drive_of(paths: Str) -> Drive {
