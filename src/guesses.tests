@@ -1,14 +1,19 @@
 // A folder that has lost all of its required members could be a run of any instrument that its name
 // fits, so the survey looks for the pieces of each.
+import ./model { looks_like }
 import ./samples { chemstation, drive_of, lab_of, masshunter, masshunter_files }
 import ./survey { Survey }
 import ./text_report
+import ./worlds { Description, World }
 
-fn report(descriptions: Str, paths: Str) -> Text {
+fn text_of(found: Survey) -> Text {
   var out = List<u8>()
-  found = Survey(drive_of(paths), lab_of(descriptions), 3)
   text_report.write(found, false, piece => out.extend(piece))
   out.utf8_lossy()
+}
+
+fn report(descriptions: Str, paths: Str) -> Text {
+  text_of(Survey(drive_of(paths), lab_of(descriptions), 3))
 }
 
 test "an emptied folder is offered the pieces of its rival" {
@@ -79,4 +84,35 @@ test "a rival's member is left out if nothing turned up, or if the run is no gue
     2 runs (0 complete, 2 incomplete), 1 loose file
 
     """
+}
+
+// Every folder's description now fits e.z/, which is empty and is the first run.
+fn with_emptied_folder(drawn: World) -> World {
+  lab = drawn.lab.map(each => Description { ..each, folder: each.folder.map(_ => "*.z") })
+  World { lab, paths: drawn.paths.map(path => "x/{path}") + ["e.z/"] }
+}
+
+fn survey_of(world: World) -> Survey {
+  Survey(drive_of(world.paths.join(" ")), lab_of(world.descriptions()), 99)
+}
+
+test "a loose file that an emptied folder may have lost is offered, whoever's the folder is" (
+  seed: u64,
+) {
+  for world in worlds.draw(seed, 16).map(with_emptied_folder) {
+    found = survey_of(world)
+    needed = world.lab
+      .filter(each => each.folder is not none)
+      .flat_map(each => each.lines.filter(line => line.role.is_required))
+      .flat_map(line => line.patterns)
+    pieces = found.inventory.loose
+      .map(file => found.file_path(file))
+      .filter(path => world.paths.has(path))  // A link is no piece.
+      .filter(path => needed.any(pattern => looks_like(pattern, "", path)))
+    if pieces.is_empty() { continue }
+    about = text_of(found).cut_text("\n\n").0
+    overlooked = pieces.filter(path => not about.contains("perhaps {path} (loose"))
+    expect world.with_result("{overlooked}") == world.with_result("[]")
+    expect found.run_path(0) == "e.z/" and found.condition(0) is :split
+  }
 }
