@@ -1,10 +1,6 @@
 # Notes
 
 ## Open questions about the spec
-- **Whose is a folder that has lost all of its members?** It goes to the description that lacks the
-  fewest, and only that one's pieces are looked for. So with example/instruments.txt, a MassHunter
-  `a.d` whose `AcqData/` is on the desktop reads as a stripped ChemStation run, with no suggestion.
-  We could look for the pieces of the descriptions that lost too.
 - **Can pieces make a complete run where they land?** Yes, since names can't show where a file came
   from, and the runs that lost them are then called stripped. An `acqus` and a `fid` from two runs
   make `Desktop/` a complete run. A `ser` that's dragged beside another run's `fid` isn't suggested,
@@ -46,6 +42,8 @@
 4. When descriptions compete for a file, the more specific one gets it.
 5. The survey changes nothing on the drive.
 6. Whatever couldn't be read is reported, and never passed off as absent.
+7. A piece that's suggested for a rival never makes a run complete, and never changes a run's
+   instrument or files.
 
 ## Other rules
 - A folder is one run at most, even if two descriptions fit different files in it. A description that
@@ -72,6 +70,8 @@
   `pdata/`, or by an optional one that spells out less of its name than the missing member's does.
 - A piece has to match more than bare wildcards, so nothing is suggested for `*/`. A folder that's a
   run itself, or that holds only runs, is no piece.
+- A rival's pieces are timed from the files that the rival lists in the folder, and those files are
+  no pieces if it names them as exactly.
 - For suggestions, times are compared in whole minutes, and all gaps of a day or more count alike.
   Only the nearest pieces in time and in place are ranked, so among many the order is a best guess.
 - Runs are numbered by folder, in the byte order of the walk, and then by name.

@@ -98,6 +98,11 @@ and then the nearest on the drive. One that a complete run needs comes last. A r
 split* if a piece turned up that no complete run needs, and *stripped* if none did and the whole
 drive was read. Of files that share a name, one that was renamed isn't recognized as a piece.
 
+If a folder's run holds no required member or companion, its instrument is a guess. So those of its
+rivals are looked for too, as if the folder were theirs, and any pieces count like the others. A
+member for which some turned up is printed as `if INSTRUMENT, missing MEMBER`, and in the JSON it's
+in that rival's `missing` list.
+
 ## What's proved and what's tested
 
 Proved, for any descriptions and whatever files the walk finds:
@@ -128,6 +133,7 @@ Besides examples, and a failure at each file call, the tests draw labs and drive
   alternatives, wildcards and ties. It also checks that no run is left among the loose files, and
   that a loose file with a missing piece's name is suggested.
 - src/misleading.tests checks that no sure piece is overlooked, and no plainly false one suggested.
+- src/guesses.tests checks that an emptied folder is offered its rivals' pieces, as if it were theirs.
 - src/dropping.tests checks that runs keep their files when another run is put around them.
 - src/survey.tests nests, splits and strips runs, and expects to find them as they were made.
 - src/reports.tests reads both reports back. They have to agree, and to print each file exactly

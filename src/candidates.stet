@@ -129,6 +129,18 @@ pub fn find(seen: Drive, lab: [Instrument]) -> List<Candidate> {
   all
 }
 
+// The files that would fill the instrument's members, if the folder were its run.
+pub fn matches_in(
+  seen: Drive,
+  folder: FolderId,
+  lab: [Instrument],
+  id: InstrumentId,
+) -> List<Match> {
+  :folder(name, choices) = lab[id].layout else return []
+  as_folder(seen, folder, id, name, choices)
+    .flat_map(each => with_best_matches(each, lab[id]).matches)
+}
+
 fn as_folder(
   seen: Drive,
   folder: FolderId,

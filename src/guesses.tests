@@ -4,7 +4,7 @@ import ./model { looks_like }
 import ./samples { chemstation, drive_of, lab_of, masshunter, masshunter_files }
 import ./survey { Survey }
 import ./text_report
-import ./worlds { Description, World }
+import ./worlds { Description, Line, World }
 
 fn text_of(found: Survey) -> Text {
   var out = List<u8>()
@@ -86,6 +86,35 @@ test "a rival's member is left out if nothing turned up, or if the run is no gue
     """
 }
 
+test "a folder that has a companion is no guess, and one that has an optional member still is" {
+  lab = "[A];folder *.d;required log;companion par;optional notes;[B];folder *.d;required table"
+  expect not report(lab, "a.d/par x/table").contains("if B")
+  expect report(lab, "a.d/notes x/table")
+    .contains("if B, missing table\n    perhaps x/table (loose)")
+}
+
+test "a rival's pieces are timed from the rival's own members" {
+  paths = "a.d/Results/r@100 a.d/x.m/method@900 x/MSScan.bin@130 x/data.ms@905"
+  text = report(masshunter + chemstation, paths)
+  expect text.contains("perhaps x/data.ms (loose, written 5 s apart)")
+  expect text.contains("perhaps x/MSScan.bin (loose, written 30 s apart)")
+}
+
+test "a rival isn't offered its own optional members, and they don't hide a real piece" {
+  lab = "[A];folder a*.d;required log;[B];folder *.d;required *.dat;optional notes?.dat"
+  notes = List.filled_by(9, n => "a.d/notes{n}.dat").join(" ")
+  expect report(lab, notes).contains("A; incomplete, stripped")
+  expect report(lab, "{notes} x/s.dat")
+    .contains("if B, missing *.dat\n    perhaps x/s.dat (loose, written 0 s apart)\n\n")
+}
+
+test "rivals' members come in the order described, even if a rival is from further out" {
+  lab = "[A];folder in*.d;required a;optional note?;[B];folder *.d;required b;"
+    + "[C];folder *.c;required c;optional in.d/notes"
+  text = report(lab, "o.c/in.d/notes x/b x/c")
+  expect text.contains("perhaps x/b (loose)\n  if C, missing c\n")
+}
+
 // Every folder's description now fits e.z/, which is empty and is the first run.
 fn with_emptied_folder(drawn: World) -> World {
   lab = drawn.lab.map(each => Description { ..each, folder: each.folder.map(_ => "*.z") })
@@ -114,5 +143,34 @@ test "a loose file that an emptied folder may have lost is offered, whoever's th
     overlooked = pieces.filter(path => not about.contains("perhaps {path} (loose"))
     expect world.with_result("{overlooked}") == world.with_result("[]")
     expect found.run_path(0) == "e.z/" and found.condition(0) is :split
+  }
+}
+
+// What the report says of the first run's missing members, on the lines that begin with the prefix.
+fn missing_lines(found: Survey, prefix: Str) -> List<Text> {
+  text_of(found)
+    .cut_text("\n\n").0
+    .replace("\n    ", " / ")
+    .lines()
+    .filter_map(line => line.strip_prefix("  {prefix}missing ").map(rest => "{rest}"))
+    .filter(line => line.contains(" / "))
+}
+
+test "a rival is offered just what it would be if it had won the folder" (seed: u64) {
+  for drawn in worlds.draw(seed, 16) {
+    if drawn.lab.all(each => each.folder is none) { continue }
+
+    // Some files stay in the folder. The guess wins it by its longer folder line.
+    emptied = with_emptied_folder(drawn)
+    kept = drawn.paths.first_items(3).map(path => "e.z/{path.trim_suffix("~")}@60")
+    world = World { ..emptied, paths: emptied.paths + kept }
+    guess = Description { folder: "e.z", lines: [Line { role: :required, patterns: ["none"] }] }
+    found = survey_of(World { ..world, lab: world.lab + [guess] })
+    alone = survey_of(world)
+    if found.inventory.runs[0].instrument != world.lab.size { continue }
+    expect found.inventory.files == alone.inventory.files
+    prefix = "if {alone.instrument_of(0).name}, "
+    expect world.with_result("{missing_lines(found, prefix)}")
+      == world.with_result("{missing_lines(alone, "")}")
   }
 }

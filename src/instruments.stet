@@ -25,6 +25,16 @@ pub type Layout =
 
 pub data Instrument { name: Text, members: List<Member>, layout: Layout }
 
+// Its required members and its companions.
+pub fn Instrument.needed(self) -> List<MemberId> {
+  var needed = List<MemberId>()
+  for id, member in @members {
+    if member.role.is_required { needed.push(id) }
+  }
+
+  needed
+}
+
 pub data Mistake { line: Int, message: Text }
 
 data Line { number: Int, keyword: Str, value: Str }

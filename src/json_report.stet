@@ -18,7 +18,7 @@ data RunItem {
   files: List<FileItem>,
 }
 
-data RivalItem { instrument: Text, is_tie: Bool }
+data RivalItem { instrument: Text, is_tie: Bool, missing: List<MissingItem> }
 data MissingItem { member: Text, suggestions: List<SuggestionItem>, has_more: Bool }
 
 data SuggestionItem {
@@ -74,6 +74,9 @@ fn run_item(found: Survey, id: RunId) -> RunItem {
     rivals: run.rivals.map(rival => RivalItem {
       instrument: found.lab[rival.instrument].name,
       is_tie: rival.is_tie,
+      missing: found.rival_searches[id]
+        .filter(missing => missing.instrument == rival.instrument)
+        .map(missing => missing_item(found, id, missing)),
     }),
     missing: found.searches[id].map(missing => missing_item(found, id, missing)),
     files: found.inventory.files[id].map(file => file_item(found, file)),
@@ -82,7 +85,7 @@ fn run_item(found: Survey, id: RunId) -> RunItem {
 
 fn missing_item(found: Survey, run: RunId, missing: MissingMember) -> MissingItem {
   MissingItem {
-    member: found.member_text(run, missing.member),
+    member: found.member_text(run, missing.instrument, missing.member),
     suggestions: missing.suggestions.map(suggestion => suggestion_item(found, suggestion)),
     has_more: missing.has_more,
   }
@@ -111,5 +114,5 @@ fn file_item(found: Survey, id: FileId) -> FileItem {
 
 fn member_filled(found: Survey, file: FileId) -> Text? {
   holding = try found.inventory.holdings[file]
-  found.member_text(holding.run, try holding.member)
+  found.member_text(holding.run, found.inventory.runs[holding.run].instrument, try holding.member)
 }

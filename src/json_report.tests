@@ -1,5 +1,5 @@
 import ./drive { Drive, Gap }
-import ./samples { agilent, drive_of, lab_of, sciex }
+import ./samples { agilent, chemstation, drive_of, lab_of, masshunter, sciex }
 
 fn report(seen: Drive) -> Text {
   var out = List<u8>()
@@ -22,6 +22,16 @@ test "a run has its files, what it lacks and where that may be" {
       + `{"path":"a.d/notes","kind":"file","size":0,"modified":0}]}`
   expect doc.at("runs").item(1).at("inside").int() == 1
   expect doc.at("loose").item(0).at("path").text() == "x/scan.bin"
+}
+
+test "a rival has what turned up for it, or else an empty list" {
+  var out = List<u8>()
+  lab = lab_of(masshunter + chemstation + "[GC];folder *.d;required log;required table")
+  write(Survey(drive_of("a.d/ x/MSScan.bin y/MSScan.bin"), lab, 1), piece => out.extend(piece))
+  expect json.parse(out.utf8_lossy()).at("runs").item(0).at("rivals").json()
+    == `[{"instrument":"MassHunter","is_tie":false,"missing":[{"member":"AcqData/MSScan.bin",`
+      + `"suggestions":[{"path":"x/MSScan.bin","standing":"stray","has_same_name":false,`
+      + `"is_other_part":false}],"has_more":true}]},{"instrument":"GC","is_tie":false,"missing":[]}]`
 }
 
 test "what wasn't read is listed" {

@@ -3,6 +3,7 @@
 // A wrong description can make every run on a drive incomplete, so we don't compare each run with
 // each piece. The pieces are put on shelves, in order of time and of place, and a run only looks at
 // its neighbors on the shelves that suit it.
+import ./candidates { Match }
 import ./drive { Drive, FileId, FolderId }
 import ./instruments { Instrument, InstrumentId, MemberId }
 import ./inventory { Inventory }
@@ -28,6 +29,7 @@ pub data Suggestion {
 }
 
 pub data MissingMember {
+  instrument: InstrumentId,
   member: MemberId,
   suggestions: List<Suggestion>,  // the likeliest first
   has_more: Bool,                 // whether the limit left some out
@@ -40,19 +42,93 @@ pub fn suggest(
   listed: Inventory,
   limit: Limit,
 ) -> List<List<MissingMember>> {
-  var wanted = Map<(InstrumentId, MemberId), List<RunId>>()
+  var seekers = List<Seeker>()
   for id, run in listed.runs {
-    for member in listed.missing[id] { wanted.get_or_insert((run.instrument, member), []).push(id) }
+    if listed.is_complete(id) { continue }
+    members = listed.files[id].filter(file => listed.holdings[file]?.member is not none)
+    seekers.push(Seeker {
+      run: id,
+      instrument: run.instrument,
+      missing: listed.missing[id],
+      written: last_written(seen, members),
+    })
+  }
+
+  search_for(seekers, seen, lab, listed, limit)
+}
+
+// If a run has no required member or companion, its instrument is a guess, so it may be its rivals'
+// members that it lacks. Returns a list for each run, of those for which something turned up.
+pub fn suggest_for_rivals(
+  seen: Drive,
+  lab: [Instrument],
+  listed: Inventory,
+  limit: Limit,
+) -> List<List<MissingMember>> {
+  var seekers = List<Seeker>()
+  for id, run in listed.runs {
+    if listed.missing[id] != lab[run.instrument].needed() { continue }
+    for rival in run.rivals {
+      members = candidates.matches_in(seen, run.place.folder, lab, rival.instrument)
+        .filter(found => listed.holdings[found.file]?.run == id)
+      seekers.push(Seeker {
+        run: id,
+        instrument: rival.instrument,
+        missing: lab[rival.instrument].needed(),
+        written: last_written(seen, members.map(found => found.file)),
+        supposed_members: Map.of(members, found => (found.file, found)),
+      })
+    }
+  }
+
+  var all = search_for(seekers, seen, lab, listed, limit)
+  for edit members in all {
+    members.retain(missing => not missing.suggestions.is_empty())
+  }
+
+  all
+}
+
+// A run as it stands, or as it would if it were a rival's.
+data Seeker {
+  run: RunId,
+  instrument: InstrumentId,
+  missing: List<MemberId>,
+  written: Int?,
+  supposed_members: Map<FileId, Match> = Map(),  // those of its files that the rival lists
+}
+
+fn last_written(seen: Drive, files: [FileId]) -> Int? {
+  files.map(file => seen.files[file].modified).max()
+}
+
+fn search_for(
+  seekers: [Seeker],
+  seen: Drive,
+  lab: [Instrument],
+  listed: Inventory,
+  limit: Limit,
+) -> List<List<MissingMember>> {
+  var wanted = Map<(InstrumentId, MemberId), List<Size>>()
+  for at, seeker in seekers {
+    for member in seeker.missing {
+      wanted.get_or_insert((seeker.instrument, member), []).push(at)
+    }
   }
 
   var all = List.filled(listed.runs.size, List<MissingMember>())
-  for (instrument, member), runs in wanted {
+  for (instrument, member), positions in wanted {
     search = Search { seen, lab, listed, instrument, member }
     shelves = search.shelve()
-    for run in runs { all[run].push(search.look_for(run, shelves, limit)) }
+    for at in positions {
+      all[seekers[at].run].push(search.look_for(seekers[at], shelves, limit))
+    }
   }
 
-  for edit members in all { members.sort_by(missing => missing.member) }
+  for edit members in all {
+    members.sort_by(missing => (missing.instrument, missing.member))
+  }
+
   all
 }
 
@@ -97,7 +173,8 @@ fn Search.shelve(self) -> Shelves {
 
   for _, edit labeled in shelves {
     for _, edit shelf in labeled {
-      shelf.by_place.sort_by(item => item.place())
+      // Of the ways in which a piece fits, we keep the most exact.
+      shelf.by_place.sort_by(item => (item.place(), -item.piece.exactness, -item.piece.named_depth))
       shelf.by_place.dedup_by(item => item.place())
       shelf.by_time = shelf.by_place.sorted_by(item => item.modified)
     }
@@ -110,14 +187,17 @@ fn shelve_under(edit shelves: Shelves, name_key: Text?, label: Label, item: Shel
   shelves.get_or_insert(name_key, Map()).get_or_insert(label, Shelf {}).by_place.push(item)
 }
 
-// Returns the piece's label, with the file that it's taken from. Runs that are in a folder are no
-// part of it, since they'd keep their files if it were put back.
+// Returns the piece's label, with the file that it's taken from.
 fn Search.judge(self, piece: Piece) -> (FileId, Label)? {
-  folder = piece.folder else return (piece.file, try @label(piece, piece.file))
-  pieces.files_below(@seen, folder)
-    .filter(file => not @is_in_a_run_within(file, folder))
+  @files_of(piece)
     .filter_map(file => @label(piece, file).map(label => (file, label)))
     .max_by(((file, label)) => (Int(label.standing), label.lacking is not none, -file))
+}
+
+// Runs that are in a folder are no part of it, since they'd keep their files if it were put back.
+fn Search.files_of(self, piece: Piece) -> List<FileId> {
+  folder = piece.folder else return [piece.file]
+  pieces.files_below(@seen, folder).filter(file => not @is_in_a_run_within(file, folder))
 }
 
 // Both folders are around the file, so the inner one has the greater id.
@@ -166,33 +246,43 @@ fn Search.is_rightly_held(self, piece: Piece, holding: Holding) -> Bool {
   }
 }
 
+// The same, for a piece that would fill another member if the seeker were this instrument's run.
+fn Search.would_be_rightly_held(self, piece: Piece, seeker: Seeker) -> Bool {
+  depth = @seen.folders[@listed.runs[seeker.run].place.folder].depth
+  seeker.supposed_members.has(piece.file) and @files_of(piece).all(file => {
+    seeker.supposed_members.get(file) is some(found)
+      and depth + found.spelled_depth >= piece.named_depth
+      and found.exactness >= piece.exactness
+  })
+}
+
 fn Search.name_key(self, run: RunId) -> Text? {
   place = @listed.runs[run].place
   name = place.shared_name else return pieces.folder_name_key(@seen, place.folder)
   pieces.shared_name_key(name)
 }
 
-fn Search.look_for(self, run: RunId, shelves: Shelves, limit: Limit) -> MissingMember {
-  place = @listed.runs[run].place
-  name_key = @name_key(run)
-  written = @last_written(run)
+fn Search.look_for(self, seeker: Seeker, shelves: Shelves, limit: Limit) -> MissingMember {
+  place = @listed.runs[seeker.run].place
+  name_key = @name_key(seeker.run)
   var found = List<Suggestion>()
   var keys: List<Text?> = [name_key]
   keys.push_unique(none)
   for key in keys {
     labeled = shelves.get(key) else continue
     for label, shelf in labeled {
-      is_other_part = label.lacking is some(lacking) and @fits_with(run, lacking)
+      is_other_part = label.lacking is some(lacking) and @fits_with(seeker, lacking)
 
       // With another name and some of the same members, that's another run with its own piece.
       if key is none and label.lacking is not none and not is_other_part { continue }
-      for item in shelf.neighbors(place.folder, written, limit) {
+      for item in shelf.neighbors(place.folder, seeker, limit) {
+        if @would_be_rightly_held(item.piece, seeker) { continue }
         found.push(Suggestion {
           piece: item.piece,
           standing: label.standing,
           has_same_name: name_key is not none and item.piece.name_key == name_key,
           is_other_part,
-          seconds_apart: written.map(time => seconds_between(time, item.modified)),
+          seconds_apart: seeker.written.map(time => seconds_between(time, item.modified)),
           levels_up: @seen.levels_up(place.folder, item.folder),
         })
       }
@@ -206,6 +296,7 @@ fn Search.look_for(self, run: RunId, shelves: Shelves, limit: Limit) -> MissingM
   }
 
   MissingMember {
+    instrument: @instrument,
     member: @member,
     suggestions: best.first_items(limit),
     has_more: best.size > limit,
@@ -213,9 +304,9 @@ fn Search.look_for(self, run: RunId, shelves: Shelves, limit: Limit) -> MissingM
 }
 
 // Whether no required member is both in this run and in one that lacks those.
-fn Search.fits_with(self, run: RunId, lacking: [MemberId]) -> Bool {
+fn Search.fits_with(self, seeker: Seeker, lacking: [MemberId]) -> Bool {
   for id, member in @lab[@instrument].members {
-    if member.role.is_required and not lacking.has(id) and not @listed.missing[run].has(id) {
+    if member.role.is_required and not lacking.has(id) and not seeker.missing.has(id) {
       return false
     }
   }
@@ -223,16 +314,12 @@ fn Search.fits_with(self, run: RunId, lacking: [MemberId]) -> Bool {
   true
 }
 
-fn Search.last_written(self, run: RunId) -> Int? {
-  members = @listed.files[run].filter(file => @listed.holdings[file]?.member is not none)
-  members.map(file => @seen.files[file].modified).max()
-}
-
 // Folders are numbered in the order of the walk, so the nearest numbers are the nearest branches.
-fn Shelf.neighbors(self, folder: FolderId, written: Int?, limit: Limit) -> List<Shelved> {
-  count = min(limit, @by_place.size) + 1  // The one over the limit shows that there are more.
+fn Shelf.neighbors(self, folder: FolderId, seeker: Seeker, limit: Limit) -> List<Shelved> {
+  // The one over the limit shows that there are more. The seeker's own files may be passed over.
+  count = min(limit, @by_place.size) + 1 + seeker.supposed_members.size
   var found = copy around(@by_place, @by_place.partition_point(item => item.folder < folder), count)
-  if written is some(time) {
+  if seeker.written is some(time) {
     found.extend(around(@by_time, @by_time.partition_point(item => item.modified < time), count))
   }
 

@@ -1,7 +1,7 @@
 // Puts the steps of a survey together, and names its parts for the reports.
 import ./drive { Drive, FileId, Gap }
 import ./fitting { fits_member }
-import ./instruments { Instrument, MemberId }
+import ./instruments { Instrument, InstrumentId, MemberId }
 import ./inventory { Inventory, member_filled, times_in }
 import ./pieces { Piece }
 import ./settle { RunId, is_faithful }
@@ -11,7 +11,8 @@ pub type Survey {
   pub readonly drive: Drive,
   pub readonly lab: List<Instrument>,
   pub readonly inventory: Inventory,
-  pub readonly searches: List<List<MissingMember>>,  // for each run
+  pub readonly searches: List<List<MissingMember>>,        // for each run
+  pub readonly rival_searches: List<List<MissingMember>>,  // the same, if its instrument is a guess
 }
   claim @inventory.files.size == @inventory.runs.size
     and @inventory.missing.size == @inventory.runs.size
@@ -44,9 +45,14 @@ pub type Survey {
 pub fn Survey.new(take seen: Drive, take lab: List<Instrument>, limit: Limit) -> Survey {
   claim identical(result.drive, old seen) and identical(result.lab, old lab)
 
+  // The runs and their files are as they were settled, whatever is suggested for them or for
+  // rivals.
+  claim identical(result.inventory, Inventory(settle.settle(old seen, old lab), old lab))
+
   listed = Inventory(settle.settle(seen, lab), lab)
   searches = suggestions.suggest(seen, lab, listed, limit)
-  Survey { drive: seen, lab, inventory: listed, searches }
+  rival_searches = suggestions.suggest_for_rivals(seen, lab, listed, limit)
+  Survey { drive: seen, lab, inventory: listed, searches, rival_searches }
 }
 
 pub table Condition | text: Str {
@@ -65,11 +71,12 @@ pub fn Survey.condition(self, run: RunId) -> Condition {
   claim if result == :stripped { @drive.gaps.size == 0 }
 
   if @inventory.is_complete(run) { return :complete }
-  has_spare = @searches[run].any(missing => {
-    missing.suggestions.any(suggestion => suggestion.standing is not :in_complete)
-  })
+  if has_spare(@searches[run]) or has_spare(@rival_searches[run]) { return :split }
+  if @drive.gaps.is_empty() { :stripped } else { :unresolved }
+}
 
-  if has_spare { :split } else if @drive.gaps.is_empty() { :stripped } else { :unresolved }
+fn has_spare(searches: [MissingMember]) -> Bool {
+  searches.any(missing => missing.suggestions.any(each => each.standing is not :in_complete))
 }
 
 // Reports count runs from 1.
@@ -98,8 +105,8 @@ pub fn Survey.piece_path(self, piece: Piece) -> Text { printable_path(piece.path
 pub fn Survey.gap_path(self, gap: Gap) -> Text { printable_path(@drive.gap_path(gap)) }
 
 // Returns the member's patterns, with the run's name filled in.
-pub fn Survey.member_text(self, run: RunId, member: MemberId) -> Text {
-  text = printable(@instrument_of(run).members[member].text)
+pub fn Survey.member_text(self, run: RunId, instrument: InstrumentId, member: MemberId) -> Text {
+  text = printable(@lab[instrument].members[member].text)
   name = @inventory.runs[run].place.shared_name else return text
   text.replace(`{name}`, printable(name))
 }

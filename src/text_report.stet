@@ -43,12 +43,17 @@ fn describe_run(found: Survey, id: RunId) -> Text {
     text.add("  also claimed by {printable(found.lab[rival.instrument].name)} ({verdict})\n")
   }
 
-  for missing in found.searches[id] { text.add(describe_missing(found, id, missing)) }
+  for missing in found.searches[id] { text.add("  {describe_missing(found, id, missing)}") }
+  for missing in found.rival_searches[id] {
+    name = printable(found.lab[missing.instrument].name)
+    text.add("  if {name}, {describe_missing(found, id, missing)}")
+  }
+
   text
 }
 
 fn describe_missing(found: Survey, run: RunId, missing: MissingMember) -> Text {
-  var text = "  missing {found.member_text(run, missing.member)}\n"
+  var text = "missing {found.member_text(run, missing.instrument, missing.member)}\n"
   for suggestion in missing.suggestions {
     text.add("    perhaps {found.piece_path(suggestion.piece)} ({clues(found, run, suggestion)})\n")
   }
