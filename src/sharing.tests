@@ -1,0 +1,92 @@
+// A whole run that's emptied into a folder with a telling name is a second run there.
+import ./samples {
+  bruker, chemstation, drive_of, lab_of, masshunter, masshunter_files, settled, thermo,
+}
+import ./survey { Survey }
+import ./text_report
+
+const varian = "[Varian];folder *.fid;required procpar;required fid;"
+
+fn report(descriptions: Str, paths: Str) -> Text {
+  var out = List<u8>()
+  found = Survey(drive_of(paths), lab_of(descriptions), 3)
+  text_report.write(found, true, piece => out.extend(piece))
+  out.utf8_lossy()
+}
+
+test "a run that's emptied into another's folder is counted, and the other keeps its files" {
+  paths = "a.d/data.ms a.d/acqus a.d/fid a.d/notes.txt a.d/pdata/1/1r"
+  expect report(masshunter + chemstation + bruker, paths) == """
+    Run 1: a.d/
+      ChemStation; complete; 2 files (1 extra), 0 B
+      also claimed by MassHunter (less specific)
+      member a.d/data.ms
+      extra  a.d/notes.txt
+
+    Run 2: a.d/
+      Bruker; complete; 3 files, 0 B
+      inside run 1
+      member a.d/acqus
+      member a.d/fid
+      member a.d/pdata/1/1r
+
+    2 runs (2 complete, 0 incomplete), 0 loose files
+
+    """
+}
+
+test "so it is when the other is the more specific" {
+  expect settled(masshunter + bruker, "{masshunter_files("m.d")} m.d/acqus m.d/fid")
+    == "MassHunter({masshunter_files("m.d")}) Bruker(m.d/acqus m.d/fid)"
+}
+
+test "the telling run comes first, even if it's incomplete, and has the runs further in" {
+  paths = "m.d/AcqData/Contents.xml m.d/acqus m.d/fid m.d/pdata/std.raw"
+  expect report(bruker + masshunter + thermo, paths) == """
+    Run 1: m.d/
+      MassHunter; incomplete, stripped; 1 file, 0 B
+      missing AcqData/MSScan.bin
+      missing AcqData/MSPeak.bin | AcqData/MSProfile.bin
+      member m.d/AcqData/Contents.xml
+
+    Run 2: m.d/
+      Bruker; complete; 2 files, 0 B
+      inside run 1
+      member m.d/acqus
+      member m.d/fid
+
+    Run 3: m.d/pdata/std
+      Thermo; complete; 1 file, 0 B
+      inside run 1
+      member m.d/pdata/std.raw
+
+    3 runs (2 complete, 1 incomplete), 0 loose files
+
+    """
+}
+
+test "the second run has to be whole without the files that the first lists" {
+  paths = "x.fid/procpar x.fid/fid x.fid/acqus x.fid/ser y.fid/procpar y.fid/fid y.fid/acqus"
+  expect report(bruker + varian, paths) == """
+    Run 1: x.fid/
+      Varian; complete; 2 files, 0 B
+      member x.fid/fid
+      member x.fid/procpar
+
+    Run 2: x.fid/
+      Bruker; complete; 2 files, 0 B
+      inside run 1
+      member x.fid/acqus
+      member x.fid/ser
+
+    Run 3: y.fid/
+      Varian; complete; 3 files (1 extra), 0 B
+      also claimed by Bruker (less specific)
+      extra  y.fid/acqus
+      member y.fid/fid
+      member y.fid/procpar
+
+    3 runs (3 complete, 0 incomplete), 0 loose files
+
+    """
+}
