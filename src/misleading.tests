@@ -142,7 +142,7 @@ fn place_for(description: Description, parent: Str) -> Text {
   if description.folder is some(name) { "{parent}/{filled(name)}/" } else { "{parent}/nn" }
 }
 
-fn required_files(description: Description, parent: Str) -> List<Text> {
+pub fn required_files(description: Description, parent: Str) -> List<Text> {
   folder = if description.folder is none { "{parent}/" } else { place_for(description, parent) }
   description.lines.filter(line => line.role.is_required).map(line => {
     pattern = line.patterns[0]

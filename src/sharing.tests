@@ -1,9 +1,12 @@
 // A whole run that's emptied into a folder with a telling name is a second run there.
+import ./misleading { required_files }
+import ./model { letters }
 import ./samples {
   bruker, chemstation, drive_of, lab_of, masshunter, masshunter_files, settled, thermo,
 }
 import ./survey { Survey }
 import ./text_report
+import ./worlds { Description, World }
 
 const varian = "[Varian];folder *.fid;required procpar;required fid;"
 
@@ -89,4 +92,68 @@ test "the second run has to be whole without the files that the first lists" {
     3 runs (3 complete, 0 incomplete), 0 loose files
 
     """
+}
+
+data Found {
+  instrument: Int,
+  path: Text,
+  inside: Size?,
+  is_complete: Bool,
+  members: List<Text>,
+  extras: List<Text>,
+}
+
+fn runs_in(world: World) -> List<Found> {
+  found = Survey(drive_of(world.paths.join(" ")), lab_of(world.descriptions()), 1)
+  listed = found.inventory
+  List.filled_by(listed.runs.size, id => {
+    members = listed.files[id].filter(file => listed.holdings[file]?.member is not none)
+    extras = listed.files[id].filter(file => not members.has(file))
+    Found {
+      instrument: listed.runs[id].instrument,
+      path: found.run_path(id),
+      inside: listed.runs[id].inside,
+      is_complete: listed.is_complete(id),
+      members: members.map(file => found.file_path(file)),
+      extras: extras.map(file => found.file_path(file)),
+    }
+  })
+}
+
+test "two whole runs that are put in one folder are both found, each with its own files" (
+  seed: u64,
+) {
+  for drawn in worlds.draw(seed, 16) {
+    folder_lab = drawn.lab.filter(each => each.folder is not none)
+    for outer in folder_lab {
+      for inner in folder_lab {
+        (host, guest) =
+          (Description { ..outer, folder: "e.z" }, Description { ..inner, folder: "???" })
+        if guest.lines.all(line => line.role is :optional or letters(line.patterns[0]) == 0) {
+          continue
+        }
+
+        own = Set.of(required_files(host, "in") + ["in/e.z/thesis"]).keys()
+        emptied = required_files(guest, "in").map(path => path.replace("in/zzz/", "in/e.z/"))
+
+        // Each has to be just one run before, and the host's description can't list the other's
+        // files.
+        [first] = runs_in(World { lab: [host], paths: own }) else continue
+        [second] = runs_in(World { lab: [guest], paths: emptied }) else continue
+        if not first.is_complete or not second.is_complete { continue }
+        if emptied.any(path => own.has(path)) { continue }
+        paths = own + emptied
+        if runs_in(World { lab: [host], paths })[0].members != first.members { continue }
+        if runs_in(World { lab: [guest], paths }).size > 1 { continue }
+
+        world = World { lab: [guest, host], paths }
+        runs = runs_in(world)
+        expect world.with_result(
+          "{runs.map(run => (run.instrument, run.path, run.inside else -1))}"
+        ) == world.with_result("{[(1, "in/e.z/", -1), (0, "in/e.z/", 0)]}")
+        expect runs[0].members == first.members
+        expect Set.of(runs[1].members).has_all(Set.of(second.members))
+      }
+    }
+  }
 }
