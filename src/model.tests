@@ -21,6 +21,7 @@ data Contender {
   name: Text,    // empty for a folder's run
   fits: List<Fit> = [],
   is_dropped: Bool = false,
+  is_second: Bool = false,         // whether it could only be its folder's second run
   rivals: List<(Int, Bool)> = [],  // the other instruments that it beat, and whether by a tie
 }
 
@@ -235,9 +236,13 @@ fn Contender.rank(self) -> ((Int, Int, Int, Int), Int, Int, Int) {
   (@score(), depth(@folder), @name.size, -@instrument)
 }
 
+fn Contender.has_same_folder(self, other: Contender) -> Bool {
+  @folder == other.folder and @name == "" and other.name == ""
+}
+
 fn Contender.contests(self, other: Contender) -> Bool {
-  (@folder == other.folder and @name == "" and other.name == "")
-    or @fits.any(fit => other.has(fit.file))
+  if @has_same_folder(other) { return @is_second == other.is_second }
+  @fits.any(fit => other.has(fit.file))
 }
 
 fn compete(take left: List<Contender>) -> List<Contender> {
@@ -245,6 +250,7 @@ fn compete(take left: List<Contender>) -> List<Contender> {
   loop {
     left.retain(each => each.is_a_run())
     best = left.remove(left.find_max_by(each => each.rank()) else break)
+    if best.is_second and not best.is_whole() { continue }
     beaten = left.filter(each => each.instrument != best.instrument and each.contests(best))
     rivals = Set.of(beaten.map(each => each.instrument)).map(instrument => {
       (
@@ -253,18 +259,67 @@ fn compete(take left: List<Contender>) -> List<Contender> {
       )
     })
 
-    if best.name.is_empty() {
-      left.retain(each => each.folder != best.folder or each.name != "")
-    }
-
+    left.retain(each => not (each.has_same_folder(best) and each.contests(best)))
     for edit each in left {
-      each.fits.retain(fit => not best.fits.any(taken => taken.file == fit.file))
+      if not each.has_same_folder(best) { each.fits.retain(fit => not best.has(fit.file)) }
     }
 
     runs.push(Contender { ..best, rivals })
   }
 
   runs
+}
+
+// Two runs in one folder
+
+fn Contender.is_whole(self) -> Bool {
+  @missing().is_empty()
+    and @fits.any(fit => @description.lines[fit.member].role is not :optional and fit.spelled > 0)
+}
+
+// What's left to it, if those are the first runs of their folders.
+fn Contender.after_firsts(self, firsts: [Contender]) -> Contender {
+  if @is_telling() { return self }
+  first = firsts.first_where(each => each.has_same_folder(self)) else return self
+  fits = @fits.filter(fit => first.best_fit(fit.file) is none)
+  Contender { ..self, fits, is_second: true }
+}
+
+fn Contender.has_a_second(self, among: [Contender]) -> Bool {
+  @fits.any(fit => @is_sign(fit))
+    and among.map(each => each.after_firsts([self])).any(each => each.is_second and each.is_whole())
+}
+
+// A folder that doesn't come out with its two runs is tried with the telling description that won
+// it, if that's a new one, and otherwise is one run.
+fn compete_for_two(all: [Contender]) -> List<Contender> {
+  telling = all.filter(each => each.is_telling())
+  var firsts = telling.filter(each => {
+    not telling.any(other => other.has_same_folder(each) and other.rank() > each.rank())
+      and each.has_a_second(all)
+  })
+
+  var tried = firsts.map(first => (first.folder, first.instrument))
+  loop {
+    runs = compete(all.map(each => each.after_firsts(firsts)))
+    next = runs.filter(run => {
+      run.is_telling()
+        and firsts.first_where(each => each.has_same_folder(run)) is some(first)
+        and if first.instrument == run.instrument {
+          run.has_a_second(runs)
+        } else {
+          not tried.has((run.folder, run.instrument))
+        }
+    })
+
+    places = next.map(first => (first.folder, first.instrument))
+    if places.sorted() == firsts.map(first => (first.folder, first.instrument)).sorted() {
+      return runs
+    }
+
+    tried.append(places)
+    firsts = next
+  }
 }
 
 // Gives each file that no run holds back to the innermost contenders that gave it up, unless it's
@@ -290,7 +345,7 @@ fn Contender.gave_up(self, file: Str) -> Bool { not @has(file) and @best_fit(fil
 fn runs_among(all: [Contender], files: [Text]) -> List<Contender> {
   var left = all.map(each => each.after_giving_way(all))
   loop {
-    runs = compete(left)
+    runs = compete_for_two(left)
     returned = with_unclaimed(left, runs, files)
     heirs = returned.filter(each => not left.has(each)).map(each => each.folder)
     unsettled = heirs + runs.filter_map(run => run.dropped_into(runs))
@@ -345,16 +400,20 @@ fn folders_of(world: World) -> List<Text> {
 fn modeled(world: World) -> Text {
   files = world.paths.filter(path => not path.ends_with("~")).sorted()
   runs = runs_among(contenders(world.lab, folders_of(world), files), files)
-  hosts = runs.filter(run => run.takes_extras()).map(run => run.folder)
+  firsts = runs.filter(run => run.takes_extras() and not run.is_second)
+  hosts = firsts.map(run => run.folder)
   left = files.filter(file => not runs.any(run => run.has(file)))
   listed = runs.map(run => {
-    extras = left.filter(file => run.name.is_empty() and host_of(file, hosts) == run.folder)
+    extras = left.filter(file => firsts.has(run) and host_of(file, hosts) == run.folder)
+    host = if run.is_second { some(run.folder) } else { host_of(run.folder + run.name, hosts) }
     Listed {
       place: "/{run.folder}{run.name}",
       instrument: run.instrument,
       files: run.fits.map(fit => (fit.file, fit.member)) + extras.map(file => (file, -1)),
       missing: run.missing(),
-      inside: host_of(run.folder + run.name, hosts).map(host => "/{host}"),
+      inside: firsts
+        .first_where(each => each.folder == host)
+        .map(each => "I{each.instrument} at /{each.folder}"),
       rivals: run.rivals,
     }
   })
@@ -378,7 +437,9 @@ fn surveyed(world: World) -> Text {
       (found.file_path(file), Int(inventory.holdings[file]?.member else -1))
     }),
     missing: inventory.missing[id].map(member => Int(member)),
-    inside: inventory.runs[id].inside.map(host => places[host]),
+    inside: inventory.runs[id].inside.map(
+      host => "I{inventory.runs[host].instrument} at {places[host]}"
+    ),
     rivals: inventory.runs[id].rivals.map(rival => (Int(rival.instrument), rival.is_tie)),
   })
 
@@ -387,6 +448,12 @@ fn surveyed(world: World) -> Text {
 
 test "any lab's runs are found as a slow model finds them" (seed: u64) {
   for world in worlds.draw(seed, 16) {
+    expect world.with_result(surveyed(world)) == world.with_result(modeled(world))
+  }
+}
+
+test "so are they where many descriptions fit one folder" (seed: u64) {
+  for world in worlds.draw_crowded(seed, 16) {
     expect world.with_result(surveyed(world)) == world.with_result(modeled(world))
   }
 }

@@ -34,6 +34,23 @@ pub fn draw(seed: u64, count: Size) -> List<World> {
   worlds
 }
 
+// The same, but the files are all in a.d/, and most of the descriptions fit that folder.
+pub fn draw_crowded(seed: u64, count: Size) -> List<World> {
+  var rng = random.new(seed), worlds = List<World>()
+  for size in 1..=count {
+    var lab = List<Description>()
+    for _ in 0..rng.between(3, 7) {
+      drawn = draw_description(edit rng)
+      folder = pick(edit rng, ["*", "*.d"])
+      lab.push(Description { ..drawn, folder: drawn.folder.map(_ => folder) })
+    }
+
+    worlds.push(World { lab, paths: draw_paths(edit rng, lab, size).map(path => "a.d/{path}") })
+  }
+
+  worlds
+}
+
 // The instruments are named I0, I1 and so on.
 pub fn World.descriptions(self) -> Text {
   var text = ""
