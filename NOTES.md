@@ -8,9 +8,6 @@
   complete runs would find them, among many false ones.
 - **Does a wildcard member need all of its files?** We say that one is enough, so a Waters run that
   lost `_FUNC002.DAT` but kept `_FUNC001.DAT` is complete. A description can't pair files up.
-- **Can one folder hold two folder runs?** We say no. If `acqus` and `fid` are emptied into a
-  ChemStation `a.d`, it's a Bruker run with `data.ms` as an extra. A lone `fid` in a `.d` that has no
-  members wins it too, and the rest of it is loose. The inventory names the loser.
 - **Is a run with no name of its own counted when it's dropped?** If all that it requires is `*`, `*/`
   or `{name}`, it competes with the outer run's `Results/`, and its files may complete that run.
   Otherwise such a description would take every file in every `Results/`.
@@ -39,15 +36,25 @@
 2. A run is called complete only if it holds every required member itself. A piece found elsewhere
    is only a suggestion.
 3. A run that was dropped inside another is counted separately, and keeps its files.
-4. When descriptions compete for a file, the more specific one gets it.
+4. When descriptions compete for a file, the more specific one gets it. The two runs of one folder
+   don't compete, since the second can't have a file that the first lists.
 5. The survey changes nothing on the drive.
 6. Whatever couldn't be read is reported, and never passed off as absent.
 7. A piece that's suggested for a rival never makes a run complete, and never changes a run's
    instrument or files.
+8. A whole run that's emptied into another's folder, as README.md describes, is counted separately,
+   and the other keeps its own files.
 
 ## Other rules
-- A folder is one run at most, even if two descriptions fit different files in it. A description that
-  loses a shared file is still an incomplete run if it has another `required` file left.
+- Apart from a second run, a folder is one run, even if two descriptions fit different files in it.
+  So a lone `fid` wins a `.d` that has no members, and the rest of it is loose.
+- Whether a folder holds two runs goes by the files that are left to it, once dropped runs and more
+  specific runs in other places have theirs. So a second run is always complete.
+- A second run has to match more than bare wildcards, so `required * | fid` makes one only by `fid`.
+  A companion's pattern counts.
+- A description that's more specific than the second run, but isn't whole, isn't named as its rival.
+- A description that loses a shared file is still an incomplete run if it has another `required`
+  file left.
 - If a third description accounts for a dropped run's required file, the dropped run still keeps its
   files from any run that's further out.
 - A folder with a telling name is a run even if it has no member, so `*.d` takes in a `conf.d`.

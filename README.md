@@ -93,6 +93,15 @@ A dropped folder that has only one member left keeps the rest of its files too, 
 the outer run has a member there whose pattern spells out some of that folder's name, or of a name
 below it, the folder is the outer run's own, and the one member is a stray piece.
 
+**Two runs in one folder.** Of the descriptions that fit a folder by a telling name, take the most
+specific. If it has a required member there, and the files that it doesn't list fill every required
+member and companion of a description with no telling name, a whole run was emptied into that folder.
+The telling run comes first, and has the extras and the runs further in. The second has the same
+path, is inside the first, and has only its members among the files that the first doesn't list. If
+several descriptions qualify, the most specific is the second, but never one that requires only bare
+wildcards. As rivals for the folder, the first names only descriptions with a telling name, and the
+second only those without one.
+
 **Suggestions.** Pieces with the run's name come first, then those that were written closest to it,
 and then the nearest on the drive. One that a complete run needs comes last. A run is *perhaps
 split* if a piece turned up that no complete run needs, and *stripped* if none did and the whole
@@ -120,7 +129,7 @@ Proved, for any descriptions and whatever files the walk finds:
 
 The proofs say which files a run may hold, and not that it gets them. That every run is found, and
 which run and member a file goes to when it fits several, is only tested. So is keeping a dropped
-run's files from the run around it. The proofs start from the patterns as they were read, take the
+run's files from the run around it, and telling two runs in one folder apart. The proofs start from the patterns as they were read, take the
 library's word for what a wildcard matches, and leave out the rule about leading dots. They end at
 the inventory, before it's printed.
 
@@ -135,6 +144,7 @@ Besides examples, and a failure at each file call, the tests draw labs and drive
 - src/misleading.tests checks that no sure piece is overlooked, and no plainly false one suggested.
 - src/guesses.tests checks that an emptied folder is offered its rivals' pieces, as if it were theirs.
 - src/dropping.tests checks that runs keep their files when another run is put around them.
+- src/sharing.tests checks that two whole runs in one folder are both found, with their own files.
 - src/survey.tests nests, splits and strips runs, and expects to find them as they were made.
 - src/reports.tests reads both reports back. They have to agree, and to print each file exactly
   once, or else the unread folder that hid it.

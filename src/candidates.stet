@@ -35,6 +35,7 @@ pub data Candidate {
   matches: List<Match>,      // one for each file
   ceded: List<Match> = [],   // those that it gave up to guests
   is_dropped: Bool = false,  // whether its folder was found to be a run inside another
+  is_second: Bool = false,   // whether it can only be the second of two runs in its folder
   turn: Size = 0,            // if it's a winner, how many won before it
 }
 
@@ -42,14 +43,23 @@ pub data Candidate {
 pub fn Candidate.has_telling_name(self) -> Bool { @folder_spelled > 0 }
 
 pub fn Candidate.shows_a_run(self, instrument: Instrument) -> Bool {
-  @has_telling_name() or @matches.any(found => instrument.members[found.member].role.marks_a_run)
+  @has_telling_name() or @has_a_required_member(instrument)
+}
+
+pub fn Candidate.has_a_required_member(self, instrument: Instrument) -> Bool {
+  @matches.any(found => instrument.members[found.member].role.marks_a_run)
+}
+
+// Whether one is for a folder's first run and the other for its second. Those two don't compete.
+pub fn Candidate.shares_folder_with(self, other: Candidate) -> Bool {
+  @is_second != other.is_second and @place == other.place
 }
 
 // Whether the files that the description doesn't list are the run's too. If all that speaks for a
 // folder is one member of several, that's likely a stray, in a folder of unrelated things,
 // unless the nesting module has found it inside another run.
 pub fn Candidate.takes_whole_folder(self, instrument: Instrument) -> Bool {
-  if not @place.is_folder() { return false }
+  if not @place.is_folder() or @is_second { return false }
   if @is_dropped { return true }
   members_found = Set.of(@matches.map(found => found.member)).size
   required = instrument.members.count(member => member.role.is_required)

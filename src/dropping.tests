@@ -27,7 +27,7 @@ fn has_a_nameless_sign(description: Description) -> Bool {
 const host = "[Host];folder *.host;required Results/;"
 
 test "runs that are dropped in another's folder keep their members and their extras" (seed: u64) {
-  for drawn in worlds.draw(seed, 16) {
+  for drawn in worlds.draw(seed, 16) + worlds.draw_crowded(seed, 16) {
     if drawn.lab.any(has_a_nameless_sign) { continue }
     world = World { ..drawn, paths: drawn.paths.map(path => "x.host/Results/in/{path}") }
 

@@ -249,9 +249,13 @@ fn compete(take left: List<Contender>) -> List<Contender> {
   var runs = List<Contender>()
   loop {
     left.retain(each => each.is_a_run())
-    best = left.remove(left.find_max_by(each => each.rank()) else break)
-    if best.is_second and not best.is_whole() { continue }
-    beaten = left.filter(each => each.instrument != best.instrument and each.contests(best))
+    able = left.filter(each => not each.is_second or each.is_whole())
+    best = able.max_by(each => each.rank()) else break
+    left.retain(each => each != best)
+    beaten = left.filter(each => {
+      each.instrument != best.instrument and each.contests(best) and each.score() <= best.score()
+    })
+
     rivals = Set.of(beaten.map(each => each.instrument)).map(instrument => {
       (
         instrument,

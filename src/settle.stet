@@ -1,9 +1,10 @@
 // Chooses which candidates are runs, and which run holds each file.
-import ./candidates { Candidate, Nesting, Place, all_sound }
+import ./candidates { Candidate, Match, Nesting, Place, all_sound }
 import ./drive { Drive, FolderId }
 import ./fitting { can_be_extra, fits_member }
 import ./instruments { Instrument, InstrumentId, MemberId }
 import ./nesting
+import ./sharing { Sharing }
 import ./specificity { Specificity }
 
 pub type RunId = Size  // a position in the list of runs
@@ -57,7 +58,7 @@ pub fn settle(seen: Drive, lab: [Instrument]) -> Settlement {
 
   var all = candidates.find(seen, lab)
   nesting.give_way_to_guests(edit all, seen, lab)
-  winners = find_runs(edit all, seen, lab)
+  (winners, shared) = find_runs(edit all, seen, lab)
   var settlement = Settlement { runs: [], holdings: List.filled(seen.files.size, none) }
   for run, winner in winners {
     invariant are_runs_of(settlement.runs, winners[..run])
@@ -76,7 +77,7 @@ pub fn settle(seen: Drive, lab: [Instrument]) -> Settlement {
     }
   }
 
-  settlement.note_rivals(all, winners, lab)
+  settlement.note_rivals(all, shared, winners, lab)
   settlement.fill_folders(seen, winners, lab)
   settlement
 }
@@ -84,13 +85,18 @@ pub fn settle(seen: Drive, lab: [Instrument]) -> Settlement {
 // Each round but the last gives files back or finds dropped folders, and most drives need only one.
 // The rounds end from the inside out: once the runs within a dropped folder are settled, either
 // it's a run and none of its files go back, or it's none and isn't found again.
-fn find_runs(edit all: List<Candidate>, seen: Drive, lab: [Instrument]) -> List<Candidate> {
+fn find_runs(
+  edit all: List<Candidate>,
+  seen: Drive,
+  lab: [Instrument],
+) -> (List<Candidate>, Sharing) {
   proved require all_sound(all, seen, lab)
-  claim all_sound(result, seen, lab)
+  claim all_sound(result.0, seen, lab)
 
   loop {
-    winners = choose_winners(all, seen, lab)
-    if not nesting.reconsider(edit all, winners, seen, lab) { return winners }
+    var shared = Sharing(all, seen, lab), winners = choose_winners(all, shared, seen, lab)
+    while shared.correct(winners, seen, lab) { winners = choose_winners(all, shared, seen, lab) }
+    if not nesting.reconsider(edit all, winners, seen, lab) { return (winners, shared) }
   }
 }
 
@@ -107,7 +113,12 @@ fn Bid.comes_before(self, other: Bid) -> Bool {
 // The most specific candidate takes its files, and the rest are weighed again by what's left to
 // them. Losing files never raises a bid, so it's enough to weigh one again when it comes to the
 // top. Returns the winners in the order of their places, each with just the matches that it won.
-fn choose_winners(all: [Candidate], seen: Drive, lab: [Instrument]) -> List<Candidate> {
+fn choose_winners(
+  all: [Candidate],
+  shared: Sharing,
+  seen: Drive,
+  lab: [Instrument],
+) -> List<Candidate> {
   proved require all_sound(all, seen, lab)
   claim all_sound(result, seen, lab)
 
@@ -121,12 +132,17 @@ fn choose_winners(all: [Candidate], seen: Drive, lab: [Instrument]) -> List<Cand
   }
 
   var winners = List<Candidate>()
-  var is_taken = List.filled(seen.files.size, false), run_folders = Set<FolderId>()
+  var takers: List<Size?> = List.filled(seen.files.size, none)
+  var run_folders = Set<(FolderId, Bool)>()
   while bids.pop(Bid.comes_before) is some(bid) {
     invariant all_sound(winners, seen, lab)
 
-    var left = copy all[bid.candidate]
-    left.matches.retain(found => not is_taken[found.file])
+    contender = shared.contender(all[bid.candidate])
+    var left = copy contender
+    left.matches.retain(found => {
+      takers[found.file] is not some(taker) or winners[taker].shares_folder_with(contender)
+    })
+
     instrument = lab[left.instrument]
     if not left.shows_a_run(instrument) { continue }
     weight = specificity.of(left, instrument)
@@ -135,15 +151,24 @@ fn choose_winners(all: [Candidate], seen: Drive, lab: [Instrument]) -> List<Cand
       continue
     }
 
-    // A folder is one run at most.
-    if left.place.is_folder() and not run_folders.add(left.place.folder) { continue }
-    for found in left.matches { is_taken[found.file] = true }
+    // A folder is one run at most, apart from a whole second one.
+    if left.is_second and not sharing.is_whole(left, lab) { continue }
+    if left.place.is_folder() and not run_folders.add((left.place.folder, left.is_second)) {
+      continue
+    }
+
+    for found in left.matches { takers[found.file] = winners.size }
     left.turn = winners.size
     winners.push(left)
   }
 
   winners.sort_by(
-    winner => (winner.place.folder, winner.place.shared_name else [], winner.instrument)
+    winner => (
+      winner.place.folder,
+      winner.place.shared_name else [],
+      winner.is_second,
+      winner.instrument,
+    )
   )
   winners
 }
@@ -171,27 +196,40 @@ fn Settlement.fill_folders(edit self, seen: Drive, winners: [Candidate], lab: [I
     }
   }
 
-  for edit run in @runs {
+  for id, edit run in @runs {
     folder = run.place.folder
-    around = if run.place.is_folder() { seen.folders[folder].parent } else { some(folder) }
+    around = if run.place.is_folder() and not winners[id].is_second {
+      seen.folders[folder].parent
+    } else {
+      some(folder)
+    }
+
     run.inside = hosts[around else continue]
   }
 }
 
 // This comes before the extras are given out, since nothing competes for those.
-fn Settlement.note_rivals(edit self, all: [Candidate], winners: [Candidate], lab: [Instrument]) {
+fn Settlement.note_rivals(
+  edit self,
+  all: [Candidate],
+  shared: Sharing,
+  winners: [Candidate],
+  lab: [Instrument],
+) {
   proved require are_runs_of(@runs, winners)
   claim are_runs_of(@runs, winners) and @holdings == old @holdings
 
-  var folder_runs = Map<FolderId, RunId>()
+  var folder_runs = Map<(FolderId, Bool), RunId>()
   for run, winner in winners {
-    if winner.place.is_folder() { folder_runs[winner.place.folder] = run }
+    if winner.place.is_folder() { folder_runs[(winner.place.folder, winner.is_second)] = run }
   }
 
   weights = winners.map(winner => specificity.of(winner, lab[winner.instrument]))
-  for candidate in all {
-    var contested = Set.of(candidate.matches.filter_map(found => @holdings[found.file]?.run))
-    if candidate.place.is_folder() and folder_runs.get(candidate.place.folder) is some(run) {
+  for each in all {
+    candidate = shared.contender(each)
+    var contested = Set.of(candidate.matches.filter_map(found => @taker(found, candidate, winners)))
+    if candidate.place.is_folder()
+        and folder_runs.get((candidate.place.folder, candidate.is_second)) is some(run) {
       // Once its folder is taken, it's out of the running.
       contested.add(run)
       contested.retain(other => winners[other].turn <= winners[run].turn)
@@ -203,7 +241,7 @@ fn Settlement.note_rivals(edit self, all: [Candidate], winners: [Candidate], lab
     // It's weighed as it stood when each run beat it. Of matches that weigh alike, only the last to
     // be taken matters, and keeping just those is quick even if it lost to very many runs.
     var lasting = candidate.matches.map(found => {
-      (found, @holdings[found.file].map(holding => winners[holding.run].turn) else winners.size)
+      (found, @taker(found, candidate, winners).map(run => winners[run].turn) else winners.size)
     })
 
     lasting.sort_by(((found, turn)) => (found.member, found.spelled, -turn))
@@ -213,10 +251,22 @@ fn Settlement.note_rivals(edit self, all: [Candidate], winners: [Candidate], lab
       matches = lasting.filter(((_, turn)) => turn >= winners[run].turn).map(((found, _)) => found)
       left = Candidate { ..candidate, matches, ceded: [] }
       if not left.shows_a_run(instrument) { continue }
-      is_tie = specificity.of(left, instrument) == weights[run]
-      @runs[run].add_rival(Rival { instrument: candidate.instrument, is_tie })
+
+      // If it's the more specific, it only lost by not being a whole second run.
+      weight = specificity.of(left, instrument)
+      if weight.exceeds(weights[run]) { continue }
+      @runs[run].add_rival(Rival {
+        instrument: candidate.instrument,
+        is_tie: weight == weights[run],
+      })
     }
   }
+}
+
+// The run that took a file from the candidate.
+fn Settlement.taker(self, found: Match, candidate: Candidate, winners: [Candidate]) -> RunId? {
+  run = try @holdings[found.file]?.run
+  if winners[run].shares_folder_with(candidate) { none } else { run }
 }
 
 fn Run.add_rival(edit self, rival: Rival) {

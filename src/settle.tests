@@ -51,7 +51,7 @@ test "a beaten description is weighed again by what's left to it" {
     == "A(s.header s.raw) C(s.idx)"
 }
 
-test "a folder is one run at most" {
+test "a folder is one run, though two descriptions fit its name" {
   expect settled(agilent + "[GC];folder *.d;required data.ms", "a.d/data.ms") == "GC(a.d/data.ms)"
 }
 

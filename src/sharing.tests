@@ -94,6 +94,78 @@ test "the second run has to be whole without the files that the first lists" {
     """
 }
 
+test "in every other case a folder is one run" {
+  lab = masshunter + chemstation + bruker
+  expect settled(lab, "a.d/data.ms a.d/fid") == "ChemStation(a.d/data.ms a.d/fid)"
+  expect settled(lab, "{masshunter_files("m.d")} m.d/data.ms")
+    == "MassHunter({masshunter_files("m.d")} m.d/data.ms)"
+  expect settled(lab, "a.d/acqus a.d/fid a.d/x.m/1") == "Bruker(a.d/acqus a.d/fid a.d/x.m/1)"
+  expect settled("[A];folder *.d;required log;companion par;" + bruker, "a.d/acqus a.d/fid a.d/par")
+    == "Bruker(a.d/acqus a.d/fid a.d/par)"
+  expect settled("[A];folder *;required log;" + bruker, "1/acqus 1/fid 1/log")
+    == "Bruker(1/acqus 1/fid 1/log)"
+}
+
+test "bare wildcards make no second run" {
+  bare = "[Any];folder ???;required {each("*", "* | fid", "?????;optional table")}"
+  expect settled(chemstation + bare, "a.d/data.ms a.d/notes a.d/table")
+    == "ChemStation(a.d/data.ms a.d/notes a.d/table)"
+}
+
+fn rivals(descriptions: Str, paths: Str) -> List<Text> {
+  report(descriptions, paths).lines().filter_map(line => {
+    if line.starts_with("Run ") { return some("{line}") }
+    line.strip_prefix("  also claimed by ").map(rival => "{rival}")
+  })
+}
+
+test "each of the two runs has its own rivals" {
+  twin = "[Twin];folder *;required acqus;required fid;"
+  lacking = "[Lacking];folder *;required fid;required log;"
+  expect rivals(chemstation + bruker + twin + lacking + masshunter, "a.d/data.ms a.d/acqus a.d/fid")
+    == [
+      "Run 1: a.d/",
+      "MassHunter (less specific)",
+      "Run 2: a.d/",
+      "Twin (just as specific)",
+      "Lacking (less specific)",
+    ]
+}
+
+test "a tie for the first run is named, though the second has the loser's file" {
+  lab = "[A];folder *.d;required log;[B];folder *.d;required fid;" + bruker
+  expect rivals(lab, "a.d/acqus a.d/fid a.d/log")
+    == ["Run 1: a.d/", "B (just as specific)", "Run 2: a.d/"]
+}
+
+test "a description that isn't whole is no second run, however specific" {
+  lab = chemstation + bruker + "[Big];folder *;required acqus;required fid;required log;required x"
+  paths = "a.d/acqus a.d/data.ms a.d/fid a.d/log"
+  expect settled(lab, paths) == "ChemStation(a.d/data.ms a.d/log) Bruker(a.d/acqus a.d/fid)"
+  expect rivals(lab, paths) == ["Run 1: a.d/", "Run 2: a.d/"]
+}
+
+test "such a description is a rival if it was the less specific by the time that it lost" {
+  big = "[Big];folder *;required *;companion *.dat;required table;"
+  lab = chemstation + big + `[Log];folder *;required log;[Data];required {name}.dat`
+  expect rivals(lab, "a.d/1.ch a.d/log a.d/s.dat")[..3]
+    == ["Run 1: a.d/", "Run 2: a.d/", "Big (less specific)"]
+}
+
+test "a more specific run from another place still wins a file that one of the two needs" {
+  pair = `[Pair];required {name}.ms;required {name}.index;`
+  expect settled(chemstation + bruker + pair, "a.d/acqus a.d/data.index a.d/data.ms a.d/fid")
+    == "Bruker(a.d/acqus a.d/fid) Pair(a.d/data.index a.d/data.ms)"
+  guest = "[MS];folder *;required scan.ms;"
+  expect settled(chemstation + guest + pair, "a.d/1.ch a.d/scan.index a.d/scan.ms")
+    == "ChemStation(a.d/1.ch) Pair(a.d/scan.index a.d/scan.ms)"
+
+  // The folder then goes by what's left.
+  lab = chemstation + "[GC];folder *.d;required log;" + bruker + pair
+  expect settled(lab, "a.d/acqus a.d/data.index a.d/data.ms a.d/fid a.d/log")
+    == "GC(a.d/log) Bruker(a.d/acqus a.d/fid) Pair(a.d/data.index a.d/data.ms)"
+}
+
 data Found {
   instrument: Int,
   path: Text,
