@@ -190,6 +190,27 @@ test "a survey that can't start says why" with scenarios {
   })
 }
 
+test "a comment after a pattern is refused, and any other # is part of the name" with scenarios {
+  with_drive("a.raw", () => {
+    scenarios.write_file("bad", "[Thermo]\nrequired \{name}.raw # the data\n")
+    expect run_command("bad drive") == refusal("bad:2: a comment needs a line of its own")
+
+    scenarios.write_file("good", "# Exports\n[Lab #2]\nrequired \{name} #*.csv\n")
+    for name in ["a #1.csv", "a #2.csv", "b.csv"] { scenarios.write_file("drive/{name}", "x") }
+    expect run_command("good drive").stdout == """
+      Run 1: a
+        Lab #2; complete; 2 files, 2 B
+
+      Loose files
+        a.raw
+        b.csv
+
+      1 run (1 complete, 0 incomplete), 2 loose files
+
+      """
+  })
+}
+
 fn refusal(message: Str) -> CommandResult {
   CommandResult { exit_code: 2, stderr: "runsurvey: {message}\n" }
 }
