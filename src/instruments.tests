@@ -34,3 +34,40 @@ test mistake_in {
   "[A];required fid"                        => `2: without a folder line, each member needs {name}, as in {name}.raw`
   "[A];folder *.d/;required fid"            => "none"
 }
+
+const commented: List<Text> = [
+  "folder *.d",
+  "required log | *.ch",
+  "companion par",
+  "optional out/",
+]
+
+fn mistake_with(at: Size, tail: Str) -> Text {
+  var lines = copy commented
+  lines[at].add(tail)
+  mistake_in("[A #2 # b];{lines.join(";")}")
+}
+
+// Most of these would be mistakes of some other kind, if they were read as patterns.
+const remarks: List<Text> = ["", "the data", "a | b", `{name}`, `C:\ or **`, "1 é"]
+
+test "a comment after any kind of line is refused, whatever it says" {
+  (at, space) = (each(0..commented.size), each(" ", "\t", "  "))
+  remark = remarks[each(0..remarks.size)]
+  expect mistake_with(at, "{space}#{each(" ", "\t", "#", "a", "Z")}{remark}")
+    == "{at + 2}: a comment needs a line of its own"
+  expect mistake_with(at, "{space}#{each("", "\r")}")
+    == "{at + 2}: a comment needs a line of its own"
+}
+
+test "so is one in place of the pattern, or after a # that's part of the name" {
+  expect mistake_in("[A];folder *;required {each("#log", "# log", "run #1 # log")}")
+    == "3: a comment needs a line of its own"
+}
+
+test "any other # is part of the name" {
+  tail = each("#", "#a", "# a", "## a", " #1", " #*", " #?", " #.a", " #_a", " #é", "|#a")
+  expect mistake_with(each(1, 2), tail) == "none"
+  expect mistake_in("[A];folder *;needs log # a")
+    == "3: expected folder, required, companion or optional"
+}
