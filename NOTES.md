@@ -11,8 +11,6 @@
 - **Is a run with no name of its own counted when it's dropped?** If all that it requires is `*`, `*/`
   or `{name}`, it competes with the outer run's `Results/`, and its files may complete that run.
   Otherwise such a description would take every file in every `Results/`.
-- **May a comment follow a pattern?** We say no, since `#` is common in file names. So
-  `required {name}.raw # Thermo` matches nothing, with no warning. We could refuse ` #` instead.
 - **What makes a description more specific?** We weigh the part of it that the drive bears out:
   first the required members that were found, then the characters that their patterns spell out.
   Weighing the whole description would call every lone `x.raw` a broken `x.raw` + `x.idx` run.

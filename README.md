@@ -67,7 +67,9 @@ companion {name}.par
 - An `optional` member belongs to the run if it's there.
 - `*` is any text in one name, `?` is one character, `|` separates alternatives, and a path that
   ends in `/` is every file below that folder. Patterns ignore ASCII case.
-- A comment needs a line of its own. Anywhere else, `#` is part of the name.
+- A comment needs a line of its own. A folder, required, companion or optional line is refused if a
+  `#` follows a space or a tab, and is followed by one of those, an ASCII letter, another `#` or the
+  end of the line. Any other `#` is part of the name, as in `{name} #*.csv` and `[Lab #2]`.
 
 ## How it decides
 

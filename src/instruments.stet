@@ -77,13 +77,30 @@ fn split_sections(text: Str) -> List<Section> {
     edit section = sections.last()
       else fail Mistake { line: number, message: "expected an instrument's name, as in [Thermo]" }
     end = line.find_in(blanks) else line.size
-    section.lines.push(Line { number, keyword: line[..end], value: line[end..].trim() })
+    keyword = line[..end]
+    if (keyword == "folder" or Role.from_name(keyword) is not none) and has_comment(line) {
+      fail Mistake { line: number, message: "a comment needs a line of its own" }
+    }
+
+    section.lines.push(Line { number, keyword, value: line[end..].trim() })
   }
 
   sections
 }
 
 const blanks = ascii_set(" \t")
+
+// Any other # is part of a name, as in `{name} #*.csv`.
+fn has_comment(line: Str) -> Bool {
+  any at in 1..line.size {
+    line[at] == '#'
+      and blanks.has(line[at - 1])
+      and (line.get(at + 1) is not some(next)
+        or blanks.has(next)
+        or next.is_letter()
+        or next == '#')
+  }
+}
 
 fn parse_section(section: Section) -> Instrument {
   var instrument = Instrument { name: section.name, members: [], layout: parse_layout(section) }
