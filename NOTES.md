@@ -1,33 +1,12 @@
 # Notes
 
 ## Open questions about the spec
-- **Can pieces make a complete run where they land?** Yes, since names can't show where a file came
-  from, and the runs that lost them are then called stripped. An `acqus` and a `fid` from two runs
-  make `Desktop/` a complete run. A `ser` that's dragged beside another run's `fid` isn't suggested,
-  and nor is a `_FUNC001.DAT` that passes for a whole `{name}.dat` run. Suggesting the members of
-  complete runs would find them, among many false ones.
-- **Does a wildcard member need all of its files?** We say that one is enough, so a Waters run that
-  lost `_FUNC002.DAT` but kept `_FUNC001.DAT` is complete. A description can't pair files up.
-- **Is a run with no name of its own counted when it's dropped?** If all that it requires is `*`, `*/`
-  or `{name}`, it competes with the outer run's `Results/`, and its files may complete that run.
-  Otherwise such a description would take every file in every `Results/`.
-- **What makes a description more specific?** We weigh the part of it that the drive bears out:
-  first the required members that were found, then the characters that their patterns spell out.
-  Weighing the whole description would call every lone `x.raw` a broken `x.raw` + `x.idx` run.
-  The price is that a stripped run can pass for a complete run of a simpler instrument, so the
-  inventory names the descriptions that lost.
-- **Does a folder's run own files that its description doesn't list?** We say yes, since the run is
-  the whole folder, and mark them as extra. But one stray `fid` doesn't make all of `Desktop/` a run.
-- **Whose is a folder with one member, inside another run?** `Results/10/` with `acqus` and
-  `audita.txt` may be a stripped run that was dropped there, or the outer run's own folder with a
-  stray `acqus`. Unless the outer description names the folder or a file in it, we say that it's a
-  dropped run, so that a doubtful file never makes the outer run complete. The price is that a `fid`
-  dragged into a run's own `pdata/1/` takes that folder with it, and that an outer
-  `Results/*/*.txt` does name `audita.txt`, and is completed by it.
-- **Is a run that was split in two one run or two?** Two incomplete ones that point at each other,
-  since joining them would take a suggestion for a fact.
-- **Is a file with two hard links one file or two?** Two, since a drive that was deduplicated would
-  otherwise lose pieces of whole runs.
+- **Does a folder still hold two runs if a more specific run from another place wants one of their
+  files?** We let that run have the file, by rule 4, and the folder goes by what's left to it, as it
+  does around a dropped run. So a second run is always complete, and the first always has a required
+  member.
+- **Is a description the second run's rival if it's more specific, but isn't whole?** We don't name
+  it, since "less specific" would be false. The report would need a third verdict.
 
 ## Rules that must always hold
 1. Every file is in exactly one run, or else is listed as loose.
@@ -44,13 +23,26 @@
    and the other keeps its own files.
 
 ## Other rules
+- Pieces can make a complete run where they land, and the runs that lost them are then called
+  stripped. So a `ser` that's dragged beside another run's `fid` isn't suggested, and nor is a
+  `_FUNC001.DAT` that passes for a whole `{name}.dat` run.
+- One file is enough for a wildcard member, so a Waters run that lost `_FUNC002.DAT` but kept
+  `_FUNC001.DAT` is complete.
+- If all that a dropped run requires is `*`, `*/` or `{name}`, it competes with the outer run's
+  `Results/`, and its files may complete that run.
+- Only the part of a description that the drive bears out makes it specific, so a lone `x.raw` is a
+  whole `{name}.raw` run, and not a broken `x.raw` + `x.idx` one.
+- A folder's run owns the files that its description doesn't list, as extras, but one stray `fid`
+  doesn't make all of `Desktop/` a run.
+- A folder with one member, inside another run, is a dropped run unless the outer description names
+  the folder or a file in it. So a `fid` that's dragged into a run's own `pdata/1/` takes that folder
+  with it, and an outer `Results/*/*.txt` is completed by a dropped `Results/10/audita.txt`.
+- A run that was split in two is two incomplete runs, which point at each other.
+- A file with two hard links is two files.
 - Apart from a second run, a folder is one run, even if two descriptions fit different files in it.
   So a lone `fid` wins a `.d` that has no members, and the rest of it is loose.
-- Whether a folder holds two runs goes by the files that are left to it, once dropped runs and more
-  specific runs in other places have theirs. So a second run is always complete.
 - A second run has to match more than bare wildcards, so `required * | fid` makes one only by `fid`.
   A companion's pattern counts.
-- A description that's more specific than the second run, but isn't whole, isn't named as its rival.
 - A description that loses a shared file is still an incomplete run if it has another `required`
   file left.
 - If a third description accounts for a dropped run's required file, the dropped run still keeps its

@@ -114,6 +114,12 @@ rivals are looked for too, as if the folder were theirs, and any pieces count li
 member for which some turned up is printed as `if INSTRUMENT, missing MEMBER`, and in the JSON it's
 in that rival's `missing` list.
 
+## Limits
+- Pieces that land together can pass for a complete run, since names can't show where a file came
+  from. An `acqus` and a `fid` from two runs make `Desktop/` a complete run.
+- A stripped run can pass for a complete run of a simpler instrument. An `x.raw` that lost its
+  `x.idx` is whole to an instrument that writes only `{name}.raw`, so look at the rivals that are named.
+
 ## What's proved and what's tested
 
 Proved, for any descriptions and whatever files the walk finds:
@@ -122,6 +128,8 @@ Proved, for any descriptions and whatever files the walk finds:
   is somewhere in its run's folder. No link, pipe or device is in a run.
 - A run is called complete exactly when each of its required members and companions is filled by one
   of its own files, so neither a suggestion nor a piece from outside its place completes it.
+- The runs, with their instruments and files, are the same whatever is suggested, for a run or for
+  its rivals.
 - No run is called stripped if the walk recorded a place that it didn't read. That it records every
   such place is only tested.
 - A piece is labeled as needed by a complete run only if it fills one of that run's required members
