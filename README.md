@@ -118,7 +118,7 @@ in that rival's `missing` list.
 - Pieces that land together can pass for a complete run, since names can't show where a file came
   from. An `acqus` and a `fid` from two runs make `Desktop/` a complete run.
 - A stripped run can pass for a complete run of a simpler instrument. An `x.raw` that lost its
-  `x.idx` is whole to an instrument that writes only `{name}.raw`, so look at the rivals that are named.
+  `x.idx` is whole to an instrument that writes only `{name}.raw`, so look at the run's rivals.
 
 ## What's proved and what's tested
 
@@ -152,12 +152,12 @@ Besides examples, and a failure at each file call, the tests draw labs and drive
   alternatives, wildcards and ties. It also checks that no run is left among the loose files, and
   that a loose file with a missing piece's name is suggested.
 - src/misleading.tests checks that no sure piece is overlooked, and no plainly false one suggested.
-- src/guesses.tests checks that an emptied folder is offered its rivals' pieces, as if it were theirs.
+- src/guesses.tests checks that an emptied folder is offered its rivals' pieces.
 - src/dropping.tests checks that runs keep their files when another run is put around them.
 - src/sharing.tests checks that two whole runs in one folder are both found, with their own files.
 - src/survey.tests nests, splits and strips runs, and expects to find them as they were made.
 - src/reports.tests reads both reports back. They have to agree, and to print each file exactly
   once, or else the unread folder that hid it.
 
-Permissions and mounts are tested only on a simulated disk. 300,000 files in 180,000 runs took 2.6 s
-and 170 MB, from a warm cache.
+Permissions and mounts are tested only on a simulated disk. 300,000 files in 180,000 runs took 2.8 s
+and 185 MB, from a warm cache.

@@ -1,8 +1,8 @@
 #!/usr/bin/env python3
-"""Surveys a large drive and a very deep one with the built program, $PROGRAM.
+"""Surveys two large drives and a very deep one with the built program, $PROGRAM.
 
 Nearly every run is split, which is the most work for the suggestions. Pass a number of samples to
-try a larger drive. Each sample is 10 files.
+try a larger drive. Each sample is 10 files in the first drive, and 8 in the second.
 """
 import json
 import os
@@ -59,6 +59,25 @@ assert len(result["loose"]) == SAMPLES
 runs = {run["path"]: run for run in result["runs"]}
 for path, piece in lost.items():
     assert runs[path]["missing"][0]["suggestions"][0]["path"] == piece, path
+
+# Half of the .d folders were emptied, and the others had a run emptied into them.
+with open("lab", "a") as lab:
+    lab.write(
+        "[MassHunter]\nfolder *.d\nrequired AcqData/Contents.xml\nrequired AcqData/MSScan.bin\n"
+        "[ChemStation]\nfolder *.d\nrequired data.ms\n"
+    )
+
+for n in range(SAMPLES):
+    made = [f"two/{n}.d/{name}" for name in ["data.ms", "acqus", "fid", "pdata/1r", "notes"]]
+    made += [f"emptied/{n}.d/notes"] + [f"away/{n}/AcqData/{name}" for name in ["Contents.xml", "MSScan.bin"]]
+    for path in made:
+        write(f"agilent/{path}", n * 600)
+
+result = survey("agilent")
+emptied, two = result["runs"][:SAMPLES], result["runs"][SAMPLES:]
+assert all(run["condition"] == "split" and len(run["rivals"][0]["missing"]) == 2 for run in emptied)
+assert [(run["instrument"], len(run["files"])) for run in two] == [("ChemStation", 2), ("Bruker", 3)] * SAMPLES
+assert all(second["inside"] == first["run"] for first, second in zip(two[::2], two[1::2]))
 
 # Each run is inside the last, and the paths get longer than one system call can take.
 top = os.getcwd()
