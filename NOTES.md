@@ -35,8 +35,8 @@
 - A folder's run owns the files that its description doesn't list, as extras, but one stray `fid`
   doesn't make all of `Desktop/` a run.
 - A folder with one member, inside another run, is a dropped run unless the outer description names
-  the folder or a file in it. So a `fid` that's dragged into a run's own `pdata/1/` takes that folder
-  with it, and an outer `Results/*/*.txt` is completed by a dropped `Results/10/audita.txt`.
+  the folder or a file in it. So a `fid` that's dragged into a run's own `pdata/1/` takes that
+  folder with it, and an outer `Results/*/*.txt` is completed by a dropped `Results/10/audita.txt`.
 - A run that was split in two is two incomplete runs, which point at each other.
 - A file with two hard links is two files.
 - Apart from a second run, a folder is one run, even if two descriptions fit different files in it.

@@ -97,12 +97,12 @@ below it, the folder is the outer run's own, and the one member is a stray piece
 
 **Two runs in one folder.** Of the descriptions that fit a folder by a telling name, take the most
 specific. If it has a required member there, and the files that it doesn't list fill every required
-member and companion of a description with no telling name, a whole run was emptied into that folder.
-The telling run comes first, and has the extras and the runs further in. The second has the same
-path, is inside the first, and has only its members among the files that the first doesn't list. If
-several descriptions qualify, the most specific is the second, but never one that requires only bare
-wildcards. As rivals for the folder, the first names only descriptions with a telling name, and the
-second only those without one.
+member and companion of a description with no telling name, a whole run was emptied into that
+folder. The telling run comes first, and has the extras and the runs further in. The second has the
+same path, is inside the first, and has only its members among the files that the first doesn't
+list. If several descriptions qualify, the most specific is the second, but never one that requires
+only bare wildcards. As rivals for the folder, the first names only descriptions with a telling
+name, and the second only those without one.
 
 **Suggestions.** Pieces with the run's name come first, then those that were written closest to it,
 and then the nearest on the drive. One that a complete run needs comes last. A run is *perhaps
@@ -139,9 +139,9 @@ Proved, for any descriptions and whatever files the walk finds:
 
 The proofs say which files a run may hold, and not that it gets them. That every run is found, and
 which run and member a file goes to when it fits several, is only tested. So is keeping a dropped
-run's files from the run around it, and telling two runs in one folder apart. The proofs start from the patterns as they were read, take the
-library's word for what a wildcard matches, and leave out the rule about leading dots. They end at
-the inventory, before it's printed.
+run's files from the run around it, and telling two runs in one folder apart. The proofs start from
+the patterns as they were read, take the library's word for what a wildcard matches, and leave out
+the rule about leading dots. They end at the inventory, before it's printed.
 
 The compiler checks that the program can only read files, and at run time it's confined to its two
 operands.
