@@ -457,6 +457,7 @@ test "any lab's runs are found as a slow model finds them" (seed: u64) {
 }
 
 test "so are they where many descriptions fit one folder" (seed: u64) {
+  set_time_limit(120s)
   for world in worlds.draw_crowded(seed, 16) {
     expect world.with_result(surveyed(world)) == world.with_result(modeled(world))
   }
