@@ -1,12 +1,13 @@
 # Notes
 
 ## Open questions about the spec
-- **Does a folder still hold two runs if a more specific run from another place wants one of their
-  files?** We let that run have the file, by rule 4, and the folder goes by what's left to it, as it
-  does around a dropped run. So a second run is always complete, and the first always has a required
-  member.
-- **Is a description the second run's rival if it's more specific, but isn't whole?** We don't name
-  it, since "less specific" would be false. The report would need a third verdict.
+- **Which run is blocked, if the moves of two are harmless apart but not together?** The later one.
+- **Does a run give, if the piece is only a stray in it?** No, even if it holds the stray by a
+  pattern such as `pdata/`. So it can still get moves of its own.
+- **Is a run of one file smaller than another of one file, if they aren't parts of one run?** No. So
+  a lone `fid` that passes for a Bruker run isn't spare for a Varian folder with only `procpar`.
+- **Does a move overwrite a file whose name differs only in case?** We say no, as on Linux's own file
+  systems. On a drive that ignores case it would, so README.md says to move with `mv -n`.
 
 ## Rules that must always hold
 1. Every file is in exactly one run, or else is listed as loose.
@@ -15,12 +16,16 @@
 3. A run that was dropped inside another is counted separately, and keeps its files.
 4. When descriptions compete for a file, the more specific one gets it. The two runs of one folder
    don't compete, since the second can't have a file that the first lists.
-5. The survey changes nothing on the drive.
+5. Neither the survey nor a plan changes anything on the drive, and planning leaves the inventory as
+   it is.
 6. Whatever couldn't be read is reported, and never passed off as absent.
 7. A piece that's suggested for a rival never makes a run complete, and never changes a run's
    instrument or files.
 8. A whole run that's emptied into another's folder, as README.md describes, is counted separately,
    and the other keeps its own files.
+9. A whole plan can be carried out without overwriting anything or moving a file twice. Afterwards
+   each run that got moves is complete, and each that was complete still is, all under the same
+   instruments as before.
 
 ## Other rules
 - Pieces can make a complete run where they land, and the runs that lost them are then called
@@ -43,6 +48,10 @@
   So a lone `fid` wins a `.d` that has no members, and the rest of it is loose.
 - A second run has to match more than bare wildcards, so `required * | fid` makes one only by `fid`.
   A companion's pattern counts.
+- If a more specific run from another place wants a file of one of a folder's two runs, it gets it,
+  by rule 4, and the folder goes by what's left. So a second run is always complete, and the first
+  always has a required member.
+- A description that's more specific than a second run, but isn't whole, isn't named as its rival.
 - A description that loses a shared file is still an incomplete run if it has another `required`
   file left.
 - If a third description accounts for a dropped run's required file, the dropped run still keeps its
@@ -72,5 +81,15 @@
 - For suggestions, times are compared in whole minutes, and all gaps of a day or more count alike.
   Only the nearest pieces in time and in place are ranked, so among many the order is a best guess.
 - Runs are numbered by folder, in the byte order of the walk, and then by name.
-- In both reports, a path's control characters, backslashes and bytes that aren't UTF-8 are written
+- In every report, a path's control characters, backslashes and bytes that aren't UTF-8 are written
   as `\xNN`.
+- For a plan, a gap of 3,600 seconds is within the hour, and one of 3,601 isn't. A run's extras count
+  among its files.
+- A member is never settled if any of its alternatives has a wildcard or is a folder. It still
+  competes for the files that are spare for it, as do the members of runs that get no moves.
+- A move is blocked if anything has its new name now, even a file that another move takes away. So
+  the moves can be made in any order.
+- A plan spells a new folder as the pattern does. Of folders that differ only in case, it uses the
+  one that has the most of the pattern's path, then one that's spelled as the pattern is, and then
+  the first.
+- A plan goes by what was read, so a run can give a piece though part of its folder wasn't read.
