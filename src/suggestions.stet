@@ -42,6 +42,50 @@ pub fn suggest(
   listed: Inventory,
   limit: Limit,
 ) -> List<List<MissingMember>> {
+  search_for(incomplete_runs(seen, listed), seen, lab, listed, limit)
+}
+
+// Each of the files would be suggested to each of the runs, if there were no limit.
+pub data Offer {
+  member: MemberId,
+  runs: List<RunId>,
+  files: List<FileId>,
+  standing: Standing,
+  is_other_part: Bool,
+  by_name: Bool,  // if not, a pair that does have the same name is in another offer too
+}
+
+// Goes through all that `suggest` would give with no limit, apart from folders. That may be every
+// piece for every run, so it comes a shelf at a time.
+pub fn each_offer(seen: Drive, lab: [Instrument], listed: Inventory, visit: fn(Offer)) {
+  seekers = incomplete_runs(seen, listed)
+  for (instrument, member), positions in by_member(seekers) {
+    search = Search { seen, lab, listed, instrument, member }
+    var by_key = positions.group_by(at => search.name_key(seekers[at].run))
+    by_key[none] = positions
+    for key, labeled in search.shelve() {
+      askers = by_key.get(key) else continue
+      for label, shelf in labeled {
+        files = shelf.by_time.filter(item => item.piece.folder is none)
+        for is_other_part, group in askers.group_by(
+          at => search.is_other_part(seekers[at], label)
+        ) {
+          if is_another_runs_own(key, label, is_other_part) { continue }
+          visit(Offer {
+            member,
+            runs: group.map(at => seekers[at].run),
+            files: files.map(item => item.piece.file),
+            standing: label.standing,
+            is_other_part,
+            by_name: key is not none,
+          })
+        }
+      }
+    }
+  }
+}
+
+fn incomplete_runs(seen: Drive, listed: Inventory) -> List<Seeker> {
   var seekers = List<Seeker>()
   for id, run in listed.runs {
     if listed.is_complete(id) { continue }
@@ -54,7 +98,7 @@ pub fn suggest(
     })
   }
 
-  search_for(seekers, seen, lab, listed, limit)
+  seekers
 }
 
 // If a run has no required member or companion, its instrument is a guess, so it may be its rivals'
@@ -102,13 +146,8 @@ fn last_written(seen: Drive, files: [FileId]) -> Int? {
   files.map(file => seen.files[file].modified).max()
 }
 
-fn search_for(
-  seekers: [Seeker],
-  seen: Drive,
-  lab: [Instrument],
-  listed: Inventory,
-  limit: Limit,
-) -> List<List<MissingMember>> {
+// The positions of the seekers that lack each member.
+fn by_member(seekers: [Seeker]) -> Map<(InstrumentId, MemberId), List<Size>> {
   var wanted = Map<(InstrumentId, MemberId), List<Size>>()
   for at, seeker in seekers {
     for member in seeker.missing {
@@ -116,8 +155,18 @@ fn search_for(
     }
   }
 
+  wanted
+}
+
+fn search_for(
+  seekers: [Seeker],
+  seen: Drive,
+  lab: [Instrument],
+  listed: Inventory,
+  limit: Limit,
+) -> List<List<MissingMember>> {
   var all = List.filled(listed.runs.size, List<MissingMember>())
-  for (instrument, member), positions in wanted {
+  for (instrument, member), positions in by_member(seekers) {
     search = Search { seen, lab, listed, instrument, member }
     shelves = search.shelve()
     for at in positions {
@@ -271,10 +320,8 @@ fn Search.look_for(self, seeker: Seeker, shelves: Shelves, limit: Limit) -> Miss
   for key in keys {
     labeled = shelves.get(key) else continue
     for label, shelf in labeled {
-      is_other_part = label.lacking is some(lacking) and @fits_with(seeker, lacking)
-
-      // With another name and some of the same members, that's another run with its own piece.
-      if key is none and label.lacking is not none and not is_other_part { continue }
+      is_other_part = @is_other_part(seeker, label)
+      if is_another_runs_own(key, label, is_other_part) { continue }
       for item in shelf.neighbors(place.folder, seeker, limit) {
         if @would_be_rightly_held(item.piece, seeker) { continue }
         found.push(Suggestion {
@@ -303,8 +350,15 @@ fn Search.look_for(self, seeker: Seeker, shelves: Shelves, limit: Limit) -> Miss
   }
 }
 
-// Whether no required member is both in this run and in one that lacks those.
-fn Search.fits_with(self, seeker: Seeker, lacking: [MemberId]) -> Bool {
+// With another name and some of the same members, that's another run with its own piece.
+fn is_another_runs_own(key: Text?, label: Label, is_other_part: Bool) -> Bool {
+  key is none and label.lacking is not none and not is_other_part
+}
+
+// Whether the piece is this very member of an incomplete run, and no required member is both in
+// that run and in the seeker.
+fn Search.is_other_part(self, seeker: Seeker, label: Label) -> Bool {
+  lacking = label.lacking else return false
   for id, member in @lab[@instrument].members {
     if member.role.is_required and not lacking.has(id) and not seeker.missing.has(id) {
       return false
@@ -331,7 +385,7 @@ fn around(items: [Shelved], at: Size, count: Int) -> [Shelved] {
 }
 
 // A file system may hold any time at all, so the difference needn't fit in an Int.
-fn seconds_between(a: Int, b: Int) -> i128 { i128(max(a, b)) - i128(min(a, b)) }
+pub fn seconds_between(a: Int, b: Int) -> i128 { i128(max(a, b)) - i128(min(a, b)) }
 
 const minutes_in_a_day = 24 * 60
 

@@ -86,6 +86,14 @@ pub fn Survey.instrument_of(self, run: RunId) -> read Instrument {
   @lab[@inventory.runs[run].instrument]
 }
 
+// The files that fill its required members and companions.
+pub fn Survey.needed_files(self, run: RunId) -> List<FileId> {
+  members = @instrument_of(run).members
+  @inventory.files[run].filter(file => {
+    @inventory.holdings[file]?.member is some(member) and members[member].role.is_required
+  })
+}
+
 // Whether files of this run may be among those that weren't read.
 pub fn Survey.is_partly_unread(self, run: RunId) -> Bool {
   place = @inventory.runs[run].place
