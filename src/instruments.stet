@@ -35,6 +35,18 @@ pub fn Instrument.needed(self) -> List<MemberId> {
   needed
 }
 
+// Whether none of the member's patterns has a wildcard or is a folder.
+pub fn Instrument.names_one_file(self, member: MemberId) -> Bool {
+  match @layout {
+    :folder(_, choices) => patterns_of(choices, member).all(pattern => pattern.names_one_file())
+    :shared_name(choices) => patterns_of(choices, member).all(pattern => pattern.names_one_file())
+  }
+}
+
+pub fn patterns_of<P: Copy>(choices: [Choice<P>], member: MemberId) -> List<P> {
+  choices.filter(choice => choice.member == member).map(choice => choice.pattern)
+}
+
 pub data Mistake { line: Int, message: Text }
 
 data Line { number: Int, keyword: Str, value: Str }

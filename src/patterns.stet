@@ -18,6 +18,7 @@ const braces = ascii_set(`{}`)
 
 // A pattern for one name, in which * is any text and ? is any one character.
 pub type Glob {
+  pub readonly text: Text,  // as the lab wrote it
   lowered: Text,
   pub readonly spelled: Size,  // how many of its characters aren't wildcards
 }
@@ -33,7 +34,7 @@ fn Glob.read_part(text: Str) -> Glob {
   if text.contains("**") { fail Problem.double_star }
   if text.find_in(braces) is not none { fail Problem.misplaced_name }
   spelled = text.char_list().count(c => c is not '*' | '?')
-  Glob { lowered: text.lower_ascii(), spelled }
+  Glob { text, lowered: text.lower_ascii(), spelled }
 }
 
 pub fn Glob.has_wildcard(self) -> Bool { @lowered.find_in(wildcards) is not none }
@@ -80,6 +81,11 @@ pub fn PathPattern.exactness(self) -> Size { @file?.spelled else 0 }
 
 pub fn PathPattern.spelled(self) -> Int { @folders.sum(folder => folder.spelled) + @exactness() }
 
+// Whether it has no wildcard, and isn't a folder.
+pub fn PathPattern.names_one_file(self) -> Bool {
+  @file is some(name) and not name.has_wildcard() and @named_folders() == @folders.size
+}
+
 pub fn PathPattern.named_folders(self) -> Size {
   @folders.find_where(folder => folder.has_wildcard()) else @folders.size
 }
@@ -103,6 +109,14 @@ pub fn NamePattern.read(text: Str) -> NamePattern {
 }
 
 pub fn NamePattern.spelled(self) -> Int { @before.spelled + @after.spelled }
+
+pub fn NamePattern.names_one_file(self) -> Bool { not @after.has_wildcard() }
+
+// The file's name with another run's name in it. `own` has to be one of its `run_names`.
+pub fn NamePattern.renamed(self, file: Name, own: [u8], other: [u8]) -> Name {
+  start = @before.lowered.size
+  Name(concat([file.bytes[..start], other, file.bytes[start + own.size..]]))
+}
 
 pub fn NamePattern.spelled_depth(self) -> Size {
   if @spelled() > 0 { 1 } else { 0 }
