@@ -86,6 +86,30 @@ pub fn Drive.add_gap(edit self, take gap: Gap) {
   @gaps.push(gap)
 }
 
+// A drive with just these files and the folders around them, and the ids that its folders have
+// here.
+pub fn Drive.excerpt(self, files: [FileId]) -> (Drive, List<FolderId>) {
+  var part = Drive(@folders[top].name.bytes), copies = Map.of_pairs([(top, top)])
+  for id in files.sorted_by(id => (@files[id].folder, @files[id].name.bytes[..])) {
+    file = @files[id]
+    var uncopied = List<FolderId>(), folder = file.folder
+    while not copies.has(folder) {
+      uncopied.push(folder)
+      folder = @folders[folder].parent else panic("the top has been copied")
+    }
+
+    var home = copies[folder]
+    for inner in reverse uncopied {
+      home = part.add_folder(home, @folders[inner].name.bytes)
+      copies[inner] = home
+    }
+
+    part.add_file(File { ..file, folder: home })
+  }
+
+  (part, copies.keys())
+}
+
 // Takes a value for each folder, and gives those that have none the value of the nearest one above.
 pub fn Drive.inherit(self, edit values: List<Size?>) {
   claim values.size == old values.size
