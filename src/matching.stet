@@ -13,6 +13,9 @@ const max_gap_seconds = 3600
 // A member that a run lacks.
 pub data Want { run: RunId, member: MemberId }
 
+// A file that's spare, and the other run that it counts as a member of, if there is one.
+pub data Spare { file: FileId, giver: RunId? }
+
 // The lowest fits best: whether it lacks the run's name, and then its gap in whole minutes.
 type Fit = (Bool, Int)
 
@@ -26,7 +29,7 @@ fn better<T: Equal + Copy>(best: Best<T>?, fit: Fit, other: T) -> Best<T> {
 }
 
 pub type Matching {
-  for_wants: Map<Want, Best<FileId>> = Map(),
+  for_wants: Map<Want, Best<Spare>> = Map(),
   for_files: Map<FileId, Best<Want>> = Map(),
 }
 
@@ -42,14 +45,14 @@ pub fn Matching.new(found: Survey) -> Matching {
 
 pub fn Matching.has_spare(self, want: Want) -> Bool { @for_wants.has(want) }
 
-pub data Pick { file: FileId, minutes: Int }
+pub data Pick { piece: Spare, minutes: Int }
 
 // The piece that fits the member better than any other does, if it fits no other member as well.
 pub fn Matching.pick(self, want: Want) -> Pick? {
   best = try @for_wants.get(want)
-  file = try best.only
-  if @for_files.get(file)?.only != want { return none }
-  Pick { file, minutes: best.fit.1 }
+  piece = try best.only
+  if @for_files.get(piece.file)?.only != want { return none }
+  Pick { piece, minutes: best.fit.1 }
 }
 
 // What a run has to be compared by.
@@ -109,7 +112,9 @@ fn Matching.add(edit self, spare: Offer, found: Survey, parts: [Part]) {
   for (time, run) in runs {
     want = Want { run, member: spare.member }
     for (minutes, file) in nearest(files, time) {
-      @for_wants[want] = better(@for_wants.get(want), (not spare.by_name, minutes), file)
+      holder = if spare.standing is :stray { run } else { holder_of(file, found) }
+      piece = Spare { file, giver: if holder == run { none } else { holder } }
+      @for_wants[want] = better(@for_wants.get(want), (not spare.by_name, minutes), piece)
     }
   }
 

@@ -1,6 +1,5 @@
-import ./samples { bruker, drive_of, lab_of, sciex, thermo }
+import ./samples { bruker, drive_of, epr, lab_of, sciex, thermo }
 
-const epr = `[EPR];required {name}.spc;companion {name}.par;optional {name}.log;`
 const varian = "[Varian];folder *.fid;required procpar;required fid;"
 const triple = "[Triple];folder *;required a;required b;required c;"
 
@@ -12,7 +11,7 @@ fn picked(descriptions: Str, paths: Str, run_path: Str) -> Text {
   want = Want { run, member: found.inventory.missing[run][0] }
   matching = Matching(found)
   pick = matching.pick(want) else return if matching.has_spare(want) { "undecided" } else { "none" }
-  "{found.file_path(pick.file)} {pick.minutes}"
+  "{found.file_path(pick.piece.file)} {pick.minutes}"
 }
 
 test "a piece is spare for an hour either way" {

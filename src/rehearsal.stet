@@ -8,7 +8,13 @@ import ./inventory { Inventory }
 import ./settle { RunId }
 import ./survey { Survey }
 
-pub data Move { run: RunId, file: FileId, to: Destination, minutes: Int }
+pub data Move {
+  run: RunId,
+  file: FileId,
+  to: Destination,
+  minutes: Int,
+  giver: RunId? = none,  // the other run that has the file as a member
+}
 
 pub type Stage {
   found: read Survey,

@@ -1,6 +1,4 @@
-import ./samples { bruker, drive_of, lab_of, sciex, thermo }
-
-const epr = `[EPR];required {name}.spc;companion {name}.par;`
+import ./samples { bruker, drive_of, epr, lab_of, sciex, thermo }
 
 // Each move is FILE>RUN, and is for the first of that run's missing members that has no move yet.
 // Returns the paths of the runs that are obstructed, or else of those that are harmed.

@@ -11,6 +11,7 @@ pub fn lab_of(text: Str) -> List<Instrument> {
 
 pub const sciex = `[Sciex];required {name}.wiff;required {name}.wiff.scan;optional {name}.log;`
 pub const thermo = `[Thermo];required {name}.raw;`
+pub const epr = `[EPR];required {name}.spc;companion {name}.par;optional {name}.log;`
 pub const bruker = "[Bruker];folder *;required acqus;required fid | ser;optional pdata/;"
 pub const agilent = "[Agilent];folder *.d;required Acq/scan.bin;required *.ch;optional *.csv;"
 

@@ -1,0 +1,62 @@
+// Says for each incomplete run which moves would complete it, or why it gets none.
+import ./blocking
+import ./destinations
+import ./instruments { MemberId }
+import ./matching { Matching, Want }
+import ./rehearsal { Move }
+import ./settle { RunId }
+import ./survey { Survey }
+
+pub type Reason = too_little | gives_to(RunId) | undecided(MemberId) | no_spare(MemberId) | blocked
+
+// It has either moves or reasons.
+pub data RunPlan { run: RunId, moves: List<Move> = [], reasons: List<Reason> = [] }
+
+pub fn make(found: Survey) -> List<RunPlan> {
+  matched = Matching(found)
+  var plans = List<RunPlan>()
+  for run, missing in found.inventory.missing {
+    if not missing.is_empty() { plans.push(propose(run, found, matched)) }
+  }
+
+  proposed = plans.flat_map(plan => plan.moves)
+  moving = blocking.runs_to_move(found, proposed)
+  gifts = proposed.filter(move => moving.has(move.run)).group_by(move => move.giver)
+  for edit plan in plans {
+    if moving.has(plan.run) or plan.reasons == [:too_little] { continue }
+    plan.moves.clear()
+    if gifts.get(plan.run) is some(given) {
+      plan.reasons = Set.of(given.map(move => move.run)).map(run => Reason.gives_to(run))
+    } else if plan.reasons.is_empty() {
+      plan.reasons = [:blocked]
+    }
+  }
+
+  plans
+}
+
+// The run's plan, before the other runs' moves are taken into account.
+fn propose(run: RunId, found: Survey, matched: Matching) -> RunPlan {
+  if found.needed_files(run).is_empty() { return RunPlan { run, reasons: [:too_little] } }
+  (instrument, place) = (found.instrument_of(run), found.inventory.runs[run].place)
+  var moves = List<Move>(), reasons = List<Reason>()
+  for member in found.inventory.missing[run] {
+    want = Want { run, member }
+    if not instrument.names_one_file(member) {
+      reasons.push(:undecided(member))
+    } else if matched.pick(want) is some(pick) {
+      (file, giver) = (pick.piece.file, pick.piece.giver)
+      to = destinations.of(found.drive.files[file].name, place, instrument, member, found.drive)
+      moves.push(Move { run, file, to, minutes: pick.minutes, giver })
+    } else {
+      reasons.push(if matched.has_spare(want) { :undecided(member) } else { :no_spare(member) })
+    }
+  }
+
+  if not reasons.is_empty() { return RunPlan { run, reasons } }
+  if found.is_partly_unread(run) {
+    RunPlan { run, reasons: [:blocked] }
+  } else {
+    RunPlan { run, moves }
+  }
+}

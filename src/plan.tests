@@ -1,0 +1,88 @@
+import ./drive { Drive, Gap }
+import ./samples { bruker, drive_of, epr, lab_of, sciex }
+
+const report = "[Report];folder *.rep;required Results/;"
+
+// Has each incomplete run with its moves, or with its reasons, which count runs and members from 0.
+fn outline(descriptions: Str, seen: Drive) -> Text {
+  found = Survey(seen, lab_of(descriptions), 1)
+  make(found)
+    .map(plan => {
+      moves =
+        plan.moves.map(move => "{found.file_path(move.file)}>{move.to.path(seen).utf8_lossy()}")
+      "{found.run_path(plan.run)} {(moves + plan.reasons.map(reason => "{reason}")).join(" ")}"
+    })
+    .join(", ")
+}
+
+fn planned(descriptions: Str, paths: Str) -> Text { outline(descriptions, drive_of(paths)) }
+
+test "a run gets moves only if all of its missing members are settled" {
+  lab = `[A];required {name}.a;companion {name}.b;companion {name}.c;`
+  expect planned(lab, "s.a x/s.c y/s.b") == "s y/s.b>s.b x/s.c>s.c"
+  expect planned(lab, "s.a x/s.c") == "s no_spare(1)"
+  expect planned(lab, "s.a x/s.b y/s.b") == "s undecided(1) no_spare(2)"
+}
+
+test "a member with a wildcard, or that's a folder, is undecided with or without a piece" {
+  lab = "[A];folder *.d;required log;required {each("b | *.ch", "b | in/", "*/b")}"
+  expect planned(lab, "s.d/log {each("", "x/b")}") == "s.d/ undecided(1)"
+}
+
+test "a run gives once to each run that gets its members" {
+  lab = "[A];folder *;required a;required b;required c;required d"
+  expect planned(lab, "1/a 1/b x/c x/d") == "1/ x/c>1/c x/d>1/d, x/ gives_to(0)"
+  paths = "1/a 1/b 1/notes 2/a@9000 2/b@9000 2/notes x/c x/d@9000 y/c@9000 z/d"
+  expect planned(lab, paths)
+    == "1/ x/c>1/c z/d>1/d, 2/ y/c>2/c x/d>2/d, x/ gives_to(0) gives_to(1), y/ gives_to(1),"
+      + " z/ gives_to(0)"
+}
+
+test "a run that gives gets no moves, unless the run that it would give to is blocked" {
+  lab = "[A];folder *;required a;required b;optional log"
+  paths = "1/a 1/log 1/notes 2/b@3000 2/log 3/a@5000"
+  expect planned(lab, paths) == "1/ 2/b>1/b, 2/ gives_to(0), 3/ no_spare(1)"
+  expect planned(lab, "{paths} 1/b~") == "1/ blocked, 2/ 3/a>2/a, 3/ gives_to(1)"
+}
+
+test "nor does it take, so a smaller run can get its own" {
+  lab = "[A];folder *;required a;required b;optional log"
+  expect planned(lab, "1/a 1/log 1/notes 2/b@3000 2/log 3/a@5000 4/b@8000")
+    == "1/ 2/b>1/b, 2/ gives_to(0), 3/ 4/b>3/b, 4/ gives_to(2)"
+}
+
+test "a run that only holds a stray doesn't give, and gets its own moves" {
+  expect planned(bruker + epr, "s.spc 1/acqus 1/pdata/s.par x/fid")
+    == "s 1/pdata/s.par>s.par, 1/ x/fid>1/fid, x/ gives_to(1)"
+}
+
+test "a run that gives may still have too little to go on" {
+  lab = "[A];folder *.d;required log;optional notes;[B];folder *.b;required run;required notes"
+  expect planned(lab, "1.b/run 1.b/extra x.d/notes") == "1.b/ x.d/notes>1.b/notes, x.d/ too_little"
+}
+
+test "a run is blocked if its own piece is needed where it is" {
+  expect planned("[A];folder *.d;required *.xml;required in/c.xml", "a.d/c.xml") == "a.d/ blocked"
+  expect planned(
+    "[A];folder *.d;required log;optional *.xml;required in/c.xml",
+    "a.d/log a.d/c.xml",
+  ) == "a.d/ a.d/c.xml>a.d/in/c.xml"
+}
+
+test "a run is blocked if part of its folder wasn't read" {
+  var seen = drive_of("a/s.wiff a/t.wiff b/u.wiff x/s.wiff.scan x/u.wiff.scan")
+  seen.add_gap(Gap { folder: 1, name: none, cause: :other_file_system })
+  expect outline(sciex, seen)
+    == "a/s blocked, a/t no_spare(1), b/u x/u.wiff.scan>b/u.wiff.scan, x/s no_spare(0), x/u gives_to(2)"
+}
+
+test "of two runs whose moves only do harm together, the later is blocked" {
+  expect planned(epr + report, "a.spc b.spc c.spc q.rep/Results/a.par q.rep/Results/b.par x/c.par")
+    == "a q.rep/Results/a.par>a.par, b blocked, c x/c.par>c.par"
+}
+
+test "a run that's blocked anyway doesn't block another" {
+  lab = epr + report + `[Longer];required {name}.longer;companion {name}.par`
+  expect planned(lab, "a.spc a.longer@9000 b.spc q.rep/Results/a.par q.rep/Results/b.par")
+    == "a blocked, a no_spare(1), b q.rep/Results/b.par>b.par"
+}
