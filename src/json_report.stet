@@ -1,6 +1,8 @@
-// The inventory, for programs to read. It's one JSON object, with a line for each item of a list.
+// The inventory or the plan, for programs to read. It's one JSON object, with a line for each item
+// of a list.
 import json { Json }
 import ./drive { FileId }
+import ./plan { RunPlan }
 import ./settle { RunId }
 import ./suggestions { MissingMember, Standing, Suggestion }
 import ./survey { Condition, Survey }
@@ -31,10 +33,14 @@ data SuggestionItem {
 
 data FileItem { path: Text, kind: Text, size: Int, modified: Int, member: Text? }
 data GapItem { path: Text, reason: Text }
+data MoveItem { run: Int, from: Text, to: Text, minutes: Int }
+data LeftItem { run: Int, path: Text, reasons: List<Text> }
 
 RunItem is Json
 FileItem is Json
 GapItem is Json
+MoveItem is Json
+LeftItem is Json
 
 pub fn write<E>(found: Survey, add: fn([u8]) fails E) {
   listed = found.inventory
@@ -42,6 +48,31 @@ pub fn write<E>(found: Survey, add: fn([u8]) fails E) {
   write_list(listed.runs.size, add, run => json.encode(run_item(found, run)))
   add(`,"loose":`)
   write_list(listed.loose.size, add, at => json.encode(file_item(found, listed.loose[at])))
+  end_with_gaps(found, add)
+}
+
+pub fn write_plan<E>(found: Survey, plans: [RunPlan], add: fn([u8]) fails E) {
+  moves = plans.flat_map(each => each.moves)
+  add(`{"moves":`)
+  write_list(moves.size, add, at => json.encode(MoveItem {
+    run: survey.number(moves[at].run),
+    from: found.file_path(moves[at].file),
+    to: found.destination_path(moves[at].to),
+    minutes: moves[at].minutes,
+  }))
+
+  left = plans.filter(each => each.moves.is_empty())
+  add(`,"left":`)
+  write_list(left.size, add, at => json.encode(LeftItem {
+    run: survey.number(left[at].run),
+    path: found.run_path(left[at].run),
+    reasons: left[at].reason_lines(found),
+  }))
+
+  end_with_gaps(found, add)
+}
+
+fn end_with_gaps<E>(found: Survey, add: fn([u8]) fails E) {
   add(`,"not_read":`)
   write_list(found.drive.gaps.size, add, at => {
     gap = found.drive.gaps[at]

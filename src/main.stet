@@ -1,11 +1,13 @@
 // runsurvey INSTRUMENTS DRIVE
 //
-// Reads the lab's descriptions, walks the drive, and prints an inventory of the runs on it.
+// Reads the lab's descriptions, walks the drive, and prints an inventory of the runs on it, or a
+// plan to put its split runs back together.
 import cli
 import io
 import system
 import ./instruments { Instrument }
 import ./json_report
+import ./plan
 import ./suggestions { Limit }
 import ./survey { Survey }
 import ./text_report
@@ -17,6 +19,7 @@ data Options {
   drive: cli.File,         // the folder to survey
   files: Bool,             // list the files of each run
   json: Bool,              // write JSON, which always has the files of each run
+  plan: Bool,              // say which piece should go where, in place of the inventory
   suggestions: Limit = 3,  // the most places to suggest for one missing member
   one_file_system: Bool,   // don't enter other file systems that are mounted in the drive
 }
@@ -54,15 +57,21 @@ fn run(options: Options) {
     fail Failure { trouble: :not_started, message: "{e}" }
   }
 
-  found = Survey(seen, lab, options.suggestions)
+  // A plan doesn't go by the survey's suggestions, so the fewest will do.
+  found = Survey(seen, lab, if options.plan { 1 } else { options.suggestions })
   io.with_stdout(add => {
-    if options.json {
+    if options.plan and options.json {
+      json_report.write_plan(found, plan.make(found), add)
+    } else if options.plan {
+      text_report.write_plan(found, plan.make(found), add)
+    } else if options.json {
       json_report.write(found, add)
     } else {
       text_report.write(found, options.files, add)
     }
   }) catch e {
-    fail Failure { trouble: :output_lost, message: "the inventory wasn't all written: {e}" }
+    report = if options.plan { "plan" } else { "inventory" }
+    fail Failure { trouble: :output_lost, message: "the {report} wasn't all written: {e}" }
   }
 
   if found.drive.gaps.any(gap => gap.cause is :unreadable(_)) {

@@ -60,3 +60,15 @@ fn propose(run: RunId, found: Survey, matched: Matching) -> RunPlan {
     RunPlan { run, moves }
   }
 }
+
+// The reasons, as both reports give them.
+pub fn RunPlan.reason_lines(self, found: Survey) -> List<Text> {
+  instrument = found.inventory.runs[@run].instrument
+  @reasons.map(reason => match reason {
+    :too_little => "too little to go on"
+    :gives_to(run) => "gives to run {survey.number(run)}"
+    :undecided(member) => "undecided for {found.member_text(@run, instrument, member)}"
+    :no_spare(member) => "no spare piece for {found.member_text(@run, instrument, member)}"
+    :blocked => "blocked"
+  })
+}

@@ -1,4 +1,5 @@
 // Puts the steps of a survey together, and names its parts for the reports.
+import ./destinations { Destination }
 import ./drive { Drive, FileId, Gap }
 import ./fitting { fits_member }
 import ./instruments { Instrument, InstrumentId, MemberId }
@@ -109,6 +110,8 @@ pub fn Survey.run_path(self, run: RunId) -> Text {
 pub fn Survey.file_path(self, file: FileId) -> Text { printable_path(@drive.file_path(file)) }
 
 pub fn Survey.piece_path(self, piece: Piece) -> Text { printable_path(piece.path(@drive)) }
+
+pub fn Survey.destination_path(self, to: Destination) -> Text { printable_path(to.path(@drive)) }
 
 pub fn Survey.gap_path(self, gap: Gap) -> Text { printable_path(@drive.gap_path(gap)) }
 

@@ -1,6 +1,7 @@
-// The inventory, for people to read.
+// The inventory or the plan, for people to read.
 import printf
 import ./drive { FileId }
+import ./plan { RunPlan }
 import ./settle { RunId }
 import ./suggestions { MissingMember, Suggestion }
 import ./survey { Survey, printable }
@@ -22,18 +23,43 @@ pub fn write<E>(found: Survey, lists_files: Bool, add: fn([u8]) fails E) {
     add("\n")
   }
 
-  if not found.drive.gaps.is_empty() {
-    add("Not read\n")
-    for gap in found.drive.gaps { add("  {found.gap_path(gap)}: {gap.cause.text()}\n") }
+  write_gaps(found, add)
+  add(summary(found))
+}
+
+pub fn write_plan<E>(found: Survey, plans: [RunPlan], add: fn([u8]) fails E) {
+  for each in plans {
+    add(heading(found, each.run))
+    for line in each.reason_lines(found) { add("  {line}\n") }
+    for move in each.moves {
+      add("  move {found.file_path(move.file)} ({move.minutes} min apart)\n")
+      add("    to {found.destination_path(move.to)}\n")
+    }
+
     add("\n")
   }
 
-  add(summary(found))
+  write_gaps(found, add)
+  moves = plans.sum(each => each.moves.size).with_noun("move", "moves")
+  completed = plans.count(each => not each.moves.is_empty())
+  runs = plans.size.with_noun("incomplete run", "incomplete runs")
+  add("{moves} would complete {completed} of {runs}\n")
+}
+
+fn write_gaps<E>(found: Survey, add: fn([u8]) fails E) {
+  if found.drive.gaps.is_empty() { return }
+  add("Not read\n")
+  for gap in found.drive.gaps { add("  {found.gap_path(gap)}: {gap.cause.text()}\n") }
+  add("\n")
+}
+
+fn heading(found: Survey, run: RunId) -> Text {
+  "Run {survey.number(run)}: {found.run_path(run)}\n"
 }
 
 fn describe_run(found: Survey, id: RunId) -> Text {
   run = found.inventory.runs[id]
-  var text = "Run {survey.number(id)}: {found.run_path(id)}\n"
+  var text = heading(found, id)
   status = found.condition(id).text
   text.add("  {printable(found.instrument_of(id).name)}; {status}; {contents(found, id)}\n")
   if run.inside is some(host) { text.add("  inside run {survey.number(host)}\n") }

@@ -1,0 +1,242 @@
+// Runs the real main with --plan, on a simulated machine.
+import server/scenarios { CommandResult, main_host, run_command }
+import ./main
+import ./samples { masshunter }
+
+const sciex = `[Sciex];required {name}.wiff;required {name}.wiff.scan;`
+const epr = `[Bruker EPR];required {name}.spc;companion {name}.par;`
+const varian = "[Varian NMR];folder *.fid;required procpar;required fid;"
+const waters = "[Waters MassLynx];folder *.raw;required _HEADER.TXT;required _FUNC*.DAT;"
+const report = "[Report];folder *.rep;required Results/;"
+
+const bruker = "[Bruker NMR];folder *;required acqus;required fid | ser;optional pulseprogram;"
+  + "optional pdata/;"
+
+// Runs the scene with the descriptions in `lab`, and these files in `drive`.
+fn with_drive(descriptions: Str, paths: Str, scene: fn()) {
+  lab = descriptions.replace(";", "\n")
+  scenarios.run(main.main, autostart: false, files: [("lab", lab)], () => {
+    main_host().edit_disk(disk => {
+      disk.folders["drive"] = true
+      for path in paths.words() { disk.write_file("drive/{path}", "x") }
+    })
+
+    scene()
+  })
+}
+
+test "a plan says which piece should go where" with scenarios {
+  paths = "Desktop/blank.wiff.scan Desktop/cu.PAR Desktop/thesis.doc epr/Cu.spc lc/blank.wiff"
+    + " lc/qc.wiff lc/std.wiff lc/std.wiff.scan"
+  with_drive(sciex + epr, paths, () => {
+    expect run_command("--plan lab drive") == CommandResult {
+      stdout: """
+        Run 1: Desktop/blank
+          gives to run 3
+
+        Run 2: epr/Cu
+          move Desktop/cu.PAR (0 min apart)
+            to epr/Cu.PAR
+
+        Run 3: lc/blank
+          move Desktop/blank.wiff.scan (0 min apart)
+            to lc/blank.wiff.scan
+
+        Run 4: lc/qc
+          no spare piece for qc.wiff.scan
+
+        2 moves would complete 2 of 4 incomplete runs
+
+        """,
+    }
+  })
+}
+
+test "a piece goes into a folder that's already there, whatever its case" with scenarios {
+  paths = "a.d/acqdata/Contents.xml a.d/MSScan.bin Desktop/MSProfile.bin"
+  with_drive(masshunter, paths, () => {
+    expect run_command("--plan lab drive") == CommandResult {
+      stdout: """
+        Run 1: a.d/
+          move a.d/MSScan.bin (0 min apart)
+            to a.d/acqdata/MSScan.bin
+          move Desktop/MSProfile.bin (0 min apart)
+            to a.d/acqdata/MSProfile.bin
+
+        2 moves would complete 1 of 1 incomplete run
+
+        """,
+    }
+  })
+}
+
+test "a piece goes to the run whose name it has, whatever the limit on suggestions" with scenarios {
+  paths = "Desktop/b.d/AcqData/MSScan.bin lab/a.d/AcqData/Contents.xml"
+    + " lab/a.d/AcqData/MSPeak.bin lab/b.d/AcqData/Contents.xml lab/b.d/AcqData/MSPeak.bin"
+  with_drive(masshunter, paths, () => {
+    expect run_command("--plan --suggestions 1 lab drive") == CommandResult {
+      stdout: """
+        Run 1: Desktop/b.d/
+          gives to run 3
+
+        Run 2: lab/a.d/
+          undecided for AcqData/MSScan.bin
+
+        Run 3: lab/b.d/
+          move Desktop/b.d/AcqData/MSScan.bin (0 min apart)
+            to lab/b.d/AcqData/MSScan.bin
+
+        1 move would complete 1 of 3 incomplete runs
+
+        """,
+    }
+  })
+}
+
+test "a piece that fits two runs alike goes to neither" with scenarios {
+  paths = "Desktop/fid nmr/10/acqus nmr/10/pulseprogram nmr/11/acqus nmr/11/pulseprogram"
+  with_drive(bruker, paths, () => {
+    expect run_command("--plan lab drive") == CommandResult {
+      stdout: """
+        Run 1: Desktop/
+          no spare piece for acqus
+
+        Run 2: nmr/10/
+          undecided for fid | ser
+
+        Run 3: nmr/11/
+          undecided for fid | ser
+
+        0 moves would complete 0 of 3 incomplete runs
+
+        """,
+    }
+  })
+}
+
+test "a run that gets no moves has the reason" with scenarios {
+  paths = "Desktop/MSScan.bin a.d/AcqData/Contents.xml backup/qc.wiff e.d/notes.txt lc/qc.wiff"
+    + " lc/qc.wiff.scan"
+  with_drive(masshunter + sciex, paths, () => {
+    expect run_command("--plan lab drive") == CommandResult {
+      stdout: """
+        Run 1: a.d/
+          no spare piece for AcqData/MSPeak.bin | AcqData/MSProfile.bin
+
+        Run 2: backup/qc
+          no spare piece for qc.wiff.scan
+
+        Run 3: e.d/
+          too little to go on
+
+        0 moves would complete 0 of 3 incomplete runs
+
+        """,
+    }
+  })
+}
+
+test "a run that's blocked doesn't hold up the others" with scenarios {
+  paths = "Desktop/b.par Desktop/fid epr/a.spc epr/b.spc nmr/10/acqus nmr/10/fid/notes.txt"
+    + " q.rep/Results/a.par"
+  with_drive(bruker + epr + report, paths, () => {
+    expect run_command("--plan lab drive") == CommandResult {
+      stdout: """
+        Run 1: Desktop/
+          no spare piece for acqus
+
+        Run 2: epr/a
+          blocked
+
+        Run 3: epr/b
+          move Desktop/b.par (0 min apart)
+            to epr/b.par
+
+        Run 4: nmr/10/
+          blocked
+
+        1 move would complete 1 of 4 incomplete runs
+
+        """,
+    }
+  })
+}
+
+test "a lone piece is spare though it passes for another instrument's run" with scenarios {
+  paths = "Desktop/_FUNC001.DAT Desktop/fid a.fid/log a.fid/procpar w.raw/_HEADER.TXT"
+  with_drive(bruker + varian + waters, paths, () => {
+    expect run_command("--plan --files lab drive") == CommandResult {
+      stdout: """
+        Run 1: Desktop/
+          gives to run 2
+
+        Run 2: a.fid/
+          move Desktop/fid (0 min apart)
+            to a.fid/fid
+
+        Run 3: w.raw/
+          undecided for _FUNC*.DAT
+
+        1 move would complete 1 of 3 incomplete runs
+
+        """,
+    }
+  })
+}
+
+test "a plan can be written as JSON" with scenarios {
+  paths = "Desktop/blank.wiff.scan lc/blank.wiff lc/qc.wiff"
+  with_drive(sciex, paths, () => {
+    expect run_command("--plan --json lab drive") == CommandResult {
+      stdout: """
+        \{"moves":[
+        \{"run":2,"from":"Desktop/blank.wiff.scan","to":"lc/blank.wiff.scan","minutes":0}
+        ],"left":[
+        \{"run":1,"path":"Desktop/blank","reasons":["gives to run 2"]},
+        \{"run":3,"path":"lc/qc","reasons":["no spare piece for qc.wiff.scan"]}
+        ],"not_read":[
+        ]}
+
+        """,
+    }
+  })
+}
+
+test "a plan lists what wasn't read, and exits as the survey does" with scenarios {
+  with_drive(masshunter, "a.d/AcqData/Contents.xml a.d/old/1 MSScan.bin MSPeak.bin", () => {
+    main_host().edit_disk(disk => { disk.denied = ["drive/a.d/old"] })
+    expect run_command("--plan lab drive") == CommandResult {
+      exit_code: 1,
+      stderr: "runsurvey: part of the drive couldn't be read\n",
+      stdout: """
+        Run 1: a.d/
+          blocked
+
+        Not read
+          a.d/old: access is denied
+
+        0 moves would complete 0 of 1 incomplete run
+
+        """,
+    }
+
+    expect run_command("--plan --json lab drive").stdout.replace("\n", "")
+      == `{"moves":[],"left":[{"run":1,"path":"a.d/","reasons":["blocked"]}],`
+        + `"not_read":[{"path":"a.d/old","reason":"access is denied"}]}`
+  })
+}
+
+test "a drive with no incomplete run has an empty plan" with scenarios {
+  with_drive(sciex, "a.wiff a.wiff.scan", () => {
+    expect run_command("--plan lab drive")
+      == CommandResult { stdout: "0 moves would complete 0 of 0 incomplete runs\n" }
+  })
+}
+
+test "a plan's paths are written as the inventory's are" with scenarios {
+  with_drive(epr, `a\b.spc x/A\B.par`, () => {
+    expect run_command("--plan lab drive").stdout.starts_with(
+      [`Run 1: a\x5cb`, `  move x/A\x5cB.par (0 min apart)`, `    to a\x5cb.par`].join("\n")
+    )
+  })
+}
