@@ -51,6 +51,62 @@ pub fn draw_crowded(seed: u64, count: Size) -> List<World> {
   worlds
 }
 
+const plain_paths = "log fid s.dat s.ch out out/log out/fid Out/r1/s.ch r1/log *.ch out/ *"
+
+const plain_names =
+  `{name}.ch {name}.dat {name}.log {name}.par {name}_1.dat q{name}.dat {name} {name}.*`
+
+const seconds: List<Int> = [0, 0, 0, 59, 60, 130, 700, 3600, 3601, 7000]
+
+// The same, but most patterns name one file, and the files are those of whole runs, some of which
+// were dragged away. Each path ends in the time at which it was written.
+pub fn draw_split(seed: u64, count: Size) -> List<World> {
+  var rng = random.new(seed), worlds = List<World>()
+  for size in 1..=count {
+    var lab = List<Description>()
+    for _ in 0..rng.between(1, 4) {
+      lab.push(draw_description(edit rng, plain_names, plain_paths))
+    }
+
+    worlds.push(World { lab, paths: draw_split_runs(edit rng, lab, size) })
+  }
+
+  worlds
+}
+
+fn draw_split_runs(edit rng: Rng, lab: [Description], count: Size) -> List<Text> {
+  var folders: List<Text> = ["", "x/", "y/"], made = List<Text>(), paths = List<Text>()
+  for _ in 0..count {
+    description = lab[rng.below(lab.size)]
+    var home = pick(edit rng, folders)
+    if description.folder is some(pattern) {
+      home.add("{pattern.replace("*", pick(edit rng, folder_names)).replace("?", "1")}/")
+      folders.extend([home, "{home}out/"])
+    }
+
+    (name, written) = (pick(edit rng, ["s", "S", "t", "u"]), seconds[rng.below(seconds.size)])
+    for line in description.lines {
+      own = example_of(pick(edit rng, line.patterns).replace(`{name}`, name))
+      var path = home + if own.ends_with("/") { "{own}notes" } else { own }
+      if rng.chance(0.3) {
+        path = pick(edit rng, folders) + (path.cut_last('/').1 else path)
+      }
+
+      if made.any(other => is_in_the_way(other, path)) { continue }
+      made.push(path)
+      time = if rng.chance(0.8) { written } else { seconds[rng.below(seconds.size)] }
+      paths.push("{path}{if rng.chance(0.03) { "~" } else { "" }}@{time}")
+    }
+  }
+
+  paths
+}
+
+// Whether a drive can't have files at both paths.
+pub fn is_in_the_way(a: Str, b: Str) -> Bool {
+  a == b or a.starts_with("{b}/") or b.starts_with("{a}/")
+}
+
 // The instruments are named I0, I1 and so on.
 pub fn World.descriptions(self) -> Text {
   var text = ""
@@ -72,9 +128,13 @@ fn pick(edit rng: Rng, choices: [Text]) -> Text { choices[rng.below(choices.size
 
 fn listed(words: Str) -> List<Text> { words.words().map(word => "{word}") }
 
-fn draw_description(edit rng: Rng) -> Description {
+fn draw_description(
+  edit rng: Rng,
+  names: Str = name_patterns,
+  paths: Str = path_patterns,
+) -> Description {
   folder = if rng.chance(0.6) { some(pick(edit rng, folder_lines)) } else { none }
-  var unused = listed(if folder is none { name_patterns } else { path_patterns })
+  var unused = listed(if folder is none { names } else { paths })
   rng.shuffle(edit unused)
   var lines = List<Line>()
   for at in 0..rng.between(1, 4) {
