@@ -62,14 +62,17 @@ data Part {
 }
 
 // How many files it has, and then how early its first required member or companion is described.
-type Bulk = (Int, Int)
+pub type Bulk = (Int, Int)
+
+pub fn bulk_of(found: Survey, run: RunId) -> Bulk {
+  first = found.needed_files(run).filter_map(file => found.inventory.holdings[file]?.member).min()
+    else found.instrument_of(run).members.size
+  (found.inventory.files[run].size, -first)
+}
 
 fn Part.new(found: Survey, run: RunId) -> Part {
-  files = found.inventory.files[run]
-  needed = found.needed_files(run)
-  first = needed.filter_map(file => found.inventory.holdings[file]?.member).min()
-    else found.instrument_of(run).members.size
-  Part { times: needed.map(file => found.drive.files[file].modified), bulk: (files.size, -first) }
+  times = found.needed_files(run).map(file => found.drive.files[file].modified)
+  Part { times, bulk: bulk_of(found, run) }
 }
 
 // Returns those parts of the offer in which each file is spare for each run, if the gap allows.

@@ -86,3 +86,39 @@ test "a run that's blocked anyway doesn't block another" {
   expect planned(lab, "a.spc a.longer@9000 b.spc q.rep/Results/a.par q.rep/Results/b.par")
     == "a blocked, a no_spare(1), b q.rep/Results/b.par>b.par"
 }
+
+// The paths of the runs that are blocked.
+fn blocked(descriptions: Str, paths: Str) -> Text {
+  found = Survey(drive_of(paths), lab_of(descriptions), 1)
+  make(found)
+    .filter(plan => plan.reasons == [:blocked])
+    .map(plan => found.run_path(plan.run))
+    .join(" ")
+}
+
+// The paths for each of a crowd of runs, with its number in place of %.
+fn many(paths: Str) -> Text {
+  List.filled_by(40, n => paths.replace("%", n.zero_pad(2))).join(" ")
+}
+
+test "a folder that holds a crowd's pieces keeps just the last" {
+  expect blocked(epr + report, many("%.spc q.rep/Results/%.par")) == "39"
+}
+
+test "the right runs are blocked where a crowd of them is inside one member" {
+  paths = many("q.rep/Results/a%.spc q.rep/Results/b%.spc q.rep/Results/%.rep/Results/a%.par")
+    + " "
+    + many("q.rep/Results/%.rep/Results/b%.par")
+  expect blocked(epr + report, "q.rep/Results/table {paths}") == many("q.rep/Results/b%")
+}
+
+test "a crowd is blocked if the run around it would take their pieces" {
+  lab = epr + "[A];folder *.d;required log;required table;optional run??.par"
+  expect blocked(lab, "a.d/log a.d/table a.d/s.spc x/s.par {many("a.d/run%.spc x/run%.par")}")
+    == many("a.d/run%")
+}
+
+test "a piece can't have the name of a folder that another run's move makes" {
+  lab = `[A];folder *.d;required log;required s.par/b;` + epr
+  expect blocked(lab, "a.d/log a.d/s.spc x/b x/s.par") == "a.d/s"
+}

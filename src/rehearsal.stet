@@ -17,12 +17,13 @@ pub data Move {
 }
 
 pub type Stage {
-  found: read Survey,
+  pub readonly found: read Survey,
   // It has each piece twice: where it is, and after all of the drive's own files, where it would
   // go.
   pub readonly drive: Drive,
   pub readonly movers: Map<FileId, RunId> = Map(),  // for both, the run that the move is for
   pub readonly obstructed: Set<RunId> = Set(),      // those that need a name that's already taken
+  sizes: Map<RunId, Int> = Map(),                   // how many files `owner` gives each run
 }
 
 // A folder, and a name in it.
@@ -47,6 +48,7 @@ pub fn Stage.new(found: Survey, moves: [Move]) -> Stage {
     stage.drive.add_file(File { ..found.drive.files[move.file], name: move.to.name, folder })
   }
 
+  stage.sizes = stage.count_by_owner(stage.all_files())
   stage
 }
 
@@ -64,23 +66,36 @@ pub fn Stage.all_files(self) -> List<FileId> { List.filled_by(@drive.files.size,
 
 fn Stage.is_arrival(self, file: FileId) -> Bool { file >= @found.drive.files.size }
 
-// Makes the moves of those runs, on a drive that has only these of the stage's files. Returns the
-// runs there that ought to be complete and aren't, and those that would overwrite another's piece.
+// The run that has the file as a member, or that would once it's moved.
+fn Stage.owner(self, file: FileId) -> RunId? {
+  if @is_arrival(file) { return @movers[file] }
+  held = try @found.inventory.holdings[file]
+  if held.member is none { none } else { held.run }
+}
+
+fn Stage.count_by_owner(self, files: [FileId]) -> Map<RunId, Int> {
+  var counts = Map<RunId, Int>()
+  for run in files.filter_map(file => @owner(file)) { counts.increment(run) }
+  counts
+}
+
+// Makes the moves of those runs, on a drive that has only these of the stage's files. Of the runs
+// whose members are all there, returns those that ought to be complete and aren't. It adds those
+// that would overwrite another's piece.
 pub fn Stage.harmed(self, files: [FileId], moving: Set<RunId>) -> Set<RunId> {
+  listed = @found.inventory
+  var harmed = Set<RunId>()
+  for run, count in @count_by_owner(files) {
+    if count == @sizes[run] and (listed.is_complete(run) or moving.has(run)) { harmed.add(run) }
+  }
+
   present = files.filter(file => {
     @is_arrival(file) == (@movers.get(file) is some(run) and moving.has(run))
   })
 
-  arrivals = present.filter(file => @is_arrival(file))
-  listed = @found.inventory
-  holders = files.filter_map(file => if @is_arrival(file) { none } else { listed.holdings[file] })
-  var harmed = Set.of(arrivals.map(file => @movers[file]))
-  for held in holders {
-    if held.member is not none and listed.is_complete(held.run) { harmed.add(held.run) }
-  }
-
   complete = @complete_runs(present)
   harmed.retain(run => not complete.has((listed.runs[run].place, listed.runs[run].instrument)))
+  arrivals = present.filter(file => @is_arrival(file))
   harmed.extend(@clashing(arrivals).map(file => @movers[file]))
   harmed
 }

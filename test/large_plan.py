@@ -1,0 +1,84 @@
+#!/usr/bin/env python3
+"""Plans large drives with the built program, $PROGRAM, and carries each plan out.
+
+Pass an even number of split runs, such as 60000, to try larger drives.
+"""
+import json
+import os
+import subprocess
+import sys
+import time
+
+RUNS = int(sys.argv[1]) if len(sys.argv) > 1 else 6000
+
+with open("lab", "w") as lab:
+    lab.write(
+        "[Bruker]\nfolder *\nrequired acqus\nrequired fid | ser\noptional pdata/\n"
+        "[Sciex]\nrequired {name}.wiff\nrequired {name}.wiff.scan\n"
+        "[EPR]\nrequired {name}.spc\ncompanion {name}.par\n"
+        "[Report]\nfolder *.rep\nrequired Results/\n"
+    )
+
+
+def write(path, second=0):
+    os.makedirs(os.path.dirname(path), exist_ok=True)
+    open(path, "w").close()
+    os.utime(path, (second, second))
+
+
+def run(*args):
+    done = subprocess.run([os.environ["PROGRAM"], "--json", *args], check=True, stdout=subprocess.PIPE)
+    return json.loads(done.stdout)
+
+
+def check(drive, moves, blocked=()):
+    """Expects just those moves, and that they complete their runs and break no other."""
+    start = time.monotonic()
+    plan = run("--plan", "lab", drive)
+    print(f"{drive}: {time.monotonic() - start:.1f} s")
+    assert {move["from"]: move["to"] for move in plan["moves"]} == moves
+    assert {left["path"] for left in plan["left"] if left["reasons"] == ["blocked"]} == set(blocked)
+
+    before = run("lab", drive)["runs"]
+    for move in plan["moves"]:
+        assert not os.path.lexists(f"{drive}/{move['to']}")
+        os.rename(f"{drive}/{move['from']}", f"{drive}/{move['to']}")
+    moved = {move["run"] for move in plan["moves"]}
+    expected = {(old["path"], old["instrument"]) for old in before if old["is_complete"] or old["run"] in moved}
+    assert expected <= {(new["path"], new["instrument"]) for new in run("lab", drive)["runs"] if new["is_complete"]}
+
+
+# Only the times tell whose each fid is.
+moves = {f"away/{n * 7919}/fid": f"nmr/{n}/fid" for n in range(RUNS)}
+for n, piece in enumerate(moves):
+    write(f"timed/nmr/{n}/acqus", n * 120)
+    write(f"timed/{piece}", n * 120 + 5)
+check("timed", moves)
+
+# Every piece is spare for every run, and all fit alike.
+for n in range(RUNS):
+    for path in [f"nmr/{n}/acqus", f"away/{n}/fid"]:
+        write(f"tied/{path}")
+check("tied", {})
+
+# The runs share one folder, and so do their pieces.
+for n in range(RUNS):
+    for path in [f"lc/s{n}.wiff", f"Desktop/S{n}.wiff.scan"]:
+        write(f"flat/{path}")
+check("flat", {f"Desktop/S{n}.wiff.scan": f"lc/s{n}.wiff.scan" for n in range(RUNS)})
+
+# All of this is inside one run's member. Each report has two pieces, and can only give up one.
+top = "all.rep/Results"
+write(f"nested/{top}/table")
+for n in range(RUNS):
+    for path in [f"epr/s{n:06}.spc", f"{n // 2}.rep/Results/s{n:06}.par"]:
+        write(f"nested/{top}/{path}")
+moves = {f"{top}/{n // 2}.rep/Results/s{n:06}.par": f"{top}/epr/s{n:06}.par" for n in range(0, RUNS, 2)}
+check("nested", moves, blocked=[f"{top}/epr/s{n:06}" for n in range(1, RUNS, 2)])
+
+# One report has all of the pieces, and has to keep one.
+for n in range(RUNS):
+    for path in [f"epr/s{n:06}.spc", f"q.rep/Results/s{n:06}.par"]:
+        write(f"crowded/{path}")
+moves = {f"q.rep/Results/s{n:06}.par": f"epr/s{n:06}.par" for n in range(RUNS - 1)}
+check("crowded", moves, blocked=[f"epr/s{RUNS - 1:06}"])
