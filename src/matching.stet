@@ -55,6 +55,13 @@ pub fn Matching.pick(self, want: Want) -> Pick? {
   Pick { piece, minutes: best.fit.1 }
 }
 
+// So a plan never has two moves of one file.
+pub proof fn picks_no_file_twice(matching: Matching, a: Want, b: Want) {
+  claim if matching.pick(a) is some(first) and matching.pick(b) is some(second) {
+    a == b or first.piece.file != second.piece.file
+  }
+}
+
 // What a run has to be compared by.
 data Part {
   times: List<Int>,  // when its required members and companions were written
