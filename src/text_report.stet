@@ -41,7 +41,7 @@ pub fn write_plan<E>(found: Survey, plans: [RunPlan], add: fn([u8]) fails E) {
 
   write_gaps(found, add)
   moves = plans.sum(each => each.moves.size).with_noun("move", "moves")
-  completed = plans.count(each => not each.moves.is_empty())
+  completed = plans.count(each => not each.moves.is_empty()).with_commas()
   runs = plans.size.with_noun("incomplete run", "incomplete runs")
   add("{moves} would complete {completed} of {runs}\n")
 }

@@ -65,6 +65,8 @@ check("tied", {})
 for n in range(RUNS):
     for path in [f"lc/s{n}.wiff", f"Desktop/S{n}.wiff.scan"]:
         write(f"flat/{path}")
+text = subprocess.check_output([os.environ["PROGRAM"], "--plan", "lab", "flat"], text=True)
+assert text.endswith(f"\n{RUNS:,} moves would complete {RUNS:,} of {2 * RUNS:,} incomplete runs\n")
 check("flat", {f"Desktop/S{n}.wiff.scan": f"lc/s{n}.wiff.scan" for n in range(RUNS)})
 
 # All of this is inside one run's member. Each report has two pieces, and can only give up one.

@@ -55,3 +55,38 @@ code=0
 "$PROGRAM" lab drive > /dev/full 2> err || code=$?
 test "$code" = 3
 grep -q "wasn't all written" err
+
+# A link has the name that one piece needs, and the other run's name isn't UTF-8.
+mkdir drive/away
+touch -r drive/linked.wiff drive/away/linked.wiff.scan "drive/${latin1}2.wiff" \
+  "drive/away/${latin1}2.WIFF.scan"
+
+cat > expected <<'END'
+Run 2: Probe\xe42
+  move away/Probe\xe42.WIFF.scan (0 min apart)
+    to Probe\xe42.WIFF.scan
+
+Run 4: linked
+  blocked
+
+Run 5: piped
+  no spare piece for piped.wiff.scan
+
+Run 6: away/Probe\xe42
+  gives to run 2
+
+Run 7: away/linked
+  no spare piece for linked.wiff
+
+1 move would complete 1 of 5 incomplete runs
+END
+
+describe_drive > before
+"$PROGRAM" --plan lab drive > out
+diff expected out
+describe_drive | cmp before -
+
+code=0
+"$PROGRAM" --plan lab drive > /dev/full 2> err || code=$?
+test "$code" = 3
+grep -q "the plan wasn't all written" err
