@@ -2,6 +2,8 @@
 
 ## Open questions about the spec
 - **Which run is blocked, if the moves of two are harmless apart but not together?** The later one.
+  Runs are tried in order, and a blocked one isn't tried again. So where several runs' moves bear on
+  each other, one may be blocked that another choice would have let through.
 - **Does a run give, if the piece is only a stray in it?** No, even if it holds the stray by a
   pattern such as `pdata/`. So it can still get moves of its own.
 - **Is a run of one file smaller than another of one file, if they aren't parts of one run?** No. So

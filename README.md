@@ -2,10 +2,11 @@
 
 Surveys a chemistry drive and sorts its files into whole instrument runs. It recognizes runs that
 were split, dropped inside another or stripped of a companion file, suggests where the missing
-pieces went, and lists every other file as loose. It only reads names, sizes and times.
+pieces went, and lists every other file as loose. It can also plan the moves that would put split
+runs back together. It only reads names, sizes and times.
 
     stet build    # writes tmp/main
-    tmp/main [--files] [--json] [--suggestions N] [--one-file-system] INSTRUMENTS DRIVE
+    tmp/main [--files] [--json] [--plan] [--suggestions N] [--one-file-system] INSTRUMENTS DRIVE
 
 To try it:
 
@@ -114,7 +115,56 @@ rivals are looked for too, as if the folder were theirs, and any pieces count li
 member for which some turned up is printed as `if INSTRUMENT, missing MEMBER`, and in the JSON it's
 in that rival's `missing` list.
 
+## Planning
+
+`--plan` prints which piece should go where, in place of the inventory. It moves nothing, and
+`--files` and `--suggestions` make no difference to it. For the drive above:
+
+```text
+Run 1: Desktop/blank
+  gives to run 2
+
+Run 2: lc/blank
+  move Desktop/blank.wiff.scan (0 min apart)
+    to lc/blank.wiff.scan
+
+Run 3: lc/qc
+  no spare piece for qc.wiff.scan
+
+1 move would complete 1 of 3 incomplete runs
+```
+
+**Spare pieces.** A file is spare for a missing member if it would be suggested with no limit, and
+its *gap*, the least time between it and any of the run's required members and companions, is an
+hour at most. It also has to be loose, a stray or misplaced in this run, or else a member of a
+smaller incomplete run that is just that file or may be another part of this one. Smaller means
+fewer files. Of two parts with as many, it's the one whose first required member or companion is
+described later.
+
+**Matching.** A spare piece fits better if it has the run's name, and then if its gap is fewer whole
+minutes. A member is *settled* if one piece fits it better than any other does, and fits it better
+than it fits any other missing member. There's no second round. A member that has a wildcard or is a
+folder is never settled, and a run gets moves only if all of its missing members are.
+
+**Where a piece goes.** The first of the member's patterns that it fits gives the place. It keeps its
+own name, but `{name}` is spelled as the run's. A folder that's already there is used, even if its
+case differs from the pattern's, and any other has to be made.
+
+A run that gets no moves has the first of these that applies:
+1. `too little to go on`: it has no required member or companion.
+2. `gives to run N`, for each run that gets one of its members.
+3. For each unsettled member, `undecided for MEMBER` if it has a spare piece, has a wildcard or is a
+   folder, and otherwise `no spare piece for MEMBER`.
+4. `blocked`: part of its folder wasn't read, or its moves would overwrite something, leave it
+   incomplete, break a complete run, or change the instrument of either.
+
+With `--json` it writes `moves` (`run`, `from`, `to`, `minutes`), `left` (`run`, `path`, `reasons`)
+and `not_read`.
+
 ## Limits
+- Close times are only evidence, so read a plan before you carry it out.
+- A plan takes names that differ in case to be different, as Linux does. On a drive that ignores
+  case, or that has changed since, a new name may be taken, so move with `mv -n`.
 - Pieces that land together can pass for a complete run, since names can't show where a file came
   from. An `acqus` and a `fid` from two runs make `Desktop/` a complete run.
 - A stripped run can pass for a complete run of a simpler instrument. An `x.raw` that lost its
@@ -136,17 +186,22 @@ Proved, for any descriptions and whatever files the walk finds:
   or companions. Finding the pieces, and getting their labels into the report, is only tested.
 - Specificity ranks any two different scores, never in a circle, and more required members found
   always ranks higher. Working out the scores, and giving files out in that order, is only tested.
+- Matching never picks one file for two missing members. Which file it picks, and turning its picks
+  into moves, is only tested.
 
 The proofs say which files a run may hold, and not that it gets them. That every run is found, and
 which run and member a file goes to when it fits several, is only tested. So is keeping a dropped
 run's files from the run around it, and telling two runs in one folder apart. The proofs start from
 the patterns as they were read, take the library's word for what a wildcard matches, and leave out
-the rule about leading dots. They end at the inventory, before it's printed.
+the rule about leading dots. They end at the inventory and the picks, before anything is printed.
 
 The compiler checks that the program can only read files, and at run time it's confined to its two
 operands.
 
-Only tested: reading descriptions, the walk, suggestions, both reports and the jobs named above.
+That a plan overwrites nothing, completes its runs and breaks no complete one isn't proved, but is
+checked on every call: the moves are made on a copy of what the walk saw, which is surveyed again.
+
+Only tested: reading descriptions, the walk, suggestions, plans, the reports and the jobs above.
 Besides examples, and a failure at each file call, the tests draw labs and drives at random:
 - src/model.tests compares the inventory with a slow model's, for folders, shared names,
   alternatives, wildcards and ties. It also checks that no run is left among the loose files, and
@@ -156,8 +211,10 @@ Besides examples, and a failure at each file call, the tests draw labs and drive
 - src/dropping.tests checks that runs keep their files when another run is put around them.
 - src/sharing.tests checks that two whole runs in one folder are both found, with their own files.
 - src/survey.tests nests, splits and strips runs, and expects to find them as they were made.
-- src/reports.tests reads both reports back. They have to agree, and to print each file exactly
+- src/reports.tests reads both inventories back. They have to agree, and to print each file exactly
   once, or else the unread folder that hid it.
+- src/plan_model.tests compares plans with a slow model's, carries them out, and checks that each
+  blocked run's moves would do harm.
 
 Permissions and mounts are tested only on a simulated disk. 300,000 files in 180,000 runs took 2.8 s
-and 185 MB, from a warm cache.
+and 185 MB, from a warm cache. Plans for 60,000 split runs took 2 to 4 s and up to 340 MB.
