@@ -8,8 +8,8 @@
   pattern such as `pdata/`. So it can still get moves of its own.
 - **Is a run of one file smaller than another of one file, if they aren't parts of one run?** No. So
   a lone `fid` that passes for a Bruker run isn't spare for a Varian folder with only `procpar`.
-- **Does a move overwrite a file whose name differs only in case?** We say no, as on Linux's own file
-  systems. On a drive that ignores case it would, so README.md says to move with `mv -n`.
+- **Does a move overwrite a file whose name differs only in case?** We say no, as on Linux's own
+  file systems. On a drive that ignores case it would, so README.md says to move with `mv -n`.
 
 ## Rules that must always hold
 1. Every file is in exactly one run, or else is listed as loose.
@@ -85,8 +85,8 @@
 - Runs are numbered by folder, in the byte order of the walk, and then by name.
 - In every report, a path's control characters, backslashes and bytes that aren't UTF-8 are written
   as `\xNN`.
-- For a plan, a gap of 3,600 seconds is within the hour, and one of 3,601 isn't. A run's extras count
-  among its files.
+- For a plan, a gap of 3,600 seconds is within the hour, and one of 3,601 isn't. A run's extras
+  count among its files.
 - A member is never settled if any of its alternatives has a wildcard or is a folder. It still
   competes for the files that are spare for it, as do the members of runs that get no moves.
 - A move is blocked if anything has its new name now, even a file that another move takes away. So

@@ -146,9 +146,9 @@ minutes. A member is *settled* if one piece fits it better than any other does, 
 than it fits any other missing member. There's no second round. A member that has a wildcard or is a
 folder is never settled, and a run gets moves only if all of its missing members are.
 
-**Where a piece goes.** The first of the member's patterns that it fits gives the place. It keeps its
-own name, but `{name}` is spelled as the run's. A folder that's already there is used, even if its
-case differs from the pattern's, and any other has to be made.
+**Where a piece goes.** The first of the member's patterns that it fits gives the place. It keeps
+its own name, but `{name}` is spelled as the run's. A folder that's already there is used, even if
+its case differs from the pattern's, and any other has to be made.
 
 A run that gets no moves has the first of these that applies:
 1. `too little to go on`: it has no required member or companion.

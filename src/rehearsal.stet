@@ -18,8 +18,7 @@ pub data Move {
 
 pub type Stage {
   pub readonly found: read Survey,
-  // It has each piece twice: where it is, and after all of the drive's own files, where it would
-  // go.
+  // It has each piece twice: where it is, and where it would go. The latter are its last files.
   pub readonly drive: Drive,
   pub readonly movers: Map<FileId, RunId> = Map(),  // for both, the run that the move is for
   pub readonly obstructed: Set<RunId> = Set(),      // those that need a name that's already taken
