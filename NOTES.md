@@ -1,20 +1,18 @@
 # Notes
 
 ## Open questions about the spec
-- **Which run is blocked, if the moves of two are harmless apart but not together?** The later one.
-  Runs are tried in order, and a blocked one isn't tried again. So where several runs' moves bear on
-  each other, one may be blocked that another choice would have let through.
-- **Does a run give, if the piece is only a stray in it?** No, even if it holds the stray by a
-  pattern such as `pdata/`. So it can still get moves of its own.
-- **Is a run of one file smaller than another of one file, if they aren't parts of one run?** No. So
-  a lone `fid` that passes for a Bruker run isn't spare for a Varian folder with only `procpar`.
-- **Does a move overwrite a file whose name differs only in case?** We say no, as on Linux's own
-  file systems. On a drive that ignores case it would, so README.md says to move with `mv -n`.
+- **May a plan put a piece in the place of an empty file?** We say no, by rule 9, so the run is
+  blocked until the empty file is removed. A piece with another name, such as a `ser` for an empty
+  `fid`, is moved as usual.
+- **Is a run's instrument a guess, if all of its required files are empty?** We say yes for a
+  folder's run, as if they were gone, so its rivals' pieces are looked for. That leaves out a rival
+  with no folder line, and a member that the rival has in the folder. A run of files that share a
+  name is never a guess.
 
 ## Rules that must always hold
 1. Every file is in exactly one run, or else is listed as loose.
-2. A run is called complete only if it holds every required member itself. A piece found elsewhere
-   is only a suggestion.
+2. A run is called complete only if it holds, for each required member and companion, a file that
+   isn't empty. A piece found elsewhere is only a suggestion.
 3. A run that was dropped inside another is counted separately, and keeps its files.
 4. When descriptions compete for a file, the more specific one gets it. The two runs of one folder
    don't compete, since the second can't have a file that the first lists.
@@ -28,6 +26,9 @@
 9. A whole plan can be carried out without overwriting anything or moving a file twice. Afterwards
    each run that got moves is complete, and each that was complete still is, all under the same
    instruments as before.
+10. Whether a file is empty never changes a run's instrument or files. On a drive with no empty
+    files, the rules about them change no answer.
+11. An empty file is never suggested or spare, and doesn't make its folder a piece.
 
 ## Other rules
 - Pieces can make a complete run where they land, and the runs that lost them are then called
@@ -52,7 +53,7 @@
   A companion's pattern counts.
 - If a more specific run from another place wants a file of one of a folder's two runs, it gets it,
   by rule 4, and the folder goes by what's left. So a second run is always complete, and the first
-  always has a required member.
+  always has a required member, unless some of their files are empty.
 - A description that's more specific than a second run, but isn't whole, isn't named as its rival.
 - A description that loses a shared file is still an incomplete run if it has another `required`
   file left.
@@ -62,7 +63,9 @@
 - The surveyed folder can be a run itself, under its real name.
 - A file fills one member: the one whose pattern spells out the most of its name. So a required
   `Results/` is missing if all that it holds is an optional `Results/report.txt`.
-- Contents aren't checked, so an empty file fills a member.
+- An empty file goes by that member too. If it's required or a companion, the file is an extra with
+  an `empty` line, even if a vaguer optional pattern fits it as well.
+- The JSON has no field for the `empty` lines. Such a file has a `size` of 0 and no `member`.
 - `{name}` has to be spelled the same in all of a run's files. Suggestions ignore its case and how
   its accents are encoded.
 - Only a dot matches a leading dot, so a Mac's `._x.raw` is no run. Hidden folders, such as a trash
@@ -79,18 +82,25 @@
 - A piece has to match more than bare wildcards, so nothing is suggested for `*/`. A folder that's a
   run itself, or that holds only runs, is no piece.
 - A rival's pieces are timed from the files that the rival lists in the folder, and those files are
-  no pieces if it names them as exactly.
+  no pieces if it names them as exactly. An empty one counts only if it's optional for the rival.
 - For suggestions, times are compared in whole minutes, and all gaps of a day or more count alike.
   Only the nearest pieces in time and in place are ranked, so among many the order is a best guess.
 - Runs are numbered by folder, in the byte order of the walk, and then by name.
 - In every report, a path's control characters, backslashes and bytes that aren't UTF-8 are written
   as `\xNN`.
 - For a plan, a gap of 3,600 seconds is within the hour, and one of 3,601 isn't. A run's extras
-  count among its files.
+  count among its files, and so do its empty files.
+- A run of one file isn't smaller than another of one file, unless they're parts of one run. So a
+  lone `fid` that passes for a Bruker run isn't spare for a Varian folder with only `procpar`.
+- A run doesn't give a piece that's only a stray in it, even one that it holds by a pattern such as
+  `pdata/`. So it can still get moves of its own.
+- If the moves of two runs are harmless apart but not together, the later run is blocked. Runs are
+  tried in order, and a blocked one isn't tried again. So where several runs' moves bear on each
+  other, one may be blocked that another choice would have let through.
 - A member is never settled if any of its alternatives has a wildcard or is a folder. It still
   competes for the files that are spare for it, as do the members of runs that get no moves.
 - A move is blocked if anything has its new name now, even a file that another move takes away. So
-  the moves can be made in any order.
+  the moves can be made in any order. A name that differs only in case is another name.
 - A plan spells a new folder as the pattern does. Of folders that differ only in case, it uses the
   one that has the most of the pattern's path, then one that's spelled as the pattern is, and then
   the first.
