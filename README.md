@@ -11,30 +11,30 @@ runs back together. It only reads names, sizes and times.
 To try it:
 
     mkdir -p tmp/drive/nmr/10/pdata tmp/drive/lc tmp/drive/Desktop
-    (cd tmp/drive && touch nmr/10/acqus nmr/10/fid nmr/10/notes.txt nmr/10/pdata/std.raw \
+    (cd tmp/drive && truncate -s 1 nmr/10/acqus nmr/10/fid nmr/10/notes.txt nmr/10/pdata/std.raw \
       lc/blank.wiff lc/qc.wiff Desktop/blank.wiff.scan Desktop/thesis.doc)
     tmp/main example/instruments.txt tmp/drive
 
 ```text
 Run 1: Desktop/blank
-  Sciex; incomplete, perhaps split; 1 file, 0 B
+  Sciex; incomplete, perhaps split; 1 file, 1 B
   missing blank.wiff
     perhaps lc/blank.wiff (run 2 may be another part of this one, same name, written 0 s apart)
 
 Run 2: lc/blank
-  Sciex; incomplete, perhaps split; 1 file, 0 B
+  Sciex; incomplete, perhaps split; 1 file, 1 B
   missing blank.wiff.scan
     perhaps Desktop/blank.wiff.scan (run 1 may be another part of this one, same name, written 0 s apart)
 
 Run 3: lc/qc
-  Sciex; incomplete, stripped; 1 file, 0 B
+  Sciex; incomplete, stripped; 1 file, 1 B
   missing qc.wiff.scan
 
 Run 4: nmr/10/
-  Bruker NMR; complete; 3 files (1 extra), 0 B
+  Bruker NMR; complete; 3 files (1 extra), 3 B
 
 Run 5: nmr/10/pdata/std
-  Thermo; complete; 1 file, 0 B
+  Thermo; complete; 1 file, 1 B
   inside run 4
 
 Loose files

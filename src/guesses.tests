@@ -19,7 +19,7 @@ fn report(descriptions: Str, paths: Str) -> Text {
 test "an emptied folder is offered the pieces of its rival" {
   expect report(masshunter + chemstation, "a.d/notes.txt {masshunter_files("Desktop")}") == """
     Run 1: a.d/
-      ChemStation; incomplete, perhaps split; 1 file (1 extra), 0 B
+      ChemStation; incomplete, perhaps split; 1 file (1 extra), 1 B
       also claimed by MassHunter (less specific)
       missing data.ms | *.ch
       if MassHunter, missing AcqData/Contents.xml
@@ -43,7 +43,7 @@ test "it's still stripped if a complete run needs those pieces" {
   expect report(masshunter + chemstation, "backup/a.d/notes.txt {masshunter_files("lab/a.d")}")
     == """
       Run 1: backup/a.d/
-        ChemStation; incomplete, stripped; 1 file (1 extra), 0 B
+        ChemStation; incomplete, stripped; 1 file (1 extra), 1 B
         also claimed by MassHunter (less specific)
         missing data.ms | *.ch
         if MassHunter, missing AcqData/Contents.xml
@@ -54,7 +54,7 @@ test "it's still stripped if a complete run needs those pieces" {
           perhaps lab/a.d/AcqData/MSPeak.bin (complete run 2 needs it too, same name)
 
       Run 2: lab/a.d/
-        MassHunter; complete; 3 files, 0 B
+        MassHunter; complete; 3 files, 3 B
         also claimed by ChemStation (less specific)
 
       2 runs (1 complete, 1 incomplete), 0 loose files
@@ -65,7 +65,7 @@ test "it's still stripped if a complete run needs those pieces" {
 test "a rival's member is left out if nothing turned up, or if the run is no guess" {
   expect report(masshunter + chemstation, "a.d/notes.txt m.d/AcqData/MSScan.bin old/dad1.ch") == """
     Run 1: a.d/
-      ChemStation; incomplete, perhaps split; 1 file (1 extra), 0 B
+      ChemStation; incomplete, perhaps split; 1 file (1 extra), 1 B
       also claimed by MassHunter (less specific)
       missing data.ms | *.ch
         perhaps old/dad1.ch (loose)
@@ -73,7 +73,7 @@ test "a rival's member is left out if nothing turned up, or if the run is no gue
         perhaps m.d/AcqData/MSScan.bin (run 2 may be another part of this one)
 
     Run 2: m.d/
-      MassHunter; incomplete, stripped; 1 file, 0 B
+      MassHunter; incomplete, stripped; 1 file, 1 B
       also claimed by ChemStation (less specific)
       missing AcqData/Contents.xml
       missing AcqData/MSPeak.bin | AcqData/MSProfile.bin

@@ -18,8 +18,8 @@ test "a run has its files, what it lacks and where that may be" {
       + `"is_complete":false,"condition":"split","is_partly_unread":false,"rivals":[],`
       + `"missing":[{"member":"Acq/scan.bin","suggestions":[{"path":"x/scan.bin",`
       + `"standing":"stray","has_same_name":false,"is_other_part":false}],"has_more":false}],`
-      + `"files":[{"path":"a.d/1.ch","kind":"file","size":0,"modified":7,"member":"*.ch"},`
-      + `{"path":"a.d/notes","kind":"file","size":0,"modified":0}]}`
+      + `"files":[{"path":"a.d/1.ch","kind":"file","size":1,"modified":7,"member":"*.ch"},`
+      + `{"path":"a.d/notes","kind":"file","size":1,"modified":0}]}`
   expect doc.at("runs").item(1).at("inside").int() == 1
   expect doc.at("loose").item(0).at("path").text() == "x/scan.bin"
 }

@@ -114,7 +114,7 @@ test "both reports print each file once, or else the place that hid it" (seed: u
   lab = world.descriptions().replace(";", "\n")
   scenarios.run(main.main, autostart: false, files: [("lab", lab)], () => {
     main_host().edit_disk(disk => {
-      for path in paths { disk.write_file("drive/{path}", "") }
+      for path in paths { disk.write_file("drive/{path}", "x") }
       if is_hiding { disk.denied = ["drive/{hidden.trim_suffix("/")}"] }
     })
 

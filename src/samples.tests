@@ -27,7 +27,7 @@ pub fn masshunter_files(folder: Str) -> Text {
 }
 
 // Takes paths with spaces between them. After a path, / makes it a folder, ~ makes it a link, and
-// @N says that it was written at second N.
+// @N says that it was written at second N. Each file has one byte.
 pub fn drive_of(paths: Str) -> Drive {
   var seen = Drive("drive")
   for word in paths.words().list().sorted_by(word => word.replace("/", " ")) {
@@ -45,6 +45,7 @@ pub fn drive_of(paths: Str) -> Drive {
       name: Name(name.trim_suffix("~")),
       folder,
       kind: if name.ends_with("~") { :link } else { :file },
+      size: 1,
       modified: time?.to_int() else 0,
     })
   }

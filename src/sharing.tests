@@ -21,13 +21,13 @@ test "a run that's emptied into another's folder is counted, and the other keeps
   paths = "a.d/data.ms a.d/acqus a.d/fid a.d/notes.txt a.d/pdata/1/1r"
   expect report(masshunter + chemstation + bruker, paths) == """
     Run 1: a.d/
-      ChemStation; complete; 2 files (1 extra), 0 B
+      ChemStation; complete; 2 files (1 extra), 2 B
       also claimed by MassHunter (less specific)
       member a.d/data.ms
       extra  a.d/notes.txt
 
     Run 2: a.d/
-      Bruker; complete; 3 files, 0 B
+      Bruker; complete; 3 files, 3 B
       inside run 1
       member a.d/acqus
       member a.d/fid
@@ -47,19 +47,19 @@ test "the telling run comes first, even if it's incomplete, and has the runs fur
   paths = "m.d/AcqData/Contents.xml m.d/acqus m.d/fid m.d/pdata/std.raw"
   expect report(bruker + masshunter + thermo, paths) == """
     Run 1: m.d/
-      MassHunter; incomplete, stripped; 1 file, 0 B
+      MassHunter; incomplete, stripped; 1 file, 1 B
       missing AcqData/MSScan.bin
       missing AcqData/MSPeak.bin | AcqData/MSProfile.bin
       member m.d/AcqData/Contents.xml
 
     Run 2: m.d/
-      Bruker; complete; 2 files, 0 B
+      Bruker; complete; 2 files, 2 B
       inside run 1
       member m.d/acqus
       member m.d/fid
 
     Run 3: m.d/pdata/std
-      Thermo; complete; 1 file, 0 B
+      Thermo; complete; 1 file, 1 B
       inside run 1
       member m.d/pdata/std.raw
 
@@ -72,18 +72,18 @@ test "the second run has to be whole without the files that the first lists" {
   paths = "x.fid/procpar x.fid/fid x.fid/acqus x.fid/ser y.fid/procpar y.fid/fid y.fid/acqus"
   expect report(bruker + varian, paths) == """
     Run 1: x.fid/
-      Varian; complete; 2 files, 0 B
+      Varian; complete; 2 files, 2 B
       member x.fid/fid
       member x.fid/procpar
 
     Run 2: x.fid/
-      Bruker; complete; 2 files, 0 B
+      Bruker; complete; 2 files, 2 B
       inside run 1
       member x.fid/acqus
       member x.fid/ser
 
     Run 3: y.fid/
-      Varian; complete; 3 files (1 extra), 0 B
+      Varian; complete; 3 files (1 extra), 3 B
       also claimed by Bruker (less specific)
       extra  y.fid/acqus
       member y.fid/fid

@@ -23,7 +23,8 @@ with open("lab", "w") as lab:
 
 def write(path, second):
     os.makedirs(os.path.dirname(path), exist_ok=True)
-    open(path, "w").close()
+    with open(path, "w") as file:
+        file.truncate(1)
     os.utime(path, (second, second))
 
 
@@ -87,7 +88,7 @@ for _ in range(DEPTH):
     os.mkdir("pdata")
     os.chdir("pdata")
     for name in ["acqus", "fid"]:
-        open(name, "w").close()
+        write(f"./{name}", 0)
 os.chdir(top)
 
 try:

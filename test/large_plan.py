@@ -22,7 +22,8 @@ with open("lab", "w") as lab:
 
 def write(path, second=0):
     os.makedirs(os.path.dirname(path), exist_ok=True)
-    open(path, "w").close()
+    with open(path, "w") as file:
+        file.truncate(1)
     os.utime(path, (second, second))
 
 

@@ -10,8 +10,8 @@ END
 
 mkdir drive outside
 latin1=$(printf 'Probe\344')
-touch "drive/$latin1.wiff" "drive/$latin1.wiff.scan" "drive/$(printf 'two\nlines')"
-touch drive/linked.wiff drive/piped.wiff outside/linked.wiff.scan
+truncate -s 1 "drive/$latin1.wiff" "drive/$latin1.wiff.scan" "drive/$(printf 'two\nlines')"
+truncate -s 1 drive/linked.wiff drive/piped.wiff outside/linked.wiff.scan
 ln -s ../outside/linked.wiff.scan drive/linked.wiff.scan
 ln -s . drive/loop
 ln -s ../outside drive/out
@@ -22,17 +22,17 @@ ln -s drive shortcut
 
 cat > expected <<'END'
 Run 1: Probe\xe4
-  Sciex; complete; 2 files, 0 B
+  Sciex; complete; 2 files, 2 B
 
 Run 2: hard
-  Sciex; complete; 2 files, 0 B
+  Sciex; complete; 2 files, 2 B
 
 Run 3: linked
-  Sciex; incomplete, stripped; 1 file, 0 B
+  Sciex; incomplete, stripped; 1 file, 1 B
   missing linked.wiff.scan
 
 Run 4: piped
-  Sciex; incomplete, stripped; 1 file, 0 B
+  Sciex; incomplete, stripped; 1 file, 1 B
   missing piped.wiff.scan
 
 Loose files
@@ -58,8 +58,9 @@ grep -q "wasn't all written" err
 
 # A link has the name that one piece needs, and the other run's name isn't UTF-8.
 mkdir drive/away
-touch -r drive/linked.wiff drive/away/linked.wiff.scan "drive/${latin1}2.wiff" \
-  "drive/away/${latin1}2.WIFF.scan"
+for path in away/linked.wiff.scan "${latin1}2.wiff" "away/${latin1}2.WIFF.scan"; do
+  cp -p drive/linked.wiff "drive/$path"
+done
 
 cat > expected <<'END'
 Run 2: Probe\xe42
