@@ -28,6 +28,11 @@ pub data Match {
   spelled_depth: Size,      // how far down the file's path the pattern spells out anything
 }
 
+// An empty file counts like any other while candidates compete, but only fills an optional member.
+pub fn Match.fills_its_member(self, seen: Drive, instrument: Instrument) -> Bool {
+  not (instrument.members[@member].role.is_required and seen.files[@file].is_empty())
+}
+
 pub data Candidate {
   instrument: InstrumentId,
   place: Place,

@@ -31,6 +31,9 @@ pub data File {
 // A link only points at a piece that's elsewhere, and a pipe or a device holds no measurement.
 pub fn File.can_be_in_a_run(self) -> Bool { @kind is :file }
 
+// A copy that's cut off leaves such a file, with the right name.
+pub fn File.is_empty(self) -> Bool { @size == 0 }
+
 // A part of the drive that wasn't read: one entry of a folder, or with no name, the folder itself.
 pub data Gap { folder: FolderId, name: Name?, cause: GapCause }
 pub type GapCause = unreadable(system.FsError) | other_file_system

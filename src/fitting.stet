@@ -26,7 +26,30 @@ pub spec fn fits_member(
   }
 }
 
-// An extra only has to be somewhere in the run's folder.
+// Only an optional member can be filled by an empty file.
+pub spec fn can_fill(
+  seen: Drive,
+  file: Int,
+  place: Place,
+  instrument: Instrument,
+  member: Int,
+) -> Bool {
+  fits_member(seen, file, place, instrument, member)
+    and 0 <= file < seen.files.size
+    and 0 <= member < instrument.members.size
+    and (instrument.members[member].role == :optional or seen.files[file].size != 0)
+}
+
+// Whether it's empty, and fits a required member or companion.
+pub spec fn is_empty_member(seen: Drive, file: Int, place: Place, instrument: Instrument) -> Bool {
+  0 <= file < seen.files.size
+    and seen.files[file].size == 0
+    and any id, member in instrument.members {
+      member.role != :optional and fits_member(seen, file, place, instrument, id)
+    }
+}
+
+// Any other extra only has to be somewhere in the run's folder.
 pub spec fn can_be_extra(seen: Drive, file: Int, place: Place) -> Bool {
   is_plain_file(seen, file)
     and place.shared_name is none

@@ -59,6 +59,11 @@ pub fn Inventory.is_complete(self, run: RunId) -> Bool {
   @missing[run].is_empty()
 }
 
+// The files that would fill its required members and companions, if they weren't empty.
+pub fn Inventory.empty_members(self, run: RunId) -> List<FileId> {
+  @files[run].filter(file => @holdings[file]?.is_empty_member == true)
+}
+
 pub spec fn times_in(files: [FileId], file: Int) -> Int { files.count(each => each == file) }
 
 spec fn is_all_that_is_missing(

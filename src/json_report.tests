@@ -42,3 +42,12 @@ test "what wasn't read is listed" {
   expect doc.at("runs").item(0).at("condition").text() == "unresolved"
   expect doc.at("runs").item(0).at("is_partly_unread").bool()
 }
+
+test "an empty file has no member, unless that's optional" {
+  doc = json.parse(report(drive_of("s.log! s.wiff! s.wiff.scan")))
+  expect doc.at("runs").item(0).at("files").json()
+    == `[{"path":"s.log","kind":"file","size":0,"modified":0,"member":"s.log"},`
+      + `{"path":"s.wiff","kind":"file","size":0,"modified":0},`
+      + `{"path":"s.wiff.scan","kind":"file","size":1,"modified":0,"member":"s.wiff.scan"}]`
+  expect doc.at("runs").item(0).at("missing").item(0).at("member").text() == "s.wiff"
+}

@@ -3,7 +3,7 @@
 import system
 import unicode
 import ./candidates
-import ./drive { Drive, FileId, FolderId }
+import ./drive { Drive, File, FileId, FolderId }
 import ./instruments { Instrument, MemberId }
 import ./patterns { Glob, NamePattern, PathPattern }
 
@@ -43,10 +43,12 @@ pub fn find(seen: Drive, instrument: Instrument, member: MemberId) -> List<Piece
   }
 }
 
+fn can_be_a_piece(file: File) -> Bool { file.can_be_in_a_run() and not file.is_empty() }
+
 fn by_shared_name(seen: Drive, pattern: NamePattern) -> List<Piece> {
   var found = List<Piece>()
   for id, file in seen.files {
-    if not file.can_be_in_a_run() { continue }
+    if not can_be_a_piece(file) { continue }
     for name in pattern.run_names(file.name) {
       named_depth = seen.folders[file.folder].depth + pattern.spelled_depth()
       found.push(Piece {
@@ -67,7 +69,7 @@ fn by_path(seen: Drive, pattern: PathPattern) -> List<Piece> {
   name = pattern.file else return folders_by_path(seen, pattern)
   var found = List<Piece>()
   for id, file in seen.files {
-    if not file.can_be_in_a_run() or not name.matches(file.name) { continue }
+    if not can_be_a_piece(file) or not name.matches(file.name) { continue }
     home = climb(seen, file.folder, pattern.folders, pattern.spelled_depth()) else continue
     named_depth = seen.folders[file.folder].depth - pattern.folders.size + pattern.spelled_depth()
     found.push(Piece {
@@ -110,9 +112,10 @@ fn climb(seen: Drive, start: FolderId, path: [Glob], spelled_depth: Size) -> Fol
   if unmatched < spelled_depth { folder } else { none }
 }
 
-// The files that could fill a member that's this folder.
+// The files that could fill a required member that's this folder.
 pub fn files_below(seen: Drive, folder: FolderId) -> List<FileId> {
   candidates.files_matching(seen, folder, PathPattern { folders: [], file: none })
+    .filter(file => can_be_a_piece(seen.files[file]))
 }
 
 pub fn Piece.path(self, seen: Drive) -> List<u8> {

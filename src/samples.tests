@@ -26,8 +26,8 @@ pub fn masshunter_files(folder: Str) -> Text {
   "{folder}/AcqData/Contents.xml {folder}/AcqData/MSPeak.bin {folder}/AcqData/MSScan.bin"
 }
 
-// Takes paths with spaces between them. After a path, / makes it a folder, ~ makes it a link, and
-// @N says that it was written at second N. Each file has one byte.
+// Takes paths with spaces between them. After a path, / makes it a folder, ~ makes it a link, !
+// makes it empty, and @N says that it was written at second N. Any other file has one byte.
 pub fn drive_of(paths: Str) -> Drive {
   var seen = Drive("drive")
   for word in paths.words().list().sorted_by(word => word.replace("/", " ")) {
@@ -42,10 +42,10 @@ pub fn drive_of(paths: Str) -> Drive {
     name = parts[parts.size - 1]
     if name.is_empty() { continue }
     seen.add_file(File {
-      name: Name(name.trim_suffix("~")),
+      name: Name(name.trim_suffix("~").trim_suffix("!")),
       folder,
       kind: if name.ends_with("~") { :link } else { :file },
-      size: 1,
+      size: if name.ends_with("!") { 0 } else { 1 },
       modified: time?.to_int() else 0,
     })
   }

@@ -1,7 +1,7 @@
 // Chooses which candidates are runs, and which run holds each file.
 import ./candidates { Candidate, Match, Nesting, Place, all_sound }
 import ./drive { Drive, FolderId }
-import ./fitting { can_be_extra, fits_member }
+import ./fitting { can_be_extra, can_fill, is_empty_member }
 import ./instruments { Instrument, InstrumentId, MemberId }
 import ./nesting
 import ./sharing { Sharing }
@@ -11,8 +11,10 @@ pub type RunId = Size  // a position in the list of runs
 
 pub data Holding {
   run: RunId,
-  // none for an extra: a file in the run's folder that its description doesn't list
+  // none for an extra: a file in the run's folder that its description doesn't list, or one that's
+  // in the place of a required member or companion and is empty
   member: MemberId?,
+  is_empty_member: Bool = false,  // whether it's the second kind of extra
   // The depth in the drive of the last name that the member's pattern spells out any of.
   named_depth: Int = 0,
   exactness: Int = 0,  // the characters of the file's own name that that pattern spells out
@@ -37,14 +39,20 @@ pub data Settlement {
 pub spec fn is_faithful(runs: [Run], holdings: [Holding?], seen: Drive, lab: [Instrument]) -> Bool {
   holdings.size == seen.files.size and every file, holding in holdings {
     if holding is some(held) {
-      held.run < runs.size and runs[held.run].can_hold(file, held.member, seen, lab)
+      held.run < runs.size and runs[held.run].can_hold(file, held, seen, lab)
     }
   }
 }
 
-pub spec fn Run.can_hold(self, file: Int, member: Int?, seen: Drive, lab: [Instrument]) -> Bool {
-  id = member else return can_be_extra(seen, file, @place)
-  @instrument < lab.size and fits_member(seen, file, @place, lab[@instrument], id)
+pub spec fn Run.can_hold(self, file: Int, held: Holding, seen: Drive, lab: [Instrument]) -> Bool {
+  if held.is_empty_member {
+    return held.member is none
+      and @instrument < lab.size
+      and is_empty_member(seen, file, @place, lab[@instrument])
+  }
+
+  id = held.member else return can_be_extra(seen, file, @place)
+  @instrument < lab.size and can_fill(seen, file, @place, lab[@instrument], id)
 }
 
 spec fn are_runs_of(runs: [Run], winners: [Candidate]) -> Bool {
@@ -68,11 +76,15 @@ pub fn settle(seen: Drive, lab: [Instrument]) -> Settlement {
     for found in winner.matches {
       invariant is_faithful(settlement.runs, settlement.holdings, seen, lab)
 
-      settlement.holdings[found.file] = Holding {
-        run,
-        member: found.member,
-        named_depth: seen.folders[winner.place.folder].depth + found.spelled_depth,
-        exactness: found.exactness,
+      settlement.holdings[found.file] = if found.fills_its_member(seen, lab[winner.instrument]) {
+        Holding {
+          run,
+          member: found.member,
+          named_depth: seen.folders[winner.place.folder].depth + found.spelled_depth,
+          exactness: found.exactness,
+        }
+      } else {
+        Holding { run, member: none, is_empty_member: true }
       }
     }
   }

@@ -135,3 +135,10 @@ test "a piece is found though it passes for another member where it landed" {
   other = "b.d/log b.d/Acq/Contents.xml b.d/Contents.xml"
   expect suggested(folder + "optional *.xml", "a.d/log {other}", "a.d/") == "b.d/Contents.xml"
 }
+
+test "a folder's empty files don't say what it's doing there, or when it was written" {
+  paths = "x.gc/log@100 y.gc/log y.gc/Results/a!@900 y.gc/Results/b!"
+  expect suggested(gc + "optional Results/a", paths, "x.gc/") == ""
+  (text, missing) = missing_from(gc, "x.gc/log@100 z/Results/a!@900 z/Results/b@130", "x.gc/")
+  expect text == "z/Results/" and missing.suggestions[0].seconds_apart == 30
+}

@@ -27,11 +27,13 @@ pub type Survey {
   // A run lists only files that are in its place, and that fit the members that they fill.
   claim every run, own in @inventory.files {
     every file in own {
-      @inventory.runs[run].can_hold(file, member_filled(@inventory.holdings, file), @drive, @lab)
+      @inventory.holdings.get(file) is some(some(held))
+        and @inventory.runs[run].can_hold(file, held, @drive, @lab)
     }
   }
 
-  // No piece from elsewhere stands in for a member: a run has each one that it isn't said to lack.
+  // Neither a piece from elsewhere nor an empty file stands in for a member: a run has each one
+  // that it isn't said to lack.
   claim every id, run in @inventory.runs {
     run.instrument < @lab.size and every member, line in @lab[run.instrument].members {
       line.role == :optional
@@ -39,6 +41,8 @@ pub type Survey {
         or any file in @inventory.files[id] {
           member_filled(@inventory.holdings, file) == member
             and fits_member(@drive, file, run.place, @lab[run.instrument], member)
+            and file < @drive.files.size
+            and @drive.files[file].size != 0
         }
     }
   }

@@ -69,6 +69,7 @@ fn describe_run(found: Survey, id: RunId) -> Text {
     text.add("  also claimed by {printable(found.lab[rival.instrument].name)} ({verdict})\n")
   }
 
+  for file in found.inventory.empty_members(id) { text.add("  empty {found.file_path(file)}\n") }
   for missing in found.searches[id] { text.add("  {describe_missing(found, id, missing)}") }
   for missing in found.rival_searches[id] {
     name = printable(found.lab[missing.instrument].name)

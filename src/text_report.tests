@@ -38,3 +38,16 @@ test "sparse files may be too large to add up" {
 
   expect report(sciex, seen).contains("2 files, over 9 EB")
 }
+
+test "an empty file's time isn't used, unless it fills an optional member" {
+  expect report(sciex, drive_of("s.wiff@10 s.wiff.scan!@900 x/s.wiff.scan"))
+    .contains("same name, written 10 s apart)\n\nRun 2")
+  expect report(sciex, drive_of("s.wiff@10 s.log!@20 x/s.wiff.scan"))
+    .contains("same name, written 20 s apart)\n\nRun 2")
+}
+
+test "an empty file goes by the member that names it most exactly" {
+  lab = "[A];folder *.d;required *.ch;optional blank.ch;optional *"
+  expect report(lab, drive_of("a.d/1.ch! a.d/blank.ch! a.d/notes!"))
+    .contains("3 files (1 extra), 0 B\n  empty a.d/1.ch\n  missing *.ch\n")
+}

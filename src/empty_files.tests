@@ -1,0 +1,170 @@
+// A copy that's cut off leaves an empty file, which mustn't pass for a member or for a piece. In
+// these tests, a path that ends in ! is an empty file's.
+import server/scenarios { CommandResult, main_host, run_command }
+import ./main
+import ./samples { thermo }
+
+const sciex = `[Sciex];required {name}.wiff;required {name}.wiff.scan;`
+const epr = `[Bruker EPR];required {name}.spc;companion {name}.par;`
+const indexed = `[Indexed];required {name}.raw;required {name}.idx;`
+const imager = "[Imager];folder *.img;required scan.ini;required Frames/;"
+const waters = "[Waters];folder *.raw;required _HEADER.TXT;required _FUNC*.DAT;"
+
+const bruker = "[Bruker NMR];folder *;required acqus;required fid | ser;optional pulseprogram;"
+  + "optional pdata/;"
+
+// Runs the scene with the descriptions in `lab`, and these files in `drive`.
+fn with_drive(descriptions: Str, paths: Str, scene: fn()) {
+  lab = descriptions.replace(";", "\n")
+  scenarios.run(main.main, autostart: false, files: [("lab", lab)], () => {
+    main_host().edit_disk(disk => {
+      for path in paths.words() {
+        disk.write_file("drive/{path.trim_suffix("!")}", if path.ends_with("!") { "" } else { "x" })
+      }
+    })
+
+    scene()
+  })
+}
+
+test "an empty file fills an optional member, but no required one" with scenarios {
+  paths =
+    "nmr/10/acqus nmr/10/fid! nmr/11/acqus nmr/11/fid nmr/11/notes.txt!" + " nmr/11/pulseprogram!"
+  with_drive(bruker, paths, () => {
+    expect run_command("--files lab drive") == CommandResult {
+      stdout: """
+        Run 1: nmr/10/
+          Bruker NMR; incomplete, stripped; 2 files (1 extra), 1 B
+          empty nmr/10/fid
+          missing fid | ser
+          member nmr/10/acqus
+          extra  nmr/10/fid
+
+        Run 2: nmr/11/
+          Bruker NMR; complete; 4 files (1 extra), 2 B
+          member nmr/11/acqus
+          member nmr/11/fid
+          extra  nmr/11/notes.txt
+          member nmr/11/pulseprogram
+
+        2 runs (1 complete, 1 incomplete), 0 loose files
+
+        """,
+    }
+  })
+}
+
+test "an empty file is an extra even among files that share a name" with scenarios {
+  paths = "epr/cu.par! epr/cu.spc epr/old.par! lc/qc.wiff! lc/qc.wiff.scan!"
+  with_drive(sciex + epr, paths, () => {
+    expect run_command("--files lab drive") == CommandResult {
+      stdout: """
+        Run 1: epr/cu
+          Bruker EPR; incomplete, stripped; 2 files (1 extra), 1 B
+          empty epr/cu.par
+          missing cu.par
+          extra  epr/cu.par
+          member epr/cu.spc
+
+        Run 2: lc/qc
+          Sciex; incomplete, stripped; 2 files (2 extra), 0 B
+          empty lc/qc.wiff
+          empty lc/qc.wiff.scan
+          missing qc.wiff
+          missing qc.wiff.scan
+          extra  lc/qc.wiff
+          extra  lc/qc.wiff.scan
+
+        Loose files
+          epr/old.par
+
+        2 runs (0 complete, 2 incomplete), 1 loose file
+
+        """,
+    }
+  })
+}
+
+test "the member that it leaves missing is looked for" with scenarios {
+  paths = "backup/std.raw! lc/std.raw"
+  with_drive(thermo, paths, () => {
+    expect run_command("lab drive") == CommandResult {
+      stdout: """
+        Run 1: backup/std
+          Thermo; incomplete, stripped; 1 file (1 extra), 0 B
+          empty backup/std.raw
+          missing std.raw
+            perhaps lc/std.raw (complete run 2 needs it too, same name)
+
+        Run 2: lc/std
+          Thermo; complete; 1 file, 1 B
+
+        2 runs (1 complete, 1 incomplete), 0 loose files
+
+        """,
+    }
+  })
+}
+
+test "a run is complete if another file fills the member" with scenarios {
+  paths = "ms/a.raw/_FUNC001.DAT ms/a.raw/_FUNC002.DAT! ms/a.raw/_HEADER.TXT nmr/10/acqus"
+    + " nmr/10/fid! nmr/10/ser"
+  with_drive(waters + bruker, paths, () => {
+    expect run_command("lab drive") == CommandResult {
+      stdout: """
+        Run 1: ms/a.raw/
+          Waters; complete; 3 files (1 extra), 2 B
+          empty ms/a.raw/_FUNC002.DAT
+
+        Run 2: nmr/10/
+          Bruker NMR; complete; 3 files (1 extra), 2 B
+          empty nmr/10/fid
+
+        2 runs (2 complete, 0 incomplete), 0 loose files
+
+        """,
+    }
+  })
+}
+
+test "an empty file still counts when descriptions compete" with scenarios {
+  paths = "lc/s.idx! lc/s.raw"
+  with_drive(thermo + indexed, paths, () => {
+    expect run_command("lab drive") == CommandResult {
+      stdout: """
+        Run 1: lc/s
+          Indexed; incomplete, stripped; 2 files (1 extra), 1 B
+          also claimed by Thermo (less specific)
+          empty lc/s.idx
+          missing s.idx
+
+        1 run (0 complete, 1 incomplete), 0 loose files
+
+        """,
+    }
+  })
+}
+
+test "an empty file is no piece, and doesn't make its folder one" with scenarios {
+  paths = "Desktop/Frames/1.tif! Desktop/cu.par! epr/cu.spc gel.img/scan.ini"
+  with_drive(epr + imager, paths, () => {
+    expect run_command("lab drive") == CommandResult {
+      stdout: """
+        Run 1: epr/cu
+          Bruker EPR; incomplete, stripped; 1 file, 1 B
+          missing cu.par
+
+        Run 2: gel.img/
+          Imager; incomplete, stripped; 1 file, 1 B
+          missing Frames/
+
+        Loose files
+          Desktop/Frames/1.tif
+          Desktop/cu.par
+
+        2 runs (0 complete, 2 incomplete), 2 loose files
+
+        """,
+    }
+  })
+}
