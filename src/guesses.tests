@@ -115,6 +115,43 @@ test "rivals' members come in the order described, even if a rival is from furth
   expect text.contains("perhaps x/b (loose)\n  if C, missing c\n")
 }
 
+test "a folder whose required files are all empty is a guess too" {
+  expect report(masshunter + chemstation, "a.d/data.ms! x/MSScan.bin y/MSPeak.bin!").starts_with("""
+    Run 1: a.d/
+      ChemStation; incomplete, perhaps split; 1 file (1 extra), 0 B
+      also claimed by MassHunter (less specific)
+      empty a.d/data.ms
+      missing data.ms | *.ch
+      if MassHunter, missing AcqData/MSScan.bin
+        perhaps x/MSScan.bin (loose)
+
+    """)
+}
+
+test "a rival isn't timed from an empty file, unless that's optional for it" {
+  lab =
+    "[A];folder a*.d;required log;[B];folder *.d;required run;{each("required", "optional")} log"
+  clues = if lab.contains("optional") { "loose, written 5 s apart" } else { "loose" }
+  expect report(lab, "a.d/log!@5 x/run").contains("if B, missing run\n    perhaps x/run ({clues})")
+}
+
+test "a rival doesn't lack what it has in a folder that empty files won" {
+  lab = "[A];folder *.d;required a;required b;[B];folder *.d;required c;required d"
+  text = report(lab, "s.d/a! s.d/b! s.d/c@5 x/c x/d")
+  expect text.contains("missing b\n  if B, missing d\n    perhaps x/d (loose, written 5 s apart)\n")
+  expect not text.contains("missing c")
+}
+
+test "only a folder is a guess, and only among the instruments that write folders" {
+  lab = `[A];required {name}.raw;[B];required {name}.raw;companion {name}.idx;`
+    + "[C];folder *.d;required *.raw;[D];folder *;required *.raw;companion log"
+  for paths in ["s.raw! x/s.idx x/log", "s.d/s.raw! x/s.idx"] {
+    text = report(lab, paths)
+    expect text.contains("also claimed by B") and text.contains("also claimed by D")
+    expect not text.contains("  if ")
+  }
+}
+
 // Every folder's description now fits e.z/, which is empty and is the first run.
 fn with_emptied_folder(drawn: World) -> World {
   lab = drawn.lab.map(each => Description { ..each, folder: each.folder.map(_ => "*.z") })

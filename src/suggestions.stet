@@ -101,8 +101,9 @@ fn incomplete_runs(seen: Drive, listed: Inventory) -> List<Seeker> {
   seekers
 }
 
-// If a run has no required member or companion, its instrument is a guess, so it may be its rivals'
-// members that it lacks. Returns a list for each run, of those for which something turned up.
+// If a folder's run has no required member or companion, its instrument is a guess, so it may be
+// its rivals' members that it lacks. Returns a list for each run, of those for which something
+// turned up.
 pub fn suggest_for_rivals(
   seen: Drive,
   lab: [Instrument],
@@ -111,14 +112,24 @@ pub fn suggest_for_rivals(
 ) -> List<List<MissingMember>> {
   var seekers = List<Seeker>()
   for id, run in listed.runs {
-    if listed.missing[id] != lab[run.instrument].needed() { continue }
+    if not run.place.is_folder() or listed.missing[id] != lab[run.instrument].needed() { continue }
     for rival in run.rivals {
+      instrument = lab[rival.instrument]
+      if instrument.layout is :shared_name(_) { continue }
       members = candidates.matches_in(seen, run.place.folder, lab, rival.instrument)
         .filter(found => listed.holdings[found.file]?.run == id)
+        .filter(found => found.fills_its_member(seen, instrument))
+
+      // Empty files can win a folder from a rival that has some of its members there.
+      var missing = instrument.needed()
+      if not listed.empty_members(id).is_empty() {
+        missing.retain(member => not members.any(found => found.member == member))
+      }
+
       seekers.push(Seeker {
         run: id,
         instrument: rival.instrument,
-        missing: lab[rival.instrument].needed(),
+        missing,
         written: last_written(seen, members.map(found => found.file)),
         supposed_members: Map.of(members, found => (found.file, found)),
       })
