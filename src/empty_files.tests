@@ -168,3 +168,43 @@ test "an empty file is no piece, and doesn't make its folder one" with scenarios
     }
   })
 }
+
+test "an empty file is never spare, and alone is too little to go on" with scenarios {
+  paths = "Desktop/blank.wiff.scan lc/blank.wiff usb/blank.wiff.scan!"
+  with_drive(sciex, paths, () => {
+    expect run_command("--plan lab drive") == CommandResult {
+      stdout: """
+        Run 1: Desktop/blank
+          gives to run 2
+
+        Run 2: lc/blank
+          move Desktop/blank.wiff.scan (0 min apart)
+            to lc/blank.wiff.scan
+
+        Run 3: usb/blank
+          too little to go on
+
+        1 move would complete 1 of 3 incomplete runs
+
+        """,
+    }
+  })
+}
+
+test "a plan looks for the member that an empty file leaves missing" with scenarios {
+  paths = "Desktop/cu.par! epr/cu.spc nmr/10/acqus nmr/10/fid!"
+  with_drive(bruker + epr, paths, () => {
+    expect run_command("--plan lab drive") == CommandResult {
+      stdout: """
+        Run 1: epr/cu
+          no spare piece for cu.par
+
+        Run 2: nmr/10/
+          no spare piece for fid | ser
+
+        0 moves would complete 0 of 2 incomplete runs
+
+        """,
+    }
+  })
+}

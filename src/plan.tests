@@ -122,3 +122,26 @@ test "a piece can't have the name of a folder that another run's move makes" {
   lab = `[A];folder *.d;required log;required s.par/b;` + epr
   expect blocked(lab, "a.d/log a.d/s.spc x/b x/s.par") == "a.d/s"
 }
+
+test "no move overwrites an empty file, but a piece can go beside it" {
+  expect planned(bruker, "1/acqus 1/fid! x/fid") == "1/ blocked, x/ no_spare(0)"
+  expect planned(bruker, "1/acqus 1/fid! x/ser") == "1/ x/ser>1/ser, x/ gives_to(0)"
+}
+
+test "a gap isn't measured from an empty file" {
+  expect planned(bruker, "1/acqus 1/fid!@9000 x/ser@9000") == "1/ no_spare(1), x/ no_spare(0)"
+}
+
+test "a complete run can't give up a piece and be left with only an empty file" {
+  expect planned(epr + report, "a.spc q.rep/Results/a.par q.rep/Results/table!") == "a blocked"
+}
+
+// A is crowded, and without its empty file it would lose its folder to Twin. Vague only puts s and
+// t in one zone with A's other files.
+test "a zone that lacks a run's empty file blocks nobody for that run's sake" {
+  lab = epr
+    + "[Twin];folder *.d;required log;required table;[Vague];folder *.d;required log;optional ?.par;"
+    + "[A];folder *.d;required log;required table | summary;optional run??.par | t.par"
+  paths = "a.d/log a.d/table a.d/summary! a.d/s.spc a.d/t.spc x/s.par x/t.par"
+  expect blocked(lab, "{paths} {many("a.d/run%.spc x/run%.par")}") == "{many("a.d/run%")} a.d/t"
+}

@@ -65,11 +65,12 @@ pub fn Stage.all_files(self) -> List<FileId> { List.filled_by(@drive.files.size,
 
 fn Stage.is_arrival(self, file: FileId) -> Bool { file >= @found.drive.files.size }
 
-// The run that has the file as a member, or that would once it's moved.
+// The run that has the file as a member, or that would once it's moved. An empty one counts too,
+// since the run may have won by it.
 fn Stage.owner(self, file: FileId) -> RunId? {
   if @is_arrival(file) { return @movers[file] }
   held = try @found.inventory.holdings[file]
-  if held.member is none { none } else { held.run }
+  if held.member is none and not held.is_empty_member { none } else { held.run }
 }
 
 fn Stage.count_by_owner(self, files: [FileId]) -> Map<RunId, Int> {
