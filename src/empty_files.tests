@@ -2,7 +2,9 @@
 // these tests, a path that ends in ! is an empty file's.
 import server/scenarios { CommandResult, main_host, run_command }
 import ./main
-import ./samples { thermo }
+import ./samples { drive_of, lab_of, thermo }
+import ./survey { Survey }
+import ./worlds { World }
 
 const sciex = `[Sciex];required {name}.wiff;required {name}.wiff.scan;`
 const epr = `[Bruker EPR];required {name}.spc;companion {name}.par;`
@@ -207,4 +209,47 @@ test "a plan looks for the member that an empty file leaves missing" with scenar
         """,
     }
   })
+}
+
+// The rest go by none of the survey's rules, on drawn drives.
+
+fn draw(seed: u64) -> List<World> {
+  drawn = worlds.draw(seed, 16) + worlds.draw_crowded(seed, 12) + worlds.draw_split(seed, 8)
+  worlds.with_empty_files(seed, drawn)
+}
+
+// The limit is high enough for every piece to be suggested.
+fn survey_of(world: World) -> Survey {
+  Survey(drive_of(world.paths.join(" ")), lab_of(world.descriptions()), 99)
+}
+
+fn runs_and_files(found: Survey) -> Text {
+  "{found.inventory.runs} {found.inventory.files} {found.inventory.loose}"
+}
+
+test "every run has the instrument, the rivals and the files that it would if none were empty" (
+  seed: u64,
+) {
+  for world in draw(seed) {
+    filled = World { ..world, paths: world.paths.map(path => path.replace("!", "")) }
+    expect world.with_result(runs_and_files(survey_of(world)))
+      == world.with_result(runs_and_files(survey_of(filled)))
+  }
+}
+
+test "whatever is suggested, for a run or for a rival, has some data in it" (seed: u64) {
+  for world in draw(seed) {
+    found = survey_of(world)
+    with_data = world.paths.map(path => path.cut('@').0).filter(path => not path.ends_with("!"))
+    hollow = (found.searches + found.rival_searches)
+      .flat_map(searches => searches.flat_map(search => search.suggestions))
+      .map(suggestion => found.piece_path(suggestion.piece))
+      .filter(piece => {
+        not with_data.any(
+          path => path == piece or (piece.ends_with("/") and path.starts_with(piece))
+        )
+      })
+
+    expect world.with_result("{hollow}") == world.with_result("[]")
+  }
 }

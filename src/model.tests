@@ -376,6 +376,7 @@ data Listed {
   place: Text,
   instrument: Int,
   files: List<(Text, Int)>,  // each with its member, or with -1 if it's an extra
+  empty: List<Text>,
   missing: List<Int>,
   inside: Text?,
   rivals: List<(Int, Bool)>,
@@ -384,7 +385,7 @@ data Listed {
 fn in_order(runs: [Listed], loose: [Text]) -> Text {
   lines = runs.map(run => {
     "I{run.instrument} at {run.place} in {run.inside else "none"} has {run.files.sorted()}"
-      + " and lacks {run.missing}, and beat {run.rivals.sorted()}"
+      + " with {run.empty.sorted()} empty, and lacks {run.missing}, and beat {run.rivals.sorted()}"
   })
 
   (lines.sorted() + loose.sorted()).join("\n")
@@ -401,8 +402,20 @@ fn folders_of(world: World) -> List<Text> {
   folders.keys()
 }
 
+// Once the runs have their files, an empty one only goes on filling an optional member.
+fn Contender.without_empty_files(self, world: World) -> Contender {
+  fits = @fits.filter(fit => {
+    @description.lines[fit.member].role is :optional or not world.paths.has("{fit.file}!")
+  })
+
+  Contender { ..self, fits }
+}
+
 fn modeled(world: World) -> Text {
-  files = world.paths.filter(path => not path.ends_with("~")).sorted()
+  files = world.paths
+    .filter(path => not path.ends_with("~"))
+    .map(path => "{path.trim_suffix("!")}")
+    .sorted()
   runs = runs_among(contenders(world.lab, folders_of(world), files), files)
   firsts = runs.filter(run => run.takes_extras() and not run.is_second)
   hosts = firsts.map(run => run.folder)
@@ -410,11 +423,15 @@ fn modeled(world: World) -> Text {
   listed = runs.map(run => {
     extras = left.filter(file => firsts.has(run) and host_of(file, hosts) == run.folder)
     host = if run.is_second { some(run.folder) } else { host_of(run.folder + run.name, hosts) }
+    filled = run.without_empty_files(world)
+    empty = run.fits.map(fit => fit.file).filter(file => not filled.has(file))
     Listed {
       place: "/{run.folder}{run.name}",
       instrument: run.instrument,
-      files: run.fits.map(fit => (fit.file, fit.member)) + extras.map(file => (file, -1)),
-      missing: run.missing(),
+      files: filled.fits.map(fit => (fit.file, fit.member))
+        + (extras + empty).map(file => (file, -1)),
+      empty,
+      missing: filled.missing(),
       inside: firsts
         .first_where(each => each.folder == host)
         .map(each => "I{each.instrument} at /{each.folder}"),
@@ -440,6 +457,7 @@ fn surveyed(world: World) -> Text {
     files: inventory.files[id].map(file => {
       (found.file_path(file), Int(inventory.holdings[file]?.member else -1))
     }),
+    empty: inventory.empty_members(id).map(file => found.file_path(file)),
     missing: inventory.missing[id].map(member => Int(member)),
     inside: inventory.runs[id].inside.map(
       host => "I{inventory.runs[host].instrument} at {places[host]}"
@@ -459,6 +477,14 @@ test "any lab's runs are found as a slow model finds them" (seed: u64) {
 test "so are they where many descriptions fit one folder" (seed: u64) {
   set_time_limit(120s)
   for world in worlds.draw_crowded(seed, 16) {
+    expect world.with_result(surveyed(world)) == world.with_result(modeled(world))
+  }
+}
+
+test "and where some files are empty" (seed: u64) {
+  set_time_limit(120s)
+  drawn = worlds.draw(seed, 12) + worlds.draw_crowded(seed, 10)
+  for world in worlds.with_empty_files(seed, drawn) {
     expect world.with_result(surveyed(world)) == world.with_result(modeled(world))
   }
 }
@@ -488,11 +514,12 @@ pub fn looks_like(pattern: Str, run_name: Str, path: Str) -> Bool {
 test "a loose file that looks like a missing member is suggested, so the run isn't stripped" (
   seed: u64,
 ) {
-  for world in worlds.draw(seed, 16) {
+  drawn = worlds.draw(seed, 16)
+  for world in drawn + worlds.with_empty_files(seed, drawn) {
     found = Survey(drive_of(world.paths.join(" ")), lab_of(world.descriptions()), 99)
     loose = found.inventory.loose
       .map(file => found.file_path(file))
-      .filter(path => world.paths.has(path))  // A link is no piece.
+      .filter(path => world.paths.has(path))  // A link or an empty file is no piece.
     for id, run in found.inventory.runs {
       name = (run.place.shared_name else []).utf8_lossy()
       expect found.searches[id].map(search => search.member) == found.inventory.missing[id]

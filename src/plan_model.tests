@@ -136,13 +136,16 @@ fn complete_titles(found: Survey) -> List<Text> {
   runs.filter(run => found.inventory.is_complete(run)).map(run => title(found, run))
 }
 
-fn bare(path: Str) -> Text { path.cut('@').0.trim_suffix("~") }
+const marks = ascii_set("~!")
+
+fn bare(path: Str) -> Text { path.cut('@').0.trim_chars(marks) }
 
 // Says how the steps would break the rule that a plan does no harm.
 fn harm(world: World, found: Survey, steps: [Step]) -> Text? {
   var paths = copy world.paths
   for at, step in steps {
     if steps[..at].any(earlier => earlier.from == step.from) { return "{step.from} moves twice" }
+    if paths.any(path => path.starts_with("{step.from}!")) { return "{step.from} is empty" }
     if paths.any(path => is_in_the_way(bare(path), step.to)) { return "{step.to} is taken" }
     paths.push(step.to)
   }
@@ -224,7 +227,8 @@ fn steps_of(found: Survey, each: plan.RunPlan) -> List<Step> {
 }
 
 test "a plan is what a slow model makes it" (seed: u64) {
-  for world in worlds.draw_split(seed, 10) {
+  drawn = worlds.draw_split(seed, 10)
+  for world in drawn + worlds.with_empty_files(seed, drawn) {
     found = survey_of(world)
     plans = plan.make(found)
     report = plans.flat_map(each => {
@@ -239,7 +243,8 @@ test "a plan is what a slow model makes it" (seed: u64) {
 
 // This goes by none of the rules for planning.
 test "a plan overwrites nothing, completes its runs and breaks no other" (seed: u64) {
-  for world in worlds.draw_split(seed, 10) + worlds.draw(seed, 16) {
+  drawn = worlds.draw_split(seed, 10) + worlds.draw(seed, 16)
+  for world in drawn + worlds.with_empty_files(seed, drawn) {
     found = survey_of(world)
     steps = plan.make(found).flat_map(each => steps_of(found, each))
     expect world.with_result(harm(world, found, steps) else "") == world.with_result("")

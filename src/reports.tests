@@ -101,8 +101,11 @@ fn read_json(report: Str) -> Printed {
 
 fn paths_of(items: [JsonPath]) -> List<Text> { items.map(item => unescaped(item.path)) }
 
-test "both reports print each file once, or else the place that hid it" (seed: u64, locked: u8?)
-    with scenarios {
+test "both reports print each file once, or else the place that hid it" (
+  seed: u64,
+  locked: u8?,
+  is_empty: [Bool; 5],
+) with scenarios {
   world = worlds.draw(seed, 14)[13]
   folders = world.paths.map(path => path[..(path.find_last('/') else -1) + 1])
   var paths = world.paths.map(path => "{path.trim_suffix("~")}")  // Links are in test/run.sh.
@@ -114,7 +117,10 @@ test "both reports print each file once, or else the place that hid it" (seed: u
   lab = world.descriptions().replace(";", "\n")
   scenarios.run(main.main, autostart: false, files: [("lab", lab)], () => {
     main_host().edit_disk(disk => {
-      for path in paths { disk.write_file("drive/{path}", "x") }
+      for at, path in paths {
+        disk.write_file("drive/{path}", if is_empty[at % 5] { "" } else { "x" })
+      }
+
       if is_hiding { disk.denied = ["drive/{hidden.trim_suffix("/")}"] }
     })
 

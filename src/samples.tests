@@ -30,7 +30,7 @@ pub fn masshunter_files(folder: Str) -> Text {
 // makes it empty, and @N says that it was written at second N. Any other file has one byte.
 pub fn drive_of(paths: Str) -> Drive {
   var seen = Drive("drive")
-  for word in paths.words().list().sorted_by(word => word.replace("/", " ")) {
+  for word in paths.words().list().sorted_by(word => word.replace("/", " ").replace("!", "")) {
     (path, time) = word.cut('@')
     parts = path.split('/').list()
     var folder = drive.top

@@ -8,7 +8,8 @@ pub data Description { folder: Text?, lines: List<Line> }
 
 pub data World {
   lab: List<Description>,
-  paths: List<Text>,  // as samples.drive_of takes them, so a link's ends in ~
+  // as samples.drive_of takes them, so a link's ends in ~ and an empty file's in !
+  paths: List<Text>,
 }
 
 const folder_lines: List<Text> = ["*", "*", "*", "*.d", "r?", "out"]
@@ -100,6 +101,20 @@ fn draw_split_runs(edit rng: Rng, lab: [Description], count: Size) -> List<Text>
   }
 
   paths
+}
+
+// The same worlds, with some of their files empty.
+pub fn with_empty_files(seed: u64, drawn: [World]) -> List<World> {
+  var rng = random.new(~seed), worlds = copy drawn
+  for edit world in worlds {
+    share = [0.1, 0.3, 0.7][rng.below(3)]
+    for edit path in world.paths {
+      end = path.find('@') else path.size
+      if not path.contains("~") and rng.chance(share) { path.insert(end, "!") }
+    }
+  }
+
+  worlds
 }
 
 // Whether a drive can't have files at both paths.
