@@ -20,10 +20,10 @@ with open("lab", "w") as lab:
     )
 
 
-def write(path, second=0):
+def write(path, second=0, size=1):
     os.makedirs(os.path.dirname(path), exist_ok=True)
     with open(path, "w") as file:
-        file.truncate(1)
+        file.truncate(size)
     os.utime(path, (second, second))
 
 
@@ -55,6 +55,15 @@ for n, piece in enumerate(moves):
     write(f"timed/nmr/{n}/acqus", n * 120)
     write(f"timed/{piece}", n * 120 + 5)
 check("timed", moves)
+
+# Every fid was cut off, and has an empty copy too. A ser can go beside it, but a good fid can't.
+for n in range(RUNS):
+    write(f"cut/nmr/{n}/acqus", n * 120)
+    write(f"cut/away/{n}/{'fid' if n % 2 else 'ser'}", n * 120 + 5)
+    for path in [f"nmr/{n}/fid", f"usb/{n}/fid"]:
+        write(f"cut/{path}", n * 120, size=0)
+moves = {f"away/{n}/ser": f"nmr/{n}/ser" for n in range(0, RUNS, 2)}
+check("cut", moves, blocked=[f"nmr/{n}/" for n in range(1, RUNS, 2)])
 
 # Every piece is spare for every run, and all fit alike.
 for n in range(RUNS):
