@@ -65,7 +65,8 @@ companion {name}.par
 
 - A `required` member has to be there, and is a sign of a run wherever it turns up.
 - A `companion` has to be there too, but is no sign of a run. Use it for common kinds, such as .xml.
-- An `optional` member belongs to the run if it's there.
+- An `optional` member belongs to the run if it's there. It's the only kind that an empty file can
+  fill, so a file that an instrument always leaves empty has to be described as optional.
 - `*` is any text in one name, `?` is one character, `|` separates alternatives, and a path that
   ends in `/` is every file below that folder. Patterns ignore ASCII case.
 - A comment needs a line of its own. A folder, required, companion or optional line is refused if a
@@ -104,6 +105,12 @@ same path, is inside the first, and has only its members among the files that th
 list. If several descriptions qualify, the most specific is the second, but never one that requires
 only bare wildcards. As rivals for the folder, the first names only descriptions with a telling
 name, and the second only those without one.
+
+**Empty files.** A copy that's cut off leaves a file of 0 bytes. That's still a sign of a run, and
+counts like any other file in all of the above. But where it would fill a required member or
+companion, it's an extra instead, even among files that share a name, and gets a line `empty PATH`.
+Its time isn't used, and the member is missing unless another file fills it. An empty file is never
+suggested or spare, and doesn't make its folder a piece.
 
 **Suggestions.** Pieces with the run's name come first, then those that were written closest to it,
 and then the nearest on the drive. One that a complete run needs comes last. A run is *perhaps
@@ -162,6 +169,9 @@ With `--json` it writes `moves` (`run`, `from`, `to`, `minutes`), `left` (`run`,
 and `not_read`.
 
 ## Limits
+- Contents aren't read, so a file that was cut off partway still counts.
+- A plan doesn't overwrite even an empty file. If a piece needs its name, the run is blocked until
+  you remove it.
 - Close times are only evidence, so read a plan before you carry it out.
 - A plan takes names that differ in case to be different, as Linux does. On a drive that ignores
   case, or that has changed since, a new name may be taken, so move with `mv -n`.
@@ -175,9 +185,11 @@ and `not_read`.
 Proved, for any descriptions and whatever files the walk finds:
 - The inventory has each of those files exactly once, in one run or as loose.
 - A file that fills a member is in its run's place, and fits one of that member's patterns. An extra
-  is somewhere in its run's folder. No link, pipe or device is in a run.
+  is somewhere in the folder of a folder's run, or else is empty and fits one of its run's required
+  members or companions. No link, pipe or device is in a run.
 - A run is called complete exactly when each of its required members and companions is filled by one
-  of its own files, so neither a suggestion nor a piece from outside its place completes it.
+  of its own files, and such a file is never empty. So neither a suggestion, an empty file nor a
+  piece from outside its place completes it.
 - The runs, with their instruments and files, are the same whatever is suggested, for a run or for
   its rivals.
 - No run is called stripped if the walk recorded a place that it didn't read. That it records every
@@ -191,9 +203,10 @@ Proved, for any descriptions and whatever files the walk finds:
 
 The proofs say which files a run may hold, and not that it gets them. That every run is found, and
 which run and member a file goes to when it fits several, is only tested. So is keeping a dropped
-run's files from the run around it, and telling two runs in one folder apart. The proofs start from
-the patterns as they were read, take the library's word for what a wildcard matches, and leave out
-the rule about leading dots. They end at the inventory and the picks, before anything is printed.
+run's files from the run around it, telling two runs in one folder apart, and that an empty file
+competes like any other and fills an optional member. The proofs start from the patterns and sizes
+as they were read, take the library's word for what a wildcard matches, and leave out the rule about
+leading dots. They end at the inventory and the picks, before anything is printed.
 
 The compiler checks that the program can only read files, and at run time it's confined to its two
 operands.
@@ -204,10 +217,12 @@ checked on every call: the moves are made on a copy of what the walk saw, which 
 Only tested: reading descriptions, the walk, suggestions, plans, the reports and the jobs above.
 Besides examples, and a failure at each file call, the tests draw labs and drives at random:
 - src/model.tests compares the inventory with a slow model's, for folders, shared names,
-  alternatives, wildcards and ties. It also checks that no run is left among the loose files, and
-  that a loose file with a missing piece's name is suggested.
+  alternatives, wildcards, ties and empty files. It also checks that no run is left among the loose
+  files, and that a loose file with a missing piece's name is suggested.
 - src/misleading.tests checks that no sure piece is overlooked, and no plainly false one suggested.
 - src/guesses.tests checks that an emptied folder is offered its rivals' pieces.
+- src/empty_files.tests checks that empty files change no run's instrument or files, and that
+  nothing empty is suggested.
 - src/dropping.tests checks that runs keep their files when another run is put around them.
 - src/sharing.tests checks that two whole runs in one folder are both found, with their own files.
 - src/survey.tests nests, splits and strips runs, and expects to find them as they were made.
