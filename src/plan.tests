@@ -140,7 +140,8 @@ test "a complete run can't give up a piece and be left with only an empty file" 
 // t in one zone with A's other files.
 test "a zone that lacks a run's empty file blocks nobody for that run's sake" {
   lab = epr
-    + "[Twin];folder *.d;required log;required table;[Vague];folder *.d;required log;optional ?.par;"
+    + "[Twin];folder *.d;required log;required table;"
+    + "[Vague];folder *.d;required log;optional ?.par;"
     + "[A];folder *.d;required log;required table | summary;optional run??.par | t.par"
   paths = "a.d/log a.d/table a.d/summary! a.d/s.spc a.d/t.spc x/s.par x/t.par"
   expect blocked(lab, "{paths} {many("a.d/run%.spc x/run%.par")}") == "{many("a.d/run%")} a.d/t"
