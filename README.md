@@ -189,30 +189,37 @@ Proved, for any descriptions and whatever files the walk finds:
   members or companions. No link, pipe or device is in a run.
 - A run is called complete exactly when each of its required members and companions is filled by one
   of its own files, and such a file is never empty. So neither a suggestion, an empty file nor a
-  piece from outside its place completes it.
+  piece from outside its place completes it. But one file is enough for a member, so a run with a
+  good `_FUNC001.DAT` can be complete though its `_FUNC002.DAT` is empty or gone.
 - The runs, with their instruments and files, are the same whatever is suggested, for a run or for
   its rivals.
 - No run is called stripped if the walk recorded a place that it didn't read. That it records every
   such place is only tested.
 - A piece is labeled as needed by a complete run only if it fills one of that run's required members
   or companions. Finding the pieces, and getting their labels into the report, is only tested.
-- Specificity ranks any two different scores, never in a circle, and more required members found
-  always ranks higher. Working out the scores, and giving files out in that order, is only tested.
-- Matching never picks one file for two missing members. Which file it picks, and turning its picks
+- Competing descriptions can always be put in order, and the one with more required members and
+  companions found comes first. Counting what each has found, and giving files out in that order, is
+  only tested.
+- A plan never picks one file for two missing members. Which file it picks, and turning its picks
   into moves, is only tested.
 
 The proofs say which files a run may hold, and not that it gets them. That every run is found, and
 which run and member a file goes to when it fits several, is only tested. So is keeping a dropped
 run's files from the run around it, telling two runs in one folder apart, and that an empty file
-competes like any other and fills an optional member. The proofs start from the patterns and sizes
-as they were read, take the library's word for what a wildcard matches, and leave out the rule about
-leading dots. They end at the inventory and the picks, before anything is printed.
+competes like any other and fills an optional member.
+
+The proofs start from the patterns, names and sizes as they were read, and stop before anything is
+printed. They trust Stet's library to match wildcards, and leave out the rule that only a dot
+matches a leading dot.
 
 The compiler checks that the program can only read files, and at run time it's confined to its two
 operands.
 
-That a plan overwrites nothing, completes its runs and breaks no complete one isn't proved, but is
-checked on every call: the moves are made on a copy of what the walk saw, which is surveyed again.
+Every plan is checked before it's printed, by making its moves on a copy of what the walk saw and
+surveying that again. The check, which isn't proved, is that nothing is overwritten, that each run
+with moves becomes complete, and that each complete run stays so. It can't tell whether a piece is
+the run's own. And a complete run can still lose a file that it would be complete without, such as
+one in its `Results/`.
 
 Only tested: reading descriptions, the walk, suggestions, plans, the reports and the jobs above.
 Besides examples, and a failure at each file call, the tests draw labs and drives at random:
