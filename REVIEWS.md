@@ -89,3 +89,85 @@ unless they say otherwise. Files have one byte and the same time, and `=0` marks
 7. **More names count as the same than NOTES.md says.** Spaces at either end are ignored, and `ß`
    is `ss`. So a plan renames `d/a .wiff.scan` to `lc/a.wiff.scan`, and `d/Masse.wiff.scan` to
    `lc/Maße.wiff.scan`.
+
+## 2027-01-07, a second review, at 8007962
+
+The code is as it was for the review above, so its bugs and questions stand. I found no panic, one
+inventory that loses a whole run without a word, and one rare plan that can't be carried out.
+
+### What I tried
+All of it was with the built program, on a disk or a tmpfs.
+- Changing the drive during a walk: folders renamed, removed, or replaced by a link, a file or a
+  pipe, also 100 levels down, and DRIVE itself renamed or removed. A limit of 6 open files.
+- About 83,000 random labs and drives, with hidden names, accents and `{name}` after a prefix. Links
+  and an unrelated drive alongside changed no run, and `--suggestions` changed no run's condition.
+  Planning again after each plan was carried out did no harm, and always came to an end.
+- About 22,000 drives of the example's runs, nested and with Bruker runs emptied into them. Each
+  whole run was found with just its own files. Then I dragged one piece away, which gave case 3.
+- About 2,300 small drives, each repeated 2,000 times side by side or inside a run, or nested 150
+  times. No plan took a second. With 208 instruments, 225,000 files took 17 s, and 31 s to plan.
+- The largest and smallest times, odd operands, the output as INSTRUMENTS or inside DRIVE, slips in
+  a description, and what Windows and Macs leave on a drive.
+
+Mounts and a drive that ignores case are still untried, since I may not mount anything here.
+
+### Bugs
+Files have one byte and the same time, unless it says otherwise.
+
+**1. A whole run disappears into a neighbor whose name begins its own.** The lab is:
+
+```text
+[Camera]
+required {name}_*.tif
+companion {name}.xml
+optional {name}.log
+```
+
+One folder has `gel.xml`, `gel.log`, `gel_001.tif`, `gel_2.xml` and `gel_2_001.tif`.
+
+- Right: two complete runs, `gel` and `gel_2`. README.md says that a run keeps its files even where
+  another's pattern covers them, unless nothing tells them apart, and here `gel_2.xml` does. There
+  are two runs without `gel.log`, with a `gel_2.log` as well, or if the `.xml` is `required`.
+- Seen: one complete run, `gel`, with both images as members, and `gel_2.xml` is loose. No rival is
+  named, in the text or the JSON. If `gel_001.tif` is gone or empty, `gel` is still called complete,
+  by the other run's image.
+
+README.md's order for competing claims does favor `gel`, for its optional member. I count this as a
+bug all the same, since no owner would want a log file to decide whether another run exists.
+
+**2. A plan can move a file to a name that's too long to exist.** This is rare, and loses nothing.
+With example/instruments.txt, make `lc/A.wiff` and `usb/B.wiff.scan`. A is 83 times `e` and U+0301,
+as a Mac encodes `é`, and B is 83 times U+00E9.
+
+- Right: `blocked`, since rule 9 says that a whole plan can be carried out.
+- Seen: a move to `lc/A.wiff.scan`, a name of 259 bytes, and "1 move would complete 1 of 2
+  incomplete runs". `mv` fails with "File name too long".
+
+### For the owner
+These follow the rules as they're written. They use example/instruments.txt unless they say
+otherwise.
+
+1. **A folder that's renamed during a survey is left out, with no warning.** Take `a/x.wiff`, a
+   large `m/`, and `z/` with `x.wiff.scan` and a whole Bruker run. Rename `z` while `m/` is being
+   read. Nothing in it is listed, `a/x` is "stripped", nothing is "not read", and the exit code is
+   0. It's the same if all of DRIVE is removed then. NOTES.md says that the survey is no snapshot,
+   but README.md doesn't. Should a folder that has gone be listed as not read?
+2. **A plan can break a complete run that it couldn't read all of.** The lab has `folder *.img`,
+   `required scan.ini` and `required Frames/`. `a.img` has two frames and no `scan.ini`, and `b.img`
+   is whole, but access to its `Frames/` is denied. The plan moves `b.img/scan.ini` to `a.img`. It
+   does list the folder as not read, and exits with 1. Should such a run give nothing?
+3. **Stray Bruker files can hide an Agilent run.** `a.d/DAD1A.ch` is a complete run, but with
+   `a.d/acqus` and `a.d/pdata/1/1r` there's only a stripped Bruker run. And with `a.d/notes.txt` and
+   MassHunter's three files in `Desktop/AcqData/`, one stray `a.d/fid` makes the folder a stripped
+   Bruker run, and those files aren't suggested. Agilent is named as a rival in both. Should a
+   complete run come first, and should a telling rival's pieces be looked for?
+4. **A plan can join folders that are named for different samples.** With `aspirin.fid/procpar`, and
+   `caffeine.fid/fid` written 30 minutes later, it files caffeine's data under aspirin. Two `.d`
+   folders are joined in the same way. Should two different telling names leave a run undecided?
+5. **Clutter can stand in for data.** With the lab of case 2, a `Frames/` that holds only
+   `Thumbs.db` completes its run. A recycle bin's `$IAB12CD.raw`, which only records a deletion, is
+   a complete Thermo run. Should a lab be able to list names to ignore?
+6. **Some slips in a description lose every run, with exit code 0.** A no-break space after
+   `required {name}.raw`, as in text pasted from a web page, can't be seen, and leaves `a.raw`
+   loose. After `companion {name}.par`, it makes a whole run "stripped". Quotes around a pattern and
+   a `; comment` after one lose the runs too. Should unusual spaces be refused?
