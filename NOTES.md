@@ -1,13 +1,7 @@
 # Notes
 
 ## Open questions about the spec
-- **May a plan put a piece in the place of an empty file?** We say no, by rule 9, so the run is
-  blocked until the empty file is removed. A piece with another name, such as a `ser` for an empty
-  `fid`, is moved as usual.
-- **Is a run's instrument a guess, if all of its required files are empty?** We say yes for a
-  folder's run, as if they were gone, so its rivals' pieces are looked for. That leaves out a rival
-  with no folder line, and a member that the rival has in the folder. A run of files that share a
-  name is never a guess.
+None.
 
 ## Rules that must always hold
 1. Every file is in exactly one run, or else is listed as loose.
@@ -65,6 +59,9 @@
   `Results/` is missing if all that it holds is an optional `Results/report.txt`.
 - An empty file goes by that member too. If it's required or a companion, the file is an extra with
   an `empty` line, even if a vaguer optional pattern fits it as well.
+- A folder's run whose required files are all empty is a guess, as if they were gone, so its rivals'
+  pieces are looked for. That leaves out a rival with no folder line, and a member that the rival
+  has in the folder. A run of files that share a name is never a guess.
 - The JSON has no field for the `empty` lines. Such a file has a `size` of 0 and no `member`.
 - `{name}` has to be spelled the same in all of a run's files. Suggestions ignore its case and how
   its accents are encoded.
@@ -101,6 +98,9 @@
   competes for the files that are spare for it, as do the members of runs that get no moves.
 - A move is blocked if anything has its new name now, even a file that another move takes away. So
   the moves can be made in any order. A name that differs only in case is another name.
+- A plan never puts a piece in the place of an empty file, by rule 9, so the run is blocked until
+  the empty file is removed. A piece with another name, such as a `ser` for an empty `fid`, is moved
+  as usual.
 - A plan spells a new folder as the pattern does. Of folders that differ only in case, it uses the
   one that has the most of the pattern's path, then one that's spelled as the pattern is, and then
   the first.
