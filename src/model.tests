@@ -20,6 +20,7 @@ data Contender {
   folder: Text,  // with a slash after each name
   name: Text,    // empty for a folder's run
   fits: List<Fit> = [],
+  told_apart: List<(Text, Text)> = [],  // a companion, and a shorter name that doesn't fit it
   is_dropped: Bool = false,
   is_second: Bool = false,         // whether it could only be its folder's second run
   rivals: List<(Int, Bool)> = [],  // the other instruments that it beat, and whether by a tie
@@ -89,6 +90,26 @@ fn Contender.best_fit(self, file: Str) -> Fit? {
   fits.min_by(fit => (-fit.exactness, -fit.spelled, Int(@description.lines[fit.member].role)))
 }
 
+// The shorter names under which a required pattern fits a file that it also fits under this one.
+fn Contender.shorter_names(self) -> List<Text> {
+  patterns =
+    @description.lines.filter(line => line.role is :required).flat_map(line => line.patterns)
+  List.filled_by(@name.size, size => "{@name[..size]}").filter(name => {
+    shorter = Contender { ..self, name }
+    name != "" and patterns.any(pattern => @fits.any(fit => {
+      @fit(0, pattern, fit.file) is not none and shorter.fit(0, pattern, fit.file) is not none
+    }))
+  })
+}
+
+fn Contender.own_companions(self) -> List<(Text, Text)> {
+  @fits.filter(fit => @description.lines[fit.member].role is :companion).flat_map(fit => {
+    @shorter_names()
+      .filter(name => Contender { ..self, name }.best_fit(fit.file) is none)
+      .map(name => (fit.file, name))
+  })
+}
+
 fn contenders(lab: [Description], folders: [Text], files: [Text]) -> List<Contender> {
   var all = List<Contender>()
   for folder in folders {
@@ -110,6 +131,7 @@ fn contenders(lab: [Description], folders: [Text], files: [Text]) -> List<Conten
       for name in names {
         var next = Contender { instrument, description, folder, name }
         next.fits = files.filter_map(file => next.best_fit(file))
+        next.told_apart = next.own_companions()
         if next.is_a_run() { all.push(next) }
       }
     }
@@ -122,7 +144,10 @@ fn contenders(lab: [Description], folders: [Text], files: [Text]) -> List<Conten
 
 fn Contender.is_telling(self) -> Bool { letters(@description.folder else "") > 0 }
 
-fn Contender.is_sign(self, fit: Fit) -> Bool { @description.lines[fit.member].role is :required }
+fn Contender.is_sign(self, fit: Fit) -> Bool {
+  @description.lines[fit.member].role is :required
+    or @told_apart.any(((file, _)) => file == fit.file)
+}
 
 fn Contender.is_a_run(self) -> Bool { @is_telling() or @fits.any(fit => @is_sign(fit)) }
 
@@ -174,9 +199,16 @@ fn Contender.is_guest_of(self, host: Contender, all: [Contender]) -> Bool {
   })
 }
 
+fn Contender.is_told_from(self, shorter: Contender) -> Bool {
+  (@instrument, @folder) == (shorter.instrument, shorter.folder)
+    and @told_apart.any(((_, name)) => name == shorter.name)
+}
+
 fn Contender.after_giving_way(self, all: [Contender]) -> Contender {
   guests = all.filter(each => {
-    each.folder.starts_with(@folder) and each.is_inside(self) and each.is_guest_of(self, all)
+    each.folder.starts_with(@folder)
+      and each.is_inside(self)
+      and (each.is_guest_of(self, all) or each.is_told_from(self))
   })
 
   fits = @fits.filter(fit => not guests.any(guest => {
@@ -477,6 +509,14 @@ test "any lab's runs are found as a slow model finds them" (seed: u64) {
 test "so are they where many descriptions fit one folder" (seed: u64) {
   set_time_limit(120s)
   for world in worlds.draw_crowded(seed, 16) {
+    expect world.with_result(surveyed(world)) == world.with_result(modeled(world))
+  }
+}
+
+test "and where one run's name begins another's" (seed: u64) {
+  set_time_limit(120s)
+  drawn = worlds.draw_neighbors(seed, 14)
+  for world in drawn + worlds.with_empty_files(seed, drawn[8..]) {
     expect world.with_result(surveyed(world)) == world.with_result(modeled(world))
   }
 }

@@ -1,4 +1,5 @@
 // Runs of one instrument in one folder, where one's name begins the other's.
+import random
 import ./plan
 import ./samples { drive_of, lab_of, settled }
 import ./survey { Survey }
@@ -32,4 +33,45 @@ test "a companion that the shorter name's patterns fit tells nothing apart" {
   lab = camera + each(`optional {name}_*.xml`, `optional {name}_*`)
   paths = "gel.log gel.xml gel_001.tif {gel_2}"
   expect settled(lab, paths) == "Camera({paths})"
+}
+
+// What else the lab describes. Each of these names the companions as exactly as the camera does.
+const bystanders: List<Text> = [
+  "",
+  "[Host];folder *.d;required index;optional *.xml;",
+  "[Notes];folder *;required *.xml;required absent;",
+]
+
+// This goes by how the files were made, and by none of the rules for nesting or competing.
+test "a run that has an image and its companion keeps its files, and gets no other's" (seed: u64) {
+  var rng = random.new(seed)
+  for _ in 0..20 {
+    (before, gap) = (["", "img"][rng.below(2)], ["_", "-", "."][rng.below(3)])
+    (image, log) = ("{before}\{name}{gap}*.tif", `{name}.log`)
+    lab = "[Camera];required {image};companion \{name}.xml;"
+      + "{["optional", "companion"][rng.below(2)]} {log};{bystanders[rng.below(bystanders.size)]}"
+
+    // For each file, the name of the run that wrote it.
+    var makers = Map<Text, Text>(), with_images = List<Text>()
+    for name in ["a", "a_b", "a_b_c", "a_b_c_d", "a_e"].map(each => each.replace("_", gap)) {
+      if rng.chance(0.3) { continue }
+      images = List.filled_by(rng.below(3), n => image.replace("*", "{n}"))
+      if not images.is_empty() { with_images.push(name) }
+      for pattern in images + [`{name}.xml`] + if rng.chance(0.5) { [log] } else { [] } {
+        makers["x.d/{pattern.replace(`{name}`, name)}"] = name
+      }
+    }
+
+    paths = makers.keys().map(path => if rng.chance(0.15) { "{path}!" } else { path }).join(" ")
+    found = Survey(drive_of("x.d/index {paths}"), lab_of(lab), 1)
+    for file, holding in found.inventory.holdings {
+      path = found.file_path(file)
+      maker = makers.get(path) else continue
+      holder = holding.map(held => found.run_path(held.run)) else "x.d/"
+      if holder != "x.d/" or with_images.has(maker) {
+        expect "{lab} on {paths}: {path} is in {holder}"
+          == "{lab} on {paths}: {path} is in x.d/{maker}"
+      }
+    }
+  }
 }
