@@ -1,7 +1,9 @@
 # Notes
 
 ## Open questions about the spec
-None.
+- **Is a longer name a run by its companion alone?** We say yes, as it would be if the companion
+  were required. So beside a whole `gel_2_b`, a `gel_2.xml` with no image is an incomplete run,
+  since `gel` is a shorter name for that image. A `gel.xml` with no image is loose.
 
 ## Rules that must always hold
 1. Every file is in exactly one run, or else is listed as loose.
@@ -23,6 +25,8 @@ None.
 10. Whether a file is empty never changes a run's instrument or files. On a drive with no empty
     files, the rules about them change no answer.
 11. An empty file is never suggested or spare, and doesn't make its folder a piece.
+12. A run with a companion of its own, as README.md describes, is never swallowed by a shorter name
+    of the same instrument.
 
 ## Other rules
 - Pieces can make a complete run where they land, and the runs that lost them are then called
@@ -53,6 +57,10 @@ None.
   file left.
 - If a third description accounts for a dropped run's required file, the dropped run still keeps its
   files from any run that's further out.
+- If a third description accounts for the companion that tells two names apart, it competes with the
+  longer name as usual, but the shorter name still gives way.
+- A file that the shorter name's pattern spells out more of isn't kept for the longer name. They
+  compete for it.
 - A folder with a telling name is a run even if it has no member, so `*.d` takes in a `conf.d`.
 - The surveyed folder can be a run itself, under its real name.
 - A file fills one member: the one whose pattern spells out the most of its name. So a required

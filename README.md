@@ -64,7 +64,8 @@ companion {name}.par
 ```
 
 - A `required` member has to be there, and is a sign of a run wherever it turns up.
-- A `companion` has to be there too, but is no sign of a run. Use it for common kinds, such as .xml.
+- A `companion` has to be there too, but is no sign of a run by itself. Use it for common kinds,
+  such as .xml.
 - An `optional` member belongs to the run if it's there. It's the only kind that an empty file can
   fill, so a file that an instrument always leaves empty has to be described as optional.
 - `*` is any text in one name, `?` is one character, `|` separates alternatives, and a path that
@@ -96,6 +97,11 @@ and competes again with them.
 A dropped folder that has only one member left keeps the rest of its files too, as extras. But if
 the outer run has a member there whose pattern spells out some of that folder's name, or of a name
 below it, the folder is the outer run's own, and the one member is a stray piece.
+
+**One name that begins another.** `{name}_*.tif` fits `gel_2_001.tif` under both `gel` and `gel_2`.
+If one required pattern fits a file under two names, and the longer has a companion that the
+shorter's patterns don't fit, such as `gel_2.xml`, the longer is a run too. It keeps its files, just
+as if that companion were required.
 
 **Two runs in one folder.** Of the descriptions that fit a folder by a telling name, take the most
 specific. If it has a required member there, and the files that it doesn't list fill every required
@@ -231,6 +237,7 @@ Besides examples, and a failure at each file call, the tests draw labs and drive
 - src/empty_files.tests checks that empty files change no run's instrument or files, and that
   nothing empty is suggested.
 - src/dropping.tests checks that runs keep their files when another run is put around them.
+- src/neighbors.tests checks that runs whose names begin each other keep their own files.
 - src/sharing.tests checks that two whole runs in one folder are both found, with their own files.
 - src/survey.tests nests, splits and strips runs, and expects to find them as they were made.
 - src/reports.tests reads both inventories back. They have to agree, and to print each file exactly

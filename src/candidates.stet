@@ -5,6 +5,7 @@ import ./fitting {
   fits_a_name, fits_a_path, fits_member, has_name, is_at_path, leads_to, leads_to_or_above,
 }
 import ./instruments { Choice, Instrument, InstrumentId, MemberId }
+import ./neighbors { Distinction }
 import ./patterns { Glob, NamePattern, PathPattern }
 
 // Where a run is: a folder, or the files in that folder that share a name.
@@ -42,6 +43,8 @@ pub data Candidate {
   is_dropped: Bool = false,  // whether its folder was found to be a run inside another
   is_second: Bool = false,   // whether it can only be the second of two runs in its folder
   turn: Size = 0,            // if it's a winner, how many won before it
+  // What tells it from shorter names that fit its files.
+  distinction: Frozen<Distinction>? = none,
 }
 
 // Whether the folder's name is a sign of a run by itself, as with `*.d` and not with `*`.
@@ -52,7 +55,13 @@ pub fn Candidate.shows_a_run(self, instrument: Instrument) -> Bool {
 }
 
 pub fn Candidate.has_a_required_member(self, instrument: Instrument) -> Bool {
-  @matches.any(found => instrument.members[found.member].role.marks_a_run)
+  @matches.any(found => @is_marked_by(found, instrument))
+}
+
+// A companion that tells it from a shorter name counts as a required member.
+pub fn Candidate.is_marked_by(self, found: Match, instrument: Instrument) -> Bool {
+  instrument.members[found.member].role.marks_a_run
+    or (@distinction is some(own) and own.companions.has(found.file))
 }
 
 // Whether one is for a folder's first run and the other for its second. Those two don't compete.
@@ -135,7 +144,8 @@ pub fn find(seen: Drive, lab: [Instrument]) -> List<Candidate> {
       for candidate in take found {
         invariant all_sound(all, seen, lab)
 
-        best = with_best_matches(candidate, instrument)
+        var best = with_best_matches(candidate, instrument)
+        best.distinction = neighbors.distinguish(best, seen, instrument).map(Frozen.of)
         if best.shows_a_run(instrument) { all.push(best) }
       }
     }

@@ -35,6 +35,25 @@ test "a companion that the shorter name's patterns fit tells nothing apart" {
   expect settled(lab, paths) == "Camera({paths})"
 }
 
+test "nor does one, if it takes two patterns to fit the file under both names" {
+  lab = `[Camera];required {name}.tif | {name}_*.tif;companion {name}.xml;optional {name}.log`
+  expect settled(lab, "gel.log gel.tif gel.xml gel_2.tif gel_2.xml")
+    == "Camera(gel.log gel.tif gel.xml gel_2.tif) gel_2.xml"
+}
+
+test "such a companion is a sign of a run, though the image goes to a name that's longer still" {
+  expect settled(camera, "{gel_2} gel_2_b.xml gel_2_b_001.tif")
+    == "Camera({gel_2}) Camera(gel_2_b.xml gel_2_b_001.tif)"
+  expect settled(camera, "gel_2.xml gel_2_b.xml gel_2_b_001.tif")
+    == "Camera(gel_2.xml) Camera(gel_2_b.xml gel_2_b_001.tif)"
+}
+
+test "a run around both keeps the files that it names as exactly" {
+  lab = camera + "[Host];folder *.d;required *_*.tif;required *.xml"
+  paths = "x.d/gel.log x.d/gel.xml x.d/gel_001.tif x.d/gel_2.xml x.d/gel_2_001.tif"
+  expect settled(lab, paths) == "Host({paths})"
+}
+
 // What else the lab describes. Each of these names the companions as exactly as the camera does.
 const bystanders: List<Text> = [
   "",

@@ -8,13 +8,16 @@
 // the inner one is a guest only of those that are further out. Where no pattern spells out any of a
 // file's own name, the one that names a folder nearer to it is the more exact.
 //
+// A companion that tells a run from a shorter name counts as a required file. That shorter name
+// gives way to it even if a third description accounts for the companion.
+//
 // A dropped folder may have only one member left, which elsewhere would be taken for a stray, or it
 // may turn out to be a run though it was accounted for. It keeps its files too, unless the outer
 // run shows the folder to be its own. That depends on which candidates are runs, so such folders
 // are found once claims are settled.
-import ./candidates { Candidate, Match, Nesting, all_sound }
+import ./candidates { Candidate, Match, Nesting, Place, all_sound }
 import ./drive { Drive, FileId, FolderId }
-import ./instruments { Instrument }
+import ./instruments { Instrument, InstrumentId }
 
 // Below the exactness of any match.
 const unmatched = -1
@@ -42,17 +45,24 @@ pub fn give_way_to_guests(edit all: List<Candidate>, seen: Drive, lab: [Instrume
 
   seen.inherit(edit guest_depths)
 
-  var guest_exactness = List.filled(seen.files.size, unmatched)
+  var guest_exactness = List.filled(seen.files.size, unmatched), longer_names = LongerNames()
   for at, level in reverse levels {
     invariant all_sound(all, seen, lab)
 
     for index in level {
       depth = seen.folders[all[index].place.folder].depth
+      longer: read Map<FileId, Int>? = longer_names.get((all[index].instrument, all[index].place))
       all[index].cede_where(found => {
         is_in_guest = guest_depths[seen.files[found.file].folder] is some(guest_depth)
           and guest_depth > depth + found.named_folders
-        is_in_guest or found.exactness <= guest_exactness[found.file]
+        is_in_guest
+          or found.exactness <= guest_exactness[found.file]
+          or found.exactness <= (longer?.get(found.file) else unmatched)
       })
+
+      if all[index].shows_a_run(lab[all[index].instrument]) {
+        note_longer_name(edit longer_names, all[index])
+      }
     }
 
     for index in guests_by_level[at] {
@@ -256,7 +266,7 @@ fn find_guest_levels(
         named = naming(found, candidate, seen)
         edit known = namings[found.file]
         if known.last() is not some((best, _)) or named > best { known.push((named, at)) }
-        if lab[candidate.instrument].members[found.member].role.marks_a_run {
+        if candidate.is_marked_by(found, lab[candidate.instrument]) {
           (_, first) = known[known.partition_point(((other, _)) => other < named)]
           guest_levels[index] = max(guest_levels[index], first)
         }
@@ -278,5 +288,20 @@ fn naming(found: Match, candidate: Candidate, seen: Drive) -> Naming {
 fn note_exactness(edit greatest: [Int], candidate: Candidate) {
   for found in candidate.matches {
     greatest[found.file] = max(greatest[found.file], found.exactness)
+  }
+}
+
+// For a candidate, how exactly its files are named by the longer names that are told from it.
+type LongerNames = Map<(InstrumentId, Place), Map<FileId, Int>>
+
+fn note_longer_name(edit longer_names: LongerNames, candidate: Candidate) {
+  distinction = candidate.distinction else return
+  for name in distinction.shorter_names {
+    place = Place { folder: candidate.place.folder, shared_name: name }
+    edit named = longer_names.get_or_insert((candidate.instrument, place), Map())
+    for found in candidate.matches {
+      edit greatest = named.get_or_insert(found.file, unmatched)
+      greatest = max(greatest, found.exactness)
+    }
   }
 }

@@ -1,8 +1,8 @@
 #!/usr/bin/env python3
-"""Surveys two large drives and a very deep one with the built program, $PROGRAM.
+"""Surveys three large drives and a very deep one with the built program, $PROGRAM.
 
 Nearly every run is split, which is the most work for the suggestions. Pass a number of samples to
-try a larger drive. Each sample is 10 files in the first drive, and 8 in the second.
+try a larger drive. Each sample is 10 files in the first drive, 8 in the second and 5 in the third.
 """
 import json
 import os
@@ -79,6 +79,18 @@ emptied, two = result["runs"][:SAMPLES], result["runs"][SAMPLES:]
 assert all(run["condition"] == "split" and len(run["rivals"][0]["missing"]) == 2 for run in emptied)
 assert [(run["instrument"], len(run["files"])) for run in two] == [("ChemStation", 2), ("Bruker", 3)] * SAMPLES
 assert all(second["inside"] == first["run"] for first, second in zip(two[::2], two[1::2]))
+
+# One folder has them all, and every image fits the name gel too.
+with open("lab", "a") as lab:
+    lab.write("[Camera]\nrequired {name}_*.tif\ncompanion {name}.xml\noptional {name}.log\n")
+
+for name in ["gel"] + [f"gel_{n}" for n in range(SAMPLES)]:
+    for ending in [".xml", ".log", "_a.tif", "_b.xml", "_b_a.tif"]:
+        write(f"camera/{name}{ending}", 0)
+
+result = survey("camera")
+assert len(result["runs"]) == 2 * (SAMPLES + 1) and not result["loose"]
+assert all(len(run["files"]) == (2 if run["path"].endswith("_b") else 3) for run in result["runs"])
 
 # Each run is inside the last, and the paths get longer than one system call can take.
 top = os.getcwd()
