@@ -226,6 +226,26 @@ test "a plan lists what wasn't read, and exits as the survey does" with scenario
   })
 }
 
+test "a run that may be whole, though it wasn't all read, keeps its members" with scenarios {
+  lab = "[Imager];folder *.img;required scan.ini;required Frames/"
+  with_drive(lab, "a.img/Frames/1 a.img/Frames/2 b.img/Frames/1 b.img/scan.ini", () => {
+    main_host().edit_disk(disk => { disk.denied = ["drive/b.img/Frames"] })
+    expect run_command("--plan lab drive").stdout == """
+      Run 1: a.img/
+        blocked
+
+      Run 2: b.img/
+        undecided for Frames/
+
+      Not read
+        b.img/Frames: access is denied
+
+      0 moves would complete 0 of 2 incomplete runs
+
+      """
+  })
+}
+
 test "a drive with no incomplete run has an empty plan" with scenarios {
   with_drive(sciex, "a.wiff a.wiff.scan", () => {
     expect run_command("--plan lab drive")
