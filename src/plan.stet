@@ -13,6 +13,11 @@ pub type Reason = too_little | gives_to(RunId) | undecided(MemberId) | no_spare(
 pub data RunPlan { run: RunId, moves: List<Move> = [], reasons: List<Reason> = [] }
 
 pub fn make(found: Survey) -> List<RunPlan> {
+  // No move breaks a run that may be incomplete only because it wasn't all read.
+  claim every plan in result {
+    every move in plan.moves { not may_be_needed(move.file, found) }
+  }
+
   matched = Matching(found)
   var plans = List<RunPlan>()
   for run, missing in found.inventory.missing {
@@ -33,6 +38,17 @@ pub fn make(found: Survey) -> List<RunPlan> {
   }
 
   plans
+}
+
+// Whether it fills a required member or companion of an incomplete run that wasn't all read.
+spec fn may_be_needed(file: Int, found: Survey) -> Bool {
+  found.inventory.holdings.get(file) is some(some(held))
+    and found.inventory.runs.get(held.run) is some(run)
+    and held.member is some(member)
+    and found.lab.get(run.instrument)?.members.get(member)?.role != :optional
+    and found.inventory.missing.get(held.run)?.size != 0
+    and found.drive.folders.get(run.place.folder) is some(folder)
+    and if run.place.shared_name is none { folder.has_gap_below } else { folder.has_gap }
 }
 
 // The run's plan, before the other runs' moves are taken into account.

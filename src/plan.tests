@@ -76,6 +76,26 @@ test "a run is blocked if part of its folder wasn't read" {
     == "a/s blocked, a/t no_spare(1), b/u x/u.wiff.scan>b/u.wiff.scan, x/s no_spare(0), x/u gives_to(2)"
 }
 
+// The last folder of the drive can't be listed.
+fn planned_unread(descriptions: Str, paths: Str) -> Text {
+  var seen = drive_of(paths)
+  seen.add_gap(Gap { folder: seen.folders.size - 1, name: none, cause: :unreadable(:denied) })
+  outline(descriptions, seen)
+}
+
+test "an incomplete run that wasn't all read keeps even a stray that fills a required member" {
+  lab = epr + "[A];folder *.d;required log;{each("required", "companion")} out/"
+  expect planned_unread(lab, "s.spc x.d/out/s.par x.d/z/") == "s blocked, x.d/ no_spare(0)"
+}
+
+test "but it gives up an extra or an optional file, and a complete run what it can spare" {
+  lab = epr + "[A];folder *.d;required log;required table;optional out/;" + report
+  piece = each("x.d/s.par", "x.d/out/s.par")
+  expect planned_unread(lab, "s.spc x.d/log {piece} x.d/z/") == "s {piece}>s.par, x.d/ no_spare(1)"
+  expect planned_unread(lab, "s.spc q.rep/Results/s.par q.rep/Results/table q.rep/z/")
+    == "s q.rep/Results/s.par>s.par"
+}
+
 test "of two runs whose moves only do harm together, the later is blocked" {
   expect planned(epr + report, "a.spc b.spc c.spc q.rep/Results/a.par q.rep/Results/b.par x/c.par")
     == "a q.rep/Results/a.par>a.par, b blocked, c x/c.par>c.par"

@@ -1,7 +1,10 @@
 // A slow model of README's "Planning", on drawn drives of split runs. It starts from the inventory
 // and all of its suggestions, tries every piece against every member, and makes moves by changing
 // paths as text. It shares no code with the planner.
+import random
+import ./drive { Gap }
 import ./model { name_fits }
+import ./patterns { Name }
 import ./plan
 import ./samples { drive_of, lab_of }
 import ./suggestions { Suggestion }
@@ -12,6 +15,27 @@ import ./worlds { World, is_in_the_way }
 fn survey_of(world: World) -> Survey {
   Survey(drive_of(world.paths.join(" ")), lab_of(world.descriptions()), 999)
 }
+
+// The world without some of its files, and a survey that couldn't read those.
+fn partly_read(world: World, seed: u64) -> (World, Survey) {
+  var rng = random.new(seed), paths = List<Text>(), unread = List<Text>()
+  for path in world.paths {
+    if rng.chance(0.2) { unread.push(bare(path)) } else { paths.push(path) }
+  }
+
+  paths.extend(unread.map(path => "{folder_of(path)}"))
+  var seen = drive_of(paths.join(" "))
+  folders = List.filled_by(seen.folders.size, id => seen.folder_path(id).utf8_lossy())
+  for path in unread {
+    folder = folders.find(folder_of(path)) else panic("its folder was kept")
+    name = Name(path[folders[folder].size..])
+    seen.add_gap(Gap { folder, name, cause: :unreadable(:denied) })
+  }
+
+  (World { ..world, paths }, Survey(seen, lab_of(world.descriptions()), 999))
+}
+
+fn folder_of(path: Str) -> Str { path[..(path.find_last('/') else -1) + 1] }
 
 // Spare pieces
 
@@ -185,6 +209,16 @@ fn settled(world: World, found: Survey, pairs: [Pair], run: Int) -> (List<Step>,
   if lines.is_empty() { (steps, []) } else { ([], lines) }
 }
 
+// Whether the step takes a required member or companion from an incomplete run that wasn't all
+// read.
+fn Step.is_a_gamble(self, world: World, found: Survey) -> Bool {
+  any run in 0..found.inventory.runs.size {
+    not found.inventory.is_complete(run)
+      and found.is_partly_unread(run)
+      and needed(world, found, run).any(((_, file)) => found.file_path(file) == @from)
+  }
+}
+
 // Moves may be harmless apart and not together, so the model is told which runs got theirs. It
 // accepts that another is blocked only if its moves would do harm along with those.
 fn modeled(world: World, found: Survey, moving: [Int]) -> List<Text> {
@@ -205,6 +239,8 @@ fn modeled(world: World, found: Survey, moving: [Int]) -> List<Text> {
         takers.map(taker => "gives to run {taker + 1}")
       } else if not unsettled.is_empty() {
         unsettled
+      } else if found.is_partly_unread(run) or steps.any(step => step.is_a_gamble(world, found)) {
+        ["blocked"]
       } else if harm(world, found, others + steps) is not none {
         ["blocked"]
       } else {
@@ -226,18 +262,28 @@ fn steps_of(found: Survey, each: plan.RunPlan) -> List<Step> {
   })
 }
 
+fn expect_as_modeled(world: World, found: Survey) {
+  plans = plan.make(found)
+  report = plans.flat_map(each => {
+    moves = steps_of(found, each).map(step => "{step.from} to {step.to} {step.minutes}")
+    ["Run {each.run + 1}"] + each.reason_lines(found) + moves
+  })
+
+  moving = plans.filter(each => not each.moves.is_empty()).map(each => Int(each.run))
+  expect world.with_result("{report}") == world.with_result("{modeled(world, found, moving)}")
+}
+
 test "a plan is what a slow model makes it" (seed: u64) {
   drawn = worlds.draw_split(seed, 10)
   for world in drawn + worlds.with_empty_files(seed, drawn) {
-    found = survey_of(world)
-    plans = plan.make(found)
-    report = plans.flat_map(each => {
-      moves = steps_of(found, each).map(step => "{step.from} to {step.to} {step.minutes}")
-      ["Run {each.run + 1}"] + each.reason_lines(found) + moves
-    })
+    expect_as_modeled(world, survey_of(world))
+  }
+}
 
-    moving = plans.filter(each => not each.moves.is_empty()).map(each => Int(each.run))
-    expect world.with_result("{report}") == world.with_result("{modeled(world, found, moving)}")
+test "so is it where some files couldn't be read" (seed: u64) {
+  for drawn in worlds.draw_split(seed, 10) {
+    (world, found) = partly_read(drawn, seed)
+    expect_as_modeled(world, found)
   }
 }
 
