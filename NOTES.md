@@ -27,6 +27,8 @@
 11. An empty file is never suggested or spare, and doesn't make its folder a piece.
 12. A run with a companion of its own, as README.md describes, is never swallowed by a shorter name
     of the same instrument.
+13. A plan never takes a required member or companion from a run that may be incomplete only because
+    it wasn't all read.
 
 ## Other rules
 - Pieces can make a complete run where they land, and the runs that lost them are then called
@@ -112,4 +114,5 @@
 - A plan spells a new folder as the pattern does. Of folders that differ only in case, it uses the
   one that has the most of the pattern's path, then one that's spelled as the pattern is, and then
   the first.
-- A plan goes by what was read, so a run can give a piece though part of its folder wasn't read.
+- An incomplete run that wasn't all read keeps even a stray that fills a required `Frames/`. But it
+  can lose an optional member or an extra.

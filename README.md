@@ -169,7 +169,9 @@ A run that gets no moves has the first of these that applies:
 3. For each unsettled member, `undecided for MEMBER` if it has a spare piece, has a wildcard or is a
    folder, and otherwise `no spare piece for MEMBER`.
 4. `blocked`: part of its folder wasn't read, or its moves would overwrite something, leave it
-   incomplete, break a complete run, or change the instrument of either.
+   incomplete, break a complete run, or change the instrument of either. It's also blocked if it
+   would get a required member or companion of an incomplete run that wasn't all read, since that
+   run may be whole.
 
 With `--json` it writes `moves` (`run`, `from`, `to`, `minutes`), `left` (`run`, `path`, `reasons`)
 and `not_read`.
@@ -208,6 +210,8 @@ Proved, for any descriptions and whatever files the walk finds:
   only tested.
 - A plan never picks one file for two missing members. Which file it picks, and turning its picks
   into moves, is only tested.
+- No move takes a required member or companion from an incomplete run whose folder is marked as not
+  all read. Marking the right folders is only tested.
 
 The proofs say which files a run may hold, and not that it gets them. That every run is found, and
 which run and member a file goes to when it fits several, is only tested. So is keeping a dropped
@@ -243,7 +247,7 @@ Besides examples, and a failure at each file call, the tests draw labs and drive
 - src/reports.tests reads both inventories back. They have to agree, and to print each file exactly
   once, or else the unread folder that hid it.
 - src/plan_model.tests compares plans with a slow model's, carries them out, and checks that each
-  blocked run's moves would do harm.
+  blocked run's moves would do harm. Some of its drives have files that can't be read.
 
 Permissions and mounts are tested only on a simulated disk. 300,000 files in 180,000 runs took 2.8 s
 and 185 MB, from a warm cache. Plans for 60,000 split runs took 2 to 4 s and up to 340 MB.

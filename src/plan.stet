@@ -1,6 +1,7 @@
 // Says for each incomplete run which moves would complete it, or why it gets none.
 import ./blocking
 import ./destinations
+import ./drive { FileId }
 import ./instruments { MemberId }
 import ./matching { Matching, Want }
 import ./rehearsal { Move }
@@ -70,11 +71,22 @@ fn propose(run: RunId, found: Survey, matched: Matching) -> RunPlan {
   }
 
   if not reasons.is_empty() { return RunPlan { run, reasons } }
-  if found.is_partly_unread(run) {
+  if found.is_partly_unread(run) or moves.any(move => has_to_stay(move.file, found)) {
     RunPlan { run, reasons: [:blocked] }
   } else {
     RunPlan { run, moves }
   }
+}
+
+// A rehearsal only protects the runs that are known to be complete, and one that wasn't all read
+// may be. This goes by the file, since a stray has no giver but may fill a member such as
+// `Frames/`.
+fn has_to_stay(file: FileId, found: Survey) -> Bool {
+  held = found.inventory.holdings[file] else return false
+  member = held.member else return false
+  found.instrument_of(held.run).members[member].role.is_required
+    and not found.inventory.is_complete(held.run)
+    and found.is_partly_unread(held.run)
 }
 
 // The reasons, as both reports give them.
