@@ -80,7 +80,8 @@
 - Links are never followed, apart from DRIVE itself. Links, pipes, sockets and devices are always
   loose, even in a run's folder.
 - Mounts are entered. With `--one-file-system` they're listed as not read, which isn't a failure.
-- The survey is no snapshot, so a file that's moved while it runs may be listed twice or not at all.
+- A folder that has gone is like one that can't be listed, so it's a run if its name is telling. It
+  has gone even if a file or a link has its name now, but a new folder of that name is read instead.
 - A piece of a folder's run is suggested under any folder name, unless it's a member of a complete
   run, or is that member in a run of that instrument which has some of the same required members. A
   folder name that's all digits never counts as the same name.

@@ -177,6 +177,9 @@ With `--json` it writes `moves` (`run`, `from`, `to`, `minutes`), `left` (`run`,
 and `not_read`.
 
 ## Limits
+- A survey is no snapshot. A folder that was listed, and is gone when its turn comes, is under "Not
+  read". But a single file that goes is left out, and whatever is moved meanwhile may be listed
+  twice, under its old name or not at all. So survey a drive that nobody is changing.
 - Contents aren't read, so a file that was cut off partway still counts.
 - A plan doesn't overwrite even an empty file. If a piece needs its name, the run is blocked until
   you remove it.
@@ -242,6 +245,8 @@ Besides examples, and a failure at each file call, the tests draw labs and drive
   nothing empty is suggested.
 - src/dropping.tests checks that runs keep their files when another run is put around them.
 - src/neighbors.tests checks that runs whose names begin each other keep their own files.
+- src/changing.tests renames folders at each step of a walk, and checks that each file is listed or
+  is in a place that wasn't read.
 - src/sharing.tests checks that two whole runs in one folder are both found, with their own files.
 - src/survey.tests nests, splits and strips runs, and expects to find them as they were made.
 - src/reports.tests reads both inventories back. They have to agree, and to print each file exactly

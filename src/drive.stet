@@ -36,11 +36,12 @@ pub fn File.is_empty(self) -> Bool { @size == 0 }
 
 // A part of the drive that wasn't read: one entry of a folder, or with no name, the folder itself.
 pub data Gap { folder: FolderId, name: Name?, cause: GapCause }
-pub type GapCause = unreadable(system.FsError) | other_file_system
+pub type GapCause = unreadable(system.FsError) | gone | other_file_system
 
 pub fn GapCause.text(self) -> Text {
   match self {
     :unreadable(reason) => "{reason}"
+    :gone => "gone since it was listed, perhaps renamed or removed"
     :other_file_system => "on another file system"
   }
 }

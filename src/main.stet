@@ -74,7 +74,7 @@ fn run(options: Options) {
     fail Failure { trouble: :output_lost, message: "the {report} wasn't all written: {e}" }
   }
 
-  if found.drive.gaps.any(gap => gap.cause is :unreadable(_)) {
+  if found.drive.gaps.any(gap => gap.cause is not :other_file_system) {
     fail Failure { trouble: :partly_read, message: "part of the drive couldn't be read" }
   }
 }

@@ -81,6 +81,27 @@ test "whichever call fails, no file goes unreported" {
 }
 
 test "a top folder that opens but can't be listed isn't taken for an empty one" {
-  FileInfo.read_folder.answer_next(:failed(:other))
+  FileInfo.read_names.answer_next(:failed(:other))
   expect read_drive("lab", false) fails io.Error { reason: :other, .. }
+}
+
+test "a file system needn't list the kinds of its entries" {
+  names = ["c", "b.raw", "a.d"].map(name => Entry { name: name.bytes, kind: :unknown })
+  FileInfo.read_names.answer_next(:ok(names))
+  FileInfo.read_names.answer_next(:ok([]))
+  seen = read_drive("lab", false)
+  expect files_of(seen) == "a.d/acq/scan a.d/log b.raw c/fid"
+  expect seen.gaps.is_empty()
+}
+
+test "a folder that has gone is a gap of its own, and not of the folder that it was in" {
+  listed: List<Entry> = [
+    Entry { name: "x".bytes, kind: :file },
+    Entry { name: "y".bytes, kind: :folder },
+  ]
+  FileInfo.read_names.answer_next(:ok(listed))
+  FileInfo.read_names.answer_next(:ok([]))
+  seen = read_drive("lab", false)
+  expect gaps_of(seen) == [("y/", :gone)]
+  expect seen.folders.map(folder => folder.has_gap) == [false, true]
 }

@@ -91,3 +91,14 @@ code=0
 "$PROGRAM" --plan lab drive > /dev/full 2> err || code=$?
 test "$code" = 3
 grep -q "the plan wasn't all written" err
+
+# The folders go deeper than the program may have files open, and each has a file after its folder.
+path=deep
+for _ in $(seq 100); do
+  mkdir -p "$path/d"
+  : > "$path/z"
+  path="$path/d"
+done
+
+(ulimit -n 16 && exec "$PROGRAM" lab deep) > out 2> err
+test "$(tail -n 1 out)" = "0 runs (0 complete, 0 incomplete), 100 loose files"
