@@ -211,6 +211,30 @@ test "a comment after a pattern is refused, and any other # is part of the name"
   })
 }
 
+test "a pattern with an invisible space at either end is refused" with scenarios {
+  with_drive("a.spc a.par", () => {
+    scenarios.write_file("bad", "[Bruker EPR]\nrequired \{name}.spc\ncompanion \{name}.par\u{a0}\n")
+    expect run_command("bad drive") == refusal("bad:3: a pattern ends with an invisible U+00A0")
+    scenarios.write_file(
+      "bad",
+      "[Bruker NMR]\nfolder *\nrequired acqus\nrequired fid | \u{200b}ser\n",
+    )
+    expect run_command("bad drive") == refusal("bad:4: a pattern begins with an invisible U+200B")
+  })
+}
+
+test "one is allowed inside a pattern, a comment or an instrument's name" with scenarios {
+  with_drive("a\u{a0}ms.raw", () => {
+    scenarios.write_file(
+      "good",
+      "# from the web\u{a0}\n[Thermo\u{a0}MS]\nrequired \{name}\u{a0}ms.raw\n",
+    )
+    expect run_command("good drive").stdout
+      == "Run 1: a\n  Thermo\u{a0}MS; complete; 1 file, 3 B\n\n"
+        + "1 run (1 complete, 0 incomplete), 0 loose files\n"
+  })
+}
+
 fn refusal(message: Str) -> CommandResult {
   CommandResult { exit_code: 2, stderr: "runsurvey: {message}\n" }
 }
