@@ -71,3 +71,39 @@ test "any other # is part of the name" {
   expect mistake_in("[A];folder *;needs log # a")
     == "3: expected folder, required, companion or optional"
 }
+
+// Unicode's White_Space outside ASCII, and the two spaces that have no width.
+const invisible_codes = "0085 00A0 1680 2000 2001 2002 2003 2004 2005 2006 2007 2008 2009 200A 200B 2028 2029 202F 205F 3000 FEFF"
+
+// Each % marks the start of a pattern, each $ the end of one, and each & a place that's neither.
+const marked_lab =
+  `# &a&;[&A&B&];folder %*&.d$;required %log$ | %in&/&*.ch$|%fid$;companion %p&ar$;`
+    + `optional %out&/$;[C];required %{name}&.spc$;companion %q&{name}$;[D];folder %*.e/$;required x`
+
+test "an invisible space is refused at either end of every pattern, and nowhere else" {
+  for code in invisible_codes.words() {
+    space = Char.of(u32(code.parse_digits(16) else panic("{code}"))) else panic("{code}")
+    for at, mark in marked_lab.bytes {
+      if mark is not '%' | '$' | '&' { continue }
+      text = "{marked_lab[..at]}{space}{marked_lab[at..]}"
+        .replace("%", "")
+        .replace("$", "")
+        .replace("&", "")
+      line = marked_lab[..at].count(";") + 1
+      expect mistake_in(text) == match mark {
+        '%' => "{line}: a pattern begins with an invisible U+{code}"
+        '$' => "{line}: a pattern ends with an invisible U+{code}"
+        else => "none"
+      }
+    }
+  }
+}
+
+test "any other character outside ASCII may begin or end a pattern" {
+  refused = invisible_codes.words().filter_map(code => code.parse_digits(16))
+  for code in 0x80..=0xffff {
+    other = Char.of(u32(code)) else continue
+    if refused.has(code) { continue }
+    expect mistake_in("[A];folder *;required {other}") == "none"
+  }
+}
