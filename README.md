@@ -73,6 +73,8 @@ companion {name}.par
 - A comment needs a line of its own. A folder, required, companion or optional line is refused if a
   `#` follows a space or a tab, and is followed by one of those, an ASCII letter, another `#` or the
   end of the line. Any other `#` is part of the name, as in `{name} #*.csv` and `[Lab #2]`.
+- A pattern is refused if it begins or ends with white space outside ASCII, such as a no-break
+  space, or with U+200B or U+FEFF. The message gives the line and the character.
 
 ## How it decides
 

@@ -89,12 +89,13 @@ fn split_sections(text: Str) -> List<Section> {
     edit section = sections.last()
       else fail Mistake { line: number, message: "expected an instrument's name, as in [Thermo]" }
     end = line.find_in(blanks) else line.size
-    keyword = line[..end]
-    if (keyword == "folder" or Role.from_name(keyword) is not none) and has_comment(line) {
-      fail Mistake { line: number, message: "a comment needs a line of its own" }
+    next = Line { number, keyword: line[..end], value: line[end..].trim() }
+    if next.keyword == "folder" or Role.from_name(next.keyword) is not none {
+      if has_comment(line) { fail next.mistake("a comment needs a line of its own") }
+      next.refuse_invisible_ends()
     }
 
-    section.lines.push(Line { number, keyword, value: line[end..].trim() })
+    section.lines.push(next)
   }
 
   sections
@@ -112,6 +113,22 @@ fn has_comment(line: Str) -> Bool {
         or next.is_letter()
         or next == '#')
   }
+}
+
+// Text that's pasted from a web page may have spaces that `trim` leaves, and that no name has.
+fn Line.refuse_invisible_ends(self) {
+  for pattern in @value.split('|') {
+    chars = pattern.trim().char_list()
+    for (side, end) in [("begins", chars.first()), ("ends", chars.last())] {
+      if end is some(c) and is_invisible(c) {
+        fail @mistake("a pattern {side} with an invisible U+{Int(c).hex(4).upper_ascii()}")
+      }
+    }
+  }
+}
+
+fn is_invisible(c: Char) -> Bool {
+  (c.is_space() and Int(c) > 0x7f) or c is '\u{200b}' | '\u{feff}'
 }
 
 fn parse_section(section: Section) -> Instrument {
