@@ -5,9 +5,9 @@ Pass an even number of split runs, such as 60000, to try larger drives.
 """
 import json
 import os
+import resource
 import subprocess
 import sys
-import time
 
 RUNS = int(sys.argv[1]) if len(sys.argv) > 1 else 6000
 
@@ -32,15 +32,23 @@ def run(*args):
     return json.loads(done.stdout)
 
 
+def timed(*args):
+    """Also returns the processor time that it took, which other programs hardly change."""
+    start = sum(resource.getrusage(resource.RUSAGE_CHILDREN)[:2])
+    result = run(*args)
+    return result, sum(resource.getrusage(resource.RUSAGE_CHILDREN)[:2]) - start
+
+
 def check(drive, moves, blocked=()):
-    """Expects just those moves, and that they complete their runs and break no other."""
-    start = time.monotonic()
-    plan = run("--plan", "lab", drive)
-    print(f"{drive}: {time.monotonic() - start:.1f} s")
+    """Expects just those moves, soon, and that they complete their runs and break no other."""
+    plan, seconds = timed("--plan", "lab", drive)
+    survey, survey_seconds = timed("lab", drive)
+    print(f"{drive}: {seconds:.1f} s, and {survey_seconds:.1f} s to survey", flush=True)
+    assert seconds < 50 * survey_seconds, "a plan shouldn't survey the drive again for each blocked run"
     assert {move["from"]: move["to"] for move in plan["moves"]} == moves
     assert {left["path"] for left in plan["left"] if left["reasons"] == ["blocked"]} == set(blocked)
 
-    before = run("lab", drive)["runs"]
+    before = survey["runs"]
     for move in plan["moves"]:
         assert not os.path.lexists(f"{drive}/{move['to']}")
         os.rename(f"{drive}/{move['from']}", f"{drive}/{move['to']}")
@@ -94,3 +102,12 @@ for n in range(RUNS):
         write(f"crowded/{path}")
 moves = {f"q.rep/Results/s{n:06}.par": f"epr/s{n:06}.par" for n in range(RUNS - 1)}
 check("crowded", moves, blocked=[f"epr/s{RUNS - 1:06}"])
+
+# The same as the nested drive, but each report has 20 pieces.
+write(f"twenty/{top}/table")
+for n in range(RUNS):
+    for path in [f"epr/s{n:06}.spc", f"{n // 20}.rep/Results/s{n:06}.par"]:
+        write(f"twenty/{top}/{path}")
+last = [n for n in range(RUNS) if n % 20 == 19 or n == RUNS - 1]
+moves = {f"{top}/{n // 20}.rep/Results/s{n:06}.par": f"{top}/epr/s{n:06}.par" for n in set(range(RUNS)) - set(last)}
+check("twenty", moves, blocked=[f"{top}/epr/s{n:06}" for n in last])
