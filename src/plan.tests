@@ -1,3 +1,4 @@
+import random
 import ./drive { Drive, Gap }
 import ./samples { bruker, drive_of, epr, lab_of, sciex }
 
@@ -130,6 +131,39 @@ test "the right runs are blocked where a crowd of them is inside one member" {
     + " "
     + many("q.rep/Results/%.rep/Results/b%.par")
   expect blocked(epr + report, "q.rep/Results/table {paths}") == many("q.rep/Results/b%")
+}
+
+// Each report has a crowd's pieces, and each run has pieces in two reports. So whether a run may
+// have a report's last piece depends on who was blocked for the others.
+test "among crowds of any sizes, a run is blocked just if it would empty a report" (seed: u64) {
+  set_time_limit(120s)
+  var rng = random.new(seed), paths = "all.rep/Results/table"
+  count = rng.between(90, 110)
+  var reports = List.filled(count, List<Text>()), left = Map<Text, Int>()
+  for (kind, size) in [("a", rng.between(17, 25)), ("b", rng.between(17, 80))] {
+    var runs = List.filled_by(count, run => run)
+    rng.shuffle(edit runs)
+    for at, run in runs {
+      folder = "all.rep/Results/{kind}{min(at, count - 17) / size}.rep/Results"
+      paths.add(" {folder}/{run.zero_pad(3)}.{kind}")
+      reports[run].push(folder)
+      left.increment(folder)
+    }
+  }
+
+  var expected = List<Text>()
+  for run, own in reports {
+    name = "all.rep/Results/{run.zero_pad(3)}"
+    paths.add(" {name}.x")
+    if own.any(folder => left[folder] == 1) {
+      expected.push(name)
+    } else {
+      for folder in own { left[folder] -= 1 }
+    }
+  }
+
+  lab = `[X];required {name}.x;companion {name}.a;companion {name}.b;` + report
+  expect blocked(lab, paths) == expected.join(" ")
 }
 
 test "a crowd is blocked if the run around it would take their pieces" {

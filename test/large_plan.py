@@ -4,6 +4,7 @@
 Pass an even number of split runs, such as 60000, to try larger drives.
 """
 import json
+import math
 import os
 import resource
 import subprocess
@@ -87,27 +88,40 @@ text = subprocess.check_output([os.environ["PROGRAM"], "--plan", "lab", "flat"],
 assert text.endswith(f"\n{RUNS:,} moves would complete {RUNS:,} of {2 * RUNS:,} incomplete runs\n")
 check("flat", {f"Desktop/S{n}.wiff.scan": f"lc/s{n}.wiff.scan" for n in range(RUNS)})
 
-# All of this is inside one run's member. Each report has two pieces, and can only give up one.
+
+def check_reports(drive, home, report_of):
+    """Puts the runs in `home`, and each one's piece in a report, which has to keep its last file."""
+    moves, last = {}, {}
+    for n in range(RUNS):
+        report = report_of(n)
+        write(f"{drive}/{home}/s{n:06}.spc")
+        write(f"{drive}/{report}/s{n:06}.par")
+        moves[f"{report}/s{n:06}.par"] = f"{home}/s{n:06}.par"
+        last[report] = n
+    for report, n in last.items():
+        del moves[f"{report}/s{n:06}.par"]
+    check(drive, moves, blocked=[f"{home}/s{n:06}" for n in last.values()])
+
+
+# One report has all of the pieces.
+check_reports("crowded", "epr", lambda n: "q.rep/Results")
+
+# The rest are inside one run's member. No size of report, or mix of sizes, may make them slow.
 top = "all.rep/Results"
-write(f"nested/{top}/table")
-for n in range(RUNS):
-    for path in [f"epr/s{n:06}.spc", f"{n // 2}.rep/Results/s{n:06}.par"]:
-        write(f"nested/{top}/{path}")
-moves = {f"{top}/{n // 2}.rep/Results/s{n:06}.par": f"{top}/epr/s{n:06}.par" for n in range(0, RUNS, 2)}
-check("nested", moves, blocked=[f"{top}/epr/s{n:06}" for n in range(1, RUNS, 2)])
+for drive, report_of in {
+    "nested": lambda n: f"{top}/{n // 2}.rep/Results",
+    "twenty": lambda n: f"{top}/{n // 20}.rep/Results",
+    "every size": lambda n: f"{top}/{math.isqrt(n)}.rep/Results",
+    "beside a large one": lambda n: f"{top}/{n // 40 if n % 2 else 'large'}.rep/Results",
+}.items():
+    write(f"{drive}/{top}/table")
+    check_reports(drive, f"{top}/epr", report_of)
 
-# One report has all of the pieces, and has to keep one.
-for n in range(RUNS):
-    for path in [f"epr/s{n:06}.spc", f"q.rep/Results/s{n:06}.par"]:
-        write(f"crowded/{path}")
-moves = {f"q.rep/Results/s{n:06}.par": f"epr/s{n:06}.par" for n in range(RUNS - 1)}
-check("crowded", moves, blocked=[f"epr/s{RUNS - 1:06}"])
 
-# The same as the nested drive, but each report has 20 pieces.
-write(f"twenty/{top}/table")
-for n in range(RUNS):
-    for path in [f"epr/s{n:06}.spc", f"{n // 20}.rep/Results/s{n:06}.par"]:
-        write(f"twenty/{top}/{path}")
-last = [n for n in range(RUNS) if n % 20 == 19 or n == RUNS - 1]
-moves = {f"{top}/{n // 20}.rep/Results/s{n:06}.par": f"{top}/epr/s{n:06}.par" for n in set(range(RUNS)) - set(last)}
-check("twenty", moves, blocked=[f"{top}/epr/s{n:06}" for n in last])
+# Reports are three deep, and those around the others have to keep a piece too.
+def deep_report(n):
+    levels = [f"{n // 1000}.rep/Results", f"{n // 20}.rep/Results"]
+    return "/".join([top] + levels[: 0 if n % 1000 == 7 else 1 if n % 100 == 8 else 2])
+
+
+check_reports("deep", f"{top}/epr", deep_report)
