@@ -1,5 +1,6 @@
 // Chooses which runs get the moves that were matched up for them, so that the plan as a whole does
 // no harm. A search proposes whom to block, and only a rehearsal on the whole drive accepts a plan.
+import ./crowds
 import ./drive { FileId }
 import ./matching { Bulk }
 import ./rehearsal { Move, Stage }
@@ -46,10 +47,7 @@ fn without_givers(take runs: Set<RunId>, smallest_first: [Gift]) -> Set<RunId> {
 fn to_blame(stage: Stage, moving: Set<RunId>, harmed: Set<RunId>) -> Set<RunId> {
   var blamed = sift(stage, moving, zones.around(harmed, stage, crowd))
   if blamed.is_empty() { blamed = moving.intersection(harmed) }
-  if blamed.is_empty() {
-    blamed = sift(stage, moving, zones.around(harmed, stage, none))
-  }
-
+  if blamed.is_empty() { blamed = crowds.to_blame(stage, moving, harmed, crowd) }
   if blamed.is_empty() { blamed = sift(stage, moving, [stage.all_files()]) }
   blamed
 }

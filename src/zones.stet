@@ -9,20 +9,20 @@ import ./settle { RunId }
 
 // Returns the zones of those runs. Candidates that the moves of more than `crowd` runs touch are
 // left out.
-pub fn around(runs: Set<RunId>, stage: Stage, crowd: Size?) -> List<List<FileId>> {
+pub fn around(runs: Set<RunId>, stage: Stage, crowd: Size) -> List<List<FileId>> {
   labels = label_files(stage, crowd)
   wanted = Set.of(runs.map(run => labels[stage.found.needed_files(run)[0]]))
   stage.all_files().filter(file => wanted.has(labels[file])).group_by(file => labels[file]).values()
 }
 
-fn label_files(stage: Stage, crowd: Size?) -> List<Size> {
+fn label_files(stage: Stage, crowd: Size) -> List<Size> {
   seen = stage.drive
   first_folder = seen.files.size  // The folders are numbered after the files.
   var links = UnionFind()
   for candidate in candidates.find(seen, stage.found.lab) {
     files = candidate.matches.map(found => found.file)
     movers = Set.of(files.filter_map(file => stage.movers.get(file)))
-    if crowd is some(most) and movers.size > most { continue }
+    if movers.size > crowd { continue }
     for file in files { _ = links.union(file, files[0]) }
     if not candidate.place.is_folder() { continue }
 
