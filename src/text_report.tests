@@ -1,4 +1,4 @@
-import ./drive { Drive, File }
+import ./drive { Drive, File, Gap }
 import ./patterns { Name }
 import ./samples { agilent, drive_of, lab_of, sciex }
 
@@ -50,4 +50,15 @@ test "an empty file goes by the member that names it most exactly" {
   lab = "[A];folder *.d;required *.ch;optional blank.ch;optional *"
   expect report(lab, drive_of("a.d/1.ch! a.d/blank.ch! a.d/notes!"))
     .contains("3 files (1 extra), 0 B\n  empty a.d/1.ch\n  missing *.ch\n")
+}
+
+test "the last line groups the digits of all its numbers" {
+  var seen =
+    drive_of(List.filled_by(1001, n => "{n}.wiff {n}.wiff.scan x{n}.wiff {n}.doc").join(" "))
+  for n in 0..1001 {
+    seen.add_gap(Gap { folder: drive.top, name: Name("{n}"), cause: :gone })
+  }
+
+  expect report(sciex, seen).lines().last()
+    == "2,002 runs (1,001 complete, 1,001 incomplete), 1,001 loose files, 1,001 places not read"
 }
