@@ -152,8 +152,10 @@ fn list_files(found: Survey, run: RunId) -> Text {
 fn summary(found: Survey) -> Text {
   listed = found.inventory
   complete = listed.missing.count(members => members.is_empty())
-  runs = "{listed.runs.size.with_noun("run", "runs")} ({complete} complete, {listed.runs.size - complete} incomplete)"
-  var text = "{runs}, {listed.loose.size.with_noun("loose file", "loose files")}"
+  incomplete = listed.runs.size - complete
+  var text = listed.runs.size.with_noun("run", "runs")
+  text.add(" ({complete.with_commas()} complete, {incomplete.with_commas()} incomplete)")
+  text.add(", {listed.loose.size.with_noun("loose file", "loose files")}")
   gaps = found.drive.gaps.size
   if gaps > 0 { text.add(", {gaps.with_noun("place", "places")} not read") }
   text + "\n"
