@@ -4,6 +4,11 @@
 - **Is a longer name a run by its companion alone?** We say yes, as it would be if the companion
   were required. So beside a whole `gel_2_b`, a `gel_2.xml` with no image is an incomplete run,
   since `gel` is a shorter name for that image. A `gel.xml` with no image is loose.
+- **Should a `required {name}.xml` tell two names apart as surely as a companion?** We say no, since
+  only companions were to change. The two differ where a third description accounts for that file,
+  as an outer run's `*.xml` does. Then `gel` can still take the images of `gel_2`.
+- **Should a move to a name of over 255 bytes be blocked, by rule 9?** We say no, since that finding
+  was to keep its behavior. `mv` refuses it, and nothing is lost.
 
 ## Rules that must always hold
 1. Every file is in exactly one run, or else is listed as loose.
@@ -73,8 +78,8 @@
   pieces are looked for. That leaves out a rival with no folder line, and a member that the rival
   has in the folder. A run of files that share a name is never a guess.
 - The JSON has no field for the `empty` lines. Such a file has a `size` of 0 and no `member`.
-- `{name}` has to be spelled the same in all of a run's files. Suggestions ignore its case and how
-  its accents are encoded.
+- `{name}` has to be spelled the same in all of a run's files. Suggestions ignore its case, spaces
+  at either end, and how its accents are encoded.
 - Only a dot matches a leading dot, so a Mac's `._x.raw` is no run. Hidden folders, such as a trash
   can, are still surveyed.
 - Links are never followed, apart from DRIVE itself. Links, pipes, sockets and devices are always

@@ -179,19 +179,48 @@ With `--json` it writes `moves` (`run`, `from`, `to`, `minutes`), `left` (`run`,
 and `not_read`.
 
 ## Limits
+
+Of a survey:
 - A survey is no snapshot. A folder that was listed, and is gone when its turn comes, is under "Not
   read". But a single file that goes is left out, and whatever is moved meanwhile may be listed
   twice, under its old name or not at all. So survey a drive that nobody is changing.
-- Contents aren't read, so a file that was cut off partway still counts.
-- A plan doesn't overwrite even an empty file. If a piece needs its name, the run is blocked until
-  you remove it.
-- Close times are only evidence, so read a plan before you carry it out.
-- A plan takes names that differ in case to be different, as Linux does. On a drive that ignores
-  case, or that has changed since, a new name may be taken, so move with `mv -n`.
+- Contents aren't read, so a file that was cut off partway still counts. So does clutter: a
+  `Thumbs.db` fills a required `Frames/`, and a recycle bin's `$IAB12CD.raw` is a `{name}.raw` run.
+- One good file is enough for a member, so a run can be complete though its other data is empty. The
+  text has `empty` lines for those files, but the JSON has only their size. Look at them before you
+  delete an original.
 - Pieces that land together can pass for a complete run, since names can't show where a file came
-  from. An `acqus` and a `fid` from two runs make `Desktop/` a complete run.
+  from. An `acqus` and a `fid` from two runs make `Desktop/` a complete run, with no warning, even
+  if they were written months apart.
 - A stripped run can pass for a complete run of a simpler instrument. An `x.raw` that lost its
   `x.idx` is whole to an instrument that writes only `{name}.raw`, so look at the run's rivals.
+- Strays can hide a run. With an `acqus` and a `pdata/` in it, a whole `a.d` of one `.ch` file is
+  listed as a stripped Bruker run. Its own instrument is only a rival, whose pieces aren't looked
+  for.
+- A folder whose required files are all empty may be "perhaps split" only because a rival's piece
+  is somewhere on the drive.
+- A run can still go to a neighbor with a shorter name, if that one's patterns fit its companions
+  too, or if no one required pattern fits both, as with `{name}.tif | {name}_*.tif`.
+- Quotes around a pattern, or a `; comment` after it, are read as part of it. It then fits nothing,
+  with no warning.
+- A survey or a plan can take minutes if tens of thousands of runs each lack different members of a
+  long description.
+
+Of a plan:
+- Close times are only evidence, so read a plan before you carry it out. It can move
+  `caffeine.fid/fid` into `aspirin.fid/`, or join two experiments that were both cut off.
+- It can move a run to its stray piece, as when a lone `fid` goes to an `acqus` on the desktop. That
+  leaves the run's other files behind, and makes all of `Desktop/` a run.
+- It can take a file that a complete run is complete without, such as one in its `Results/`, and
+  doesn't say which run loses it.
+- It only protects the runs that it sees. If all of a run's required files are in a place that
+  wasn't read, its companion may be loose, and can be moved.
+- It doesn't overwrite even an empty file. If a piece needs its name, the run is blocked until you
+  remove it.
+- A piece can have the run's name though it has a space at either end, or `ss` for `ß`. It's then
+  renamed. Rarely, its new name is over 255 bytes, which `mv` refuses.
+- It takes names that differ in case to be different, as Linux does. On a drive that ignores case,
+  or that has changed since, a new name may be taken, so move with `mv -n`.
 
 ## What's proved and what's tested
 
@@ -220,8 +249,8 @@ Proved, for any descriptions and whatever files the walk finds:
 
 The proofs say which files a run may hold, and not that it gets them. That every run is found, and
 which run and member a file goes to when it fits several, is only tested. So is keeping a dropped
-run's files from the run around it, telling two runs in one folder apart, and that an empty file
-competes like any other and fills an optional member.
+run's files from the run around it, telling apart two runs in one folder or two names of which one
+begins the other, and that an empty file competes like any other and fills an optional member.
 
 The proofs start from the patterns, names and sizes as they were read, and stop before anything is
 printed. They trust Stet's library to match wildcards, and leave out the rule that only a dot
@@ -256,5 +285,6 @@ Besides examples, and a failure at each file call, the tests draw labs and drive
 - src/plan_model.tests compares plans with a slow model's, carries them out, and checks that each
   blocked run's moves would do harm. Some of its drives have files that can't be read.
 
-Permissions and mounts are tested only on a simulated disk. 300,000 files in 180,000 runs took 2.8 s
-and 185 MB, from a warm cache. Plans for 60,000 split runs took 2 to 4 s and up to 340 MB.
+Permissions, mounts and a drive that changes are tested only on a simulated disk. 300,000 files in
+180,000 runs took 2.5 s and 190 MB, from a warm cache. Plans for 60,000 split runs took 2 to 4 s, or
+about 10 s where thousands were blocked in large and small runs inside each other.
