@@ -73,12 +73,14 @@ test "any other # is part of the name" {
 }
 
 // Unicode's White_Space outside ASCII, and the two spaces that have no width.
-const invisible_codes = "0085 00A0 1680 2000 2001 2002 2003 2004 2005 2006 2007 2008 2009 200A 200B 2028 2029 202F 205F 3000 FEFF"
+const invisible_codes = "0085 00A0 1680 2000 2001 2002 2003 2004 2005 2006"
+  + " 2007 2008 2009 200A 200B 2028 2029 202F 205F 3000 FEFF"
 
 // Each % marks the start of a pattern, each $ the end of one, and each & a place that's neither.
 const marked_lab =
   `# &a&;[&A&B&];folder %*&.d$;required %log$ | %in&/&*.ch$|%fid$;companion %p&ar$;`
-    + `optional %out&/$;[C];required %{name}&.spc$;companion %q&{name}$;[D];folder %*.e/$;required x`
+    + `optional %out&/$;[C];required %{name}&.spc$;companion %q&{name}$;`
+    + `[D];folder %*.e/$;required x`
 
 test "an invisible space is refused at either end of every pattern, and nowhere else" {
   for code in invisible_codes.words() {
