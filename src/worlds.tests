@@ -55,7 +55,7 @@ pub fn draw_crowded(seed: u64, count: Size) -> List<World> {
 const neighbor_names = `{name}_*.dat {name}_* {name}_*.log {name}_1_*.dat {name}_1.dat {name}.log`
   + ` {name}.par {name}.ch q{name}.par q{name}_*.ch`
 
-const neighbor_paths = "*.par *.log *.dat *_*.dat s_1.* log *"
+const neighbor_paths = "*.par *.ch *.log *.dat *_*.dat s_1.* log *"
 
 // The same, but the files are all in a.d/, and are those of runs whose names begin each other.
 pub fn draw_neighbors(seed: u64, count: Size) -> List<World> {
