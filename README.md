@@ -201,6 +201,9 @@ Of a survey:
   is somewhere on the drive.
 - A run can still go to a neighbor with a shorter name, if that one's patterns fit its companions
   too, or if no one required pattern fits both, as with `{name}.tif | {name}_*.tif`.
+- A `required {name}.xml` doesn't tell two names apart as surely as a companion does. Where a third
+  description accounts for that file, as an outer run's `*.xml` does, `gel` can still take the
+  images of `gel_2`.
 - Quotes around a pattern, or a `; comment` after it, are read as part of it. It then fits nothing,
   with no warning.
 - A survey or a plan can take minutes if tens of thousands of runs each lack different members of a
