@@ -1,7 +1,7 @@
 // A copy that's cut off leaves an empty file, which mustn't pass for a member or for a piece. In
 // these tests, a path that ends in ! is an empty file's.
-import server/scenarios { CommandResult, main_host, run_command }
-import ./main
+import server/scenarios { CommandResult, run_command }
+import ./machines { with_drive }
 import ./samples { drive_of, lab_of, thermo }
 import ./survey { Survey }
 import ./worlds { World }
@@ -14,20 +14,6 @@ const waters = "[Waters];folder *.raw;required _HEADER.TXT;required _FUNC*.DAT;"
 
 const bruker = "[Bruker NMR];folder *;required acqus;required fid | ser;optional pulseprogram;"
   + "optional pdata/;"
-
-// Runs the scene with the descriptions in `lab`, and these files in `drive`.
-fn with_drive(descriptions: Str, paths: Str, scene: fn()) {
-  lab = descriptions.replace(";", "\n")
-  scenarios.run(main.main, autostart: false, files: [("lab", lab)], () => {
-    main_host().edit_disk(disk => {
-      for path in paths.words() {
-        disk.write_file("drive/{path.trim_suffix("!")}", if path.ends_with("!") { "" } else { "x" })
-      }
-    })
-
-    scene()
-  })
-}
 
 test "an empty file fills an optional member, but no required one" with scenarios {
   paths =

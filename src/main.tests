@@ -1,24 +1,14 @@
 // These tests run the real main on a simulated machine.
 import json
 import server/scenarios { CommandResult, main_host, run_command, start_command }
+import ./machines { with_drive }
 import ./samples { agilent, bruker, sciex, thermo }
 
-const lab = (agilent + bruker + sciex + thermo).replace(";", "\n")
-
-// Runs the scene with the lab's descriptions in `lab`, and these files of 3 bytes each in `drive`.
-fn with_drive(paths: Str, scene: fn()) {
-  scenarios.run(main, autostart: false, files: [("lab", lab)], () => {
-    main_host().edit_disk(disk => {
-      disk.folders["drive"] = true
-      for path in paths.words() { disk.write_file("drive/{path}", "abc") }
-    })
-
-    scene()
-  })
-}
+const lab = agilent + bruker + sciex + thermo
 
 test "the inventory has each run, and the loose files" with scenarios {
-  with_drive("a.d/1.ch a.d/Acq/scan.bin a.d/notes a.d/s.raw lc/b.wiff thesis.doc", () => {
+  paths = "a.d/1.ch a.d/Acq/scan.bin a.d/notes a.d/s.raw lc/b.wiff thesis.doc"
+  with_drive(lab, paths, size: 3, () => {
     expect run_command("lab drive") == CommandResult {
       stdout: """
         Run 1: a.d/
@@ -43,7 +33,7 @@ test "the inventory has each run, and the loose files" with scenarios {
 }
 
 test "the drive may be a run itself, and its files can be listed" with scenarios {
-  with_drive("a.d/1.ch a.d/Acq/scan.bin a.d/notes", () => {
+  with_drive(lab, "a.d/1.ch a.d/Acq/scan.bin a.d/notes", size: 3, () => {
     expect run_command("--files lab drive/a.d").stdout == """
       Run 1: ./
         Agilent; complete; 3 files (1 extra), 9 B
@@ -58,7 +48,7 @@ test "the drive may be a run itself, and its files can be listed" with scenarios
 }
 
 test "a split run stays two incomplete runs, which point at each other" with scenarios {
-  with_drive("Desktop/b.wiff.scan lc/b.wiff", () => {
+  with_drive(lab, "Desktop/b.wiff.scan lc/b.wiff", size: 3, () => {
     expect run_command("lab drive").stdout == """
       Run 1: Desktop/b
         Sciex; incomplete, perhaps split; 1 file, 3 B
@@ -77,35 +67,33 @@ test "a split run stays two incomplete runs, which point at each other" with sce
 }
 
 test "a suggestion says what the piece is doing where it is" with scenarios {
-  with_drive(
-    "a.d/1.ch a.d/scan.bin b.d/1.ch b.d/Acq/scan.bin b.d/scan.bin old/a.d/1.ch old/a.d/Acq/scan.bin scan.bin",
-    () => {
-      expect run_command("--suggestions 4 lab drive").stdout.starts_with("""
-        Run 1: a.d/
-          Agilent; incomplete, perhaps split; 2 files (1 extra), 6 B
-          missing Acq/scan.bin
-            perhaps a.d/scan.bin (misplaced in this run, same name, written 0 s apart)
-            perhaps b.d/scan.bin (a stray in run 2, written 0 s apart)
-            perhaps scan.bin (loose, written 0 s apart)
-            perhaps old/a.d/Acq/scan.bin (complete run 3 needs it too, same name, written 0 s apart)
+  paths = "a.d/1.ch a.d/scan.bin b.d/1.ch b.d/Acq/scan.bin b.d/scan.bin old/a.d/1.ch"
+    + " old/a.d/Acq/scan.bin scan.bin"
+  with_drive(lab, paths, size: 3, () => {
+    expect run_command("--suggestions 4 lab drive").stdout.starts_with("""
+      Run 1: a.d/
+        Agilent; incomplete, perhaps split; 2 files (1 extra), 6 B
+        missing Acq/scan.bin
+          perhaps a.d/scan.bin (misplaced in this run, same name, written 0 s apart)
+          perhaps b.d/scan.bin (a stray in run 2, written 0 s apart)
+          perhaps scan.bin (loose, written 0 s apart)
+          perhaps old/a.d/Acq/scan.bin (complete run 3 needs it too, same name, written 0 s apart)
 
-        Run 2
-        """)
-      expect run_command("lab drive").stdout
-        .contains("(loose, written 0 s apart)\n    and more that")
-      expect run_command("--suggestions 0 lab drive").exit_code == 2
-    },
-  )
+      Run 2
+      """)
+    expect run_command("lab drive").stdout.contains("(loose, written 0 s apart)\n    and more that")
+    expect run_command("--suggestions 0 lab drive").exit_code == 2
+  })
 }
 
 test "a partial copy of a complete run is stripped, and not split" with scenarios {
-  with_drive("a/s.wiff b/s.wiff b/s.wiff.scan", () => {
+  with_drive(lab, "a/s.wiff b/s.wiff b/s.wiff.scan", () => {
     expect run_command("lab drive").stdout.starts_with("Run 1: a/s\n  Sciex; incomplete, stripped;")
   })
 }
 
 test "a complete run doesn't need a piece that's optional in it" with scenarios {
-  with_drive("a.d/1.ch a.d/Acq/scan.bin a.d/s.csv s.uv", () => {
+  with_drive(lab, "a.d/1.ch a.d/Acq/scan.bin a.d/s.csv s.uv", size: 3, () => {
     scenarios.write_file(
       "more",
       (agilent + `[UV];required {name}.uv;companion {name}.csv`).replace(";", "\n"),
@@ -121,21 +109,21 @@ test "a complete run doesn't need a piece that's optional in it" with scenarios 
 }
 
 test "the inventory can be written as JSON" with scenarios {
-  with_drive("s.raw", () => {
+  with_drive(lab, "s.raw", size: 3, () => {
     doc = json.parse(run_command("--json lab drive").stdout)
     expect doc.at("runs").item(0).at("files").item(0).at("size").int() == 3
   })
 }
 
 test "an empty drive has no runs" with scenarios {
-  with_drive("", () => {
+  with_drive(lab, "", () => {
     expect run_command("lab drive")
       == CommandResult { stdout: "0 runs (0 complete, 0 incomplete), 0 loose files\n" }
   })
 }
 
 test "the descriptions that lost are named" with scenarios {
-  with_drive("s.raw", () => {
+  with_drive(lab, "s.raw", () => {
     rivals = `[Twin];required {name}.raw;[Indexed];required {name}.raw;required {name}.idx`
     scenarios.write_file("more", (thermo + rivals).replace(";", "\n"))
     expect run_command("more drive").stdout.contains(
@@ -145,7 +133,7 @@ test "the descriptions that lost are named" with scenarios {
 }
 
 test "what can't be read is reported, and the survey goes on" with scenarios {
-  with_drive("a.d/1.ch a.d/Acq/scan.bin s.raw", () => {
+  with_drive(lab, "a.d/1.ch a.d/Acq/scan.bin s.raw", size: 3, () => {
     main_host().edit_disk(disk => { disk.denied = ["drive/a.d/Acq"] })
     expect run_command("lab drive") == CommandResult {
       exit_code: 1,
@@ -170,7 +158,7 @@ test "what can't be read is reported, and the survey goes on" with scenarios {
 }
 
 test "a mount that's left out on request is listed, and is no failure" with scenarios {
-  with_drive("usb/s.raw", () => {
+  with_drive(lab, "usb/s.raw", () => {
     main_host().edit_disk(disk => disk.mount("drive/usb"))
     result = run_command("-x lab drive")
     expect result.exit_code == 0
@@ -179,7 +167,7 @@ test "a mount that's left out on request is listed, and is no failure" with scen
 }
 
 test "a survey that can't start says why" with scenarios {
-  with_drive("s.raw", () => {
+  with_drive(lab, "s.raw", () => {
     scenarios.write_file("bad", "[A]\nneeds fid\n")
     expect run_command("bad drive")
       == refusal("bad:2: expected folder, required, companion or optional")
@@ -191,7 +179,7 @@ test "a survey that can't start says why" with scenarios {
 }
 
 test "a comment after a pattern is refused, and any other # is part of the name" with scenarios {
-  with_drive("a.raw", () => {
+  with_drive(lab, "a.raw", () => {
     scenarios.write_file("bad", "[Thermo]\nrequired \{name}.raw # the data\n")
     expect run_command("bad drive") == refusal("bad:2: a comment needs a line of its own")
 
@@ -212,7 +200,7 @@ test "a comment after a pattern is refused, and any other # is part of the name"
 }
 
 test "a pattern with an invisible space at either end is refused" with scenarios {
-  with_drive("a.spc a.par", () => {
+  with_drive(lab, "a.spc a.par", () => {
     scenarios.write_file("bad", "[Bruker EPR]\nrequired \{name}.spc\ncompanion \{name}.par\u{a0}\n")
     expect run_command("bad drive") == refusal("bad:3: a pattern ends with an invisible U+00A0")
     scenarios.write_file(
@@ -224,7 +212,7 @@ test "a pattern with an invisible space at either end is refused" with scenarios
 }
 
 test "one is allowed inside a pattern, a comment or an instrument's name" with scenarios {
-  with_drive("a\u{a0}ms.raw", () => {
+  with_drive(lab, "a\u{a0}ms.raw", size: 3, () => {
     scenarios.write_file(
       "good",
       "# from the web\u{a0}\n[Thermo\u{a0}MS]\nrequired \{name}\u{a0}ms.raw\n",
@@ -240,7 +228,7 @@ fn refusal(message: Str) -> CommandResult {
 }
 
 test "a reader that goes away ends the tool with 141" with scenarios {
-  with_drive("s.raw", () => {
+  with_drive(lab, "s.raw", () => {
     process = start_command("lab drive")
     process.close_output()
     expect process.wait_for_exit(1m) == 141

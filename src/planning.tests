@@ -1,6 +1,6 @@
 // Runs the real main with --plan, on a simulated machine.
 import server/scenarios { CommandResult, main_host, run_command }
-import ./main
+import ./machines { with_drive }
 import ./samples { masshunter }
 
 const sciex = `[Sciex];required {name}.wiff;required {name}.wiff.scan;`
@@ -11,19 +11,6 @@ const report = "[Report];folder *.rep;required Results/;"
 
 const bruker = "[Bruker NMR];folder *;required acqus;required fid | ser;optional pulseprogram;"
   + "optional pdata/;"
-
-// Runs the scene with the descriptions in `lab`, and these files in `drive`.
-fn with_drive(descriptions: Str, paths: Str, scene: fn()) {
-  lab = descriptions.replace(";", "\n")
-  scenarios.run(main.main, autostart: false, files: [("lab", lab)], () => {
-    main_host().edit_disk(disk => {
-      disk.folders["drive"] = true
-      for path in paths.words() { disk.write_file("drive/{path}", "x") }
-    })
-
-    scene()
-  })
-}
 
 test "a plan says which piece should go where" with scenarios {
   paths = "Desktop/blank.wiff.scan Desktop/cu.PAR Desktop/thesis.doc epr/Cu.spc lc/blank.wiff"
