@@ -47,6 +47,56 @@ test "the drive may be a run itself, and its files can be listed" with scenarios
   })
 }
 
+test "a dropped folder with one member left doesn't complete the run around it" with scenarios {
+  gc = "[GC];folder *.gc;required log;required Results/;"
+  paths = "x.gc/log x.gc/Results/10/acqus x.gc/Results/10/audita.txt"
+  with_drive(gc + bruker, paths, () => {
+    expect run_command("--files lab drive") == CommandResult {
+      stdout: """
+        Run 1: x.gc/
+          GC; incomplete, stripped; 1 file, 1 B
+          missing Results/
+          member x.gc/log
+
+        Run 2: x.gc/Results/10/
+          Bruker; incomplete, stripped; 2 files (1 extra), 2 B
+          inside run 1
+          missing fid | ser
+          member x.gc/Results/10/acqus
+          extra  x.gc/Results/10/audita.txt
+
+        2 runs (0 complete, 2 incomplete), 0 loose files
+
+        """,
+    }
+  })
+}
+
+test "a hidden folder is surveyed, and a hidden file is in no run" with scenarios {
+  paths = "lc/._a.wiff lc/a.WIFF lc/a.wiff.scan .Trash/t.wiff .Trash/t.wiff.scan"
+  with_drive(sciex, paths, () => {
+    expect run_command("--files lab drive") == CommandResult {
+      stdout: """
+        Run 1: .Trash/t
+          Sciex; complete; 2 files, 2 B
+          member .Trash/t.wiff
+          member .Trash/t.wiff.scan
+
+        Run 2: lc/a
+          Sciex; complete; 2 files, 2 B
+          member lc/a.WIFF
+          member lc/a.wiff.scan
+
+        Loose files
+          lc/._a.wiff
+
+        2 runs (2 complete, 0 incomplete), 1 loose file
+
+        """,
+    }
+  })
+}
+
 test "a split run stays two incomplete runs, which point at each other" with scenarios {
   with_drive(lab, "Desktop/b.wiff.scan lc/b.wiff", size: 3, () => {
     expect run_command("lab drive").stdout == """
@@ -83,6 +133,32 @@ test "a suggestion says what the piece is doing where it is" with scenarios {
       """)
     expect run_command("lab drive").stdout.contains("(loose, written 0 s apart)\n    and more that")
     expect run_command("--suggestions 0 lab drive").exit_code == 2
+  })
+}
+
+test "the limit on suggestions is for each missing member" with scenarios {
+  imager = "[Imager];folder *.img;required scan.ini;required Frames/;"
+  paths = "lab/gel.img/notes.txt Desktop/Frames/1.tif Desktop/scan.ini lab/old/scan.ini"
+  with_drive(imager, paths, () => {
+    expect run_command("--suggestions 1 lab drive") == CommandResult {
+      stdout: """
+        Run 1: lab/gel.img/
+          Imager; incomplete, perhaps split; 1 file (1 extra), 1 B
+          missing scan.ini
+            perhaps lab/old/scan.ini (loose)
+            and more that are less likely
+          missing Frames/
+            perhaps Desktop/Frames/ (loose)
+
+        Loose files
+          Desktop/Frames/1.tif
+          Desktop/scan.ini
+          lab/old/scan.ini
+
+        1 run (0 complete, 1 incomplete), 3 loose files
+
+        """,
+    }
   })
 }
 
@@ -132,6 +208,29 @@ test "the descriptions that lost are named" with scenarios {
   })
 }
 
+test "each run has its own rivals, whichever description wins it" with scenarios {
+  others = `[Twin];required {name}.raw;[Indexed];required {name}.raw;required {name}.idx`
+  paths = "a.raw b.raw b.idx"
+  with_drive(thermo + others, paths, () => {
+    expect run_command("lab drive") == CommandResult {
+      stdout: """
+        Run 1: a
+          Thermo; complete; 1 file, 1 B
+          also claimed by Twin (just as specific)
+          also claimed by Indexed (less specific)
+
+        Run 2: b
+          Indexed; complete; 2 files, 2 B
+          also claimed by Thermo (less specific)
+          also claimed by Twin (less specific)
+
+        2 runs (2 complete, 0 incomplete), 0 loose files
+
+        """,
+    }
+  })
+}
+
 test "what can't be read is reported, and the survey goes on" with scenarios {
   with_drive(lab, "a.d/1.ch a.d/Acq/scan.bin s.raw", size: 3, () => {
     main_host().edit_disk(disk => { disk.denied = ["drive/a.d/Acq"] })
@@ -175,6 +274,12 @@ test "a survey that can't start says why" with scenarios {
     expect run_command("lab none") == refusal(`"none": no such file or folder`)
     expect run_command("lab").exit_code == 2
     expect run_command("--help").stdout.contains("usage")
+  })
+}
+
+test "a description with no required line is refused" with scenarios {
+  with_drive(thermo + `[Notes];companion {name}.xml`, "a.raw a.xml", () => {
+    expect run_command("lab drive") == refusal("lab:3: this instrument has no required line")
   })
 }
 

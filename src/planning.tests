@@ -57,6 +57,22 @@ test "a piece goes into a folder that's already there, whatever its case" with s
   })
 }
 
+test "the rest of a piece's folders are made as the pattern spells them" with scenarios {
+  paths = "a.uv/log a.uv/RAW/notes.txt Desktop/DATA.BIN"
+  with_drive("[UV];folder *.uv;required log;required Raw/Scans/data.bin", paths, () => {
+    expect run_command("--plan lab drive") == CommandResult {
+      stdout: """
+        Run 1: a.uv/
+          move Desktop/DATA.BIN (0 min apart)
+            to a.uv/RAW/Scans/DATA.BIN
+
+        1 move would complete 1 of 1 incomplete run
+
+        """,
+    }
+  })
+}
+
 test "a piece goes to the run whose name it has, whatever the limit on suggestions" with scenarios {
   paths = "Desktop/b.d/AcqData/MSScan.bin lab/a.d/AcqData/Contents.xml"
     + " lab/a.d/AcqData/MSPeak.bin lab/b.d/AcqData/Contents.xml lab/b.d/AcqData/MSPeak.bin"
@@ -143,6 +159,38 @@ test "a run that's blocked doesn't hold up the others" with scenarios {
           blocked
 
         1 move would complete 1 of 4 incomplete runs
+
+        """,
+    }
+  })
+}
+
+test "a large report and a small one each keep their last piece" with scenarios {
+  top = "all.rep/Results"
+  var paths = "{top}/table", expected = ""
+  for n in 0..20 {
+    name = "s{n.zero_pad(2)}"
+    (run, piece) = ("{top}/epr/{name}", "{top}/{n / 18}.rep/Results/{name}.par")
+    paths.add(" {run}.spc {piece}")
+    verdict = if n is 17 | 19 { "blocked" } else { "move {piece} (0 min apart)\n    to {run}.par" }
+    expected.add("Run {n + 4}: {run}\n  {verdict}\n\n")
+  }
+
+  with_drive(epr + report, paths, () => {
+    expect run_command("--plan lab drive")
+      == CommandResult { stdout: "{expected}18 moves would complete 18 of 20 incomplete runs\n" }
+  })
+}
+
+test "a longer name that has only its companion is an incomplete run" with scenarios {
+  paths = "gel.xml gel_2.xml gel_2_b.xml gel_2_b_001.tif"
+  with_drive(`[Camera];required {name}_*.tif;companion {name}.xml`, paths, () => {
+    expect run_command("--plan lab drive") == CommandResult {
+      stdout: """
+        Run 1: gel_2
+          undecided for gel_2_*.tif
+
+        0 moves would complete 0 of 1 incomplete run
 
         """,
     }
