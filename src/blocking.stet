@@ -1,16 +1,18 @@
 // Chooses which runs get the moves that were matched up for them, so that the plan as a whole does
-// no harm. A search proposes whom to block, and only a rehearsal on the whole drive accepts a plan.
-import ./crowds
-import ./drive { FileId }
+// no harm.
+//
+// All of the moves are rehearsed on the whole drive, and only that accepts a plan. If they harm any
+// run, some runs are blamed and blocked, and the rest are rehearsed again. A run is blamed if its
+// moves do harm along with those of the runs before it, which a sieve finds by halving.
+//
+// Halving on the whole drive would survey it several times for each blocked run. So the sieve is
+// given zones, which are just the files around the harmed runs, and we try the smallest first.
 import ./matching { Bulk }
 import ./rehearsal { Move, Stage }
 import ./settle { RunId }
+import ./sieve { Sieve }
 import ./survey { Survey }
-import ./zones
-
-// A candidate is crowded if the moves of more runs than this touch it, as with a `pdata/` that a
-// whole drive was copied into. It's too slow to survey all its files again for each of those runs.
-const crowd = 16
+import ./zones { Zone }
 
 pub fn runs_to_move(found: Survey, moves: [Move]) -> Set<RunId> {
   stage = Stage(found, moves)
@@ -43,43 +45,55 @@ fn without_givers(take runs: Set<RunId>, smallest_first: [Gift]) -> Set<RunId> {
   runs
 }
 
-// Returns at least one of the moving runs, by the quickest search that finds any.
+// Returns at least one of the moving runs, by the quickest step that finds any.
 fn to_blame(stage: Stage, moving: Set<RunId>, harmed: Set<RunId>) -> Set<RunId> {
-  var blamed = sift(stage, moving, zones.around(harmed, stage, crowd))
-  if blamed.is_empty() { blamed = moving.intersection(harmed) }
-  if blamed.is_empty() { blamed = crowds.to_blame(stage, moving, harmed, crowd) }
-  if blamed.is_empty() { blamed = sift(stage, moving, [stage.all_files()]) }
+  // Most harm shows among a few files, as when a run would lose the last file of a member.
+  nearby = sift_together(zones.small(harmed, moving, stage), stage)
+  if not nearby.is_empty() { return nearby }
+
+  // A run that its own moves don't complete needs no search, whatever crowded run is in its way.
+  in_vain = moving.intersection(harmed)
+  if not in_vain.is_empty() { return in_vain }
+
+  // The harmed runs have no moves, and it takes a crowd to harm them, as by emptying a `Results/`.
+  in_crowds = sift_in_turn(zones.crowded(harmed, moving, stage), stage)
+  if not in_crowds.is_empty() { return in_crowds }
+
+  // A zone can miss harm that a run around it has a say in, but the whole stage can't.
+  sift_together([Zone(stage.all_files(), moving, stage)], stage)
+}
+
+// Zones that have no file in common can share one sieve. It never goes back on a batch that it has
+// let through, so it keeps moves that are harmless only together, which `sift_in_turn` may not.
+fn sift_together(watched: [Zone], stage: Stage) -> Set<RunId> {
+  var blamed = Set<RunId>()
+  for run in Sieve(stage, watched) { blamed.add(run) }
   blamed
 }
 
-// Some zones, and for each run whose moves touch any of them, the positions of those.
-data Watch { stage: read Stage, zones: [List<FileId>], touched: Map<RunId, List<Size>> }
-
-// Returns the runs that have to be left out, for no harm to be done in those zones.
-fn sift(stage: Stage, moving: Set<RunId>, watched: [List<FileId>]) -> Set<RunId> {
-  var touched = Map<RunId, List<Size>>()
-  for zone, files in watched {
-    for file in files {
-      if stage.movers.get(file) is some(run) and moving.has(run) {
-        touched.get_or_insert(run, []).push(zone)
-      }
-    }
+// A shared sieve would survey a large zone again for each run that's caught in those inside it. So
+// each zone is sifted alone, as far as the first run that it catches, and waits for that run's
+// turn.
+fn sift_in_turn(take watched: List<Zone>, stage: Stage) -> Set<RunId> {
+  var waiting = Heap<(RunId, Size)>()
+  for at in 0..watched.size {
+    if first_caught(watched[at..=at], stage) is some(run) { waiting.push((run, at), is_earlier) }
   }
 
-  suspects = touched.keys().sorted()
-  var admitted = moving.difference(Set.of(suspects))
-  Watch { stage, zones: watched, touched }.admit(edit admitted, suspects)
-  moving.difference(admitted)
+  var blamed = Set<RunId>()
+  while waiting.pop(is_earlier) is some((run, at)) {
+    // If one of its movers has been blamed for another zone since, this run may be harmless now.
+    if not watched[at].movers.any(mover => blamed.has(mover)) { blamed.add(run) }
+    watched[at].movers.retain(mover => not blamed.has(mover))
+    if first_caught(watched[at..=at], stage) is some(next) { waiting.push((next, at), is_earlier) }
+  }
+
+  blamed
 }
 
-// Adds those of the runs that do no harm, earliest first.
-fn Watch.admit(self, edit admitted: Set<RunId>, runs: [RunId]) {
-  admitted.extend(runs)
-  affected = Set.of(runs.flat_map(run => @touched[run]))
-  if affected.all(zone => @stage.harmed(@zones[zone], admitted).is_empty()) { return }
-  for run in runs { _ = admitted.swap_remove(run) }
-  if runs.size > 1 {
-    @admit(edit admitted, runs[..runs.size / 2])
-    @admit(edit admitted, runs[runs.size / 2..])
-  }
+fn first_caught(watched: [Zone], stage: Stage) -> RunId? {
+  var sieve = Sieve(stage, watched)
+  sieve.next()
 }
+
+fn is_earlier(a: (RunId, Size), b: (RunId, Size)) -> Bool { a < b }

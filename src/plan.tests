@@ -117,6 +117,18 @@ fn blocked(descriptions: Str, paths: Str) -> Text {
     .join(" ")
 }
 
+// Longer would take each piece that lands beside its file, but a.longer is moved to b/a.
+test "moves that are harmless only together are let through, though later ones are blocked" {
+  lab = epr
+    + report
+    + `[Longer];required {name}.longer;companion {name}.par;`
+    + `[Taker];required {name}.x;required {name}.y;companion {name}.longer`
+  files = "table a.spc a.longer@9000 b/a.x@9000 b/a.y@9000 c/c.spc c/c.longer@9000 c/d.spc"
+    + " c/d.longer@9000"
+  paths = files.words().map(file => "q.rep/Results/{file}").join(" ")
+  expect blocked(lab, "{paths} x/a.par x/c.par x/d.par") == "q.rep/Results/c/c q.rep/Results/c/d"
+}
+
 // The paths for each of a crowd of runs, with its number in place of %.
 fn many(paths: Str) -> Text {
   List.filled_by(40, n => paths.replace("%", n.zero_pad(2))).join(" ")

@@ -67,7 +67,7 @@ fn Stage.is_arrival(self, file: FileId) -> Bool { file >= @found.drive.files.siz
 
 // The run that has the file as a member, or that would once it's moved. An empty one counts too,
 // since the run may have won by it.
-fn Stage.owner(self, file: FileId) -> RunId? {
+pub fn Stage.owner(self, file: FileId) -> RunId? {
   if @is_arrival(file) { return @movers[file] }
   held = try @found.inventory.holdings[file]
   if held.member is none and not held.is_empty_member { none } else { held.run }

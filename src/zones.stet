@@ -7,22 +7,73 @@ import ./drive { FileId }
 import ./rehearsal { Stage }
 import ./settle { RunId }
 
-// Returns the zones of those runs. Candidates that the moves of more than `crowd` runs touch are
-// left out.
-pub fn around(runs: Set<RunId>, stage: Stage, crowd: Size) -> List<List<FileId>> {
-  labels = label_files(stage, crowd)
+pub data Zone {
+  files: List<FileId>,
+  movers: List<RunId>,  // the moving runs whose moves touch it
+  watched: Set<RunId>,  // the runs whose harm counts here
+}
+
+// It watches every run that has a member among the files.
+pub fn Zone.new(take files: List<FileId>, moving: Set<RunId>, stage: Stage) -> Zone {
+  movers = files.filter_map(file => stage.movers.get(file)).filter(run => moving.has(run))
+  watched = Set.of(files.filter_map(file => stage.owner(file)))
+  Zone { files, movers: Set.of(movers).keys(), watched }
+}
+
+pub fn Zone.is_harmed_by(self, moving: Set<RunId>, stage: Stage) -> Bool {
+  stage.harmed(@files, moving).any(run => @watched.has(run))
+}
+
+// A candidate's *crowd* is the runs whose moves touch it. One with a large crowd, such as a
+// `pdata/` that a whole drive was copied into, would join all their zones into one. So a small zone
+// leaves out the candidates with a larger crowd than this.
+const small_crowd = 16
+
+// Each step to wider zones cuts the whole stage again. Growing by a factor keeps the steps few, and
+// a small factor keeps each zone near the size that shows its harm.
+const crowd_growth = 4
+
+// The small zones of the harmed runs.
+pub fn small(harmed: Set<RunId>, moving: Set<RunId>, stage: Stage) -> List<Zone> {
+  around(harmed, stage, small_crowd).map(files => Zone(files, moving, stage))
+}
+
+// For each harmed run, about the smallest of the wider zones that shows its harm. These may be
+// inside each other, so each watches only the runs that it was the first to show as harmed.
+pub fn crowded(take harmed: Set<RunId>, moving: Set<RunId>, stage: Stage) -> List<Zone> {
+  var found = List<Zone>(), max_crowd: Size = small_crowd
+  while not harmed.is_empty() and max_crowd < stage.movers.size {
+    max_crowd *= crowd_growth
+    for files in around(harmed, stage, max_crowd) {
+      var watched = stage.harmed(files, moving)
+      watched.retain(run => harmed.has(run))
+      if watched.is_empty() { continue }
+
+      // If a run is harmed here when nothing moves, this zone is too small to judge it by.
+      watched = watched.difference(stage.harmed(files, Set()))
+      for run in watched { _ = harmed.swap_remove(run) }
+      found.push(Zone { ..Zone(files, moving, stage), watched })
+    }
+  }
+
+  found
+}
+
+// Returns the files of those runs' zones, going by the candidates with no larger a crowd than that.
+fn around(runs: Set<RunId>, stage: Stage, max_crowd: Size) -> List<List<FileId>> {
+  labels = label_files(stage, max_crowd)
   wanted = Set.of(runs.map(run => labels[stage.found.needed_files(run)[0]]))
   stage.all_files().filter(file => wanted.has(labels[file])).group_by(file => labels[file]).values()
 }
 
-fn label_files(stage: Stage, crowd: Size) -> List<Size> {
+fn label_files(stage: Stage, max_crowd: Size) -> List<Size> {
   seen = stage.drive
   first_folder = seen.files.size  // The folders are numbered after the files.
   var links = UnionFind()
   for candidate in candidates.find(seen, stage.found.lab) {
     files = candidate.matches.map(found => found.file)
-    movers = Set.of(files.filter_map(file => stage.movers.get(file)))
-    if movers.size > crowd { continue }
+    crowd = Set.of(files.filter_map(file => stage.movers.get(file)))
+    if crowd.size > max_crowd { continue }
     for file in files { _ = links.union(file, files[0]) }
     if not candidate.place.is_folder() { continue }
 
