@@ -71,7 +71,7 @@ pub fn Candidate.shares_folder_with(self, other: Candidate) -> Bool {
 
 // Whether the files that the description doesn't list are the run's too. If all that speaks for a
 // folder is one member of several, that's likely a stray, in a folder of unrelated things,
-// unless the nesting module has found it inside another run.
+// unless the hindsight module has found it inside another run.
 pub fn Candidate.takes_whole_folder(self, instrument: Instrument) -> Bool {
   if not @place.is_folder() or @is_second { return false }
   if @is_dropped { return true }

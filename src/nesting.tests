@@ -1,3 +1,4 @@
+// Runs that were dropped inside others, which the guests and hindsight modules keep apart.
 import ./samples { agilent, bruker, drive_of, lab_of, sciex, settled, thermo }
 import ./settle
 

@@ -2,8 +2,9 @@
 import ./candidates { Candidate, Match, Nesting, Place, all_sound }
 import ./drive { Drive, FolderId }
 import ./fitting { can_be_extra, can_fill, is_empty_member }
+import ./guests
+import ./hindsight
 import ./instruments { Instrument, InstrumentId, MemberId }
-import ./nesting
 import ./sharing { Sharing }
 import ./specificity { Specificity }
 
@@ -65,7 +66,7 @@ pub fn settle(seen: Drive, lab: [Instrument]) -> Settlement {
   claim is_faithful(result.runs, result.holdings, seen, lab)
 
   var all = candidates.find(seen, lab)
-  nesting.give_way_to_guests(edit all, seen, lab)
+  guests.give_way(edit all, seen, lab)
   (winners, shared) = find_runs(edit all, seen, lab)
   var settlement = Settlement { runs: [], holdings: List.filled(seen.files.size, none) }
   for run, winner in winners {
@@ -108,7 +109,7 @@ fn find_runs(
   loop {
     var shared = Sharing(all, seen, lab), winners = choose_winners(all, shared, seen, lab)
     while shared.correct(winners, seen, lab) { winners = choose_winners(all, shared, seen, lab) }
-    if not nesting.reconsider(edit all, winners, seen, lab) { return (winners, shared) }
+    if not hindsight.reconsider(edit all, winners, seen, lab) { return (winners, shared) }
   }
 }
 

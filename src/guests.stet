@@ -1,0 +1,145 @@
+// Keeps a run that was dropped inside another from being swallowed by it. The outer description is
+// often the more specific of the two, and a pattern such as `*.dat` or `pdata/` may cover the inner
+// run's files. But the inner candidate may also be no more than the outer run's own files, which
+// happen to fit another description.
+//
+// So an inner candidate is a *guest* only if something marks it as a run: a telling folder name, or
+// a required file. An outer candidate accounts for that file if it names it as exactly, and then
+// the inner one is a guest only of those that are further out. Where no pattern spells out any of a
+// file's own name, the one that names a folder nearer to it is the more exact.
+//
+// A companion that tells a run from a shorter name counts as a required file. That shorter name
+// gives way to it even if a third description accounts for the companion.
+//
+// This comes before claims are settled, so a guest may turn out to be no run. The hindsight module
+// corrects that.
+import ./candidates { Candidate, Match, Place, all_sound }
+import ./drive { Drive, FileId }
+import ./instruments { Instrument, InstrumentId }
+
+// Below the exactness of any match.
+const unmatched = -1
+
+// Removes from each candidate the matches that are a guest's.
+pub fn give_way(edit all: List<Candidate>, seen: Drive, lab: [Instrument]) {
+  proved require all_sound(all, seen, lab)
+  claim all_sound(all, seen, lab)
+
+  levels = outermost_first(all)
+  guest_levels = find_guest_levels(all, levels, seen, lab)
+
+  // For each folder, the depth of the innermost guest that takes the whole of it.
+  var guest_depths: List<Size?> = List.filled(seen.folders.size, none)
+  var guests_by_level = List.filled(levels.size, List<Size>())
+  for at, level in levels {
+    for index in level {
+      candidate = all[index]
+      guests_by_level[guest_levels[index]].push(index)
+      if guest_levels[index] == at and candidate.takes_whole_folder(lab[candidate.instrument]) {
+        guest_depths[candidate.place.folder] = seen.folders[candidate.place.folder].depth
+      }
+    }
+  }
+
+  seen.inherit(edit guest_depths)
+
+  var guest_exactness = List.filled(seen.files.size, unmatched), longer_names = LongerNames()
+  for at, level in reverse levels {
+    invariant all_sound(all, seen, lab)
+
+    for index in level {
+      depth = seen.folders[all[index].place.folder].depth
+      longer: read Map<FileId, Int>? = longer_names.get((all[index].instrument, all[index].place))
+      all[index].cede_where(found => {
+        is_in_guest = guest_depths[seen.files[found.file].folder] is some(guest_depth)
+          and guest_depth > depth + found.named_folders
+        is_in_guest
+          or found.exactness <= guest_exactness[found.file]
+          or found.exactness <= (longer?.get(found.file) else unmatched)
+      })
+
+      if all[index].shows_a_run(lab[all[index].instrument]) {
+        note_longer_name(edit longer_names, all[index])
+      }
+    }
+
+    for index in guests_by_level[at] {
+      if all[index].shows_a_run(lab[all[index].instrument]) {
+        note_exactness(edit guest_exactness, all[index])
+      }
+    }
+  }
+}
+
+// Groups the candidates' positions by nesting. Those in one group aren't inside each other.
+fn outermost_first(all: [Candidate]) -> List<List<Size>> {
+  var levels = List<List<Size>>()
+  order: List<Size> = List.filled_by(all.size, index => index)
+  for level in order
+      .sorted_by(index => all[index].place.nesting())
+      .chunks_by(index => all[index].place.nesting()) {
+    levels.push(level)
+  }
+
+  levels
+}
+
+// Returns a level for each candidate. It's a guest of the candidates in the levels before that one,
+// so that's its own level if nothing accounts for it.
+fn find_guest_levels(
+  all: [Candidate],
+  levels: [List<Size>],
+  seen: Drive,
+  lab: [Instrument],
+) -> List<Size> {
+  var guest_levels: List<Size> = List.filled(all.size, 0)
+
+  // For each file, the levels that named it more exactly than any before them.
+  var namings = List.filled(seen.files.size, List<(Naming, Size)>())
+  for at, level in levels {
+    for index in level {
+      candidate = all[index]
+      if candidate.has_telling_name() { guest_levels[index] = at }
+      for found in candidate.matches {
+        named = naming(found, candidate, seen)
+        edit known = namings[found.file]
+        if known.last() is not some((best, _)) or named > best { known.push((named, at)) }
+        if candidate.is_marked_by(found, lab[candidate.instrument]) {
+          (_, first) = known[known.partition_point(((other, _)) => other < named)]
+          guest_levels[index] = max(guest_levels[index], first)
+        }
+      }
+    }
+  }
+
+  guest_levels
+}
+
+// How exactly a match names its file, and then how deep in the drive it spells out anything.
+type Naming = (Int, Int)
+
+fn naming(found: Match, candidate: Candidate, seen: Drive) -> Naming {
+  if found.spelled_depth == 0 { return (0, 0) }
+  (found.exactness, seen.folders[candidate.place.folder].depth + found.spelled_depth)
+}
+
+fn note_exactness(edit greatest: [Int], candidate: Candidate) {
+  for found in candidate.matches {
+    greatest[found.file] = max(greatest[found.file], found.exactness)
+  }
+}
+
+// For a candidate, how exactly its files are named by the longer names that are told from it.
+type LongerNames = Map<(InstrumentId, Place), Map<FileId, Int>>
+
+fn note_longer_name(edit longer_names: LongerNames, candidate: Candidate) {
+  distinction = candidate.distinction else return
+  for name in distinction.shorter_names {
+    place = Place { folder: candidate.place.folder, shared_name: name }
+    edit named = longer_names.get_or_insert((candidate.instrument, place), Map())
+    for found in candidate.matches {
+      edit greatest = named.get_or_insert(found.file, unmatched)
+      greatest = max(greatest, found.exactness)
+    }
+  }
+}
