@@ -7,19 +7,20 @@
 // too, unless the outer run shows the folder to be its own.
 import ./candidates { Candidate, Nesting, all_sound }
 import ./drive { Drive, FileId, FolderId }
+import ./hosts { Hosts }
 import ./instruments { Instrument }
 
 // Returns false if there's nothing to correct. Otherwise the claims have to be settled again.
 pub fn reconsider(
   edit all: List<Candidate>,
   winners: [Candidate],
+  hosts: Hosts,
   seen: Drive,
   lab: [Instrument],
 ) -> Bool {
   proved require all_sound(all, seen, lab)
   claim all_sound(all, seen, lab)
 
-  hosts = find_hosts(winners, seen, lab)
   var heirs = find_heirs(all, winners, hosts, seen), drops = find_drops(winners, hosts, seen)
 
   // What's inside is settled first, since it may turn out to be a run that has the files itself.
@@ -45,19 +46,6 @@ fn folders_around(seen: Drive, folders: [FolderId]) -> Set<FolderId> {
   around
 }
 
-// For each folder, the innermost one around it that a run takes whole, which may be itself.
-fn find_hosts(winners: [Candidate], seen: Drive, lab: [Instrument]) -> List<FolderId?> {
-  var hosts: List<FolderId?> = List.filled(seen.folders.size, none)
-  for winner in winners {
-    if winner.takes_whole_folder(lab[winner.instrument]) {
-      hosts[winner.place.folder] = winner.place.folder
-    }
-  }
-
-  seen.inherit(edit hosts)
-  hosts
-}
-
 // Taking files back
 
 // For each file that goes back, the nesting of the candidates that get it.
@@ -65,7 +53,7 @@ type Heirs = Map<FileId, Nesting>
 
 // A candidate gives way to a guest before it's known whether the guest is a run. So a file that no
 // run came for goes back to the innermost candidates that gave it up.
-fn find_heirs(all: [Candidate], winners: [Candidate], hosts: [FolderId?], seen: Drive) -> Heirs {
+fn find_heirs(all: [Candidate], winners: [Candidate], hosts: Hosts, seen: Drive) -> Heirs {
   var is_taken = List.filled(seen.files.size, false)
   for winner in winners {
     for found in winner.matches { is_taken[found.file] = true }
@@ -75,8 +63,8 @@ fn find_heirs(all: [Candidate], winners: [Candidate], hosts: [FolderId?], seen: 
   for candidate in all {
     nesting = candidate.place.nesting()
     for found in candidate.ceded {
-      is_in_guest =
-        hosts[seen.files[found.file].folder] is some(host) and host > candidate.place.folder
+      is_in_guest = hosts[seen.files[found.file].folder] is some(host)
+        and winners[host].place.folder > candidate.place.folder
       if is_in_guest or is_taken[found.file] { continue }
       edit innermost = heirs.get_or_insert(found.file, nesting)
       if nesting > innermost { innermost = nesting }
@@ -101,13 +89,14 @@ fn take_back(edit all: List<Candidate>, heirs: Heirs, seen: Drive, lab: [Instrum
 // A folder, and that of the innermost run which would otherwise have files in it.
 data Drop { folder: FolderId, into: FolderId }
 
-fn find_drops(winners: [Candidate], hosts: [FolderId?], seen: Drive) -> List<Drop> {
+fn find_drops(winners: [Candidate], hosts: Hosts, seen: Drive) -> List<Drop> {
   reach = outer_reach(winners, seen)
   var drops = List<Drop>()
   for winner in winners {
     if not winner.place.is_folder() { continue }
     folder = winner.place.folder
-    host = if hosts[folder] == folder { none } else { hosts[folder] }
+    hosted_from = hosts[folder].map(run => winners[run].place.folder)
+    host = if hosted_from == folder { none } else { hosted_from }
     into = match reach[folder] {
       :no_member => host else continue
       :by_place(outer) => max(outer, host else outer)

@@ -4,6 +4,7 @@ import ./drive { Drive, FolderId }
 import ./fitting { can_be_extra, can_fill, is_empty_member }
 import ./guests
 import ./hindsight
+import ./hosts { Hosts, are_around }
 import ./instruments { Instrument, InstrumentId, MemberId }
 import ./sharing { Sharing }
 import ./specificity { Specificity }
@@ -67,7 +68,7 @@ pub fn settle(seen: Drive, lab: [Instrument]) -> Settlement {
 
   var all = candidates.find(seen, lab)
   guests.give_way(edit all, seen, lab)
-  (winners, shared) = find_runs(edit all, seen, lab)
+  Outcome { winners, hosts, shared } = find_runs(edit all, seen, lab)
   var settlement = Settlement { runs: [], holdings: List.filled(seen.files.size, none) }
   for run, winner in winners {
     invariant are_runs_of(settlement.runs, winners[..run])
@@ -91,25 +92,26 @@ pub fn settle(seen: Drive, lab: [Instrument]) -> Settlement {
   }
 
   settlement.note_rivals(all, shared, winners, lab)
-  settlement.fill_folders(seen, winners, lab)
+  settlement.fill_folders(hosts, winners, seen, lab)
   settlement
 }
+
+data Outcome { winners: List<Candidate>, hosts: Hosts, shared: Sharing }
 
 // Each round but the last gives files back or finds dropped folders, and most drives need only one.
 // The rounds end from the inside out: once the runs within a dropped folder are settled, either
 // it's a run and none of its files go back, or it's none and isn't found again.
-fn find_runs(
-  edit all: List<Candidate>,
-  seen: Drive,
-  lab: [Instrument],
-) -> (List<Candidate>, Sharing) {
+fn find_runs(edit all: List<Candidate>, seen: Drive, lab: [Instrument]) -> Outcome {
   proved require all_sound(all, seen, lab)
-  claim all_sound(result.0, seen, lab)
+  claim all_sound(result.winners, seen, lab) and are_around(result.hosts, result.winners, seen)
 
   loop {
     var shared = Sharing(all, seen, lab), winners = choose_winners(all, shared, seen, lab)
     while shared.correct(winners, seen, lab) { winners = choose_winners(all, shared, seen, lab) }
-    if not hindsight.reconsider(edit all, winners, seen, lab) { return (winners, shared) }
+    outcome = Outcome { hosts: hosts.find(winners, seen, lab), winners, shared }
+    if not hindsight.reconsider(edit all, outcome.winners, outcome.hosts, seen, lab) {
+      return outcome
+    }
   }
 }
 
@@ -186,23 +188,19 @@ fn choose_winners(
   winners
 }
 
-// Gives each file that's left to the innermost run that takes its whole folder, if there is one.
-fn Settlement.fill_folders(edit self, seen: Drive, winners: [Candidate], lab: [Instrument]) {
+// Gives each file that's left to its folder's host, if there is one, and says which run is in
+// which.
+fn Settlement.fill_folders(
+  edit self,
+  hosts: Hosts,
+  winners: [Candidate],
+  seen: Drive,
+  lab: [Instrument],
+) {
   proved require are_runs_of(@runs, winners) and is_faithful(@runs, @holdings, seen, lab)
+  proved require are_around(hosts, winners, seen)
   claim are_runs_of(@runs, winners) and is_faithful(@runs, @holdings, seen, lab)
 
-  var hosts: List<RunId?> = List.filled(seen.folders.size, none)
-  for run, winner in winners {
-    invariant every folder, host in hosts {
-      if host is some(id) {
-        id < winners.size and winners[id].place == Place { folder, shared_name: none }
-      }
-    }
-
-    if winner.takes_whole_folder(lab[winner.instrument]) { hosts[winner.place.folder] = run }
-  }
-
-  seen.inherit(edit hosts)
   for id, file in seen.files {
     if @holdings[id] is none and file.can_be_in_a_run() and hosts[file.folder] is some(run) {
       @holdings[id] = Holding { run, member: none }
