@@ -278,7 +278,7 @@ Besides examples, and a failure at each file call, the tests draw labs and drive
 - src/empty_files.tests checks that empty files change no run's instrument or files, and that
   nothing empty is suggested.
 - src/dropping.tests checks that runs keep their files when another run is put around them.
-- src/neighbors.tests checks that runs whose names begin each other keep their own files.
+- src/longer_names.tests checks that runs whose names begin each other keep their own files.
 - src/changing.tests renames folders at each step of a walk, and checks that each file is listed or
   is in a place that wasn't read.
 - src/sharing.tests checks that two whole runs in one folder are both found, with their own files.

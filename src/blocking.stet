@@ -72,8 +72,7 @@ fn sift_together(watched: [Zone], stage: Stage) -> Set<RunId> {
 }
 
 // A shared sieve would survey a large zone again for each run that's caught in those inside it. So
-// each zone is sifted alone, as far as the first run that it catches, and waits for that run's
-// turn.
+// each zone is sifted alone, up to the first run that it catches, and waits for that run's turn.
 fn sift_in_turn(take watched: List<Zone>, stage: Stage) -> Set<RunId> {
   var waiting = Heap<(RunId, Size)>()
   for at in 0..watched.size {

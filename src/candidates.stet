@@ -4,8 +4,8 @@ import ./drive { Drive, FileId, FolderId }
 import ./fitting {
   fits_a_name, fits_a_path, fits_member, has_name, is_at_path, leads_to, leads_to_or_above,
 }
-import ./instruments { Choice, Instrument, InstrumentId, MemberId }
-import ./neighbors { Distinction }
+import ./instruments { Choice, Instrument, InstrumentId, Member, MemberId }
+import ./longer_names
 import ./patterns { Glob, NamePattern, PathPattern }
 
 // Where a run is: a folder, or the files in that folder that share a name.
@@ -23,6 +23,7 @@ pub fn Place.nesting(self) -> Nesting { (@folder, @shared_name?.size else 0) }
 pub data Match {
   file: FileId,
   member: MemberId,
+  is_telling: Bool,         // whether the file is a sign of a run by itself, as a required one is
   exactness: Int,           // the characters of the file's own name that the pattern spells out
   spelled: Int,             // the same, but counting those of the folders on the way
   named_folders: Size = 0,  // how many of those folders come before the pattern's first wildcard
@@ -37,32 +38,21 @@ pub fn Match.fills_its_member(self, seen: Drive, instrument: Instrument) -> Bool
 pub data Candidate {
   instrument: InstrumentId,
   place: Place,
-  folder_spelled: Int = 0,   // the characters that the description's folder line spells out
-  matches: List<Match>,      // one for each file
-  ceded: List<Match> = [],   // those that it gave up to guests
-  is_dropped: Bool = false,  // whether its folder was found to be a run inside another
-  is_second: Bool = false,   // whether it can only be the second of two runs in its folder
-  turn: Size = 0,            // if it's a winner, how many won before it
-  // What tells it from shorter names that fit its files.
-  distinction: Frozen<Distinction>? = none,
+  folder_spelled: Int = 0,         // the characters that the description's folder line spells out
+  matches: List<Match>,            // one for each file
+  ceded: List<Match> = [],         // those that it gave up to guests
+  is_dropped: Bool = false,        // whether its folder was found to be a run inside another
+  is_second: Bool = false,         // whether it can only be the second of two runs in its folder
+  turn: Size = 0,                  // if it's a winner, how many won before it
+  told_from: List<List<u8>> = [],  // the shorter names that give way to it, by longer_names.stet
 }
 
 // Whether the folder's name is a sign of a run by itself, as with `*.d` and not with `*`.
 pub fn Candidate.has_telling_name(self) -> Bool { @folder_spelled > 0 }
 
-pub fn Candidate.shows_a_run(self, instrument: Instrument) -> Bool {
-  @has_telling_name() or @has_a_required_member(instrument)
-}
+pub fn Candidate.has_telling_file(self) -> Bool { @matches.any(found => found.is_telling) }
 
-pub fn Candidate.has_a_required_member(self, instrument: Instrument) -> Bool {
-  @matches.any(found => @is_marked_by(found, instrument))
-}
-
-// A companion that tells it from a shorter name counts as a required member.
-pub fn Candidate.is_marked_by(self, found: Match, instrument: Instrument) -> Bool {
-  instrument.members[found.member].role.marks_a_run
-    or (@distinction is some(own) and own.companions.has(found.file))
-}
+pub fn Candidate.shows_a_run(self) -> Bool { @has_telling_name() or @has_telling_file() }
 
 // Whether one is for a folder's first run and the other for its second. Those two don't compete.
 pub fn Candidate.shares_folder_with(self, other: Candidate) -> Bool {
@@ -77,7 +67,7 @@ pub fn Candidate.takes_whole_folder(self, instrument: Instrument) -> Bool {
   if @is_dropped { return true }
   members_found = Set.of(@matches.map(found => found.member)).size
   required = instrument.members.count(member => member.role.is_required)
-  @has_telling_name() or (@shows_a_run(instrument) and members_found >= min(2, required))
+  @has_telling_name() or (@shows_a_run() and members_found >= min(2, required))
 }
 
 // Whether each file that it has or gave up is in its place, and fits the member that it's listed
@@ -133,8 +123,8 @@ pub fn find(seen: Drive, lab: [Instrument]) -> List<Candidate> {
       invariant all_sound(all, seen, lab)
 
       found = match instrument.layout {
-        :folder(name, choices) => as_folder(seen, folder, id, name, choices)
-        :shared_name(choices) => by_shared_name(seen, folder, id, choices)
+        :folder(name, choices) => as_folder(seen, folder, id, instrument.members, name, choices)
+        :shared_name(choices) => by_shared_name(seen, folder, id, instrument.members, choices)
       }
 
       prove every candidate in found {
@@ -145,8 +135,8 @@ pub fn find(seen: Drive, lab: [Instrument]) -> List<Candidate> {
         invariant all_sound(all, seen, lab)
 
         var best = with_best_matches(candidate, instrument)
-        best.distinction = neighbors.distinguish(best, seen, instrument).map(Frozen.of)
-        if best.shows_a_run(instrument) { all.push(best) }
+        longer_names.tell_apart(edit best, seen, instrument)
+        if best.shows_a_run() { all.push(best) }
       }
     }
   }
@@ -162,7 +152,7 @@ pub fn matches_in(
   id: InstrumentId,
 ) -> List<Match> {
   :folder(name, choices) = lab[id].layout else return []
-  as_folder(seen, folder, id, name, choices)
+  as_folder(seen, folder, id, lab[id].members, name, choices)
     .flat_map(each => with_best_matches(each, lab[id]).matches)
 }
 
@@ -170,6 +160,7 @@ fn as_folder(
   seen: Drive,
   folder: FolderId,
   instrument: InstrumentId,
+  members: [Member],
   name: Glob,
   choices: [Choice<PathPattern>],
 ) -> List<Candidate> {
@@ -191,6 +182,7 @@ fn as_folder(
       matches.push(Match {
         file,
         member: choice.member,
+        is_telling: members[choice.member].role.marks_a_run,
         exactness: pattern.exactness(),
         spelled: pattern.spelled(),
         named_folders: pattern.named_folders(),
@@ -250,6 +242,7 @@ fn by_shared_name(
   seen: Drive,
   folder: FolderId,
   instrument: InstrumentId,
+  members: [Member],
   choices: [Choice<NamePattern>],
 ) -> List<Candidate> {
   claim every candidate in result {
@@ -271,6 +264,7 @@ fn by_shared_name(
         found = Match {
           file,
           member: choice.member,
+          is_telling: members[choice.member].role.marks_a_run,
           exactness: spelled,
           spelled,
           spelled_depth: choice.pattern.spelled_depth(),

@@ -4,29 +4,27 @@
 // happen to fit another description.
 //
 // So an inner candidate is a *guest* only if something marks it as a run: a telling folder name, or
-// a required file. An outer candidate accounts for that file if it names it as exactly, and then
+// a telling file. An outer candidate accounts for that file if it names it as exactly, and then
 // the inner one is a guest only of those that are further out. Where no pattern spells out any of a
 // file's own name, the one that names a folder nearer to it is the more exact.
 //
-// A companion that tells a run from a shorter name counts as a required file. That shorter name
-// gives way to it even if a third description accounts for the companion.
-//
 // This comes before claims are settled, so a guest may turn out to be no run. The hindsight module
 // corrects that.
-import ./candidates { Candidate, Match, Place, all_sound }
-import ./drive { Drive, FileId }
-import ./instruments { Instrument, InstrumentId }
+import ./candidates { Candidate, Match, all_sound }
+import ./drive { Drive }
+import ./instruments { Instrument }
+import ./longer_names { LongerNames }
 
 // Below the exactness of any match.
 const unmatched = -1
 
-// Removes from each candidate the matches that are a guest's.
+// Removes from each candidate the matches that are a guest's, or a longer name's.
 pub fn give_way(edit all: List<Candidate>, seen: Drive, lab: [Instrument]) {
   proved require all_sound(all, seen, lab)
   claim all_sound(all, seen, lab)
 
   levels = outermost_first(all)
-  guest_levels = find_guest_levels(all, levels, seen, lab)
+  guest_levels = find_guest_levels(all, levels, seen)
 
   // For each folder, the depth of the innermost guest that takes the whole of it.
   var guest_depths: List<Size?> = List.filled(seen.folders.size, none)
@@ -43,30 +41,25 @@ pub fn give_way(edit all: List<Candidate>, seen: Drive, lab: [Instrument]) {
 
   seen.inherit(edit guest_depths)
 
-  var guest_exactness = List.filled(seen.files.size, unmatched), longer_names = LongerNames()
+  var guest_exactness = List.filled(seen.files.size, unmatched)
+  longer = LongerNames(all)
   for at, level in reverse levels {
     invariant all_sound(all, seen, lab)
 
     for index in level {
       depth = seen.folders[all[index].place.folder].depth
-      longer: read Map<FileId, Int>? = longer_names.get((all[index].instrument, all[index].place))
+      kept_by_longer = longer.files_kept_from(all[index], all)
       all[index].cede_where(found => {
         is_in_guest = guest_depths[seen.files[found.file].folder] is some(guest_depth)
           and guest_depth > depth + found.named_folders
         is_in_guest
           or found.exactness <= guest_exactness[found.file]
-          or found.exactness <= (longer?.get(found.file) else unmatched)
+          or kept_by_longer.has(found.file)
       })
-
-      if all[index].shows_a_run(lab[all[index].instrument]) {
-        note_longer_name(edit longer_names, all[index])
-      }
     }
 
     for index in guests_by_level[at] {
-      if all[index].shows_a_run(lab[all[index].instrument]) {
-        note_exactness(edit guest_exactness, all[index])
-      }
+      if all[index].shows_a_run() { note_exactness(edit guest_exactness, all[index]) }
     }
   }
 }
@@ -86,12 +79,7 @@ fn outermost_first(all: [Candidate]) -> List<List<Size>> {
 
 // Returns a level for each candidate. It's a guest of the candidates in the levels before that one,
 // so that's its own level if nothing accounts for it.
-fn find_guest_levels(
-  all: [Candidate],
-  levels: [List<Size>],
-  seen: Drive,
-  lab: [Instrument],
-) -> List<Size> {
+fn find_guest_levels(all: [Candidate], levels: [List<Size>], seen: Drive) -> List<Size> {
   var guest_levels: List<Size> = List.filled(all.size, 0)
 
   // For each file, the levels that named it more exactly than any before them.
@@ -104,7 +92,7 @@ fn find_guest_levels(
         named = naming(found, candidate, seen)
         edit known = namings[found.file]
         if known.last() is not some((best, _)) or named > best { known.push((named, at)) }
-        if candidate.is_marked_by(found, lab[candidate.instrument]) {
+        if found.is_telling {
           (_, first) = known[known.partition_point(((other, _)) => other < named)]
           guest_levels[index] = max(guest_levels[index], first)
         }
@@ -126,20 +114,5 @@ fn naming(found: Match, candidate: Candidate, seen: Drive) -> Naming {
 fn note_exactness(edit greatest: [Int], candidate: Candidate) {
   for found in candidate.matches {
     greatest[found.file] = max(greatest[found.file], found.exactness)
-  }
-}
-
-// For a candidate, how exactly its files are named by the longer names that are told from it.
-type LongerNames = Map<(InstrumentId, Place), Map<FileId, Int>>
-
-fn note_longer_name(edit longer_names: LongerNames, candidate: Candidate) {
-  distinction = candidate.distinction else return
-  for name in distinction.shorter_names {
-    place = Place { folder: candidate.place.folder, shared_name: name }
-    edit named = longer_names.get_or_insert((candidate.instrument, place), Map())
-    for found in candidate.matches {
-      edit greatest = named.get_or_insert(found.file, unmatched)
-      greatest = max(greatest, found.exactness)
-    }
   }
 }

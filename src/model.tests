@@ -515,7 +515,7 @@ test "so are they where many descriptions fit one folder" (seed: u64) {
 
 test "and where one run's name begins another's" (seed: u64) {
   set_time_limit(120s)
-  drawn = worlds.draw_neighbors(seed, 14)
+  drawn = worlds.draw_longer_names(seed, 14)
   for world in drawn + worlds.with_empty_files(seed, drawn[8..]) {
     expect world.with_result(surveyed(world)) == world.with_result(modeled(world))
   }

@@ -289,7 +289,7 @@ test "so is it where some files couldn't be read" (seed: u64) {
 
 // This goes by none of the rules for planning.
 test "a plan overwrites nothing, completes its runs and breaks no other" (seed: u64) {
-  drawn = worlds.draw_split(seed, 10) + worlds.draw(seed, 16) + worlds.draw_neighbors(seed, 10)
+  drawn = worlds.draw_split(seed, 10) + worlds.draw(seed, 16) + worlds.draw_longer_names(seed, 10)
   for world in drawn + worlds.with_empty_files(seed, drawn) {
     found = survey_of(world)
     steps = plan.make(found).flat_map(each => steps_of(found, each))

@@ -158,9 +158,8 @@ fn choose_winners(
       takers[found.file] is not some(taker) or winners[taker].shares_folder_with(contender)
     })
 
-    instrument = lab[left.instrument]
-    if not left.shows_a_run(instrument) { continue }
-    weight = specificity.of(left, instrument)
+    if not left.shows_a_run() { continue }
+    weight = specificity.of(left, lab[left.instrument])
     if weight != bid.specificity {
       bids.push(Bid { ..bid, specificity: weight }, Bid.comes_before)
       continue
@@ -260,8 +259,8 @@ fn Settlement.note_rivals(
     instrument = lab[candidate.instrument]
     for run in contested {
       matches = lasting.filter(((_, turn)) => turn >= winners[run].turn).map(((found, _)) => found)
-      left = Candidate { ..candidate, matches, ceded: [] }
-      if not left.shows_a_run(instrument) { continue }
+      left = Candidate { ..candidate, matches, ceded: [], told_from: [] }
+      if not left.shows_a_run() { continue }
 
       // If it's the more specific, it only lost by not being a whole second run.
       weight = specificity.of(left, instrument)

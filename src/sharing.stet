@@ -19,10 +19,10 @@ pub type Sharing {
 // The candidates are in the order of their folders, and then of their instruments.
 pub fn Sharing.new(all: [Candidate], seen: Drive, lab: [Instrument]) -> Sharing {
   var sharing = Sharing {}
-  for neighbors in all.chunks_by(candidate => candidate.place.folder) {
-    first = neighbors[most_specific_telling(neighbors, lab) else continue]
-    others = neighbors.filter(each => each.place.is_folder() and not each.has_telling_name())
-    if others.is_empty() or not first.has_a_required_member(lab[first.instrument]) { continue }
+  for in_folder in all.chunks_by(candidate => candidate.place.folder) {
+    first = in_folder[most_specific_telling(in_folder, lab) else continue]
+    others = in_folder.filter(each => each.place.is_folder() and not each.has_telling_name())
+    if others.is_empty() or not first.has_telling_file() { continue }
     sharing.try_first(first, seen, lab)
     if not others.any(other => is_whole(sharing.contender(other), lab)) {
       _ = sharing.firsts.swap_remove(first.place.folder)
@@ -32,11 +32,11 @@ pub fn Sharing.new(all: [Candidate], seen: Drive, lab: [Instrument]) -> Sharing 
   sharing
 }
 
-fn most_specific_telling(neighbors: [Candidate], lab: [Instrument]) -> Size? {
+fn most_specific_telling(in_folder: [Candidate], lab: [Instrument]) -> Size? {
   var best: Size? = none
-  for at, candidate in neighbors {
+  for at, candidate in in_folder {
     if not candidate.has_telling_name() { continue }
-    if best is not some(leader) or weigh(candidate, lab).exceeds(weigh(neighbors[leader], lab)) {
+    if best is not some(leader) or weigh(candidate, lab).exceeds(weigh(in_folder[leader], lab)) {
       best = at
     }
   }
@@ -84,9 +84,8 @@ pub fn Sharing.correct(edit self, winners: [Candidate], seen: Drive, lab: [Instr
     if not winner.has_telling_name() { continue }
     folder = winner.place.folder
     expected = @firsts.get(folder)?.instrument else continue
-    is_borne_out = winner.instrument == expected
-      and winner.has_a_required_member(lab[expected])
-      and with_seconds.has(folder)
+    is_borne_out =
+      winner.instrument == expected and winner.has_telling_file() and with_seconds.has(folder)
     if is_borne_out { continue }
     has_changed = true
     if @tried.has((folder, winner.instrument)) {

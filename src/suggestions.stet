@@ -2,7 +2,7 @@
 //
 // A wrong description can make every run on a drive incomplete, so we don't compare each run with
 // each piece. The pieces are put on shelves, in order of time and of place, and a run only looks at
-// its neighbors on the shelves that suit it.
+// the nearest on the shelves that suit it.
 import ./candidates { Match }
 import ./drive { Drive, FileId, FolderId }
 import ./instruments { Instrument, InstrumentId, MemberId }
@@ -333,7 +333,7 @@ fn Search.look_for(self, seeker: Seeker, shelves: Shelves, limit: Limit) -> Miss
     for label, shelf in labeled {
       is_other_part = @is_other_part(seeker, label)
       if is_another_runs_own(key, label, is_other_part) { continue }
-      for item in shelf.neighbors(place.folder, seeker, limit) {
+      for item in shelf.nearest(place.folder, seeker, limit) {
         if @would_be_rightly_held(item.piece, seeker) { continue }
         found.push(Suggestion {
           piece: item.piece,
@@ -380,7 +380,7 @@ fn Search.is_other_part(self, seeker: Seeker, label: Label) -> Bool {
 }
 
 // Folders are numbered in the order of the walk, so the nearest numbers are the nearest branches.
-fn Shelf.neighbors(self, folder: FolderId, seeker: Seeker, limit: Limit) -> List<Shelved> {
+fn Shelf.nearest(self, folder: FolderId, seeker: Seeker, limit: Limit) -> List<Shelved> {
   // The one over the limit shows that there are more. The seeker's own files may be passed over.
   count = min(limit, @by_place.size) + 1 + seeker.supposed_members.size
   var found = copy around(@by_place, @by_place.partition_point(item => item.folder < folder), count)

@@ -52,18 +52,19 @@ pub fn draw_crowded(seed: u64, count: Size) -> List<World> {
   worlds
 }
 
-const neighbor_names = `{name}_*.dat {name}_* {name}_*.log {name}_1_*.dat {name}_1.dat {name}.log`
-  + ` {name}.par {name}.ch q{name}.par q{name}_*.ch`
+const longer_name_patterns =
+  `{name}_*.dat {name}_* {name}_*.log {name}_1_*.dat {name}_1.dat {name}.log`
+    + ` {name}.par {name}.ch q{name}.par q{name}_*.ch`
 
-const neighbor_paths = "*.par *.ch *.log *.dat *_*.dat s_1.* log *"
+const longer_name_paths = "*.par *.ch *.log *.dat *_*.dat s_1.* log *"
 
 // The same, but the files are all in a.d/, and are those of runs whose names begin each other.
-pub fn draw_neighbors(seed: u64, count: Size) -> List<World> {
+pub fn draw_longer_names(seed: u64, count: Size) -> List<World> {
   var rng = random.new(seed), worlds = List<World>()
   for size in 1..=count {
     var lab = List<Description>(), paths = Set<Text>()
     for _ in 0..rng.between(1, 4) {
-      lab.push(draw_description(edit rng, neighbor_names, neighbor_paths))
+      lab.push(draw_description(edit rng, longer_name_patterns, longer_name_paths))
     }
 
     patterns = lab.flat_map(description => description.lines.flat_map(line => line.patterns))
