@@ -6,6 +6,7 @@ import ./fitting {
 }
 import ./instruments { Choice, Instrument, InstrumentId, Member, MemberId }
 import ./longer_names
+import ./naming { Naming }
 import ./patterns { Glob, NamePattern, PathPattern }
 
 // Where a run is: a folder, or the files in that folder that share a name.
@@ -23,11 +24,10 @@ pub fn Place.nesting(self) -> Nesting { (@folder, @shared_name?.size else 0) }
 pub data Match {
   file: FileId,
   member: MemberId,
-  is_telling: Bool,         // whether the file is a sign of a run by itself, as a required one is
-  exactness: Int,           // the characters of the file's own name that the pattern spells out
-  spelled: Int,             // the same, but counting those of the folders on the way
-  named_folders: Size = 0,  // how many of those folders come before the pattern's first wildcard
-  spelled_depth: Size,      // how far down the file's path the pattern spells out anything
+  is_telling: Bool,  // whether the file is a sign of a run by itself, as a required one is
+  naming: Naming,
+  spelled: Int,      // the characters that the pattern spells out, in all of its names
+  fixed_depth: Int,  // the depth in the drive of the last folder that it gets to with no wildcard
 }
 
 // An empty file counts like any other while candidates compete, but only fills an optional member.
@@ -175,6 +175,7 @@ fn as_folder(
   }
 
   if not name.matches(seen.folders[folder].name) { return [] }
+  depth = seen.folders[folder].depth
   var matches = List<Match>()
   for choice in choices {
     pattern = choice.pattern
@@ -183,10 +184,9 @@ fn as_folder(
         file,
         member: choice.member,
         is_telling: members[choice.member].role.marks_a_run,
-        exactness: pattern.exactness(),
+        naming: pattern.naming(depth),
         spelled: pattern.spelled(),
-        named_folders: pattern.named_folders(),
-        spelled_depth: pattern.spelled_depth(),
+        fixed_depth: depth + pattern.named_folders(),
       })
     }
   }
@@ -255,19 +255,19 @@ fn by_shared_name(
       }
   }
 
+  depth = seen.folders[folder].depth
   var by_name = Map<List<u8>, List<Match>>()
   for file in seen.folders[folder].files {
     if not seen.files[file].can_be_in_a_run() { continue }
     for choice in choices {
       for name in choice.pattern.run_names(seen.files[file].name) {
-        spelled = choice.pattern.spelled()
         found = Match {
           file,
           member: choice.member,
           is_telling: members[choice.member].role.marks_a_run,
-          exactness: spelled,
-          spelled,
-          spelled_depth: choice.pattern.spelled_depth(),
+          naming: choice.pattern.naming(depth),
+          spelled: choice.pattern.spelled(),
+          fixed_depth: depth,
         }
 
         by_name.get_or_insert(name, []).push(found)
@@ -289,7 +289,7 @@ fn with_best_matches(take candidate: Candidate, instrument: Instrument) -> Candi
 
   candidate.matches.sort_by(found => {
     role = Int(instrument.members[found.member].role)
-    (found.file, -found.exactness, -found.spelled, role, found.member)
+    (found.file, -found.naming.exactness, -found.spelled, role, found.member)
   })
 
   candidate.matches.dedup_by(found => found.file)

@@ -14,6 +14,7 @@ import ./candidates { Candidate, Match, all_sound }
 import ./drive { Drive }
 import ./instruments { Instrument }
 import ./longer_names { LongerNames }
+import ./naming { Naming }
 
 // Below the exactness of any match.
 const unmatched = -1
@@ -47,13 +48,12 @@ pub fn give_way(edit all: List<Candidate>, seen: Drive, lab: [Instrument]) {
     invariant all_sound(all, seen, lab)
 
     for index in level {
-      depth = seen.folders[all[index].place.folder].depth
       kept_by_longer = longer.files_kept_from(all[index], all)
       all[index].cede_where(found => {
         is_in_guest = guest_depths[seen.files[found.file].folder] is some(guest_depth)
-          and guest_depth > depth + found.named_folders
+          and guest_depth > found.fixed_depth
         is_in_guest
-          or found.exactness <= guest_exactness[found.file]
+          or found.naming.exactness <= guest_exactness[found.file]
           or kept_by_longer.has(found.file)
       })
     }
@@ -89,7 +89,7 @@ fn find_guest_levels(all: [Candidate], levels: [List<Size>], seen: Drive) -> Lis
       candidate = all[index]
       if candidate.has_telling_name() { guest_levels[index] = at }
       for found in candidate.matches {
-        named = naming(found, candidate, seen)
+        named = naming_by(found)
         edit known = namings[found.file]
         if known.last() is not some((best, _)) or named > best { known.push((named, at)) }
         if found.is_telling {
@@ -103,16 +103,13 @@ fn find_guest_levels(all: [Candidate], levels: [List<Size>], seen: Drive) -> Lis
   guest_levels
 }
 
-// How exactly a match names its file, and then how deep in the drive it spells out anything.
-type Naming = (Int, Int)
-
-fn naming(found: Match, candidate: Candidate, seen: Drive) -> Naming {
-  if found.spelled_depth == 0 { return (0, 0) }
-  (found.exactness, seen.folders[candidate.place.folder].depth + found.spelled_depth)
+// A pattern that's all wildcards tells nothing apart, however far in its run's folder is.
+fn naming_by(found: Match) -> Naming {
+  if found.spelled == 0 { Naming { exactness: 0, depth: 0 } } else { found.naming }
 }
 
 fn note_exactness(edit greatest: [Int], candidate: Candidate) {
   for found in candidate.matches {
-    greatest[found.file] = max(greatest[found.file], found.exactness)
+    greatest[found.file] = max(greatest[found.file], found.naming.exactness)
   }
 }

@@ -122,11 +122,10 @@ type Reach =
 fn outer_reach(winners: [Candidate], seen: Drive) -> List<Reach> {
   var reach = List.filled(seen.folders.size, Reach.no_member)
   for winner in winners {
-    depth = seen.folders[winner.place.folder].depth
     for found in winner.matches {
       var folder = seen.files[found.file].folder
       while folder != winner.place.folder {
-        if seen.folders[folder].depth <= depth + found.spelled_depth {
+        if seen.folders[folder].depth <= found.naming.depth {
           reach[folder] = :by_name
         } else if reach[folder] is not :by_name {
           reach[folder] = :by_place(winner.place.folder)

@@ -76,11 +76,11 @@ pub fn LongerNames.new(all: [Candidate]) -> LongerNames {
 pub fn LongerNames.files_kept_from(self, shorter: Candidate, all: [Candidate]) -> Set<FileId> {
   var kept = Set<FileId>()
   positions = @by_shorter.get((shorter.instrument, shorter.place)) else return kept
-  own = Map.of(shorter.matches, found => (found.file, found.exactness))
+  own = Map.of(shorter.matches, found => (found.file, found.naming.exactness))
   for index in positions {
     if not all[index].shows_a_run() { continue }
     for found in all[index].matches {
-      if own.get(found.file) is some(exactness) and exactness <= found.exactness {
+      if own.get(found.file) is some(exactness) and exactness <= found.naming.exactness {
         kept.add(found.file)
       }
     }

@@ -1,6 +1,7 @@
 // The patterns in an instrument's description. They're matched against names as Linux has them,
 // which are bytes, and they ignore ASCII case, since most instruments write from Windows.
 import glob
+import ./naming { Naming }
 
 pub table Problem | message: Str {
   empty           | "a pattern is empty"
@@ -77,7 +78,7 @@ pub fn PathPattern.read(text: Str) -> PathPattern {
 }
 
 // How many characters of a file's own name the pattern spells out.
-pub fn PathPattern.exactness(self) -> Size { @file?.spelled else 0 }
+fn PathPattern.exactness(self) -> Size { @file?.spelled else 0 }
 
 pub fn PathPattern.spelled(self) -> Int { @folders.sum(folder => folder.spelled) + @exactness() }
 
@@ -95,6 +96,11 @@ pub fn PathPattern.named_folders(self) -> Size {
 pub fn PathPattern.spelled_depth(self) -> Size {
   if @exactness() > 0 { return @folders.size + 1 }
   @folders.find_last_where(folder => folder.spelled > 0).map(at => at + 1) else 0
+}
+
+// How it names its files, if it starts from a folder at that depth in the drive.
+pub fn PathPattern.naming(self, start_depth: Int) -> Naming {
+  Naming { exactness: @exactness(), depth: start_depth + @spelled_depth() }
 }
 
 // One of several files that share a name, such as `{name}.wiff.scan`.
@@ -118,8 +124,9 @@ pub fn NamePattern.renamed(self, file: Name, own: [u8], other: [u8]) -> Name {
   Name(concat([file.bytes[..start], other, file.bytes[start + own.size..]]))
 }
 
-pub fn NamePattern.spelled_depth(self) -> Size {
-  if @spelled() > 0 { 1 } else { 0 }
+// How it names its files, in a folder at that depth in the drive.
+pub fn NamePattern.naming(self, folder_depth: Int) -> Naming {
+  Naming { exactness: @spelled(), depth: folder_depth + Int(@spelled() > 0) }
 }
 
 // Whether the file's name is this pattern, with exactly that run name in place of {name}.

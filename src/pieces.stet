@@ -5,6 +5,7 @@ import unicode
 import ./candidates
 import ./drive { Drive, File, FileId, FolderId }
 import ./instruments { Instrument, MemberId }
+import ./naming { Naming }
 import ./patterns { Glob, NamePattern, PathPattern }
 
 pub data Piece {
@@ -13,9 +14,7 @@ pub data Piece {
   folder: FolderId? = none,
   // The name of the run that it seems to come from, going by its own name or its folder's.
   name_key: Text?,
-  // The depth in the drive of the name that it's recognized by, which is usually its own.
-  named_depth: Int,
-  exactness: Int = 0,  // the characters of a file's own name that the member's pattern spells out
+  naming: Naming,  // by the member's pattern, as if that ended where the piece is
 }
 
 // Names that differ only in case, or in how an accent is encoded, have the same key.
@@ -50,13 +49,8 @@ fn by_shared_name(seen: Drive, pattern: NamePattern) -> List<Piece> {
   for id, file in seen.files {
     if not can_be_a_piece(file) { continue }
     for name in pattern.run_names(file.name) {
-      named_depth = seen.folders[file.folder].depth + pattern.spelled_depth()
-      found.push(Piece {
-        file: id,
-        name_key: shared_name_key(name),
-        named_depth,
-        exactness: pattern.spelled(),
-      })
+      naming = pattern.naming(seen.folders[file.folder].depth)
+      found.push(Piece { file: id, name_key: shared_name_key(name), naming })
     }
   }
 
@@ -71,13 +65,8 @@ fn by_path(seen: Drive, pattern: PathPattern) -> List<Piece> {
   for id, file in seen.files {
     if not can_be_a_piece(file) or not name.matches(file.name) { continue }
     home = climb(seen, file.folder, pattern.folders, pattern.spelled_depth()) else continue
-    named_depth = seen.folders[file.folder].depth - pattern.folders.size + pattern.spelled_depth()
-    found.push(Piece {
-      file: id,
-      name_key: folder_name_key(seen, home),
-      named_depth,
-      exactness: name.spelled,
-    })
+    naming = pattern.naming(seen.folders[file.folder].depth - pattern.folders.size)
+    found.push(Piece { file: id, name_key: folder_name_key(seen, home), naming })
   }
 
   found
@@ -92,8 +81,8 @@ fn folders_by_path(seen: Drive, pattern: PathPattern) -> List<Piece> {
     if not name.matches(folder.name) { continue }
     home = climb(seen, parent, above, pattern.spelled_depth()) else continue
     file = files_below(seen, id).min() else continue
-    named_depth = folder.depth - path.size + pattern.spelled_depth()
-    found.push(Piece { file, folder: id, name_key: folder_name_key(seen, home), named_depth })
+    naming = pattern.naming(folder.depth - path.size)
+    found.push(Piece { file, folder: id, name_key: folder_name_key(seen, home), naming })
   }
 
   found

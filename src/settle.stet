@@ -6,6 +6,7 @@ import ./guests
 import ./hindsight
 import ./hosts { Hosts, are_around }
 import ./instruments { Instrument, InstrumentId, MemberId }
+import ./naming { Naming }
 import ./sharing { Sharing }
 import ./specificity { Specificity }
 
@@ -16,10 +17,8 @@ pub data Holding {
   // none for an extra: a file in the run's folder that its description doesn't list, or one that's
   // in the place of a required member or companion and is empty
   member: MemberId?,
-  is_empty_member: Bool = false,  // whether it's the second kind of extra
-  // The depth in the drive of the last name that the member's pattern spells out any of.
-  named_depth: Int = 0,
-  exactness: Int = 0,  // the characters of the file's own name that that pattern spells out
+  is_empty_member: Bool = false,                       // whether it's the second kind of extra
+  naming: Naming = Naming { exactness: 0, depth: 0 },  // by the member's pattern
 }
 
 // Another instrument that was still in the running for the run's folder, or for one of its members.
@@ -79,12 +78,7 @@ pub fn settle(seen: Drive, lab: [Instrument]) -> Settlement {
       invariant is_faithful(settlement.runs, settlement.holdings, seen, lab)
 
       settlement.holdings[found.file] = if found.fills_its_member(seen, lab[winner.instrument]) {
-        Holding {
-          run,
-          member: found.member,
-          named_depth: seen.folders[winner.place.folder].depth + found.spelled_depth,
-          exactness: found.exactness,
-        }
+        Holding { run, member: found.member, naming: found.naming }
       } else {
         Holding { run, member: none, is_empty_member: true }
       }

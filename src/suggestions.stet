@@ -234,7 +234,7 @@ fn Search.shelve(self) -> Shelves {
   for _, edit labeled in shelves {
     for _, edit shelf in labeled {
       // Of the ways in which a piece fits, we keep the most exact.
-      shelf.by_place.sort_by(item => (item.place(), -item.piece.exactness, -item.piece.named_depth))
+      shelf.by_place.sort_with((a, b) => (a.place(), b.piece.naming) < (b.place(), a.piece.naming))
       shelf.by_place.dedup_by(item => item.place())
       shelf.by_time = shelf.by_place.sorted_by(item => item.modified)
     }
@@ -284,8 +284,8 @@ fn Search.label(self, piece: Piece, file: FileId) -> Label? {
   is_the_member = instrument == @instrument and member == @member
   if not is_the_member {
     // A pattern such as `pdata/`, or an optional `*.xml`, takes in pieces that are dropped there.
-    if holding.named_depth < piece.named_depth { return stray }
-    if holding.exactness < piece.exactness and not is_required { return stray }
+    if not holding.naming.reaches(piece.naming) { return stray }
+    if not is_required and not holding.naming.covers(piece.naming) { return stray }
     if instrument == @instrument and @is_rightly_held(piece, holding) { return none }
   }
 
@@ -302,17 +302,14 @@ fn Search.label(self, piece: Piece, file: FileId) -> Label? {
 fn Search.is_rightly_held(self, piece: Piece, holding: Holding) -> Bool {
   match @lab[@instrument].layout {
     :shared_name(_) => piece.name_key == @name_key(holding.run)
-    :folder(_, _) => holding.exactness >= piece.exactness
+    :folder(_, _) => holding.naming.covers(piece.naming)
   }
 }
 
 // The same, for a piece that would fill another member if the seeker were this instrument's run.
 fn Search.would_be_rightly_held(self, piece: Piece, seeker: Seeker) -> Bool {
-  depth = @seen.folders[@listed.runs[seeker.run].place.folder].depth
   seeker.supposed_members.has(piece.file) and @files_of(piece).all(file => {
-    seeker.supposed_members.get(file) is some(found)
-      and depth + found.spelled_depth >= piece.named_depth
-      and found.exactness >= piece.exactness
+    seeker.supposed_members.get(file) is some(found) and found.naming.covers(piece.naming)
   })
 }
 
