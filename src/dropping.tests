@@ -11,7 +11,7 @@ fn survey_of(descriptions: Str, paths: [Text]) -> Survey {
 fn members_of_runs(found: Survey) -> List<Text> {
   List.filled_by(found.inventory.runs.size, run => {
     members = found.inventory.files[run]
-      .filter(file => found.inventory.holdings[file]?.member is not none)
+      .filter(file => found.inventory.holdings[file]?.member() is not none)
       .map(file => found.file_path(file))
     "{found.instrument_of(run).name} at {found.run_path(run)} has {members}"
   })

@@ -61,7 +61,7 @@ pub fn Inventory.is_complete(self, run: RunId) -> Bool {
 
 // The files that would fill its required members and companions, if they weren't empty.
 pub fn Inventory.empty_members(self, run: RunId) -> List<FileId> {
-  @files[run].filter(file => @holdings[file]?.is_empty_member == true)
+  @files[run].filter(file => @holdings[file]?.kind == :empty_member)
 }
 
 pub spec fn times_in(files: [FileId], file: Int) -> Int { files.count(each => each == file) }
@@ -79,7 +79,11 @@ spec fn is_all_that_is_missing(
 }
 
 pub spec fn member_filled(holdings: [Holding?], file: Int) -> Int? {
-  if holdings.get(file) is some(some(holding)) and holding.member is some(id) { id } else { none }
+  if holdings.get(file) is some(some(holding)) and holding.kind is :member(id, _) {
+    id
+  } else {
+    none
+  }
 }
 
 // Returns each run's files, and the loose ones.
@@ -112,7 +116,7 @@ fn find_missing(members: [Member], own: [FileId], holdings: [Holding?]) -> List<
 
   var missing = List<MemberId>()
   for id, member in members {
-    if member.role.is_required and not own.any(file => holdings[file]?.member == id) {
+    if member.role.is_required and not own.any(file => holdings[file]?.member() == id) {
       missing.push(id)
     }
   }

@@ -145,5 +145,5 @@ fn file_item(found: Survey, id: FileId) -> FileItem {
 
 fn member_filled(found: Survey, file: FileId) -> Text? {
   holding = try found.inventory.holdings[file]
-  found.member_text(holding.run, found.inventory.runs[holding.run].instrument, try holding.member)
+  found.member_text(holding.run, found.inventory.runs[holding.run].instrument, try holding.member())
 }

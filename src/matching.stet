@@ -72,7 +72,7 @@ data Part {
 pub type Bulk = (Int, Int)
 
 pub fn bulk_of(found: Survey, run: RunId) -> Bulk {
-  first = found.needed_files(run).filter_map(file => found.inventory.holdings[file]?.member).min()
+  first = found.needed_files(run).filter_map(file => found.inventory.holdings[file]?.member()).min()
     else found.instrument_of(run).members.size
   (found.inventory.files[run].size, -first)
 }

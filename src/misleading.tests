@@ -54,7 +54,7 @@ test "a folder's run is only offered what has a name that it's looking for" (see
 // Whether a run has the file by its full name, or is complete and has it as a required member.
 fn is_spoken_for(world: World, found: Survey, file: Int) -> Bool {
   held = found.inventory.holdings[file] else return false
-  line = world.lab[found.inventory.runs[held.run].instrument].lines[held.member else return false]
+  line = world.lab[found.inventory.runs[held.run].instrument].lines[held.member() else return false]
   line.patterns.any(pattern => last_name(pattern) == last_name(found.file_path(file)))
     or (line.role.is_required and found.inventory.is_complete(held.run))
 }
@@ -166,7 +166,7 @@ test "runs that hold nothing but their own members have no strays to offer" (see
         if runs != [(first, place_for(whole, "1")), (second, place_for(stripped, "2"))] { continue }
         strays = wants(world, found)
           .flat_map(want => want.suggestions.filter(each => each.standing is :stray))
-          .filter(each => found.inventory.holdings[each.piece.file]?.member is not none)
+          .filter(each => found.inventory.holdings[each.piece.file]?.member() is not none)
           .map(each => found.piece_path(each.piece))
         expect world.with_result("{strays}") == world.with_result("[]")
       }

@@ -487,7 +487,7 @@ fn surveyed(world: World) -> Text {
     place: places[id],
     instrument: inventory.runs[id].instrument,
     files: inventory.files[id].map(file => {
-      (found.file_path(file), Int(inventory.holdings[file]?.member else -1))
+      (found.file_path(file), Int(inventory.holdings[file]?.member() else -1))
     }),
     empty: inventory.empty_members(id).map(file => found.file_path(file)),
     missing: inventory.missing[id].map(member => Int(member)),

@@ -55,7 +55,7 @@ test "the outer run's members are still its own if the guest turns out to be no 
   pair = `[Pair];required {name}.ch;required {name}.hdr`
   seen = drive_of("x.d/log x.d/Results/1/s.ch x.d/Results/1/s.hdr x.d/Results/1/table")
   holdings = settle.settle(seen, lab_of(lab + pair)).holdings
-  expect holdings.map(holding => (holding?.run, holding?.member))
+  expect holdings.map(holding => (holding?.run, holding?.member()))
     == [(1, 0), (1, 1), (0, 1), (0, 0)]
 }
 
@@ -85,7 +85,7 @@ test "a run that only shows once its guests are settled keeps its own folders fr
 test "a folder that stops being a run, once its own guests have their files, goes back too" {
   seen = drive_of("a/1 b/2 b/c/3 b/c/d/4 b/c/e/f/5 b/c/e/f/6")
   holdings = settle.settle(seen, lab_of("[A];folder *;required */")).holdings
-  expect holdings[1]?.run == 0 and holdings[1]?.member == 0
+  expect holdings[1]?.run == 0 and holdings[1]?.member() == 0
 }
 
 test "a guest doesn't take a file that the outer description names more exactly" {

@@ -45,7 +45,7 @@ pub fn make(found: Survey) -> List<RunPlan> {
 spec fn may_be_needed(file: Int, found: Survey) -> Bool {
   found.inventory.holdings.get(file) is some(some(held))
     and found.inventory.runs.get(held.run) is some(run)
-    and held.member is some(member)
+    and held.kind is :member(member, _)
     and found.lab.get(run.instrument)?.members.get(member)?.role != :optional
     and found.inventory.missing.get(held.run)?.size != 0
     and found.drive.folders.get(run.place.folder) is some(folder)
@@ -83,7 +83,7 @@ fn propose(run: RunId, found: Survey, matched: Matching) -> RunPlan {
 // `Frames/`.
 fn has_to_stay(file: FileId, found: Survey) -> Bool {
   held = found.inventory.holdings[file] else return false
-  member = held.member else return false
+  member = held.member() else return false
   found.instrument_of(held.run).members[member].role.is_required
     and not found.inventory.is_complete(held.run)
     and found.is_partly_unread(held.run)

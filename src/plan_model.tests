@@ -46,7 +46,7 @@ data Pair { run: Int, member: Int, file: Int, is_nameless: Bool, minutes: Int, g
 fn needed(world: World, found: Survey, run: Int) -> List<(Int, Int)> {
   lines = world.lab[found.inventory.runs[run].instrument].lines
   found.inventory.files[run].filter_map(file => {
-    member = try found.inventory.holdings[file]?.member
+    member = try found.inventory.holdings[file]?.member()
     if lines[member].role is :optional { none } else { (Int(member), Int(file)) }
   })
 }

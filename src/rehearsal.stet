@@ -70,7 +70,7 @@ fn Stage.is_arrival(self, file: FileId) -> Bool { file >= @found.drive.files.siz
 pub fn Stage.owner(self, file: FileId) -> RunId? {
   if @is_arrival(file) { return @movers[file] }
   held = try @found.inventory.holdings[file]
-  if held.member is none and not held.is_empty_member { none } else { held.run }
+  if held.kind is :extra { none } else { held.run }
 }
 
 fn Stage.count_by_owner(self, files: [FileId]) -> Map<RunId, Int> {

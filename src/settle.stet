@@ -12,13 +12,17 @@ import ./specificity { Specificity }
 
 pub type RunId = Size  // a position in the list of runs
 
-pub data Holding {
-  run: RunId,
-  // none for an extra: a file in the run's folder that its description doesn't list, or one that's
-  // in the place of a required member or companion and is empty
-  member: MemberId?,
-  is_empty_member: Bool = false,                       // whether it's the second kind of extra
-  naming: Naming = Naming { exactness: 0, depth: 0 },  // by the member's pattern
+// Which run has a file, and what the file is to it.
+pub data Holding { run: RunId, kind: HoldingKind }
+
+pub type HoldingKind =
+  | member(MemberId, Naming)  // it fills that member, whose pattern names it that exactly
+  | empty_member              // it would fill a required member or companion, but it's empty
+  | extra                     // it's only in the run's folder
+
+// The member that the file fills.
+pub fn Holding.member(self) -> MemberId? {
+  if @kind is :member(id, _) { id } else { none }
 }
 
 // Another instrument that was still in the running for the run's folder, or for one of its members.
@@ -46,14 +50,12 @@ pub spec fn is_faithful(runs: [Run], holdings: [Holding?], seen: Drive, lab: [In
 }
 
 pub spec fn Run.can_hold(self, file: Int, held: Holding, seen: Drive, lab: [Instrument]) -> Bool {
-  if held.is_empty_member {
-    return held.member is none
-      and @instrument < lab.size
-      and is_empty_member(seen, file, @place, lab[@instrument])
+  match held.kind {
+    :member(id, _) => @instrument < lab.size and can_fill(seen, file, @place, lab[@instrument], id)
+    :empty_member =>
+      @instrument < lab.size and is_empty_member(seen, file, @place, lab[@instrument])
+    :extra => can_be_extra(seen, file, @place)
   }
-
-  id = held.member else return can_be_extra(seen, file, @place)
-  @instrument < lab.size and can_fill(seen, file, @place, lab[@instrument], id)
 }
 
 spec fn are_runs_of(runs: [Run], winners: [Candidate]) -> Bool {
@@ -78,9 +80,9 @@ pub fn settle(seen: Drive, lab: [Instrument]) -> Settlement {
       invariant is_faithful(settlement.runs, settlement.holdings, seen, lab)
 
       settlement.holdings[found.file] = if found.fills_its_member(seen, lab[winner.instrument]) {
-        Holding { run, member: found.member, naming: found.naming }
+        Holding { run, kind: :member(found.member, found.naming) }
       } else {
-        Holding { run, member: none, is_empty_member: true }
+        Holding { run, kind: :empty_member }
       }
     }
   }
@@ -196,7 +198,7 @@ fn Settlement.fill_folders(
 
   for id, file in seen.files {
     if @holdings[id] is none and file.can_be_in_a_run() and hosts[file.folder] is some(run) {
-      @holdings[id] = Holding { run, member: none }
+      @holdings[id] = Holding { run, kind: :extra }
     }
   }
 

@@ -179,7 +179,7 @@ fn runs_in(world: World) -> List<Found> {
   found = Survey(drive_of(world.paths.join(" ")), lab_of(world.descriptions()), 1)
   listed = found.inventory
   List.filled_by(listed.runs.size, id => {
-    members = listed.files[id].filter(file => listed.holdings[file]?.member is not none)
+    members = listed.files[id].filter(file => listed.holdings[file]?.member() is not none)
     extras = listed.files[id].filter(file => not members.has(file))
     Found {
       instrument: listed.runs[id].instrument,

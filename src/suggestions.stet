@@ -7,8 +7,9 @@ import ./candidates { Match }
 import ./drive { Drive, FileId, FolderId }
 import ./instruments { Instrument, InstrumentId, MemberId }
 import ./inventory { Inventory }
+import ./naming { Naming }
 import ./pieces { Piece }
-import ./settle { Holding, RunId }
+import ./settle { RunId }
 
 pub type Limit = Int where it >= 1
 
@@ -89,7 +90,7 @@ fn incomplete_runs(seen: Drive, listed: Inventory) -> List<Seeker> {
   var seekers = List<Seeker>()
   for id, run in listed.runs {
     if listed.is_complete(id) { continue }
-    members = listed.files[id].filter(file => listed.holdings[file]?.member is not none)
+    members = listed.files[id].filter(file => listed.holdings[file]?.member() is not none)
     seekers.push(Seeker {
       run: id,
       instrument: run.instrument,
@@ -271,22 +272,22 @@ fn Search.label(self, piece: Piece, file: FileId) -> Label? {
   // A run is called stripped if complete runs need all the pieces, so that has to be true of them.
   claim if result?.standing == :in_complete {
     @listed.holdings[file] is some(held)
-      and held.member is some(member)
+      and held.kind is :member(member, _)
       and @lab[@listed.runs[held.run].instrument].members[member].role != :optional
       and @listed.missing[held.run].size == 0
   }
 
   stray = Label { standing: :stray }
   holding = @listed.holdings[file] else return stray
-  member = holding.member else return stray
+  :member(member, naming) = holding.kind else return stray
   instrument = @listed.runs[holding.run].instrument
   is_required = @lab[instrument].members[member].role.is_required
   is_the_member = instrument == @instrument and member == @member
   if not is_the_member {
     // A pattern such as `pdata/`, or an optional `*.xml`, takes in pieces that are dropped there.
-    if not holding.naming.reaches(piece.naming) { return stray }
-    if not is_required and not holding.naming.covers(piece.naming) { return stray }
-    if instrument == @instrument and @is_rightly_held(piece, holding) { return none }
+    if not naming.reaches(piece.naming) { return stray }
+    if not is_required and not naming.covers(piece.naming) { return stray }
+    if instrument == @instrument and @is_rightly_held(piece, holding.run, naming) { return none }
   }
 
   if @listed.is_complete(holding.run) {
@@ -299,10 +300,10 @@ fn Search.label(self, piece: Piece, file: FileId) -> Label? {
 
 // Whether a piece that fills another of this instrument's members is rightly taken for that one.
 // s_meta.csv may be the `{name}.csv` of a run named s_meta, and yet the `{name}_meta.csv` of s.
-fn Search.is_rightly_held(self, piece: Piece, holding: Holding) -> Bool {
+fn Search.is_rightly_held(self, piece: Piece, run: RunId, naming: Naming) -> Bool {
   match @lab[@instrument].layout {
-    :shared_name(_) => piece.name_key == @name_key(holding.run)
-    :folder(_, _) => holding.naming.covers(piece.naming)
+    :shared_name(_) => piece.name_key == @name_key(run)
+    :folder(_, _) => naming.covers(piece.naming)
   }
 }
 

@@ -95,7 +95,7 @@ pub fn Survey.instrument_of(self, run: RunId) -> read Instrument {
 pub fn Survey.needed_files(self, run: RunId) -> List<FileId> {
   members = @instrument_of(run).members
   @inventory.files[run].filter(file => {
-    @inventory.holdings[file]?.member is some(member) and members[member].role.is_required
+    @inventory.holdings[file]?.member() is some(member) and members[member].role.is_required
   })
 }
 

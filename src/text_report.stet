@@ -124,7 +124,7 @@ test rough_time {
 
 fn contents(found: Survey, run: RunId) -> Text {
   files = found.inventory.files[run]
-  extras = files.count(file => found.inventory.holdings[file]?.member is none)
+  extras = files.count(file => found.inventory.holdings[file]?.member() is none)
   count = files.size.with_noun("file", "files")
   "{count}{if extras > 0 { " ({extras} extra)" } else { "" }}, {total_size(found, files)}"
 }
@@ -142,7 +142,7 @@ fn total_size(found: Survey, files: [FileId]) -> Text {
 fn list_files(found: Survey, run: RunId) -> Text {
   var text = ""
   for file in found.inventory.files[run] {
-    label = if found.inventory.holdings[file]?.member is none { "extra " } else { "member" }
+    label = if found.inventory.holdings[file]?.member() is none { "extra " } else { "member" }
     text.add("  {label} {found.file_path(file)}\n")
   }
 
