@@ -32,7 +32,7 @@ pub data Match {
 
 // An empty file counts like any other while candidates compete, but only fills an optional member.
 pub fn Match.fills_its_member(self, seen: Drive, instrument: Instrument) -> Bool {
-  not (instrument.members[@member].role.is_required and seen.files[@file].is_empty())
+  not (instrument.members[@member].role.is_needed and seen.files[@file].is_empty())
 }
 
 pub data Candidate {
@@ -66,8 +66,8 @@ pub fn Candidate.takes_whole_folder(self, instrument: Instrument) -> Bool {
   if not @place.is_folder() or @is_second { return false }
   if @is_dropped { return true }
   members_found = Set.of(@matches.map(found => found.member)).size
-  required = instrument.members.count(member => member.role.is_required)
-  @has_telling_name() or (@shows_a_run() and members_found >= min(2, required))
+  needed = instrument.members.count(member => member.role.is_needed)
+  @has_telling_name() or (@shows_a_run() and members_found >= min(2, needed))
 }
 
 // Whether each file that it has or gave up is in its place, and fits the member that it's listed

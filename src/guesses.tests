@@ -169,7 +169,7 @@ test "a loose file that an emptied folder may have lost is offered, whoever's th
     found = survey_of(world)
     needed = world.lab
       .filter(each => each.folder is not none)
-      .flat_map(each => each.lines.filter(line => line.role.is_required))
+      .flat_map(each => each.lines.filter(line => line.role.is_needed))
       .flat_map(line => line.patterns)
     pieces = found.inventory.loose
       .map(file => found.file_path(file))

@@ -4,11 +4,12 @@ import ./patterns { Glob, NamePattern, PathPattern }
 pub type InstrumentId = Size  // a position in the list of instruments
 pub type MemberId = Size      // a position in an instrument's members
 
-// A companion is required too, but it's too common a kind of file to be a sign of a run.
-pub table Role | is_required: Bool | marks_a_run: Bool {
-  required     | true              | true
-  companion    | true              | false
-  optional     | false             | false
+// A run is complete if it has each *needed* member. A companion is needed as a required member is,
+// but it's too common a kind of file to be a sign of a run.
+pub table Role | is_needed: Bool | marks_a_run: Bool {
+  required     | true            | true
+  companion    | true            | false
+  optional     | false           | false
 }
 
 pub data Member {
@@ -29,7 +30,7 @@ pub data Instrument { name: Text, members: List<Member>, layout: Layout }
 pub fn Instrument.needed(self) -> List<MemberId> {
   var needed = List<MemberId>()
   for id, member in @members {
-    if member.role.is_required { needed.push(id) }
+    if member.role.is_needed { needed.push(id) }
   }
 
   needed

@@ -33,7 +33,7 @@ pub fn Inventory.new(take settlement: Settlement, lab: [Instrument]) -> Inventor
     file < result.holdings.size and result.holdings[file] is none
   }
 
-  // A run is missing just those required members that none of its own files fills.
+  // A run is missing just those needed members that none of its own files fills.
   claim every run, own in result.files {
     is_all_that_is_missing(
       result.missing[run],
@@ -57,6 +57,18 @@ pub fn Inventory.is_complete(self, run: RunId) -> Bool {
   claim result == (@missing[run].size == 0)
 
   @missing[run].is_empty()
+}
+
+// Whether the file fills a required member or companion of its run.
+pub fn Inventory.is_needed(self, file: FileId, lab: [Instrument]) -> Bool {
+  claim result
+    == (@holdings[file] is some(held)
+      and held.kind is :member(member, _)
+      and lab[@runs[held.run].instrument].members[member].role != :optional)
+
+  held = @holdings[file] else return false
+  member = held.member() else return false
+  lab[@runs[held.run].instrument].members[member].role.is_needed
 }
 
 // The files that would fill its required members and companions, if they weren't empty.
@@ -116,7 +128,7 @@ fn find_missing(members: [Member], own: [FileId], holdings: [Holding?]) -> List<
 
   var missing = List<MemberId>()
   for id, member in members {
-    if member.role.is_required and not own.any(file => holdings[file]?.member() == id) {
+    if member.role.is_needed and not own.any(file => holdings[file]?.member() == id) {
       missing.push(id)
     }
   }

@@ -56,7 +56,7 @@ fn is_spoken_for(world: World, found: Survey, file: Int) -> Bool {
   held = found.inventory.holdings[file] else return false
   line = world.lab[found.inventory.runs[held.run].instrument].lines[held.member() else return false]
   line.patterns.any(pattern => last_name(pattern) == last_name(found.file_path(file)))
-    or (line.role.is_required and found.inventory.is_complete(held.run))
+    or (line.role.is_needed and found.inventory.is_complete(held.run))
 }
 
 // Whether its name leaves no doubt that the file could be the member that's wanted.
@@ -144,7 +144,7 @@ fn place_for(description: Description, parent: Str) -> Text {
 
 pub fn required_files(description: Description, parent: Str) -> List<Text> {
   folder = if description.folder is none { "{parent}/" } else { place_for(description, parent) }
-  description.lines.filter(line => line.role.is_required).map(line => {
+  description.lines.filter(line => line.role.is_needed).map(line => {
     pattern = line.patterns[0]
     folder + filled(if pattern.ends_with("/") { "{pattern}*" } else { pattern })
   })

@@ -83,8 +83,7 @@ fn propose(run: RunId, found: Survey, matched: Matching) -> RunPlan {
 // `Frames/`.
 fn has_to_stay(file: FileId, found: Survey) -> Bool {
   held = found.inventory.holdings[file] else return false
-  member = held.member() else return false
-  found.instrument_of(held.run).members[member].role.is_required
+  found.inventory.is_needed(file, found.lab)
     and not found.inventory.is_complete(held.run)
     and found.is_partly_unread(held.run)
 }

@@ -3,17 +3,17 @@ import ./candidates { Candidate }
 import ./instruments { Instrument, MemberId }
 
 pub data Specificity {
-  required_found: Int,
+  needed_found: Int,
   spelled: Int,  // the characters that the folder line and those members' patterns spell out
   optional_found: Int,
   missing: Int,
 }
 
 // The fields are compared in order. Optional members come before missing ones, so that a run which
-// kept them is still recognized after it has lost a required one.
+// kept them is still recognized after it has lost a needed one.
 pub fn Specificity.exceeds(self, other: Specificity) -> Bool {
-  (@required_found, @spelled, @optional_found, other.missing)
-    > (other.required_found, other.spelled, other.optional_found, @missing)
+  (@needed_found, @spelled, @optional_found, other.missing)
+    > (other.needed_found, other.spelled, other.optional_found, @missing)
 }
 
 // Any two claims can be ranked, and never in a circle, so there's always a most specific one.
@@ -23,9 +23,9 @@ pub proof fn ranks_consistently(a: Specificity, b: Specificity, c: Specificity) 
   claim if a.exceeds(b) and b.exceeds(c) { a.exceeds(c) }
 }
 
-// Long names and optional members never make up for finding fewer of the required members.
-pub proof fn required_members_come_first(a: Specificity, b: Specificity) {
-  claim if a.required_found > b.required_found { a.exceeds(b) and not b.exceeds(a) }
+// Long names and optional members never make up for finding fewer of the needed members.
+pub proof fn needed_members_come_first(a: Specificity, b: Specificity) {
+  claim if a.needed_found > b.needed_found { a.exceeds(b) and not b.exceeds(a) }
 }
 
 pub fn of(candidate: Candidate, instrument: Instrument) -> Specificity {
@@ -36,14 +36,14 @@ pub fn of(candidate: Candidate, instrument: Instrument) -> Specificity {
     spelled = max(spelled, found.spelled)
   }
 
-  required = best.filter_map((member, spelled) => {
-    if instrument.members[member].role.is_required { some(spelled) } else { none }
+  needed = best.filter_map((member, spelled) => {
+    if instrument.members[member].role.is_needed { some(spelled) } else { none }
   })
 
   Specificity {
-    required_found: required.size,
-    spelled: candidate.folder_spelled + required.sum(),
-    optional_found: best.size - required.size,
-    missing: instrument.members.count(member => member.role.is_required) - required.size,
+    needed_found: needed.size,
+    spelled: candidate.folder_spelled + needed.sum(),
+    optional_found: best.size - needed.size,
+    missing: instrument.members.count(member => member.role.is_needed) - needed.size,
   }
 }

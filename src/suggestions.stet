@@ -24,7 +24,7 @@ pub data Suggestion {
   piece: Piece,
   standing: Standing,
   has_same_name: Bool,
-  is_other_part: Bool,   // its run is of this instrument, and has no required member that ours has
+  is_other_part: Bool,   // its run is of this instrument, and has no needed member that ours has
   seconds_apart: i128?,  // from when the run's last member was written, if it has any
   levels_up: Int,
 }
@@ -281,17 +281,17 @@ fn Search.label(self, piece: Piece, file: FileId) -> Label? {
   holding = @listed.holdings[file] else return stray
   :member(member, naming) = holding.kind else return stray
   instrument = @listed.runs[holding.run].instrument
-  is_required = @lab[instrument].members[member].role.is_required
+  is_needed = @listed.is_needed(file, @lab)
   is_the_member = instrument == @instrument and member == @member
   if not is_the_member {
     // A pattern such as `pdata/`, or an optional `*.xml`, takes in pieces that are dropped there.
     if not naming.reaches(piece.naming) { return stray }
-    if not is_required and not naming.covers(piece.naming) { return stray }
+    if not is_needed and not naming.covers(piece.naming) { return stray }
     if instrument == @instrument and @is_rightly_held(piece, holding.run, naming) { return none }
   }
 
   if @listed.is_complete(holding.run) {
-    return Label { standing: if is_required { :in_complete } else { :optional } }
+    return Label { standing: if is_needed { :in_complete } else { :optional } }
   }
 
   lacking = if is_the_member { some(@listed.missing[holding.run]) } else { none }
@@ -364,14 +364,12 @@ fn is_another_runs_own(key: Text?, label: Label, is_other_part: Bool) -> Bool {
   key is none and label.lacking is not none and not is_other_part
 }
 
-// Whether the piece is this very member of an incomplete run, and no required member is both in
+// Whether the piece is this very member of an incomplete run, and no needed member is both in
 // that run and in the seeker.
 fn Search.is_other_part(self, seeker: Seeker, label: Label) -> Bool {
   lacking = label.lacking else return false
   for id, member in @lab[@instrument].members {
-    if member.role.is_required and not lacking.has(id) and not seeker.missing.has(id) {
-      return false
-    }
+    if member.role.is_needed and not lacking.has(id) and not seeker.missing.has(id) { return false }
   }
 
   true

@@ -93,10 +93,7 @@ pub fn Survey.instrument_of(self, run: RunId) -> read Instrument {
 
 // The files that fill its required members and companions.
 pub fn Survey.needed_files(self, run: RunId) -> List<FileId> {
-  members = @instrument_of(run).members
-  @inventory.files[run].filter(file => {
-    @inventory.holdings[file]?.member() is some(member) and members[member].role.is_required
-  })
+  @inventory.files[run].filter(file => @inventory.is_needed(file, @lab))
 }
 
 // Whether files of this run may be among those that weren't read.
