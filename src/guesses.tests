@@ -142,6 +142,14 @@ test "a rival doesn't lack what it has in a folder that empty files won" {
   expect not text.contains("missing c")
 }
 
+// B gives notes.dat up to G's run, which then loses its sign to H's.
+test "in any other folder it lacks even a member that it gave up to a guest" {
+  lab = "[A];folder a*.d;required log;optional notes.dat;[B];folder *.d;required *.dat;"
+    + `[G];required {name}.raw;optional {name}.dat;[H];required {name}.raw;required {name}.index`
+  expect report(lab, "a.d/notes.dat a.d/notes.raw a.d/notes.index x/s.dat")
+    .contains("if B, missing *.dat\n    perhaps x/s.dat (loose, written 0 s apart)\n")
+}
+
 test "only a folder is a guess, and only among the instruments that write folders" {
   lab = `[A];required {name}.raw;[B];required {name}.raw;companion {name}.idx;`
     + "[C];folder *.d;required *.raw;[D];folder *;required *.raw;companion log"

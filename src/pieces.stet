@@ -2,7 +2,7 @@
 // has been dragged to.
 import system
 import unicode
-import ./candidates
+import ./candidates { Place }
 import ./drive { Drive, File, FileId, FolderId }
 import ./instruments { Instrument, MemberId }
 import ./naming { Naming }
@@ -21,9 +21,14 @@ pub data Piece {
 pub fn shared_name_key(name: [u8]) -> Text { unicode.name_key(system.decode_file_name(name)) }
 
 // A number says nothing, since many instruments number the folders of every sample from 1.
-pub fn folder_name_key(seen: Drive, folder: FolderId) -> Text? {
+fn folder_name_key(seen: Drive, folder: FolderId) -> Text? {
   name = seen.folders[folder].name.bytes
   if name.all(byte => byte.is_digit()) { none } else { shared_name_key(name) }
+}
+
+pub fn run_name_key(seen: Drive, place: Place) -> Text? {
+  name = place.shared_name else return folder_name_key(seen, place.folder)
+  shared_name_key(name)
 }
 
 // A piece is listed once for each way in which it fits.

@@ -3,12 +3,12 @@
 // A wrong description can make every run on a drive incomplete, so we don't compare each run with
 // each piece. The pieces are put on shelves, in order of time and of place, and a run only looks at
 // the nearest on the shelves that suit it.
-import ./candidates { Match }
 import ./drive { Drive, FileId, FolderId }
 import ./instruments { Instrument, InstrumentId, MemberId }
 import ./inventory { Inventory }
 import ./naming { Naming }
 import ./pieces { Piece }
+import ./seekers { Seeker, by_member, incomplete_runs, rivals_of_guesses }
 import ./settle { RunId }
 
 pub type Limit = Int where it >= 1
@@ -62,7 +62,7 @@ pub fn each_offer(seen: Drive, lab: [Instrument], listed: Inventory, visit: fn(O
   seekers = incomplete_runs(seen, listed)
   for (instrument, member), positions in by_member(seekers) {
     search = Search { seen, lab, listed, instrument, member }
-    var by_key = positions.group_by(at => search.name_key(seekers[at].run))
+    var by_key = positions.group_by(at => seekers[at].name_key)
     by_key[none] = positions
     for key, labeled in search.shelve() {
       askers = by_key.get(key) else continue
@@ -86,88 +86,19 @@ pub fn each_offer(seen: Drive, lab: [Instrument], listed: Inventory, visit: fn(O
   }
 }
 
-fn incomplete_runs(seen: Drive, listed: Inventory) -> List<Seeker> {
-  var seekers = List<Seeker>()
-  for id, run in listed.runs {
-    if listed.is_complete(id) { continue }
-    members = listed.files[id].filter(file => listed.holdings[file]?.member() is not none)
-    seekers.push(Seeker {
-      run: id,
-      instrument: run.instrument,
-      missing: listed.missing[id],
-      written: last_written(seen, members),
-    })
-  }
-
-  seekers
-}
-
-// If a folder's run has no required member or companion, its instrument is a guess, so it may be
-// its rivals' members that it lacks. Returns a list for each run, of those for which something
-// turned up.
+// Returns a list for each run, of those of its rivals' members for which something turned up.
 pub fn suggest_for_rivals(
   seen: Drive,
   lab: [Instrument],
   listed: Inventory,
   limit: Limit,
 ) -> List<List<MissingMember>> {
-  var seekers = List<Seeker>()
-  for id, run in listed.runs {
-    if not run.place.is_folder() or listed.missing[id] != lab[run.instrument].needed() { continue }
-    for rival in run.rivals {
-      instrument = lab[rival.instrument]
-      if instrument.layout is :shared_name(_) { continue }
-      members = candidates.matches_in(seen, run.place.folder, lab, rival.instrument)
-        .filter(found => listed.holdings[found.file]?.run == id)
-        .filter(found => found.fills_its_member(seen, instrument))
-
-      // Empty files can win a folder from a rival that has some of its members there.
-      var missing = instrument.needed()
-      if not listed.empty_members(id).is_empty() {
-        missing.retain(member => not members.any(found => found.member == member))
-      }
-
-      seekers.push(Seeker {
-        run: id,
-        instrument: rival.instrument,
-        missing,
-        written: last_written(seen, members.map(found => found.file)),
-        supposed_members: Map.of(members, found => (found.file, found)),
-      })
-    }
-  }
-
-  var all = search_for(seekers, seen, lab, listed, limit)
+  var all = search_for(rivals_of_guesses(seen, lab, listed), seen, lab, listed, limit)
   for edit members in all {
     members.retain(missing => not missing.suggestions.is_empty())
   }
 
   all
-}
-
-// A run as it stands, or as it would if it were a rival's.
-data Seeker {
-  run: RunId,
-  instrument: InstrumentId,
-  missing: List<MemberId>,
-  written: Int?,
-  supposed_members: Map<FileId, Match> = Map(),  // those of its files that the rival lists
-}
-
-fn last_written(seen: Drive, files: [FileId]) -> Int? {
-  files.map(file => seen.files[file].modified).max()
-}
-
-// The positions of the seekers that lack each member.
-fn by_member(seekers: [Seeker]) -> Map<(InstrumentId, MemberId), List<Size>> {
-  var wanted = Map<(InstrumentId, MemberId), List<Size>>()
-  for at, seeker in seekers {
-    for member in seeker.missing {
-      wanted.get_or_insert((seeker.instrument, member), []).push(at)
-    }
-  }
-
-  wanted
 }
 
 fn search_for(
@@ -302,7 +233,7 @@ fn Search.label(self, piece: Piece, file: FileId) -> Label? {
 // s_meta.csv may be the `{name}.csv` of a run named s_meta, and yet the `{name}_meta.csv` of s.
 fn Search.is_rightly_held(self, piece: Piece, run: RunId, naming: Naming) -> Bool {
   match @lab[@instrument].layout {
-    :shared_name(_) => piece.name_key == @name_key(run)
+    :shared_name(_) => piece.name_key == pieces.run_name_key(@seen, @listed.runs[run].place)
     :folder(_, _) => naming.covers(piece.naming)
   }
 }
@@ -310,19 +241,13 @@ fn Search.is_rightly_held(self, piece: Piece, run: RunId, naming: Naming) -> Boo
 // The same, for a piece that would fill another member if the seeker were this instrument's run.
 fn Search.would_be_rightly_held(self, piece: Piece, seeker: Seeker) -> Bool {
   seeker.supposed_members.has(piece.file) and @files_of(piece).all(file => {
-    seeker.supposed_members.get(file) is some(found) and found.naming.covers(piece.naming)
+    seeker.supposed_members.get(file) is some(naming) and naming.covers(piece.naming)
   })
-}
-
-fn Search.name_key(self, run: RunId) -> Text? {
-  place = @listed.runs[run].place
-  name = place.shared_name else return pieces.folder_name_key(@seen, place.folder)
-  pieces.shared_name_key(name)
 }
 
 fn Search.look_for(self, seeker: Seeker, shelves: Shelves, limit: Limit) -> MissingMember {
   place = @listed.runs[seeker.run].place
-  name_key = @name_key(seeker.run)
+  name_key = seeker.name_key
   var found = List<Suggestion>()
   var keys: List<Text?> = [name_key]
   keys.push_unique(none)
