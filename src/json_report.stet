@@ -2,9 +2,10 @@
 // of a list.
 import json { Json }
 import ./drive { FileId }
+import ./labels { Standing }
 import ./plan { RunPlan }
 import ./settle { RunId }
-import ./suggestions { MissingMember, Standing, Suggestion }
+import ./suggestions { MissingMember, Suggestion }
 import ./survey { Condition, Survey }
 
 data RunItem {

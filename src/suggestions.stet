@@ -6,19 +6,12 @@
 import ./drive { Drive, FileId, FolderId }
 import ./instruments { Instrument, InstrumentId, MemberId }
 import ./inventory { Inventory }
-import ./naming { Naming }
+import ./labels { Label, Search, Standing }
 import ./pieces { Piece }
 import ./seekers { Seeker, by_member, incomplete_runs, rivals_of_guesses }
 import ./settle { RunId }
 
 pub type Limit = Int where it >= 1
-
-// What a piece is doing where it is. A folder with several kinds of file has the last that applies.
-pub type Standing =
-  | optional       // it's a member of a complete run that would still be complete without it
-  | stray          // it's loose, or in a run only by where it is or by a vaguer pattern
-  | in_incomplete  // it's a member of an incomplete run
-  | in_complete    // a complete run requires it, and may be what this run was copied from
 
 pub data Suggestion {
   piece: Piece,
@@ -64,7 +57,7 @@ pub fn each_offer(seen: Drive, lab: [Instrument], listed: Inventory, visit: fn(O
     search = Search { seen, lab, listed, instrument, member }
     var by_key = positions.group_by(at => seekers[at].name_key)
     by_key[none] = positions
-    for key, labeled in search.shelve() {
+    for key, labeled in shelve(search) {
       askers = by_key.get(key) else continue
       for label, shelf in labeled {
         files = shelf.by_time.filter(item => item.piece.folder is none)
@@ -111,9 +104,9 @@ fn search_for(
   var all = List.filled(listed.runs.size, List<MissingMember>())
   for (instrument, member), positions in by_member(seekers) {
     search = Search { seen, lab, listed, instrument, member }
-    shelves = search.shelve()
+    shelves = shelve(search)
     for at in positions {
-      all[seekers[at].run].push(search.look_for(seekers[at], shelves, limit))
+      all[seekers[at].run].push(look_for(search, seekers[at], shelves, limit))
     }
   }
 
@@ -122,21 +115,6 @@ fn search_for(
   }
 
   all
-}
-
-// The search for one member of one instrument.
-data Search {
-  seen: read Drive,
-  lab: [Instrument],
-  listed: read Inventory,
-  instrument: InstrumentId,
-  member: MemberId,
-}
-
-data Label {
-  standing: Standing,
-  // If the piece fills this very member in an incomplete run, the members that that run lacks.
-  lacking: List<MemberId>? = none,
 }
 
 data Shelved { piece: Piece, folder: FolderId, modified: Int }
@@ -149,13 +127,13 @@ fn Shelved.place(self) -> (Size, Size, Bool) { (@folder, @piece.file, @piece.fol
 // run of any name, which are the spare pieces of folders.
 type Shelves = Map<Text?, Map<Label, Shelf>>
 
-fn Search.shelve(self) -> Shelves {
+fn shelve(search: Search) -> Shelves {
   var shelves = Map<Text?, Map<Label, Shelf>>()
-  instrument = @lab[@instrument]
-  for found in pieces.find(@seen, instrument, @member) {
-    (telling_file, label) = @judge(found) else continue
-    piece = Piece { ..found, file: telling_file }
-    file = @seen.files[piece.file]
+  instrument = search.lab[search.instrument]
+  for found in pieces.find(search.seen, instrument, search.member) {
+    (sample, label) = search.judge(found) else continue
+    piece = Piece { ..found, file: sample }
+    file = search.seen.files[piece.file]
     item = Shelved { piece, folder: piece.folder else file.folder, modified: file.modified }
     if piece.name_key is not none { shelve_under(edit shelves, piece.name_key, label, item) }
     if instrument.layout is :folder(_, _) and label.standing is :stray | :in_incomplete {
@@ -179,74 +157,8 @@ fn shelve_under(edit shelves: Shelves, name_key: Text?, label: Label, item: Shel
   shelves.get_or_insert(name_key, Map()).get_or_insert(label, Shelf {}).by_place.push(item)
 }
 
-// Returns the piece's label, with the file that it's taken from.
-fn Search.judge(self, piece: Piece) -> (FileId, Label)? {
-  @files_of(piece)
-    .filter_map(file => @label(piece, file).map(label => (file, label)))
-    .max_by(((file, label)) => (Int(label.standing), label.lacking is not none, -file))
-}
-
-// Runs that are in a folder are no part of it, since they'd keep their files if it were put back.
-fn Search.files_of(self, piece: Piece) -> List<FileId> {
-  folder = piece.folder else return [piece.file]
-  pieces.files_below(@seen, folder).filter(file => not @is_in_a_run_within(file, folder))
-}
-
-// Both folders are around the file, so the inner one has the greater id.
-fn Search.is_in_a_run_within(self, file: FileId, folder: FolderId) -> Bool {
-  @listed.holdings[file] is some(holding) and @listed.runs[holding.run].place.folder >= folder
-}
-
-// Labels a piece by one of its files. Returns none if that's known to be some other member of this
-// instrument.
-fn Search.label(self, piece: Piece, file: FileId) -> Label? {
-  // A run is called stripped if complete runs need all the pieces, so that has to be true of them.
-  claim if result?.standing == :in_complete {
-    @listed.holdings[file] is some(held)
-      and held.kind is :member(member, _)
-      and @lab[@listed.runs[held.run].instrument].members[member].role != :optional
-      and @listed.missing[held.run].size == 0
-  }
-
-  stray = Label { standing: :stray }
-  holding = @listed.holdings[file] else return stray
-  :member(member, naming) = holding.kind else return stray
-  instrument = @listed.runs[holding.run].instrument
-  is_needed = @listed.is_needed(file, @lab)
-  is_the_member = instrument == @instrument and member == @member
-  if not is_the_member {
-    // A pattern such as `pdata/`, or an optional `*.xml`, takes in pieces that are dropped there.
-    if not naming.reaches(piece.naming) { return stray }
-    if not is_needed and not naming.covers(piece.naming) { return stray }
-    if instrument == @instrument and @is_rightly_held(piece, holding.run, naming) { return none }
-  }
-
-  if @listed.is_complete(holding.run) {
-    return Label { standing: if is_needed { :in_complete } else { :optional } }
-  }
-
-  lacking = if is_the_member { some(@listed.missing[holding.run]) } else { none }
-  Label { standing: :in_incomplete, lacking }
-}
-
-// Whether a piece that fills another of this instrument's members is rightly taken for that one.
-// s_meta.csv may be the `{name}.csv` of a run named s_meta, and yet the `{name}_meta.csv` of s.
-fn Search.is_rightly_held(self, piece: Piece, run: RunId, naming: Naming) -> Bool {
-  match @lab[@instrument].layout {
-    :shared_name(_) => piece.name_key == pieces.run_name_key(@seen, @listed.runs[run].place)
-    :folder(_, _) => naming.covers(piece.naming)
-  }
-}
-
-// The same, for a piece that would fill another member if the seeker were this instrument's run.
-fn Search.would_be_rightly_held(self, piece: Piece, seeker: Seeker) -> Bool {
-  seeker.supposed_members.has(piece.file) and @files_of(piece).all(file => {
-    seeker.supposed_members.get(file) is some(naming) and naming.covers(piece.naming)
-  })
-}
-
-fn Search.look_for(self, seeker: Seeker, shelves: Shelves, limit: Limit) -> MissingMember {
-  place = @listed.runs[seeker.run].place
+fn look_for(search: Search, seeker: Seeker, shelves: Shelves, limit: Limit) -> MissingMember {
+  place = search.listed.runs[seeker.run].place
   name_key = seeker.name_key
   var found = List<Suggestion>()
   var keys: List<Text?> = [name_key]
@@ -254,17 +166,17 @@ fn Search.look_for(self, seeker: Seeker, shelves: Shelves, limit: Limit) -> Miss
   for key in keys {
     labeled = shelves.get(key) else continue
     for label, shelf in labeled {
-      is_other_part = @is_other_part(seeker, label)
+      is_other_part = search.is_other_part(seeker, label)
       if is_another_runs_own(key, label, is_other_part) { continue }
       for item in shelf.nearest(place.folder, seeker, limit) {
-        if @would_be_rightly_held(item.piece, seeker) { continue }
+        if search.would_be_rightly_held(item.piece, seeker) { continue }
         found.push(Suggestion {
           piece: item.piece,
           standing: label.standing,
           has_same_name: name_key is not none and item.piece.name_key == name_key,
           is_other_part,
           seconds_apart: seeker.written.map(time => seconds_between(time, item.modified)),
-          levels_up: @seen.levels_up(place.folder, item.folder),
+          levels_up: search.seen.levels_up(place.folder, item.folder),
         })
       }
     }
@@ -277,8 +189,8 @@ fn Search.look_for(self, seeker: Seeker, shelves: Shelves, limit: Limit) -> Miss
   }
 
   MissingMember {
-    instrument: @instrument,
-    member: @member,
+    instrument: search.instrument,
+    member: search.member,
     suggestions: best.first_items(limit),
     has_more: best.size > limit,
   }
@@ -287,17 +199,6 @@ fn Search.look_for(self, seeker: Seeker, shelves: Shelves, limit: Limit) -> Miss
 // With another name and some of the same members, that's another run with its own piece.
 fn is_another_runs_own(key: Text?, label: Label, is_other_part: Bool) -> Bool {
   key is none and label.lacking is not none and not is_other_part
-}
-
-// Whether the piece is this very member of an incomplete run, and no needed member is both in
-// that run and in the seeker.
-fn Search.is_other_part(self, seeker: Seeker, label: Label) -> Bool {
-  lacking = label.lacking else return false
-  for id, member in @lab[@instrument].members {
-    if member.role.is_needed and not lacking.has(id) and not seeker.missing.has(id) { return false }
-  }
-
-  true
 }
 
 // Folders are numbered in the order of the walk, so the nearest numbers are the nearest branches.
