@@ -4,8 +4,9 @@
 // of an offer are put in order of time, and each only looks at its nearest on the other side.
 import ./drive { FileId }
 import ./instruments { MemberId }
+import ./offers { Offer }
 import ./settle { RunId }
-import ./suggestions { Offer }
+import ./suggestions
 import ./survey { Survey }
 
 const max_gap_seconds = 3600
@@ -36,7 +37,7 @@ pub type Matching {
 pub fn Matching.new(found: Survey) -> Matching {
   parts = List.filled_by(found.inventory.runs.size, run => Part(found, run))
   var matching = Matching {}
-  suggestions.each_offer(found.drive, found.lab, found.inventory, offer => {
+  offers.each_offer(found.drive, found.lab, found.inventory, offer => {
     for spare in spare_in(offer, found, parts) { matching.add(spare, found, parts) }
   })
 

@@ -1,15 +1,12 @@
-// Suggests where the missing pieces of incomplete runs may have ended up.
-//
-// A wrong description can make every run on a drive incomplete, so we don't compare each run with
-// each piece. The pieces are put on shelves, in order of time and of place, and a run only looks at
-// the nearest on the shelves that suit it.
-import ./drive { Drive, FileId, FolderId }
+// Suggests where the missing pieces of incomplete runs may have ended up. For each member that a
+// seeker lacks, it ranks the nearest pieces on the shelves that are open to that seeker.
+import ./drive { Drive }
 import ./instruments { Instrument, InstrumentId, MemberId }
 import ./inventory { Inventory }
-import ./labels { Label, Search, Standing }
+import ./labels { Search, Standing }
 import ./pieces { Piece }
 import ./seekers { Seeker, by_member, incomplete_runs, rivals_of_guesses }
-import ./settle { RunId }
+import ./shelves { Shelves }
 
 pub type Limit = Int where it >= 1
 
@@ -39,46 +36,6 @@ pub fn suggest(
   search_for(incomplete_runs(seen, listed), seen, lab, listed, limit)
 }
 
-// Each of the files would be suggested to each of the runs, if there were no limit.
-pub data Offer {
-  member: MemberId,
-  runs: List<RunId>,
-  files: List<FileId>,
-  standing: Standing,
-  is_other_part: Bool,
-  by_name: Bool,  // if not, a pair that does have the same name is in another offer too
-}
-
-// Goes through all that `suggest` would give with no limit, apart from folders. That may be every
-// piece for every run, so it comes a shelf at a time.
-pub fn each_offer(seen: Drive, lab: [Instrument], listed: Inventory, visit: fn(Offer)) {
-  seekers = incomplete_runs(seen, listed)
-  for (instrument, member), positions in by_member(seekers) {
-    search = Search { seen, lab, listed, instrument, member }
-    var by_key = positions.group_by(at => seekers[at].name_key)
-    by_key[none] = positions
-    for key, labeled in shelve(search) {
-      askers = by_key.get(key) else continue
-      for label, shelf in labeled {
-        files = shelf.by_time.filter(item => item.piece.folder is none)
-        for is_other_part, group in askers.group_by(
-          at => search.is_other_part(seekers[at], label)
-        ) {
-          if is_another_runs_own(key, label, is_other_part) { continue }
-          visit(Offer {
-            member,
-            runs: group.map(at => seekers[at].run),
-            files: files.map(item => item.piece.file),
-            standing: label.standing,
-            is_other_part,
-            by_name: key is not none,
-          })
-        }
-      }
-    }
-  }
-}
-
 // Returns a list for each run, of those of its rivals' members for which something turned up.
 pub fn suggest_for_rivals(
   seen: Drive,
@@ -104,7 +61,7 @@ fn search_for(
   var all = List.filled(listed.runs.size, List<MissingMember>())
   for (instrument, member), positions in by_member(seekers) {
     search = Search { seen, lab, listed, instrument, member }
-    shelves = shelve(search)
+    shelves = Shelves(search)
     for at in positions {
       all[seekers[at].run].push(look_for(search, seekers[at], shelves, limit))
     }
@@ -117,68 +74,24 @@ fn search_for(
   all
 }
 
-data Shelved { piece: Piece, folder: FolderId, modified: Int }
-data Shelf { by_time: List<Shelved> = [], by_place: List<Shelved> = [] }
-
-// A folder and the file that stands for it are different pieces.
-fn Shelved.place(self) -> (Size, Size, Bool) { (@folder, @piece.file, @piece.folder is none) }
-
-// The pieces that seem to come from a run of each name. Under none are those that could come from a
-// run of any name, which are the spare pieces of folders.
-type Shelves = Map<Text?, Map<Label, Shelf>>
-
-fn shelve(search: Search) -> Shelves {
-  var shelves = Map<Text?, Map<Label, Shelf>>()
-  instrument = search.lab[search.instrument]
-  for found in pieces.find(search.seen, instrument, search.member) {
-    (sample, label) = search.judge(found) else continue
-    piece = Piece { ..found, file: sample }
-    file = search.seen.files[piece.file]
-    item = Shelved { piece, folder: piece.folder else file.folder, modified: file.modified }
-    if piece.name_key is not none { shelve_under(edit shelves, piece.name_key, label, item) }
-    if instrument.layout is :folder(_, _) and label.standing is :stray | :in_incomplete {
-      shelve_under(edit shelves, none, label, item)
-    }
-  }
-
-  for _, edit labeled in shelves {
-    for _, edit shelf in labeled {
-      // Of the ways in which a piece fits, we keep the most exact.
-      shelf.by_place.sort_with((a, b) => (a.place(), b.piece.naming) < (b.place(), a.piece.naming))
-      shelf.by_place.dedup_by(item => item.place())
-      shelf.by_time = shelf.by_place.sorted_by(item => item.modified)
-    }
-  }
-
-  shelves
-}
-
-fn shelve_under(edit shelves: Shelves, name_key: Text?, label: Label, item: Shelved) {
-  shelves.get_or_insert(name_key, Map()).get_or_insert(label, Shelf {}).by_place.push(item)
-}
-
 fn look_for(search: Search, seeker: Seeker, shelves: Shelves, limit: Limit) -> MissingMember {
-  place = search.listed.runs[seeker.run].place
-  name_key = seeker.name_key
+  folder = search.listed.runs[seeker.run].place.folder
   var found = List<Suggestion>()
-  var keys: List<Text?> = [name_key]
-  keys.push_unique(none)
-  for key in keys {
-    labeled = shelves.get(key) else continue
-    for label, shelf in labeled {
-      is_other_part = search.is_other_part(seeker, label)
-      if is_another_runs_own(key, label, is_other_part) { continue }
-      for item in shelf.nearest(place.folder, seeker, limit) {
-        if search.would_be_rightly_held(item.piece, seeker) { continue }
-        found.push(Suggestion {
-          piece: item.piece,
-          standing: label.standing,
-          has_same_name: name_key is not none and item.piece.name_key == name_key,
-          is_other_part,
-          seconds_apart: seeker.written.map(time => seconds_between(time, item.modified)),
-          levels_up: search.seen.levels_up(place.folder, item.folder),
-        })
-      }
+  for opening in shelves.open_to(seeker, search) {
+    shelf = shelves.all[opening.shelf]
+
+    // The one over the limit shows that there are more. The seeker's own files may be passed over.
+    count = min(limit, shelf.by_place.size) + 1 + seeker.supposed_members.size
+    for item in shelf.nearest(folder, seeker.written, count) {
+      if search.would_be_rightly_held(item.piece, seeker) { continue }
+      found.push(Suggestion {
+        piece: item.piece,
+        standing: shelf.label.standing,
+        has_same_name: seeker.name_key is not none and item.piece.name_key == seeker.name_key,
+        is_other_part: opening.is_other_part,
+        seconds_apart: seeker.written.map(time => seconds_between(time, item.modified)),
+        levels_up: search.seen.levels_up(folder, item.folder),
+      })
     }
   }
 
@@ -194,27 +107,6 @@ fn look_for(search: Search, seeker: Seeker, shelves: Shelves, limit: Limit) -> M
     suggestions: best.first_items(limit),
     has_more: best.size > limit,
   }
-}
-
-// With another name and some of the same members, that's another run with its own piece.
-fn is_another_runs_own(key: Text?, label: Label, is_other_part: Bool) -> Bool {
-  key is none and label.lacking is not none and not is_other_part
-}
-
-// Folders are numbered in the order of the walk, so the nearest numbers are the nearest branches.
-fn Shelf.nearest(self, folder: FolderId, seeker: Seeker, limit: Limit) -> List<Shelved> {
-  // The one over the limit shows that there are more. The seeker's own files may be passed over.
-  count = min(limit, @by_place.size) + 1 + seeker.supposed_members.size
-  var found = copy around(@by_place, @by_place.partition_point(item => item.folder < folder), count)
-  if seeker.written is some(time) {
-    found.extend(around(@by_time, @by_time.partition_point(item => item.modified < time), count))
-  }
-
-  found
-}
-
-fn around(items: [Shelved], at: Size, count: Int) -> [Shelved] {
-  items[max(at - count, 0)..min(at + count, items.size)]
 }
 
 // A file system may hold any time at all, so the difference needn't fit in an Int.

@@ -1,4 +1,5 @@
 import ./samples { agilent, bruker, drive_of, lab_of, sciex, thermo }
+import ./settle
 
 // Returns what's suggested for the first missing member of the run at that path.
 fn missing_from(
