@@ -2,34 +2,24 @@
 // these tests, a path that ends in ! is an empty file's.
 import server/scenarios { CommandResult, run_command }
 import ./machines { with_drive }
-import ./samples { drive_of, lab_of, thermo }
+import ./samples { bruker, drive_of, epr, imager, indexed, lab_of, sciex, thermo, waters }
 import ./survey { Survey }
 import ./worlds { World }
 
-const sciex = `[Sciex];required {name}.wiff;required {name}.wiff.scan;`
-const epr = `[Bruker EPR];required {name}.spc;companion {name}.par;`
-const indexed = `[Indexed];required {name}.raw;required {name}.idx;`
-const imager = "[Imager];folder *.img;required scan.ini;required Frames/;"
-const waters = "[Waters];folder *.raw;required _HEADER.TXT;required _FUNC*.DAT;"
-
-const bruker = "[Bruker NMR];folder *;required acqus;required fid | ser;optional pulseprogram;"
-  + "optional pdata/;"
-
 test "an empty file fills an optional member, but no required one" with scenarios {
-  paths =
-    "nmr/10/acqus nmr/10/fid! nmr/11/acqus nmr/11/fid nmr/11/notes.txt!" + " nmr/11/pulseprogram!"
-  with_drive(bruker, paths, () => {
+  paths = "nmr/10/acqus nmr/10/fid! nmr/11/acqus nmr/11/fid nmr/11/notes.txt! nmr/11/pulseprogram!"
+  with_drive(bruker + "optional pulseprogram", paths, () => {
     expect run_command("--files lab drive") == CommandResult {
       stdout: """
         Run 1: nmr/10/
-          Bruker NMR; incomplete, stripped; 2 files (1 extra), 1 B
+          Bruker; incomplete, stripped; 2 files (1 extra), 1 B
           empty nmr/10/fid
           missing fid | ser
           member nmr/10/acqus
           extra  nmr/10/fid
 
         Run 2: nmr/11/
-          Bruker NMR; complete; 4 files (1 extra), 2 B
+          Bruker; complete; 4 files (1 extra), 2 B
           member nmr/11/acqus
           member nmr/11/fid
           extra  nmr/11/notes.txt
@@ -48,7 +38,7 @@ test "an empty file is an extra even among files that share a name" with scenari
     expect run_command("--files lab drive") == CommandResult {
       stdout: """
         Run 1: epr/cu
-          Bruker EPR; incomplete, stripped; 2 files (1 extra), 1 B
+          EPR; incomplete, stripped; 2 files (1 extra), 1 B
           empty epr/cu.par
           missing cu.par
           extra  epr/cu.par
@@ -105,7 +95,7 @@ test "a run is complete if another file fills the member" with scenarios {
           empty ms/a.raw/_FUNC002.DAT
 
         Run 2: nmr/10/
-          Bruker NMR; complete; 3 files (1 extra), 2 B
+          Bruker; complete; 3 files (1 extra), 2 B
           empty nmr/10/fid
 
         2 runs (2 complete, 0 incomplete), 0 loose files
@@ -139,7 +129,7 @@ test "an empty file is no piece, and doesn't make its folder one" with scenarios
     expect run_command("lab drive") == CommandResult {
       stdout: """
         Run 1: epr/cu
-          Bruker EPR; incomplete, stripped; 1 file, 1 B
+          EPR; incomplete, stripped; 1 file, 1 B
           missing cu.par
 
         Run 2: gel.img/

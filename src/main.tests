@@ -2,7 +2,7 @@
 import json
 import server/scenarios { CommandResult, main_host, run_command, start_command }
 import ./machines { with_drive }
-import ./samples { agilent, bruker, sciex, thermo }
+import ./samples { agilent, bruker, gc, imager, sciex, thermo }
 
 const lab = agilent + bruker + sciex + thermo
 
@@ -48,7 +48,6 @@ test "the drive may be a run itself, and its files can be listed" with scenarios
 }
 
 test "a dropped folder with one member left doesn't complete the run around it" with scenarios {
-  gc = "[GC];folder *.gc;required log;required Results/;"
   paths = "x.gc/log x.gc/Results/10/acqus x.gc/Results/10/audita.txt"
   with_drive(gc + bruker, paths, () => {
     expect run_command("--files lab drive") == CommandResult {
@@ -137,7 +136,6 @@ test "a suggestion says what the piece is doing where it is" with scenarios {
 }
 
 test "the limit on suggestions is for each missing member" with scenarios {
-  imager = "[Imager];folder *.img;required scan.ini;required Frames/;"
   paths = "lab/gel.img/notes.txt Desktop/Frames/1.tif Desktop/scan.ini lab/old/scan.ini"
   with_drive(imager, paths, () => {
     expect run_command("--suggestions 1 lab drive") == CommandResult {

@@ -1,6 +1,5 @@
-import ./samples { bruker, drive_of, epr, lab_of, sciex, thermo }
+import ./samples { bruker, drive_of, epr, lab_of, sciex, thermo, varian }
 
-const varian = "[Varian];folder *.fid;required procpar;required fid;"
 const triple = "[Triple];folder *;required a;required b;required c;"
 
 // Says what's picked for the first missing member of the run at that path.

@@ -1,5 +1,5 @@
 // Runs that were dropped inside others, which the guests and hindsight modules keep apart.
-import ./samples { agilent, bruker, drive_of, lab_of, sciex, settled, thermo }
+import ./samples { agilent, bruker, drive_of, lab_of, sciex, settled, thermo, waters }
 import ./settle
 
 test "a run that was dropped where no pattern reaches is counted separately" {
@@ -34,9 +34,8 @@ test "a dropped run's files don't stand in for the outer run's" {
 }
 
 test "files that the outer description names as exactly stay with it" {
-  waters = "[Waters];folder *.raw;required _HEADER.TXT;required _FUNC*.DAT;required *.IDX;"
-  pair = `[Pair];required {name}.dat;required {name}.idx`
-  expect settled(waters + pair, "a.raw/_FUNC1.DAT a.raw/_FUNC1.IDX a.raw/_HEADER.TXT")
+  lab = waters + `required *.IDX;[Pair];required {name}.dat;required {name}.idx`
+  expect settled(lab, "a.raw/_FUNC1.DAT a.raw/_FUNC1.IDX a.raw/_HEADER.TXT")
     == "Waters(a.raw/_FUNC1.DAT a.raw/_FUNC1.IDX a.raw/_HEADER.TXT)"
 }
 

@@ -1,8 +1,8 @@
+// Tests the planner's rules, on drives in memory. What --plan prints is tested in
+// plan_command.tests.
 import random
 import ./drive { Drive, Gap }
-import ./samples { bruker, drive_of, epr, lab_of, sciex }
-
-const report = "[Report];folder *.rep;required Results/;"
+import ./samples { bruker, drive_of, epr, lab_of, report, sciex }
 
 // Has each incomplete run with its moves, or with its reasons, which count runs and members from 0.
 fn outline(descriptions: Str, seen: Drive) -> Text {

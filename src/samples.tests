@@ -11,9 +11,15 @@ pub fn lab_of(text: Str) -> List<Instrument> {
 
 pub const sciex = `[Sciex];required {name}.wiff;required {name}.wiff.scan;optional {name}.log;`
 pub const thermo = `[Thermo];required {name}.raw;`
+pub const indexed = `[Indexed];required {name}.raw;required {name}.idx;optional {name}.meth;`
 pub const epr = `[EPR];required {name}.spc;companion {name}.par;optional {name}.log;`
 pub const bruker = "[Bruker];folder *;required acqus;required fid | ser;optional pdata/;"
 pub const agilent = "[Agilent];folder *.d;required Acq/scan.bin;required *.ch;optional *.csv;"
+pub const varian = "[Varian];folder *.fid;required procpar;required fid;"
+pub const waters = "[Waters];folder *.raw;required _HEADER.TXT;required _FUNC*.DAT;"
+pub const imager = "[Imager];folder *.img;required scan.ini;required Frames/;"
+pub const gc = "[GC];folder *.gc;required log;required Results/;"
+pub const report = "[Report];folder *.rep;required Results/;"
 
 // Two instruments that name their folders alike, as in example/instruments.txt.
 pub const masshunter = "[MassHunter];folder *.d;required AcqData/Contents.xml;"

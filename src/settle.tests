@@ -1,10 +1,8 @@
-import ./samples { agilent, bruker, drive_of, lab_of, sciex, settled, thermo }
+import ./samples { agilent, bruker, drive_of, indexed, lab_of, sciex, settled, thermo }
 
 fn rivals_of_first_run(descriptions: Str, paths: Str) -> List<Rival> {
   settle(drive_of(paths), lab_of(descriptions)).runs[0].rivals
 }
-
-const indexed = `[Indexed];required {name}.raw;required {name}.idx;optional {name}.meth;`
 
 test "files that no run holds are loose" {
   expect settled(sciex + bruker, "a.wiff a.wiff.scan b.log 1/acqus 1/fid")

@@ -2,13 +2,11 @@
 import ./misleading { required_files }
 import ./model { letters }
 import ./samples {
-  bruker, chemstation, drive_of, lab_of, masshunter, masshunter_files, settled, thermo,
+  bruker, chemstation, drive_of, lab_of, masshunter, masshunter_files, settled, thermo, varian,
 }
 import ./survey { Survey }
 import ./text_report
 import ./worlds { Description, World }
-
-const varian = "[Varian];folder *.fid;required procpar;required fid;"
 
 fn report(descriptions: Str, paths: Str) -> Text {
   var out = List<u8>()

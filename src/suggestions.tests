@@ -1,4 +1,4 @@
-import ./samples { agilent, bruker, drive_of, lab_of, sciex, thermo }
+import ./samples { agilent, bruker, drive_of, gc, lab_of, sciex, thermo }
 import ./settle
 
 // Returns what's suggested for the first missing member of the run at that path.
@@ -95,8 +95,6 @@ test "a folder and the first file in it are both suggested, if either would do" 
   expect suggested(lab, "a.d/log x/out/1.ch", "a.d/").words().list().sorted()
     == ["x/out/", "x/out/1.ch"]
 }
-
-const gc = "[GC];folder *.gc;required log;required Results/;"
 
 test "a dragged folder is suggested, whichever file comes first in it" {
   raw = each("Desktop/Results/a.raw", "Desktop/Results/z.raw")

@@ -1,5 +1,5 @@
 // Surveys generated drives, and compares the results with answers that are worked out another way.
-import ./samples { agilent, bruker, drive_of, lab_of, sciex, settled, thermo }
+import ./samples { agilent, bruker, drive_of, gc, lab_of, sciex, settled, thermo }
 
 // First, a chemist makes runs and drags them around, and the survey has to find what she made.
 
@@ -76,7 +76,6 @@ test "runs are found as they were made, however they're nested, stripped or spli
   }
 
   pair = `[Pair];required {name}.hdr;required {name}.ch`
-  gc = "[GC];folder *.gc;required log;required Results/;"
   found = Survey(drive_of(paths), lab_of(agilent + bruker + sciex + thermo + gc + pair), 3)
   ids = Map.of_pairs(List.filled_by(found.drive.files.size, file => (found.file_path(file), file)))
   runs = made.map(

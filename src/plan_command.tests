@@ -1,16 +1,8 @@
-// Runs the real main with --plan, on a simulated machine.
+// Runs the real main with --plan, on a simulated machine, and checks all that it prints. The
+// planner's rules are tested in plan.tests.
 import server/scenarios { CommandResult, main_host, run_command }
 import ./machines { with_drive }
-import ./samples { masshunter }
-
-const sciex = `[Sciex];required {name}.wiff;required {name}.wiff.scan;`
-const epr = `[Bruker EPR];required {name}.spc;companion {name}.par;`
-const varian = "[Varian NMR];folder *.fid;required procpar;required fid;"
-const waters = "[Waters MassLynx];folder *.raw;required _HEADER.TXT;required _FUNC*.DAT;"
-const report = "[Report];folder *.rep;required Results/;"
-
-const bruker = "[Bruker NMR];folder *;required acqus;required fid | ser;optional pulseprogram;"
-  + "optional pdata/;"
+import ./samples { bruker, epr, imager, masshunter, report, sciex, varian, waters }
 
 test "a plan says which piece should go where" with scenarios {
   paths = "Desktop/blank.wiff.scan Desktop/cu.PAR Desktop/thesis.doc epr/Cu.spc lc/blank.wiff"
@@ -98,7 +90,7 @@ test "a piece goes to the run whose name it has, whatever the limit on suggestio
 
 test "a piece that fits two runs alike goes to neither" with scenarios {
   paths = "Desktop/fid nmr/10/acqus nmr/10/pulseprogram nmr/11/acqus nmr/11/pulseprogram"
-  with_drive(bruker, paths, () => {
+  with_drive(bruker + "optional pulseprogram", paths, () => {
     expect run_command("--plan lab drive") == CommandResult {
       stdout: """
         Run 1: Desktop/
@@ -262,8 +254,7 @@ test "a plan lists what wasn't read, and exits as the survey does" with scenario
 }
 
 test "a run that may be whole, though it wasn't all read, keeps its members" with scenarios {
-  lab = "[Imager];folder *.img;required scan.ini;required Frames/"
-  with_drive(lab, "a.img/Frames/1 a.img/Frames/2 b.img/Frames/1 b.img/scan.ini", () => {
+  with_drive(imager, "a.img/Frames/1 a.img/Frames/2 b.img/Frames/1 b.img/scan.ini", () => {
     main_host().edit_disk(disk => { disk.denied = ["drive/b.img/Frames"] })
     expect run_command("--plan lab drive").stdout == """
       Run 1: a.img/
