@@ -1,11 +1,7 @@
 // Checks the harms that nesting could do, on drawn labs, without going by the rules of nesting.
-import ./samples { drive_of, lab_of }
+import ./samples { survey_of }
 import ./survey { Survey }
 import ./worlds { Description, World }
-
-fn survey_of(descriptions: Str, paths: [Text]) -> Survey {
-  Survey(drive_of(paths.join(" ")), lab_of(descriptions), 1)
-}
 
 // Each run's place and instrument, with the files that fill its members.
 fn members_of_runs(found: Survey) -> List<Text> {
@@ -32,10 +28,10 @@ test "runs that are dropped in another's folder keep their members and their ext
     world = World { ..drawn, paths: drawn.paths.map(path => "x.host/Results/in/{path}") }
 
     // Without the outer instrument's description, the same files are in no run's folder.
-    alone = survey_of(world.descriptions(), world.paths)
+    alone = world.survey()
     places = List.filled_by(alone.inventory.runs.size, run => alone.run_path(run))
     if not places.all(place => place.starts_with("x.host/Results/in/")) { continue }
-    dropped = survey_of(world.descriptions() + host, world.paths)
+    dropped = survey_of(world.descriptions() + host, world.paths.join(" "))
     expect world.with_result("{members_of_runs(dropped)[1..]}")
       == world.with_result("{members_of_runs(alone)}")
     for run, files in alone.inventory.files {

@@ -2,7 +2,7 @@
 // these tests, a path that ends in ! is an empty file's.
 import server/scenarios { CommandResult, run_command }
 import ./machines { with_drive }
-import ./samples { bruker, drive_of, epr, imager, indexed, lab_of, sciex, thermo, waters }
+import ./samples { bruker, epr, imager, indexed, sciex, thermo, waters }
 import ./survey { Survey }
 import ./worlds { World }
 
@@ -194,11 +194,6 @@ fn draw(seed: u64) -> List<World> {
   worlds.with_empty_files(seed, drawn)
 }
 
-// The limit is high enough for every piece to be suggested.
-fn survey_of(world: World) -> Survey {
-  Survey(drive_of(world.paths.join(" ")), lab_of(world.descriptions()), 99)
-}
-
 fn runs_and_files(found: Survey) -> Text {
   "{found.inventory.runs} {found.inventory.files} {found.inventory.loose}"
 }
@@ -208,14 +203,14 @@ test "every run has the instrument, the rivals and the files that it would if no
 ) {
   for world in draw(seed) {
     filled = World { ..world, paths: world.paths.map(path => path.replace("!", "")) }
-    expect world.with_result(runs_and_files(survey_of(world)))
-      == world.with_result(runs_and_files(survey_of(filled)))
+    expect world.with_result(runs_and_files(world.survey()))
+      == world.with_result(runs_and_files(filled.survey()))
   }
 }
 
 test "whatever is suggested, for a run or for a rival, has some data in it" (seed: u64) {
   for world in draw(seed) {
-    found = survey_of(world)
+    found = world.survey()
     with_data = world.paths.map(path => path.cut('@').0).filter(path => not path.ends_with("!"))
     hollow = (found.searches + found.rival_searches)
       .flat_map(searches => searches.flat_map(search => search.suggestions))

@@ -1,23 +1,12 @@
 // A folder that has lost all of its required members could be a run of any instrument that its name
 // fits, so the survey looks for the pieces of each.
 import ./model { looks_like }
-import ./samples { chemstation, drive_of, lab_of, masshunter, masshunter_files }
+import ./samples { chemstation, masshunter, masshunter_files, printed, text_of }
 import ./survey { Survey }
-import ./text_report
 import ./worlds { Description, Line, World }
 
-fn text_of(found: Survey) -> Text {
-  var out = List<u8>()
-  text_report.write(found, false, piece => out.extend(piece))
-  out.utf8_lossy()
-}
-
-fn report(descriptions: Str, paths: Str) -> Text {
-  text_of(Survey(drive_of(paths), lab_of(descriptions), 3))
-}
-
 test "an emptied folder is offered the pieces of its rival" {
-  expect report(masshunter + chemstation, "a.d/notes.txt {masshunter_files("Desktop")}") == """
+  expect printed(masshunter + chemstation, "a.d/notes.txt {masshunter_files("Desktop")}") == """
     Run 1: a.d/
       ChemStation; incomplete, perhaps split; 1 file (1 extra), 1 B
       also claimed by MassHunter (less specific)
@@ -40,7 +29,7 @@ test "an emptied folder is offered the pieces of its rival" {
 }
 
 test "it's still stripped if a complete run needs those pieces" {
-  expect report(masshunter + chemstation, "backup/a.d/notes.txt {masshunter_files("lab/a.d")}")
+  expect printed(masshunter + chemstation, "backup/a.d/notes.txt {masshunter_files("lab/a.d")}")
     == """
       Run 1: backup/a.d/
         ChemStation; incomplete, stripped; 1 file (1 extra), 1 B
@@ -63,39 +52,40 @@ test "it's still stripped if a complete run needs those pieces" {
 }
 
 test "a rival's member is left out if nothing turned up, or if the run is no guess" {
-  expect report(masshunter + chemstation, "a.d/notes.txt m.d/AcqData/MSScan.bin old/dad1.ch") == """
-    Run 1: a.d/
-      ChemStation; incomplete, perhaps split; 1 file (1 extra), 1 B
-      also claimed by MassHunter (less specific)
-      missing data.ms | *.ch
-        perhaps old/dad1.ch (loose)
-      if MassHunter, missing AcqData/MSScan.bin
-        perhaps m.d/AcqData/MSScan.bin (run 2 may be another part of this one)
+  expect printed(masshunter + chemstation, "a.d/notes.txt m.d/AcqData/MSScan.bin old/dad1.ch")
+    == """
+      Run 1: a.d/
+        ChemStation; incomplete, perhaps split; 1 file (1 extra), 1 B
+        also claimed by MassHunter (less specific)
+        missing data.ms | *.ch
+          perhaps old/dad1.ch (loose)
+        if MassHunter, missing AcqData/MSScan.bin
+          perhaps m.d/AcqData/MSScan.bin (run 2 may be another part of this one)
 
-    Run 2: m.d/
-      MassHunter; incomplete, stripped; 1 file, 1 B
-      also claimed by ChemStation (less specific)
-      missing AcqData/Contents.xml
-      missing AcqData/MSPeak.bin | AcqData/MSProfile.bin
+      Run 2: m.d/
+        MassHunter; incomplete, stripped; 1 file, 1 B
+        also claimed by ChemStation (less specific)
+        missing AcqData/Contents.xml
+        missing AcqData/MSPeak.bin | AcqData/MSProfile.bin
 
-    Loose files
-      old/dad1.ch
+      Loose files
+        old/dad1.ch
 
-    2 runs (0 complete, 2 incomplete), 1 loose file
+      2 runs (0 complete, 2 incomplete), 1 loose file
 
-    """
+      """
 }
 
 test "a folder that has a companion is no guess, and one that has an optional member still is" {
   lab = "[A];folder *.d;required log;companion par;optional notes;[B];folder *.d;required table"
-  expect not report(lab, "a.d/par x/table").contains("if B")
-  expect report(lab, "a.d/notes x/table")
+  expect not printed(lab, "a.d/par x/table").contains("if B")
+  expect printed(lab, "a.d/notes x/table")
     .contains("if B, missing table\n    perhaps x/table (loose)")
 }
 
 test "a rival's pieces are timed from the rival's own members" {
   paths = "a.d/Results/r@100 a.d/x.m/method@900 x/MSScan.bin@130 x/data.ms@905"
-  text = report(masshunter + chemstation, paths)
+  text = printed(masshunter + chemstation, paths)
   expect text.contains("perhaps x/data.ms (loose, written 5 s apart)")
   expect text.contains("perhaps x/MSScan.bin (loose, written 30 s apart)")
 }
@@ -103,41 +93,42 @@ test "a rival's pieces are timed from the rival's own members" {
 test "a rival isn't offered its own optional members, and they don't hide a real piece" {
   lab = "[A];folder a*.d;required log;[B];folder *.d;required *.dat;optional notes?.dat"
   notes = List.filled_by(9, n => "a.d/notes{n}.dat").join(" ")
-  expect report(lab, notes).contains("A; incomplete, stripped")
-  expect report(lab, "{notes} x/s.dat")
+  expect printed(lab, notes).contains("A; incomplete, stripped")
+  expect printed(lab, "{notes} x/s.dat")
     .contains("if B, missing *.dat\n    perhaps x/s.dat (loose, written 0 s apart)\n\n")
 }
 
 test "rivals' members come in the order described, even if a rival is from further out" {
   lab = "[A];folder in*.d;required a;optional note?;[B];folder *.d;required b;"
     + "[C];folder *.c;required c;optional in.d/notes"
-  text = report(lab, "o.c/in.d/notes x/b x/c")
+  text = printed(lab, "o.c/in.d/notes x/b x/c")
   expect text.contains("perhaps x/b (loose)\n  if C, missing c\n")
 }
 
 test "a folder whose required files are all empty is a guess too" {
-  expect report(masshunter + chemstation, "a.d/data.ms! x/MSScan.bin y/MSPeak.bin!").starts_with("""
-    Run 1: a.d/
-      ChemStation; incomplete, perhaps split; 1 file (1 extra), 0 B
-      also claimed by MassHunter (less specific)
-      empty a.d/data.ms
-      missing data.ms | *.ch
-      if MassHunter, missing AcqData/MSScan.bin
-        perhaps x/MSScan.bin (loose)
+  expect printed(masshunter + chemstation, "a.d/data.ms! x/MSScan.bin y/MSPeak.bin!")
+    .starts_with("""
+      Run 1: a.d/
+        ChemStation; incomplete, perhaps split; 1 file (1 extra), 0 B
+        also claimed by MassHunter (less specific)
+        empty a.d/data.ms
+        missing data.ms | *.ch
+        if MassHunter, missing AcqData/MSScan.bin
+          perhaps x/MSScan.bin (loose)
 
-    """)
+      """)
 }
 
 test "a rival isn't timed from an empty file, unless that's optional for it" {
   lab =
     "[A];folder a*.d;required log;[B];folder *.d;required run;{each("required", "optional")} log"
   clues = if lab.contains("optional") { "loose, written 5 s apart" } else { "loose" }
-  expect report(lab, "a.d/log!@5 x/run").contains("if B, missing run\n    perhaps x/run ({clues})")
+  expect printed(lab, "a.d/log!@5 x/run").contains("if B, missing run\n    perhaps x/run ({clues})")
 }
 
 test "a rival doesn't lack what it has in a folder that empty files won" {
   lab = "[A];folder *.d;required a;required b;[B];folder *.d;required c;required d"
-  text = report(lab, "s.d/a! s.d/b! s.d/c@5 x/c x/d")
+  text = printed(lab, "s.d/a! s.d/b! s.d/c@5 x/c x/d")
   expect text.contains("missing b\n  if B, missing d\n    perhaps x/d (loose, written 5 s apart)\n")
   expect not text.contains("missing c")
 }
@@ -146,7 +137,7 @@ test "a rival doesn't lack what it has in a folder that empty files won" {
 test "in any other folder it lacks even a member that it gave up to a guest" {
   lab = "[A];folder a*.d;required log;optional notes.dat;[B];folder *.d;required *.dat;"
     + `[G];required {name}.raw;optional {name}.dat;[H];required {name}.raw;required {name}.index`
-  expect report(lab, "a.d/notes.dat a.d/notes.raw a.d/notes.index x/s.dat")
+  expect printed(lab, "a.d/notes.dat a.d/notes.raw a.d/notes.index x/s.dat")
     .contains("if B, missing *.dat\n    perhaps x/s.dat (loose, written 0 s apart)\n")
 }
 
@@ -154,7 +145,7 @@ test "only a folder is a guess, and only among the instruments that write folder
   lab = `[A];required {name}.raw;[B];required {name}.raw;companion {name}.idx;`
     + "[C];folder *.d;required *.raw;[D];folder *;required *.raw;companion log"
   for paths in ["s.raw! x/s.idx x/log", "s.d/s.raw! x/s.idx"] {
-    text = report(lab, paths)
+    text = printed(lab, paths)
     expect text.contains("also claimed by B") and text.contains("also claimed by D")
     expect not text.contains("  if ")
   }
@@ -166,15 +157,11 @@ fn with_emptied_folder(drawn: World) -> World {
   World { lab, paths: drawn.paths.map(path => "x/{path}") + ["e.z/"] }
 }
 
-fn survey_of(world: World) -> Survey {
-  Survey(drive_of(world.paths.join(" ")), lab_of(world.descriptions()), 99)
-}
-
 test "a loose file that an emptied folder may have lost is offered, whoever's the folder is" (
   seed: u64,
 ) {
   for world in worlds.draw(seed, 16).map(with_emptied_folder) {
-    found = survey_of(world)
+    found = world.survey()
     needed = world.lab
       .filter(each => each.folder is not none)
       .flat_map(each => each.lines.filter(line => line.role.is_needed))
@@ -210,8 +197,8 @@ test "a rival is offered just what it would be if it had won the folder" (seed: 
     kept = drawn.paths.first_items(3).map(path => "e.z/{path.trim_suffix("~")}@60")
     world = World { ..emptied, paths: emptied.paths + kept }
     guess = Description { folder: "e.z", lines: [Line { role: :required, patterns: ["none"] }] }
-    found = survey_of(World { ..world, lab: world.lab + [guess] })
-    alone = survey_of(world)
+    found = World { ..world, lab: world.lab + [guess] }.survey()
+    alone = world.survey()
     if found.inventory.runs[0].instrument != world.lab.size { continue }
     expect found.inventory.files == alone.inventory.files
     prefix = "if {alone.instrument_of(0).name}, "

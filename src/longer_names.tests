@@ -1,8 +1,7 @@
 // Runs of one instrument in one folder, where one's name begins the other's.
 import random
 import ./plan
-import ./samples { drive_of, lab_of, settled }
-import ./survey { Survey }
+import ./samples { output_of, settled, survey_of }
 import ./text_report
 
 const camera = `[Camera];required {name}_*.tif;companion {name}.xml;optional {name}.log;`
@@ -16,10 +15,8 @@ test "a run with a companion of its own isn't swallowed by a shorter name" {
 test "nor does its image stand in for the shorter name's" {
   expect settled(camera, "gel.xml gel.log {gel_2}") == "Camera({gel_2}) gel.log gel.xml"
 
-  found = Survey(drive_of("gel.xml gel.log gel_001.tif! {gel_2}"), lab_of(camera), 1)
-  var out = List<u8>()
-  text_report.write_plan(found, plan.make(found), piece => out.extend(piece))
-  expect out.utf8_lossy()
+  found = survey_of(camera, "gel.xml gel.log gel_001.tif! {gel_2}", limit: 1)
+  expect output_of(add => text_report.write_plan(found, plan.make(found), add))
     == "Run 1: gel\n  undecided for gel_*.tif\n\n0 moves would complete 0 of 1 incomplete run\n"
 }
 
@@ -82,7 +79,7 @@ test "a run that has an image and its companion keeps its files, and gets no oth
     }
 
     paths = makers.keys().map(path => if rng.chance(0.15) { "{path}!" } else { path }).join(" ")
-    found = Survey(drive_of("x.d/index {paths}"), lab_of(lab), 1)
+    found = survey_of(lab, "x.d/index {paths}", limit: 1)
     for file, holding in found.inventory.holdings {
       path = found.file_path(file)
       maker = makers.get(path) else continue

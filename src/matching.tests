@@ -1,10 +1,10 @@
-import ./samples { bruker, drive_of, epr, lab_of, sciex, thermo, varian }
+import ./samples { bruker, epr, sciex, survey_of, thermo, varian }
 
 const triple = "[Triple];folder *;required a;required b;required c;"
 
 // Says what's picked for the first missing member of the run at that path.
 fn picked(descriptions: Str, paths: Str, run_path: Str) -> Text {
-  found = Survey(drive_of(paths), lab_of(descriptions), 1)
+  found = survey_of(descriptions, paths, limit: 1)
   run = List.filled_by(found.inventory.runs.size, id => found.run_path(id)).find(run_path)
     else panic("there's no run at {run_path}")
   want = Want { run, member: found.inventory.missing[run][0] }

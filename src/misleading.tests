@@ -1,15 +1,9 @@
 // Checks on drawn labs that the search for pieces doesn't mislead, by leaving out a real piece or
 // by offering a false one. It doesn't go by the rules of the search.
 import ./model { letters, looks_like, name_fits }
-import ./samples { drive_of, lab_of }
 import ./suggestions { Suggestion }
 import ./survey { Survey }
 import ./worlds { Description, World }
-
-// The limit is high enough for every piece to be suggested.
-fn survey_of(world: World) -> Survey {
-  Survey(drive_of(world.paths.join(" ")), lab_of(world.descriptions()), 99)
-}
 
 // A member that a run lacks.
 data Want { run: Size, patterns: List<Text>, suggestions: List<Suggestion> }
@@ -40,7 +34,7 @@ fn shares_a_name(pattern: Str, path: Str) -> Bool {
 
 test "a folder's run is only offered what has a name that it's looking for" (seed: u64) {
   for world in worlds.draw(seed, 16) {
-    found = survey_of(world)
+    found = world.survey()
     for want in wants(world, found) {
       if not found.inventory.runs[want.run].place.is_folder() { continue }
       unrelated = want.suggestions
@@ -76,7 +70,7 @@ fn is_a_sure_piece(world: World, found: Survey, want: Want, file: Int) -> Bool {
 
 test "a file with just the name that's missing is offered, whatever it passes for" (seed: u64) {
   for world in worlds.draw(seed, 16) {
-    found = survey_of(world)
+    found = world.survey()
     for want in wants(world, found) {
       offered = want.suggestions.map(suggestion => found.piece_path(suggestion.piece))
       overlooked = List
@@ -105,7 +99,7 @@ fn is_in_a_run_within(found: Survey, file: Int, folder: Str) -> Bool {
 
 test "a folder that's offered has more in it than runs of their own" (seed: u64) {
   for world in worlds.draw(seed, 16) {
-    found = survey_of(world)
+    found = world.survey()
     hollow = wants(world, found)
       .flat_map(want => want.suggestions.map(suggestion => found.piece_path(suggestion.piece)))
       .filter(path => path.ends_with("/"))
@@ -116,7 +110,7 @@ test "a folder that's offered has more in it than runs of their own" (seed: u64)
 
 test "a folder with a missing member's name and a loose file in it is offered" (seed: u64) {
   for world in worlds.draw(seed, 16) {
-    found = survey_of(world)
+    found = world.survey()
     folders = List
       .filled_by(found.drive.folders.size, id => found.drive.folder_path(id).utf8_lossy())
       .filter(path => not path.is_empty())
@@ -156,7 +150,7 @@ test "runs that hold nothing but their own members have no strays to offer" (see
       for second, stripped in drawn.lab {
         paths = required_files(whole, "1") + required_files(stripped, "2")[1..]
         world = World { ..drawn, paths }
-        found = survey_of(world)
+        found = world.survey()
 
         // If the files are read as some other runs, they may well be strays in those.
         runs = List.filled_by(found.inventory.runs.size, id => {

@@ -1,7 +1,5 @@
 // A slow model of README's "How it decides", for any descriptions. It works on paths as text, tries
 // every place against every file, and shares no code with the survey, not even for wildcards.
-import ./samples { drive_of, lab_of }
-import ./survey { Survey }
 import ./worlds { Description, World }
 
 // A file and the member that it would fill.
@@ -480,7 +478,7 @@ fn host_of(path: Str, hosts: [Text]) -> Text? {
 }
 
 fn surveyed(world: World) -> Text {
-  found = Survey(drive_of(world.paths.join(" ")), lab_of(world.descriptions()), 1)
+  found = world.survey()
   inventory = found.inventory
   places = List.filled_by(inventory.runs.size, id => "/{found.run_path(id).trim_prefix("./")}")
   listed = List.filled_by(inventory.runs.size, id => Listed {
@@ -532,7 +530,7 @@ test "and where some files are empty" (seed: u64) {
 // This uses the model's matching, but none of its rules for nesting or competing.
 test "the loose files have no run among them, unless its folder is another run's" (seed: u64) {
   for world in worlds.draw(seed, 16) {
-    found = Survey(drive_of(world.paths.join(" ")), lab_of(world.descriptions()), 1)
+    found = world.survey()
     places =
       List.filled_by(found.inventory.runs.size, id => "/{found.run_path(id).trim_prefix("./")}")
     loose = found.inventory.loose
@@ -556,7 +554,7 @@ test "a loose file that looks like a missing member is suggested, so the run isn
 ) {
   drawn = worlds.draw(seed, 16)
   for world in drawn + worlds.with_empty_files(seed, drawn) {
-    found = Survey(drive_of(world.paths.join(" ")), lab_of(world.descriptions()), 99)
+    found = world.survey()
     loose = found.inventory.loose
       .map(file => found.file_path(file))
       .filter(path => world.paths.has(path))  // A link or an empty file is no piece.

@@ -2,7 +2,7 @@
 // plan_command.tests.
 import random
 import ./drive { Drive, Gap }
-import ./samples { bruker, drive_of, epr, lab_of, report, sciex }
+import ./samples { bruker, drive_of, epr, lab_of, report, sciex, survey_of }
 
 // Has each incomplete run with its moves, or with its reasons, which count runs and members from 0.
 fn outline(descriptions: Str, seen: Drive) -> Text {
@@ -110,7 +110,7 @@ test "a run that's blocked anyway doesn't block another" {
 
 // The paths of the runs that are blocked.
 fn blocked(descriptions: Str, paths: Str) -> Text {
-  found = Survey(drive_of(paths), lab_of(descriptions), 1)
+  found = survey_of(descriptions, paths, limit: 1)
   make(found)
     .filter(plan => plan.reasons == [:blocked])
     .map(plan => found.run_path(plan.run))

@@ -11,11 +11,6 @@ import ./suggestions { Suggestion }
 import ./survey { Survey }
 import ./worlds { World, is_in_the_way }
 
-// The limit is high enough for every piece to be suggested.
-fn survey_of(world: World) -> Survey {
-  Survey(drive_of(world.paths.join(" ")), lab_of(world.descriptions()), 999)
-}
-
 // The world without some of its files, and a survey that couldn't read those.
 fn partly_read(world: World, seed: u64) -> (World, Survey) {
   var rng = random.new(seed), paths = List<Text>(), unread = List<Text>()
@@ -32,7 +27,7 @@ fn partly_read(world: World, seed: u64) -> (World, Survey) {
     seen.add_gap(Gap { folder, name, cause: :unreadable(:denied) })
   }
 
-  (World { ..world, paths }, Survey(seen, lab_of(world.descriptions()), 999))
+  (World { ..world, paths }, Survey(seen, lab_of(world.descriptions()), Int.max_value()))
 }
 
 fn folder_of(path: Str) -> Str { path[..(path.find_last('/') else -1) + 1] }
@@ -183,7 +178,7 @@ fn harm(world: World, found: Survey, steps: [Step]) -> Text? {
     }
   })
 
-  complete = complete_titles(survey_of(World { ..world, paths: left.map(path => copy path) }))
+  complete = complete_titles(World { ..world, paths: left.map(path => copy path) }.survey())
   expected = complete_titles(found) + steps.map(step => title(found, step.run))
   expected.first_where(run => not complete.has(run)).map(run => "{run} isn't complete")
 }
@@ -276,7 +271,7 @@ fn expect_as_modeled(world: World, found: Survey) {
 test "a plan is what a slow model makes it" (seed: u64) {
   drawn = worlds.draw_split(seed, 10)
   for world in drawn + worlds.with_empty_files(seed, drawn) {
-    expect_as_modeled(world, survey_of(world))
+    expect_as_modeled(world, world.survey())
   }
 }
 
@@ -291,7 +286,7 @@ test "so is it where some files couldn't be read" (seed: u64) {
 test "a plan overwrites nothing, completes its runs and breaks no other" (seed: u64) {
   drawn = worlds.draw_split(seed, 10) + worlds.draw(seed, 16) + worlds.draw_longer_names(seed, 10)
   for world in drawn + worlds.with_empty_files(seed, drawn) {
-    found = survey_of(world)
+    found = world.survey()
     steps = plan.make(found).flat_map(each => steps_of(found, each))
     expect world.with_result(harm(world, found, steps) else "") == world.with_result("")
   }
@@ -301,7 +296,7 @@ test "the drawn drives have moves, and every kind of reason" {
   var words = Set<Text>()
   for seed in 0..10 {
     for world in worlds.draw_split(u64(seed), 10) {
-      found = survey_of(world)
+      found = world.survey()
       for each in plan.make(found) {
         words.add((each.reason_lines(found).first() else "move").cut(' ').0)
       }

@@ -1,9 +1,9 @@
-import ./samples { bruker, drive_of, epr, lab_of, sciex, thermo }
+import ./samples { bruker, epr, sciex, survey_of, thermo }
 
 // Each move is FILE>RUN, and is for the first of that run's missing members that has no move yet.
 // Returns the paths of the runs that are obstructed, or else of those that are harmed.
 fn rehearsed(descriptions: Str, paths: Str, wanted: Str) -> Text {
-  found = Survey(drive_of(paths), lab_of(descriptions), 1)
+  found = survey_of(descriptions, paths, limit: 1)
   files = List.filled_by(found.drive.files.size, id => found.file_path(id))
   runs = List.filled_by(found.inventory.runs.size, id => found.run_path(id))
   var moves = List<Move>()

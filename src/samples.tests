@@ -1,8 +1,11 @@
-// Drives and descriptions for the other modules' tests.
+// Drives, descriptions and their surveys, for the other modules' tests.
 import ./drive { Drive, File }
 import ./instruments { Instrument }
 import ./patterns { Name }
 import ./settle { RunId, Settlement }
+import ./suggestions { Limit }
+import ./survey { Survey }
+import ./text_report
 
 // Each ; in the text stands for a line break.
 pub fn lab_of(text: Str) -> List<Instrument> {
@@ -57,6 +60,27 @@ pub fn drive_of(paths: Str) -> Drive {
   }
 
   seen
+}
+
+// Unless there's a limit, every piece is suggested.
+pub fn survey_of(descriptions: Str, paths: Str, limit: Limit = Int.max_value()) -> Survey {
+  Survey(drive_of(paths), lab_of(descriptions), limit)
+}
+
+// All that a report writes.
+pub fn output_of(write: fn(fn([u8]))) -> Text {
+  var out = List<u8>()
+  write(piece => out.extend(piece))
+  out.utf8_lossy()
+}
+
+pub fn text_of(found: Survey, lists_files: Bool = false) -> Text {
+  output_of(add => text_report.write(found, lists_files, add))
+}
+
+// The inventory as the program prints it, with its usual limit on suggestions.
+pub fn printed(descriptions: Str, paths: Str, lists_files: Bool = false) -> Text {
+  text_of(survey_of(descriptions, paths, limit: 3), lists_files)
 }
 
 // Lists each run as its instrument and its files, and then the loose files.

@@ -2,22 +2,13 @@
 import ./misleading { required_files }
 import ./model { letters }
 import ./samples {
-  bruker, chemstation, drive_of, lab_of, masshunter, masshunter_files, settled, thermo, varian,
+  bruker, chemstation, masshunter, masshunter_files, printed, settled, thermo, varian,
 }
-import ./survey { Survey }
-import ./text_report
 import ./worlds { Description, World }
-
-fn report(descriptions: Str, paths: Str) -> Text {
-  var out = List<u8>()
-  found = Survey(drive_of(paths), lab_of(descriptions), 3)
-  text_report.write(found, true, piece => out.extend(piece))
-  out.utf8_lossy()
-}
 
 test "a run that's emptied into another's folder is counted, and the other keeps its files" {
   paths = "a.d/data.ms a.d/acqus a.d/fid a.d/notes.txt a.d/pdata/1/1r"
-  expect report(masshunter + chemstation + bruker, paths) == """
+  expect printed(masshunter + chemstation + bruker, paths, lists_files: true) == """
     Run 1: a.d/
       ChemStation; complete; 2 files (1 extra), 2 B
       also claimed by MassHunter (less specific)
@@ -43,7 +34,7 @@ test "so it is when the other is the more specific" {
 
 test "the telling run comes first, even if it's incomplete, and has the runs further in" {
   paths = "m.d/AcqData/Contents.xml m.d/acqus m.d/fid m.d/pdata/std.raw"
-  expect report(bruker + masshunter + thermo, paths) == """
+  expect printed(bruker + masshunter + thermo, paths, lists_files: true) == """
     Run 1: m.d/
       MassHunter; incomplete, stripped; 1 file, 1 B
       missing AcqData/MSScan.bin
@@ -68,7 +59,7 @@ test "the telling run comes first, even if it's incomplete, and has the runs fur
 
 test "the second run has to be whole without the files that the first lists" {
   paths = "x.fid/procpar x.fid/fid x.fid/acqus x.fid/ser y.fid/procpar y.fid/fid y.fid/acqus"
-  expect report(bruker + varian, paths) == """
+  expect printed(bruker + varian, paths, lists_files: true) == """
     Run 1: x.fid/
       Varian; complete; 2 files, 2 B
       member x.fid/fid
@@ -111,7 +102,7 @@ test "bare wildcards make no second run" {
 }
 
 fn rivals(descriptions: Str, paths: Str) -> List<Text> {
-  report(descriptions, paths).lines().filter_map(line => {
+  printed(descriptions, paths, lists_files: true).lines().filter_map(line => {
     if line.starts_with("Run ") { return some("{line}") }
     line.strip_prefix("  also claimed by ").map(rival => "{rival}")
   })
@@ -174,7 +165,7 @@ data Found {
 }
 
 fn runs_in(world: World) -> List<Found> {
-  found = Survey(drive_of(world.paths.join(" ")), lab_of(world.descriptions()), 1)
+  found = world.survey()
   listed = found.inventory
   List.filled_by(listed.runs.size, id => {
     members = listed.files[id].filter(file => listed.holdings[file]?.member() is not none)

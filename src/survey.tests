@@ -1,5 +1,5 @@
 // Surveys generated drives, and compares the results with answers that are worked out another way.
-import ./samples { agilent, bruker, drive_of, gc, lab_of, sciex, settled, thermo }
+import ./samples { agilent, bruker, gc, sciex, settled, survey_of, thermo }
 
 // First, a chemist makes runs and drags them around, and the survey has to find what she made.
 
@@ -76,7 +76,7 @@ test "runs are found as they were made, however they're nested, stripped or spli
   }
 
   pair = `[Pair];required {name}.hdr;required {name}.ch`
-  found = Survey(drive_of(paths), lab_of(agilent + bruker + sciex + thermo + gc + pair), 3)
+  found = survey_of(agilent + bruker + sciex + thermo + gc + pair, paths, limit: 3)
   ids = Map.of_pairs(List.filled_by(found.drive.files.size, file => (found.file_path(file), file)))
   runs = made.map(
     each => found.inventory.holdings[ids[each.files[0]]]?.run else panic("a run's file is loose")

@@ -2,6 +2,8 @@
 // patterns come from short lists, so that descriptions often compete and runs often nest.
 import random { Rng }
 import ./instruments { Role }
+import ./samples { survey_of }
+import ./survey { Survey }
 
 pub data Line { role: Role, patterns: List<Text> }
 pub data Description { folder: Text?, lines: List<Line> }
@@ -160,6 +162,8 @@ pub fn World.descriptions(self) -> Text {
 
   text
 }
+
+pub fn World.survey(self) -> Survey { survey_of(@descriptions(), @paths.join(" ")) }
 
 // Puts the world in front of a result, so that a comparison that fails shows it.
 pub fn World.with_result(self, result: Str) -> Text {
