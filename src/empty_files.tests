@@ -2,6 +2,7 @@
 // these tests, a path that ends in ! is an empty file's.
 import server/scenarios { CommandResult, run_command }
 import ./machines { with_drive }
+import ./marks { with_emptiness }
 import ./samples { bruker, epr, imager, indexed, sciex, thermo, waters }
 import ./survey { Survey }
 import ./worlds { World }
@@ -202,7 +203,7 @@ test "every run has the instrument, the rivals and the files that it would if no
   seed: u64,
 ) {
   for world in draw(seed) {
-    filled = World { ..world, paths: world.paths.map(path => path.replace("!", "")) }
+    filled = World { ..world, paths: world.paths.map(path => with_emptiness(path, false)) }
     expect world.with_result(runs_and_files(world.survey()))
       == world.with_result(runs_and_files(filled.survey()))
   }
@@ -211,7 +212,7 @@ test "every run has the instrument, the rivals and the files that it would if no
 test "whatever is suggested, for a run or for a rival, has some data in it" (seed: u64) {
   for world in draw(seed) {
     found = world.survey()
-    with_data = world.paths.map(path => path.cut('@').0).filter(path => not path.ends_with("!"))
+    with_data = world.files_with_data()
     hollow = (found.searches + found.rival_searches)
       .flat_map(searches => searches.flat_map(search => search.suggestions))
       .map(suggestion => found.piece_path(suggestion.piece))

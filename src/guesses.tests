@@ -1,5 +1,6 @@
 // A folder that has lost all of its required members could be a run of any instrument that its name
 // fits, so the survey looks for the pieces of each.
+import ./marks { bare }
 import ./model { looks_like }
 import ./samples { chemstation, masshunter, masshunter_files, printed, text_of }
 import ./survey { Survey }
@@ -166,9 +167,10 @@ test "a loose file that an emptied folder may have lost is offered, whoever's th
       .filter(each => each.folder is not none)
       .flat_map(each => each.lines.filter(line => line.role.is_needed))
       .flat_map(line => line.patterns)
+    with_data = world.files_with_data()
     pieces = found.inventory.loose
       .map(file => found.file_path(file))
-      .filter(path => world.paths.has(path))  // A link is no piece.
+      .filter(path => with_data.has(path))
       .filter(path => needed.any(pattern => looks_like(pattern, "", path)))
     if pieces.is_empty() { continue }
     about = text_of(found).cut_text("\n\n").0
@@ -194,7 +196,7 @@ test "a rival is offered just what it would be if it had won the folder" (seed: 
 
     // Some files stay in the folder. The guess wins it by its longer folder line.
     emptied = with_emptied_folder(drawn)
-    kept = drawn.paths.first_items(3).map(path => "e.z/{path.trim_suffix("~")}@60")
+    kept = drawn.paths.first_items(3).map(path => "e.z/{bare(path)}@60")
     world = World { ..emptied, paths: emptied.paths + kept }
     guess = Description { folder: "e.z", lines: [Line { role: :required, patterns: ["none"] }] }
     found = World { ..world, lab: world.lab + [guess] }.survey()

@@ -3,7 +3,7 @@
 import ./model { letters, looks_like, name_fits }
 import ./suggestions { Suggestion }
 import ./survey { Survey }
-import ./worlds { Description, World }
+import ./worlds { World, place_for, needed_files }
 
 // A member that a run lacks.
 data Want { run: Size, patterns: List<Text>, suggestions: List<Suggestion> }
@@ -127,28 +127,11 @@ test "a folder with a missing member's name and a loose file in it is offered" (
   }
 }
 
-// Fills the wildcards with what no run is looking for.
-fn filled(pattern: Str) -> Text {
-  pattern.replace(`{name}`, "nn").replace("*", "zz").replace("?", "z")
-}
-
-fn place_for(description: Description, parent: Str) -> Text {
-  if description.folder is some(name) { "{parent}/{filled(name)}/" } else { "{parent}/nn" }
-}
-
-pub fn required_files(description: Description, parent: Str) -> List<Text> {
-  folder = if description.folder is none { "{parent}/" } else { place_for(description, parent) }
-  description.lines.filter(line => line.role.is_needed).map(line => {
-    pattern = line.patterns[0]
-    folder + filled(if pattern.ends_with("/") { "{pattern}*" } else { pattern })
-  })
-}
-
 test "runs that hold nothing but their own members have no strays to offer" (seed: u64) {
   for drawn in worlds.draw(seed, 16) {
     for first, whole in drawn.lab {
       for second, stripped in drawn.lab {
-        paths = required_files(whole, "1") + required_files(stripped, "2")[1..]
+        paths = needed_files(whole, "1") + needed_files(stripped, "2")[1..]
         world = World { ..drawn, paths }
         found = world.survey()
 

@@ -433,19 +433,16 @@ fn folders_of(world: World) -> List<Text> {
 }
 
 // Once the runs have their files, an empty one only goes on filling an optional member.
-fn Contender.without_empty_files(self, world: World) -> Contender {
+fn Contender.without_empty_files(self, empty: [Text]) -> Contender {
   fits = @fits.filter(fit => {
-    @description.lines[fit.member].role is :optional or not world.paths.has("{fit.file}!")
+    @description.lines[fit.member].role is :optional or not empty.has(fit.file)
   })
 
   Contender { ..self, fits }
 }
 
 fn modeled(world: World) -> Text {
-  files = world.paths
-    .filter(path => not path.ends_with("~"))
-    .map(path => "{path.trim_suffix("!")}")
-    .sorted()
+  files = world.files_where(file => not file.is_link).sorted()
   runs = runs_among(contenders(world.lab, folders_of(world), files), files)
   firsts = runs.filter(run => run.takes_extras() and not run.is_second)
   hosts = firsts.map(run => run.folder)
@@ -453,7 +450,7 @@ fn modeled(world: World) -> Text {
   listed = runs.map(run => {
     extras = left.filter(file => firsts.has(run) and host_of(file, hosts) == run.folder)
     host = if run.is_second { some(run.folder) } else { host_of(run.folder + run.name, hosts) }
-    filled = run.without_empty_files(world)
+    filled = run.without_empty_files(world.files_where(file => file.is_empty))
     empty = run.fits.map(fit => fit.file).filter(file => not filled.has(file))
     Listed {
       place: "/{run.folder}{run.name}",
@@ -469,7 +466,7 @@ fn modeled(world: World) -> Text {
     }
   })
 
-  links = world.paths.filter_map(path => path.strip_suffix("~").map(link => "{link}"))
+  links = world.files_where(file => file.is_link)
   in_order(listed, left.filter(file => host_of(file, hosts) is none) + links)
 }
 
@@ -533,9 +530,8 @@ test "the loose files have no run among them, unless its folder is another run's
     found = world.survey()
     places =
       List.filled_by(found.inventory.runs.size, id => "/{found.run_path(id).trim_prefix("./")}")
-    loose = found.inventory.loose
-      .map(file => found.file_path(file))
-      .filter(path => world.paths.has(path))  // A link is in no run.
+    files = world.files_where(file => not file.is_link)  // A link is in no run.
+    loose = found.inventory.loose.map(file => found.file_path(file)).filter(path => files.has(path))
     overlooked = contenders(world.lab, folders_of(world), loose)
       .filter(each => each.name != "" or not places.has("/{each.folder}"))
       .map(each => "I{each.instrument} at /{each.folder}{each.name}")
@@ -555,9 +551,8 @@ test "a loose file that looks like a missing member is suggested, so the run isn
   drawn = worlds.draw(seed, 16)
   for world in drawn + worlds.with_empty_files(seed, drawn) {
     found = world.survey()
-    loose = found.inventory.loose
-      .map(file => found.file_path(file))
-      .filter(path => world.paths.has(path))  // A link or an empty file is no piece.
+    files = world.files_with_data()
+    loose = found.inventory.loose.map(file => found.file_path(file)).filter(path => files.has(path))
     for id, run in found.inventory.runs {
       name = (run.place.shared_name else []).utf8_lossy()
       expect found.searches[id].map(search => search.member) == found.inventory.missing[id]

@@ -3,6 +3,7 @@
 // paths as text. It shares no code with the planner.
 import random
 import ./drive { Gap }
+import ./marks { bare }
 import ./model { name_fits }
 import ./patterns { Name }
 import ./plan
@@ -155,16 +156,13 @@ fn complete_titles(found: Survey) -> List<Text> {
   runs.filter(run => found.inventory.is_complete(run)).map(run => title(found, run))
 }
 
-const marks = ascii_set("~!")
-
-fn bare(path: Str) -> Text { path.cut('@').0.trim_chars(marks) }
-
 // Says how the steps would break the rule that a plan does no harm.
 fn harm(world: World, found: Survey, steps: [Step]) -> Text? {
   var paths = copy world.paths
+  empty = world.files_where(file => file.is_empty)
   for at, step in steps {
     if steps[..at].any(earlier => earlier.from == step.from) { return "{step.from} moves twice" }
-    if paths.any(path => path.starts_with("{step.from}!")) { return "{step.from} is empty" }
+    if empty.has(step.from) { return "{step.from} is empty" }
     if paths.any(path => is_in_the_way(bare(path), step.to)) { return "{step.to} is taken" }
     paths.push(step.to)
   }

@@ -2,6 +2,7 @@
 import json
 import server/scenarios { main_host, run_command }
 import ./main
+import ./marks { bare }
 import ./worlds { World }
 
 // Each of these has to be printed as one line, and unlike the others.
@@ -108,7 +109,7 @@ test "both reports print each file once, or else the place that hid it" (
 ) with scenarios {
   world = worlds.draw(seed, 14)[13]
   folders = world.paths.map(path => path[..(path.find_last('/') else -1) + 1])
-  var paths = world.paths.map(path => "{path.trim_suffix("~")}")  // Links are in test/run.sh.
+  var paths = world.paths.map(bare)  // Links are in test/run.sh.
   for index, name in odd_names { paths.push(folders[index % folders.size] + name) }
 
   // The folder that can't be read, which is never the top.

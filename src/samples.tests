@@ -1,6 +1,7 @@
 // Drives, descriptions and their surveys, for the other modules' tests.
 import ./drive { Drive, File }
 import ./instruments { Instrument }
+import ./marks { read_marks }
 import ./patterns { Name }
 import ./settle { RunId, Settlement }
 import ./suggestions { Limit }
@@ -35,13 +36,11 @@ pub fn masshunter_files(folder: Str) -> Text {
   "{folder}/AcqData/Contents.xml {folder}/AcqData/MSPeak.bin {folder}/AcqData/MSScan.bin"
 }
 
-// Takes paths with spaces between them. After a path, / makes it a folder, ~ makes it a link, !
-// makes it empty, and @N says that it was written at second N. Any other file has one byte.
+// Takes marked paths with spaces between them. A file that isn't empty has one byte.
 pub fn drive_of(paths: Str) -> Drive {
   var seen = Drive("drive")
-  for word in paths.words().list().sorted_by(word => word.replace("/", " ").replace("!", "")) {
-    (path, time) = word.cut('@')
-    parts = path.split('/').list()
+  for file in paths.words().map(read_marks).sorted_by(file => file.path.replace("/", " ")) {
+    parts = file.path.split('/').list()
     var folder = drive.top
     for part in parts[..parts.size - 1] {
       known = seen.folders[folder].folders.filter(id => seen.folders[id].name.bytes == part.bytes)
@@ -51,11 +50,11 @@ pub fn drive_of(paths: Str) -> Drive {
     name = parts[parts.size - 1]
     if name.is_empty() { continue }
     seen.add_file(File {
-      name: Name(name.trim_suffix("~").trim_suffix("!")),
+      name: Name(name),
       folder,
-      kind: if name.ends_with("~") { :link } else { :file },
-      size: if name.ends_with("!") { 0 } else { 1 },
-      modified: time?.to_int() else 0,
+      kind: if file.is_link { :link } else { :file },
+      size: if file.is_empty { 0 } else { 1 },
+      modified: file.modified else 0,
     })
   }
 

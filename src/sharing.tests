@@ -1,10 +1,9 @@
 // A whole run that's emptied into a folder with a telling name is a second run there.
-import ./misleading { required_files }
 import ./model { letters }
 import ./samples {
   bruker, chemstation, masshunter, masshunter_files, printed, settled, thermo, varian,
 }
-import ./worlds { Description, World }
+import ./worlds { Description, World, needed_files }
 
 test "a run that's emptied into another's folder is counted, and the other keeps its files" {
   paths = "a.d/data.ms a.d/acqus a.d/fid a.d/notes.txt a.d/pdata/1/1r"
@@ -194,8 +193,8 @@ test "two whole runs that are put in one folder are both found, each with its ow
           continue
         }
 
-        own = Set.of(required_files(host, "in") + ["in/e.z/thesis"]).keys()
-        emptied = required_files(guest, "in").map(path => path.replace("in/zzz/", "in/e.z/"))
+        own = Set.of(needed_files(host, "in") + ["in/e.z/thesis"]).keys()
+        emptied = needed_files(guest, "in").map(path => path.replace("in/zzz/", "in/e.z/"))
 
         // Each has to be just one run before, and the host's description can't list the other's
         // files.

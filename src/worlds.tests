@@ -2,6 +2,7 @@
 // patterns come from short lists, so that descriptions often compete and runs often nest.
 import random { Rng }
 import ./instruments { Role }
+import ./marks { Marked, bare, read_marks, with_emptiness }
 import ./samples { survey_of }
 import ./survey { Survey }
 
@@ -10,8 +11,7 @@ pub data Description { folder: Text?, lines: List<Line> }
 
 pub data World {
   lab: List<Description>,
-  // as samples.drive_of takes them, so a link's ends in ~ and an empty file's in !
-  paths: List<Text>,
+  paths: List<Text>,  // with their marks
 }
 
 const folder_lines: List<Text> = ["*", "*", "*", "*.d", "r?", "out"]
@@ -138,12 +138,30 @@ pub fn with_empty_files(seed: u64, drawn: [World]) -> List<World> {
   for edit world in worlds {
     share = [0.1, 0.3, 0.7][rng.below(3)]
     for edit path in world.paths {
-      end = path.find('@') else path.size
-      if not path.contains("~") and rng.chance(share) { path.insert(end, "!") }
+      if not read_marks(path).is_link { path = with_emptiness(path, rng.chance(share)) }
     }
   }
 
   worlds
+}
+
+// Fills the wildcards with what no run is looking for.
+fn filled(pattern: Str) -> Text {
+  pattern.replace(`{name}`, "nn").replace("*", "zz").replace("?", "z")
+}
+
+// The path of a run of this description, if it's made in the parent folder.
+pub fn place_for(description: Description, parent: Str) -> Text {
+  if description.folder is some(name) { "{parent}/{filled(name)}/" } else { "{parent}/nn" }
+}
+
+// A file for each of that run's required members and companions.
+pub fn needed_files(description: Description, parent: Str) -> List<Text> {
+  folder = if description.folder is none { "{parent}/" } else { place_for(description, parent) }
+  description.lines.filter(line => line.role.is_needed).map(line => {
+    pattern = line.patterns[0]
+    folder + filled(if pattern.ends_with("/") { "{pattern}*" } else { pattern })
+  })
 }
 
 // Whether a drive can't have files at both paths.
@@ -161,6 +179,16 @@ pub fn World.descriptions(self) -> Text {
   }
 
   text
+}
+
+// Its paths without their marks, for the files that are wanted.
+pub fn World.files_where(self, is_wanted: fn(Marked) -> Bool) -> List<Text> {
+  @paths.map(read_marks).filter(is_wanted).map(file => file.path)
+}
+
+// A link or an empty file is no piece.
+pub fn World.files_with_data(self) -> List<Text> {
+  @files_where(file => not file.is_link and not file.is_empty)
 }
 
 pub fn World.survey(self) -> Survey { survey_of(@descriptions(), @paths.join(" ")) }
@@ -207,7 +235,7 @@ fn draw_paths(edit rng: Rng, lab: [Description], count: Size) -> List<Text> {
 
     if rng.chance(0.5) { path.add(example_of(pick(edit rng, patterns))) }
     if path.is_empty() or path.ends_with("/") { path.add(pick(edit rng, listed(file_names))) }
-    if paths.has(path) or paths.has("{path}~") { continue }
+    if paths.any(other => bare(other) == path) { continue }
     paths.push(if rng.chance(0.05) { "{path}~" } else { path })
   }
 
