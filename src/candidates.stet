@@ -20,14 +20,15 @@ pub type Nesting = (FolderId, Size)
 
 pub fn Place.nesting(self) -> Nesting { (@folder, @shared_name?.size else 0) }
 
-// A file that fits one of a description's members.
+// A file that fits one of a description's members. Deeply nested runs have one for each file and
+// each run around it, so it's kept small.
 pub data Match {
   file: FileId,
   member: MemberId,
   is_telling: Bool,  // whether the file is a sign of a run by itself, as a required one is
   naming: Naming,
   spelled: Int,      // the characters that the pattern spells out, in all of its names
-  fixed_depth: Int,  // the depth in the drive of the last folder that it gets to with no wildcard
+  fixed_depth: u32,  // the depth in the drive of the last folder that it gets to with no wildcard
 }
 
 // An empty file counts like any other while candidates compete, but only fills an optional member.
@@ -38,13 +39,14 @@ pub fn Match.fills_its_member(self, seen: Drive, instrument: Instrument) -> Bool
 pub data Candidate {
   instrument: InstrumentId,
   place: Place,
-  folder_spelled: Int = 0,         // the characters that the description's folder line spells out
-  matches: List<Match>,            // one for each file
-  ceded: List<Match> = [],         // those that it gave up to guests
-  is_dropped: Bool = false,        // whether its folder was found to be a run inside another
-  is_second: Bool = false,         // whether it can only be the second of two runs in its folder
-  turn: Size = 0,                  // if it's a winner, how many won before it
-  told_from: List<List<u8>> = [],  // the shorter names that give way to it, by longer_names.stet
+  folder_spelled: Int = 0,   // the characters that the description's folder line spells out
+  matches: List<Match>,      // one for each file
+  ceded: List<Match> = [],   // those that it gave up to guests
+  is_dropped: Bool = false,  // whether its folder was found to be a run inside another
+  is_second: Bool = false,   // whether it can only be the second of two runs in its folder
+  turn: Size = 0,            // if it's a winner, how many won before it
+  // The shorter names that give way to it. Only the longer_names module uses this.
+  told_from: Frozen<Set<List<u8>>>? = none,
 }
 
 // Whether the folder's name is a sign of a run by itself, as with `*.d` and not with `*`.
@@ -186,7 +188,7 @@ fn as_folder(
         is_telling: members[choice.member].role.marks_a_run,
         naming: pattern.naming(depth),
         spelled: pattern.spelled(),
-        fixed_depth: depth + pattern.named_folders(),
+        fixed_depth: u32(depth + pattern.named_folders()),
       })
     }
   }
@@ -267,7 +269,7 @@ fn by_shared_name(
           is_telling: members[choice.member].role.marks_a_run,
           naming: choice.pattern.naming(depth),
           spelled: choice.pattern.spelled(),
-          fixed_depth: depth,
+          fixed_depth: u32(depth),
         }
 
         by_name.get_or_insert(name, []).push(found)

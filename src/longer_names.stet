@@ -30,7 +30,7 @@ pub fn tell_apart(edit candidate: Candidate, seen: Drive, instrument: Instrument
     }
   }
 
-  candidate.told_from = unfitting.keys()
+  if not unfitting.is_empty() { candidate.told_from = Frozen.of(unfitting) }
 }
 
 // The shorter names under which one required pattern fits a file that it fits under this one.
@@ -62,7 +62,8 @@ pub type LongerNames { by_shorter: Map<(InstrumentId, Place), List<Size>> = Map(
 pub fn LongerNames.new(all: [Candidate]) -> LongerNames {
   var names = LongerNames {}
   for index, longer in all {
-    for name in longer.told_from {
+    told_from = longer.told_from else continue
+    for name in told_from {
       place = Place { folder: longer.place.folder, shared_name: name }
       names.by_shorter.get_or_insert((longer.instrument, place), []).push(index)
     }

@@ -255,7 +255,7 @@ fn Settlement.note_rivals(
     instrument = lab[candidate.instrument]
     for run in contested {
       matches = lasting.filter(((_, turn)) => turn >= winners[run].turn).map(((found, _)) => found)
-      left = Candidate { ..candidate, matches, ceded: [], told_from: [] }
+      left = Candidate { ..candidate, matches, ceded: [] }
       if not left.shows_a_run() { continue }
 
       // If it's the more specific, it only lost by not being a whole second run.
