@@ -26,7 +26,6 @@ README.md explains the words that are used here, and gives the main rules of a s
 
 ### The walk and the reports
 - Links are never followed, apart from DRIVE itself. A file with two hard links is two files.
-- Mounts are entered. With `--one-file-system` they're listed as not read, which isn't a failure.
 - A folder that has gone is like one that can't be listed, so it's a run if its name is telling. It
   has gone even if a file or a link has its name now, but a new folder of that name is read instead.
 - Runs are numbered by folder, in the byte order of the walk, and then by name.
@@ -81,7 +80,6 @@ README.md explains the words that are used here, and gives the main rules of a s
   no pieces if it names them as exactly. An empty one counts only if it's optional for the rival.
 - Times are compared in whole minutes, and all gaps of a day or more count alike. Only the nearest
   pieces in time and in place are ranked, so among many the order is a best guess.
-- The JSON has no field for the `empty` lines. Such a file has a `size` of 0 and no `member`.
 
 ### Plans
 - A gap of 3,600 seconds is within the hour, and one of 3,601 isn't.

@@ -1,19 +1,31 @@
 # runsurvey
 
-Surveys a chemistry drive and sorts its files into whole instrument runs. It recognizes runs that
-were split, dropped inside another or stripped of a companion file, suggests where the missing
-pieces went, and lists every other file as loose. It can also plan the moves that would put split
-runs back together. It only reads names, sizes and times.
+A laboratory instrument saves one measurement, or *run*, as a folder or as several files that share
+a name. Over the years people drag those files around, so that runs are split up, dropped inside
+each other or left without a file that they need.
 
-    stet build    # writes tmp/main
-    tmp/main [--files] [--json] [--plan] [--suggestions N] [--one-file-system] INSTRUMENTS DRIVE
+runsurvey puts that in order. You describe what each of your instruments writes, and it sorts the
+files on a drive into runs. It says which runs are incomplete and where their missing files may have
+gone, and it can plan the moves that would put them back together. It reads only names, sizes and
+times, and never changes the drive.
 
-To try it:
+## Running a survey
 
-    mkdir -p tmp/drive/nmr/10/pdata tmp/drive/lc tmp/drive/Desktop
-    (cd tmp/drive && truncate -s 1 nmr/10/acqus nmr/10/fid nmr/10/notes.txt nmr/10/pdata/std.raw \
-      lc/blank.wiff lc/qc.wiff Desktop/blank.wiff.scan Desktop/thesis.doc)
-    tmp/main example/instruments.txt tmp/drive
+Run these commands in this folder. They build the program as tmp/main, make a small drive, and
+survey it with the descriptions in example/instruments.txt.
+
+```sh
+stet build
+mkdir -p tmp/drive/nmr/10/pdata tmp/drive/lc tmp/drive/Desktop
+for file in nmr/10/acqus nmr/10/fid nmr/10/notes.txt nmr/10/pdata/std.raw \
+    lc/blank.wiff lc/qc.wiff Desktop/blank.wiff.scan Desktop/thesis.doc; do
+  printf x > tmp/drive/$file
+  touch -t 202701070900 tmp/drive/$file
+done
+tmp/main example/instruments.txt tmp/drive
+```
+
+The survey prints this *inventory*:
 
 ```text
 Run 1: Desktop/blank
@@ -43,11 +55,63 @@ Loose files
 5 runs (2 complete, 3 incomplete), 1 loose file
 ```
 
-`--files` lists each run's files too. `--json` writes `runs`, `loose` and `not_read` for another
-program, with the fields in src/json_report.stet. The exit code is 0 after a survey, whatever it
-found, 1 if part of the drive couldn't be read, 2 if it couldn't start, and 3 if output was lost.
+A Sciex run needs both a `.wiff` and a `.wiff.scan`. Runs 1 and 2 are the halves of one that was
+split, so they're listed as two incomplete runs that point at each other. Run 3 has lost a file that
+is nowhere on the drive. Run 5 was dropped inside run 4, and is counted separately.
+
+## Making a plan
+
+A plan says which file should go where. It moves nothing, so read it and then make the moves
+yourself.
+
+```sh
+tmp/main --plan example/instruments.txt tmp/drive
+```
+
+```text
+Run 1: Desktop/blank
+  gives to run 2
+
+Run 2: lc/blank
+  move Desktop/blank.wiff.scan (0 min apart)
+    to lc/blank.wiff.scan
+
+Run 3: lc/qc
+  no spare piece for qc.wiff.scan
+
+1 move would complete 1 of 3 incomplete runs
+```
+
+## Options and exit codes
+
+    tmp/main [--files] [--json] [--plan] [--suggestions N] [--one-file-system] INSTRUMENTS DRIVE
+
+- `--files` lists each run's files too.
+- `--json` writes the inventory or the plan for another program, as described under "The JSON".
+- `--plan` prints a plan in place of the inventory. `--files` and `--suggestions` make no difference
+  to it.
+- `--suggestions N` suggests up to N places for each missing member, in place of 3.
+- `--one-file-system` keeps out of other file systems that are mounted in the drive. They're listed
+  as not read, which isn't a failure.
+
+The exit code is 0 after a survey or a plan, whatever it found. It's 1 if part of the drive couldn't
+be read, 2 if the program couldn't start, and 3 if its output was lost.
+
+## The words that it uses
+
+- A *member* is one line of an instrument's description, such as `required acqus`. A file that fits
+  the line *fills* that member.
+- An *extra* is a file that belongs to a run but fills no member, such as `notes.txt` above.
+- A *loose* file is in no run. Links, pipes, sockets and devices are always loose.
+- A *piece* is a file or a folder that could be a run's missing member, but is somewhere else.
+- A *stray* is a piece that was dragged to where it doesn't belong. A suggested piece counts as one
+  if it's loose, or if a run has it only as an extra or by a vague pattern such as `pdata/`.
+- A run's *rivals* are the other instruments whose descriptions fit its folder or its files too, but
+  lost. The inventory names each one on a line that begins `also claimed by`.
 
 ## Describing the instruments
+
+The INSTRUMENTS file has a section for each instrument, and each section needs a `required` line.
 
 ```text
 # This run is a folder, and its members are paths in that folder.
@@ -76,19 +140,22 @@ companion {name}.par
 - A pattern is refused if it begins or ends with white space outside ASCII, such as a no-break
   space, or with U+200B or U+FEFF. The message gives the line and the character.
 
-## How it decides
+## How a survey decides
 
-**Runs.** A place is a candidate if it has a required member, or if it's a folder with a telling
-name, which is one that fits a pattern such as `*.d` and not just `*`. A folder's run also takes the
-files that its description doesn't list, as *extras*, if its name is telling, it's complete or it
-has two of its members, or as below if it was dropped inside another run.
+**Runs.** A folder, or a set of files that share a name, is a *candidate* for a run if it has a
+required member. So is a folder with a *telling name*, which is one that fits a pattern such as
+`*.d` and not just `*`. That holds even if it has no member, so `*.d` takes in a `conf.d`. A
+folder's run also takes the files that its description doesn't list, as extras, if its name is
+telling, it's complete or it has two of its members, or as below if it was dropped inside another
+run. So one stray `fid` doesn't make all of `Desktop/` a run.
 
 **Competing claims.** The most specific candidate takes its files, and the others are weighed again
-by what's left. That's the one with the most required members and companions found, then the most
-characters spelled out by their patterns and its folder line, then the most optional members found,
-and then the fewest missing. A tie goes to the inner place and then to the instrument that's
-described first. The inventory names the instruments that lost, and says if it was a tie. A
-description that gave way to a dropped run isn't among them.
+by what's left. Only the part of a description that the drive bears out makes it specific. The
+winner is the one with the most required members and companions found, then the most characters
+spelled out by their patterns and its folder line, then the most optional members found, and then
+the fewest missing. A tie goes to the inner place and then to the instrument that's described first.
+The inventory names the rivals that lost, and says if it was a tie. A description that gave way to a
+dropped run isn't among them.
 
 **Nested runs.** A run inside another keeps its files, even where a pattern of the outer one covers
 them. The exception is when nothing tells them from the outer run's own, as with a lone `x.csv` in a
@@ -130,24 +197,7 @@ rivals are looked for too, as if the folder were theirs, and any pieces count li
 member for which some turned up is printed as `if INSTRUMENT, missing MEMBER`, and in the JSON it's
 in that rival's `missing` list.
 
-## Planning
-
-`--plan` prints which piece should go where, in place of the inventory. It moves nothing, and
-`--files` and `--suggestions` make no difference to it. For the drive above:
-
-```text
-Run 1: Desktop/blank
-  gives to run 2
-
-Run 2: lc/blank
-  move Desktop/blank.wiff.scan (0 min apart)
-    to lc/blank.wiff.scan
-
-Run 3: lc/qc
-  no spare piece for qc.wiff.scan
-
-1 move would complete 1 of 3 incomplete runs
-```
+## How a plan decides
 
 **Spare pieces.** A file is spare for a missing member if it would be suggested with no limit, and
 its *gap*, the least time between it and any of the run's required members and companions, is an
@@ -175,12 +225,50 @@ A run that gets no moves has the first of these that applies:
    would get a required member or companion of an incomplete run that wasn't all read, since that
    run may be whole.
 
-With `--json` it writes `moves` (`run`, `from`, `to`, `minutes`), `left` (`run`, `path`, `reasons`)
-and `not_read`.
+## The JSON
+
+`--json` writes one object. Runs are numbered from 1, paths start at DRIVE, and a folder's path ends
+in `/`. A field that has no value is left out.
+
+An inventory has three lists: `runs`, `loose`, which is a list of files, and `not_read`.
+
+| In | Field | What it holds |
+|-|-|-|
+| a run | `run`, `path`, `instrument` | its number, its folder or shared name, and its instrument's name |
+| | `is_complete` | whether it has all of its required members and companions |
+| | `condition` | `complete`, `split` (perhaps split), `stripped`, or `unresolved` if it would be stripped but part of the drive wasn't read |
+| | `is_partly_unread` | whether part of its folder wasn't read |
+| | `inside` | the number of the innermost run that it's inside |
+| | `rivals`, `missing`, `files` | its rivals, its missing members and its files |
+| a rival | `instrument`, `is_tie` | its name, and whether it was just as specific |
+| | `missing` | those of its members for which a piece turned up, if the run's instrument is a guess |
+| a missing member | `member` | its patterns, with the run's name filled in |
+| | `suggestions`, `has_more` | the likeliest pieces, in order, and whether the limit left some out |
+| a suggestion | `path`, `run` | the piece, and the number of the run that has it now |
+| | `standing` | `stray`, `optional` if it's optional in a complete run, `in_incomplete` if it's a member of an incomplete run, or `in_complete` if a complete run needs it |
+| | `has_same_name` | whether it seems to come from a run of this name |
+| | `is_other_part` | whether its run may be another part of this one |
+| a file | `path`, `kind` | its path, and `file` or another kind such as `link` or `pipe` |
+| | `size`, `modified` | its size in bytes, and its time in seconds since 1970 |
+| | `member` | the member that it fills |
+| `not_read` | `path`, `reason` | a place that wasn't read, and why |
+
+The JSON has no field for the text's `empty` lines. Such a file has a `size` of 0 and no `member`.
+
+A plan has three lists too: `moves`, `left`, for the incomplete runs that get no moves, and
+`not_read`.
+
+| In | Field | What it holds |
+|-|-|-|
+| `moves` | `run` | the number of the run that the move is for |
+| | `from`, `to` | where the piece is, and where it should go |
+| | `minutes` | its gap, in whole minutes |
+| `left` | `run`, `path` | the run's number and its path |
+| | `reasons` | why it gets no moves, in the words above |
 
 ## Limits
 
-Of a survey:
+A survey has these limits:
 - A survey is no snapshot. A folder that was listed, and is gone when its turn comes, is under "Not
   read". But a single file that goes is left out, and whatever is moved meanwhile may be listed
   twice, under its old name or not at all. So survey a drive that nobody is changing.
@@ -209,7 +297,7 @@ Of a survey:
 - A survey or a plan can take minutes if tens of thousands of runs each lack different members of a
   long description.
 
-Of a plan:
+A plan has these limits:
 - Close times are only evidence, so read a plan before you carry it out. It can move
   `caffeine.fid/fid` into `aspirin.fid/`, or join two experiments that were both cut off.
 - It can move a run to its stray piece, as when a lone `fid` goes to an `acqus` on the desktop. That
@@ -219,7 +307,7 @@ Of a plan:
 - It only protects the runs that it sees. If all of a run's required files are in a place that
   wasn't read, its companion may be loose, and can be moved.
 - It doesn't overwrite even an empty file. If a piece needs its name, the run is blocked until you
-  remove it.
+  remove it. A piece with another name, such as a `ser` for an empty `fid`, can go beside it.
 - A piece can have the run's name though it has a space at either end, or `ss` for `ß`. It's then
   renamed. Rarely, its new name is over 255 bytes, which `mv` refuses.
 - It takes names that differ in case to be different, as Linux does. On a drive that ignores case,
@@ -227,7 +315,8 @@ Of a plan:
 
 ## What's proved and what's tested
 
-Proved, for any descriptions and whatever files the walk finds:
+The program first *walks* the drive, to list its files. These things are proved, for any
+descriptions and whatever files the walk finds:
 - The inventory has each of those files exactly once, in one run or as loose.
 - A file that fills a member is in its run's place, and fits one of that member's patterns. An extra
   is somewhere in the folder of a folder's run, or else is empty and fits one of its run's required
@@ -268,8 +357,9 @@ with moves becomes complete, and that each complete run stays so. It can't tell 
 the run's own. And a complete run can still lose a file that it would be complete without, such as
 one in its `Results/`.
 
-Only tested: reading descriptions, the walk, suggestions, plans, the reports and the jobs above.
-Besides examples, and a failure at each file call, the tests draw labs and drives at random:
+Reading descriptions, the walk, suggestions, plans, the reports and the jobs named above are only
+tested. Besides trying examples, and a failure at each file call, the tests draw labs and drives at
+random:
 - src/model.tests compares the inventory with a slow model's, for folders, shared names,
   alternatives, wildcards, ties and empty files. It also checks that no run is left among the loose
   files, and that a loose file with a missing piece's name is suggested.
@@ -288,6 +378,6 @@ Besides examples, and a failure at each file call, the tests draw labs and drive
 - src/plan_model.tests compares plans with a slow model's, carries them out, and checks that each
   blocked run's moves would do harm. Some of its drives have files that can't be read.
 
-Permissions, mounts and a drive that changes are tested only on a simulated disk. 300,000 files in
-180,000 runs took 2.5 s and 190 MB, from a warm cache. Plans for 60,000 split runs took 2 to 4 s, or
-about 10 s where thousands were blocked in large and small runs inside each other.
+Permissions, mounts and a drive that changes are tested only on a simulated disk. A survey of
+300,000 files in 180,000 runs took 2.5 s and 190 MB, from a warm cache. Plans for 60,000 split runs
+took 2 to 4 s, or about 10 s where thousands were blocked in large and small runs inside each other.

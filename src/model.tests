@@ -1,5 +1,5 @@
-// A slow model of README's "How it decides", for any descriptions. It works on paths as text, tries
-// every place against every file, and shares no code with the survey, not even for wildcards.
+// A slow model of README's "How a survey decides", for any descriptions. It works on paths as text,
+// tries every place against every file, and shares no code with the survey, not even for wildcards.
 import ./worlds { Description, World }
 
 // A file and the member that it would fill.

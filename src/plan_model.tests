@@ -1,6 +1,6 @@
-// A slow model of README's "Planning", on drawn drives of split runs. It starts from the inventory
-// and all of its suggestions, tries every piece against every member, and makes moves by changing
-// paths as text. It shares no code with the planner.
+// A slow model of README's "How a plan decides", on drawn drives of split runs. It starts from the
+// inventory and all of its suggestions, tries every piece against every member, and makes moves by
+// changing paths as text. It shares no code with the planner.
 import random
 import ./drive { Gap }
 import ./marks { bare }
