@@ -21,6 +21,7 @@ pub fn find(winners: [Candidate], seen: Drive, lab: [Instrument]) -> Hosts {
 
   var hosts: Hosts = List.filled(seen.folders.size, none)
   for run, winner in winners {
+    // So far a folder only has its own run, which `inherit` then hands down.
     invariant every folder, host in hosts {
       if host is some(id) {
         id < winners.size and winners[id].place == Place { folder, shared_name: none }

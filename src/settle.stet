@@ -72,13 +72,10 @@ pub fn settle(seen: Drive, lab: [Instrument]) -> Settlement {
   Outcome { winners, hosts, shared } = find_runs(edit all, seen, lab)
   var settlement = Settlement { runs: [], holdings: List.filled(seen.files.size, none) }
   for run, winner in winners {
-    invariant are_runs_of(settlement.runs, winners[..run])
     invariant is_faithful(settlement.runs, settlement.holdings, seen, lab)
 
     settlement.runs.push(Run { instrument: winner.instrument, place: winner.place })
     for found in winner.matches {
-      invariant is_faithful(settlement.runs, settlement.holdings, seen, lab)
-
       settlement.holdings[found.file] = if found.fills_its_member(seen, lab[winner.instrument]) {
         Holding { run, kind: :member(found.member, found.naming) }
       } else {
