@@ -379,5 +379,5 @@ random:
   blocked run's moves would do harm. Some of its drives have files that can't be read.
 
 Permissions, mounts and a drive that changes are tested only on a simulated disk. A survey of
-300,000 files in 180,000 runs took 2.5 s and 190 MB, from a warm cache. Plans for 60,000 split runs
+300,000 files in 180,000 runs took 2.5 s and 200 MB, from a warm cache. Plans for 60,000 split runs
 took 2 to 4 s, or about 10 s where thousands were blocked in large and small runs inside each other.

@@ -29,6 +29,12 @@ pub data Label {
   lacking: List<MemberId>? = none,
 }
 
+// Whether the piece is this very member of an incomplete run, which lacks all of the needed members
+// that another run has.
+pub fn Label.is_other_part_of(self, present: [MemberId]) -> Bool {
+  @lacking is some(lacking) and present.all(member => lacking.has(member))
+}
+
 // Returns the piece's label, with the file that it's taken from.
 pub fn Search.judge(self, piece: Piece) -> (FileId, Label)? {
   @files_of(piece)
@@ -93,15 +99,4 @@ pub fn Search.would_be_rightly_held(self, piece: Piece, seeker: Seeker) -> Bool 
   seeker.supposed_members.has(piece.file) and @files_of(piece).all(file => {
     seeker.supposed_members.get(file) is some(naming) and naming.covers(piece.naming)
   })
-}
-
-// Whether the piece is this very member of an incomplete run, and no needed member is both in
-// that run and in the seeker.
-pub fn Search.is_other_part(self, seeker: Seeker, label: Label) -> Bool {
-  lacking = label.lacking else return false
-  for id, member in @lab[@instrument].members {
-    if member.role.is_needed and not lacking.has(id) and not seeker.missing.has(id) { return false }
-  }
-
-  true
 }

@@ -25,7 +25,7 @@ pub fn each_offer(seen: Drive, lab: [Instrument], listed: Inventory, visit: fn(O
     shelves = Shelves(search)
     var askers = Map<Opening, List<RunId>>()
     for at in positions {
-      for opening in shelves.open_to(seekers[at], search) {
+      for opening in shelves.open_to(seekers[at], lab[instrument]) {
         askers.get_or_insert(opening, []).push(seekers[at].run)
       }
     }

@@ -4,6 +4,7 @@
 // each piece. Pieces that are alike share a shelf, in order of time and of place, and a shelf is
 // either open to a run or it isn't.
 import ./drive { FolderId }
+import ./instruments { Instrument }
 import ./labels { Label, Search }
 import ./pieces { Piece }
 import ./seekers { Seeker }
@@ -62,11 +63,13 @@ pub data Opening {
 }
 
 // The shelves that are under the seeker's name, and then those that are for any name.
-pub fn Shelves.open_to(self, seeker: Seeker, search: Search) -> List<Opening> {
+pub fn Shelves.open_to(self, seeker: Seeker, instrument: Instrument) -> List<Opening> {
+  var present = instrument.needed()
+  present.retain(member => not seeker.missing.has(member))
   var openings = List<Opening>()
   if seeker.name_key is not none and @by_name.get(seeker.name_key) is some(named) {
     for label, shelf in named {
-      is_other_part = search.is_other_part(seeker, label)
+      is_other_part = label.is_other_part_of(present)
       openings.push(Opening { shelf, is_by_name: true, is_other_part })
     }
   }
@@ -74,7 +77,7 @@ pub fn Shelves.open_to(self, seeker: Seeker, search: Search) -> List<Opening> {
   nameless = @by_name.get(none) else return openings
   for label, shelf in nameless {
     // With another name and some of the same members, that's another run with its own piece.
-    is_other_part = search.is_other_part(seeker, label)
+    is_other_part = label.is_other_part_of(present)
     if label.lacking is not none and not is_other_part { continue }
     openings.push(Opening { shelf, is_by_name: false, is_other_part })
   }

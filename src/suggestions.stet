@@ -77,7 +77,7 @@ fn search_for(
 fn look_for(search: Search, seeker: Seeker, shelves: Shelves, limit: Limit) -> MissingMember {
   folder = search.listed.runs[seeker.run].place.folder
   var found = List<Suggestion>()
-  for opening in shelves.open_to(seeker, search) {
+  for opening in shelves.open_to(seeker, search.lab[search.instrument]) {
     shelf = shelves.all[opening.shelf]
 
     // The one over the limit shows that there are more. The seeker's own files may be passed over.
